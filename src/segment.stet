@@ -1,0 +1,47 @@
+// One piece of the curve: a cubic that spreads an interval's use over its days.
+//
+// The cubic is worked out in exact integers, so rounding can't lose a unit or make a day negative.
+part proofs/segment
+
+// Twelve digits are more than any dial has, and let the use of 10,000 years fit in an Int.
+pub const max_units = 999_999_999_999
+pub type Units = Int where 0 <= it <= max_units
+
+// The calendar runs from the year 0 to the year 9999.
+const max_days = 3_652_424
+pub type Days = Int where 1 <= it <= max_days
+
+// The daily use at one end of a segment, in thousandths of the segment's average. Beyond three
+// times the average, a cubic may have to fall to make up for it.
+pub const even_pace = 1000
+pub const max_pace = 3 * even_pace
+pub type Pace = Int where 0 <= it <= max_pace
+
+pub data Segment { days: Days, used: Units, start_pace: Pace, end_pace: Pace }
+
+// Returns the use so far at the end of each day, to the nearest unit.
+pub fn Segment.running_totals(self) -> List<Units> {
+  claim result.size == @days
+  claim result[@days - 1] == @used
+  claim every day in 1..result.size { result[day - 1] <= result[day] }
+
+  prove every day in 1..Int(@days) {
+    exact_used_after(self, day) <= exact_used_after(self, day + 1)
+  } by {
+    use_never_falls(self, day)
+  }
+
+  List.filled_by(@days, day => @used_after(day + 1))
+}
+
+fn Segment.used_after(self, elapsed: Int) -> Units {
+  require 0 <= elapsed <= @days
+  claim result == exact_used_after(self, elapsed)
+
+  (done, left, days) = (i128(elapsed), i128(@days - elapsed), i128(@days))
+  share = @start_pace * done * left * left
+    + even_pace * done * done * (done + 3 * left)
+    - @end_pace * done * done * left
+  whole = even_pace * days * days * days
+  Int((@used * share + whole / 2) / whole)
+}

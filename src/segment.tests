@@ -1,0 +1,28 @@
+fn totals(days: Days, used: Units, start_pace: Pace, end_pace: Pace) -> List<Units> {
+  Segment { days, used, start_pace, end_pace }.running_totals()
+}
+
+test "an even pace spreads the use evenly" {
+  expect totals(4, 40, even_pace, even_pace) == [10, 20, 30, 40]
+  expect totals(5, 2, even_pace, even_pace) == [0, 1, 1, 2, 2]
+}
+
+test "the extreme paces give the expected cubics" {
+  expect totals(4, 64, 0, max_pace) == [1, 8, 27, 64]
+  expect totals(4, 64, max_pace, 0) == [37, 56, 63, 64]
+  expect totals(4, 64, 0, 0) == [10, 32, 54, 64]
+  expect totals(4, 64, max_pace, max_pace) == [28, 32, 36, 64]
+}
+
+test "the longest and largest segment doesn't overflow" {
+  segment = Segment {
+    days: max_days,
+    used: max_units,
+    start_pace: each(0, max_pace),
+    end_pace: each(0, max_pace),
+  }
+
+  expect segment.used_after(0) == 0
+  expect 0 < segment.used_after(max_days / 2) < max_units
+  expect segment.used_after(max_days) == max_units
+}
