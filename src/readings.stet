@@ -1,0 +1,87 @@
+// Reads the CSV file of meter readings.
+import csv
+import time { Date, DayNumber }
+import ./segment { Units, max_units }
+
+pub type Kind = actual | estimated
+
+// A reading counts as taken at the start of its day.
+pub data Reading { day: DayNumber, kind: Kind, value: Units }
+
+// Readings in date order, with at most one for each day.
+pub type History = List<Reading> where every at in 1..it.size { it[at - 1].day < it[at].day }
+
+// Why the readings can't be charted, in words for the user.
+pub data BadReadings { message: Text }
+
+pub fn date_of(day: DayNumber) -> Date { Date.from_day_number(day) }
+
+const required_columns = ["date", "reading", "kind"]
+const optional_columns = ["note"]
+
+pub fn parse(text: Str) -> History {
+  var readings = parse_rows(text) catch csv.ParseError(e) {
+    fail BadReadings { message: "line {e.line}: {e.kind.message()}" }
+  }
+
+  readings.sort_by(reading => reading.day)
+  for at in 1..readings.size {
+    if readings[at - 1].day == readings[at].day {
+      fail BadReadings { message: "there are two readings for {date_of(readings[at].day)}" }
+    }
+  }
+
+  readings
+}
+
+fn parse_rows(text: Str) -> List<Reading> {
+  var rows = csv.named_reader(text, ','), readings = List<Reading>()
+  rows.rename_columns(name => name.trim().lower_ascii())
+  check_columns(rows.names)
+  while rows.next() {
+    // Spreadsheets save an empty row as a line of commas.
+    if rows.row.all(cell => cell.is_blank()) { continue }
+    reading = parse_row(rows) catch e {
+      fail BadReadings { message: "line {rows.line}: {e.message}" }
+    }
+
+    readings.push(reading)
+  }
+
+  readings
+}
+
+fn check_columns(names: [Text]) {
+  for column in required_columns {
+    if not names.any(name => name == column) {
+      fail BadReadings { message: "the first line has no column named {column}" }
+    }
+  }
+
+  // A column that's ignored might be the one that says that the meter was replaced.
+  for name in names {
+    if not required_columns.has(name) and not optional_columns.has(name) {
+      known = "{required_columns.join(", ")}, {optional_columns.join(", ")}"
+      fail BadReadings { message: "the column '{name}' isn't one of {known}" }
+    }
+  }
+}
+
+fn parse_row(rows: csv.Reader) -> Reading {
+  date = Date.parse(cell(rows, "date"))
+    else fail BadReadings { message: "the date must be a real one, written like 2026-03-31" }
+  kind = Kind.from_name(cell(rows, "kind").lower_ascii())
+    else fail BadReadings { message: "the kind must be actual or estimated" }
+  Reading { day: date.day_number(), kind, value: parse_units(rows, "reading") }
+}
+
+fn parse_units(rows: csv.Reader, column: Str) -> Units {
+  if cell(rows, column).parse_digits(10) is some(number) and Units.of(number) is some(units) {
+    return units
+  }
+
+  fail BadReadings { message: "{column} must be a whole number from 0 to {max_units}" }
+}
+
+// An optional column that's left out reads as blank.
+fn cell(rows: csv.Reader, column: Str) -> Str { (rows.get(column) else "").trim() }

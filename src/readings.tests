@@ -1,0 +1,39 @@
+fn refusal(text: Str) -> Text {
+  _ = parse(text) catch e { return e.message }
+  "accepted"
+}
+
+fn row_refusal(row: Str) -> Text { refusal("date,reading,kind\n{row}\n") }
+
+test "readings are put in date order" {
+  expect parse("date,reading,kind\n1970-02-01,150,estimated\n1970-01-02,00100,actual\n") == [
+    Reading { day: 1, kind: :actual, value: 100 },
+    Reading { day: 31, kind: :estimated, value: 150 },
+  ]
+}
+
+test "a spreadsheet's export is read" {
+  text = "\u{feff}Kind, Date ,Note,Reading\r\nActual, 1970-01-01 ,\"dog, loose\", 7\r\n,,,\r\n\r\n"
+  expect parse(text) == [Reading { day: 0, kind: :actual, value: 7 }]
+}
+
+test "a bad cell is refused with its line" {
+  expect row_refusal("{each("2026-02-30", "31/01/2026", "")},1,actual")
+    == "line 2: the date must be a real one, written like 2026-03-31"
+  expect row_refusal("2026-01-01,{each("-1", "1.5", "", "1000000000000")},actual")
+    == "line 2: reading must be a whole number from 0 to 999999999999"
+  expect row_refusal("2026-01-01,1,guess") == "line 2: the kind must be actual or estimated"
+  expect row_refusal("2026-01-01,1").starts_with("line 2: ")
+  expect row_refusal("9999-12-31,999999999999,actual") == "accepted"
+}
+
+test "two readings for one day are refused" {
+  expect row_refusal("2026-01-01,1,actual\n2026-02-01,5,actual\n2026-01-01,2,estimated")
+    == "there are two readings for 2026-01-01"
+}
+
+test "a missing or unknown column is refused" {
+  expect refusal("") == "the first line has no column named date"
+  expect refusal("date,reading\n") == "the first line has no column named kind"
+  expect refusal("date,reading,kind,serial\n").starts_with("the column 'serial' isn't one of date")
+}
