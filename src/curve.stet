@@ -1,0 +1,73 @@
+// The never-falling curve of cumulative use.
+import time { DayNumber }
+import ./evidence { Anchor, Evidence, intervals_between }
+import ./readings { BadReadings }
+import ./segment { Segment }
+import ./smoothing { smooth }
+
+pub data Piece { from: DayNumber, segment: Segment }
+
+pub fn Piece.to(self) -> DayNumber { @from + @segment.days }
+
+// `totals` has the use so far at the start of each day, from the first reading to the last.
+pub type Curve {
+  pub readonly first_day: DayNumber,
+  pub readonly totals: List<Int> = [0],
+  pub readonly pieces: List<Piece> = [],
+}
+  claim @totals.size >= 1 and @totals[0] == 0
+  // No day's use is negative.
+  claim every at in 1..@totals.size { @totals[at - 1] <= @totals[at] }
+
+// Returns the day of the last reading, whose own use isn't known yet.
+pub fn Curve.end_day(self) -> Int { @first_day + @totals.size - 1 }
+
+// Returns the use before `day` begins. Days outside the curve add nothing.
+pub fn Curve.total_before(self, day: Int) -> Int {
+  @totals[day.clamp(@first_day, @end_day()) - @first_day]
+}
+
+// Returns the use of the days in `from..to` that the curve covers.
+pub fn Curve.use_between(self, from: Int, to: Int) -> Int {
+  claim if from <= to { result >= 0 }
+
+  @total_before(to) - @total_before(from)
+}
+
+// Says that the curve gives the days between neighboring anchors just what the dial moved.
+pub spec fn keeps_totals(curve: Curve, anchors: [Anchor]) -> Bool {
+  every at in 1..anchors.size {
+    curve.use_between(anchors[at - 1].day, anchors[at].day)
+      == anchors[at].value - anchors[at - 1].value
+  }
+}
+
+pub fn fit(evidence: Evidence) -> Curve {
+  claim if succeeds { keeps_totals(result, evidence.anchors) }
+
+  if evidence.anchors.size < 2 {
+    fail BadReadings { message: "a chart needs at least two actual readings" }
+  }
+
+  anchors = evidence.anchors
+  var curve = Curve { first_day: anchors[0].day }
+  for at, segment in smooth(intervals_between(anchors)) {
+    invariant curve.first_day == anchors[0].day and curve.end_day() == anchors[at].day
+    invariant every done in 0..=at { curve.first_day <= anchors[done].day <= curve.end_day() }
+    invariant keeps_totals(curve, anchors[..at + 1])
+
+    curve.add(segment)
+  }
+
+  curve
+}
+
+fn Curve.add(edit self, segment: Segment) {
+  claim @first_day == old @first_day and @totals.size == old @totals.size + segment.days
+  claim every at, total in old @totals { @totals[at] == total }
+  claim @totals[@totals.size - 1] == @totals[old @totals.size - 1] + segment.used
+
+  so_far = @totals[@totals.size - 1]
+  @pieces.push(Piece { from: @end_day(), segment })
+  @totals.append(segment.running_totals().map(total => so_far + total))
+}

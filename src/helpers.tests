@@ -1,0 +1,37 @@
+import time { Date, DayNumber }
+import ./curve { Curve, fit }
+import ./evidence { sift }
+import ./readings { History, Kind, Reading, parse }
+
+pub fn day(date: Str) -> DayNumber { (Date.parse(date) else panic("not a date")).day_number() }
+
+pub fn history_of(rows: [Str]) -> History { parse("date,reading,kind\n{rows.join("\n")}") }
+
+pub fn curve_of(rows: [Str]) -> Curve { fit(sift(history_of(rows))) }
+
+type Wait = Int where 1 <= it <= 100
+
+// One step in a made-up household's life. An estimate is off by `error`.
+pub data Visit { wait: Wait, used: u16, kind: Kind, error: i16 }
+
+// A reading, and how much the household had really used by then.
+pub data Entry { reading: Reading, truth: Int }
+
+// Plays the visits between a first and a last actual reading.
+pub fn live(visits: [Visit]) -> List<Entry> {
+  var today = day("2023-12-17"), dial = 500, truth = 0
+  var life: List<Entry> = [
+    Entry { reading: Reading { day: today, kind: :actual, value: dial }, truth },
+  ]
+  for visit in visits + [Visit { wait: 30, used: 300, kind: :actual, error: 0 }] {
+    today += visit.wait
+    dial += visit.used
+    truth += visit.used
+    value = if visit.kind == :estimated { (dial + visit.error).abs() } else { dial }
+    life.push(Entry { reading: Reading { day: today, kind: visit.kind, value }, truth })
+  }
+
+  life
+}
+
+pub fn readings_in(life: [Entry]) -> History { life.map(entry => entry.reading) }
