@@ -3,9 +3,9 @@ import time { DayNumber }
 import ./evidence { Anchor, Evidence, intervals_between }
 import ./readings { BadReadings }
 import ./segment { Segment }
-import ./smoothing { smooth }
+import ./smoothing { Source, smooth }
 
-pub data Piece { from: DayNumber, segment: Segment }
+pub data Piece { from: DayNumber, segment: Segment, source: Source }
 
 pub fn Piece.to(self) -> DayNumber { @from + @segment.days }
 
@@ -34,11 +34,12 @@ pub fn Curve.use_between(self, from: Int, to: Int) -> Int {
   @total_before(to) - @total_before(from)
 }
 
-// Says that the curve gives the days between neighboring anchors just what the dial moved.
+// Says that the curve gives the days between neighboring anchors just what their own meter moved.
 pub spec fn keeps_totals(curve: Curve, anchors: [Anchor]) -> Bool {
   every at in 1..anchors.size {
-    curve.use_between(anchors[at - 1].day, anchors[at].day)
-      == anchors[at].value - anchors[at - 1].value
+    if anchors[at].closing is some(closing) {
+      curve.use_between(anchors[at - 1].day, anchors[at].day) == closing - anchors[at - 1].opening
+    }
   }
 }
 
@@ -51,23 +52,24 @@ pub fn fit(evidence: Evidence) -> Curve {
 
   anchors = evidence.anchors
   var curve = Curve { first_day: anchors[0].day }
-  for at, segment in smooth(intervals_between(anchors)) {
+  intervals = intervals_between(anchors)
+  for at, segment in smooth(intervals) {
     invariant curve.first_day == anchors[0].day and curve.end_day() == anchors[at].day
     invariant every done in 0..=at { curve.first_day <= anchors[done].day <= curve.end_day() }
     invariant keeps_totals(curve, anchors[..at + 1])
 
-    curve.add(segment)
+    curve.add(segment, intervals[at].source)
   }
 
   curve
 }
 
-fn Curve.add(edit self, segment: Segment) {
+fn Curve.add(edit self, segment: Segment, source: Source) {
   claim @first_day == old @first_day and @totals.size == old @totals.size + segment.days
   claim every at, total in old @totals { @totals[at] == total }
   claim @totals[@totals.size - 1] == @totals[old @totals.size - 1] + segment.used
 
   so_far = @totals[@totals.size - 1]
-  @pieces.push(Piece { from: @end_day(), segment })
+  @pieces.push(Piece { from: @end_day(), segment, source })
   @totals.append(segment.running_totals().map(total => so_far + total))
 }

@@ -30,11 +30,57 @@ test "estimates before an actual reading change nothing" (visits: List<Visit>) {
 
 test "a meter that runs backward is refused" {
   expect refusal(["2026-01-01,100,actual", "2026-02-01,50,estimated", "2026-03-01,99,actual"])
-    == "the meter falls from 100 on 2026-01-01 to 99 on 2026-03-01"
+    == "the meter falls from 100 on 2026-01-01 to 99 on 2026-03-01 "
+      + "(if it was replaced, say so with new_meter)"
 }
 
 test "too few readings are refused" {
   expect refusal([]) == "a chart needs at least two actual readings"
   expect refusal(["2026-01-01,0,estimated", "2026-02-01,9,actual"])
     == "a chart needs at least two actual readings"
+}
+
+test "replaced meters give the same curve as one meter that stayed" (visits: List<Visit>) {
+  unreplaced = visits.map(visit => Visit {
+    ..visit,
+    kind: if visit.kind == :replaced { :actual } else { visit.kind },
+  })
+
+  expect fit(sift(readings_in(live(visits)))) == fit(sift(readings_in(live(unreplaced))))
+}
+
+test "a new meter may start lower or higher than the old one" {
+  start = each(0, 120, 70_000)
+  curve = curve_of([
+    "2026-01-01,100,actual",
+    "2026-01-03,120,{each("replaced", "actual")},{start}",
+    "2026-01-05,{start + 20},actual",
+  ])
+  expect curve.totals == [0, 10, 20, 30, 40]
+}
+
+test "unread meters are filled in from both sides, whatever their closing estimates" {
+  curve = curve_of([
+    "2026-01-01,0,actual",
+    "2026-01-11,100,actual",
+    "2026-01-21,{each(0, 250, 99_999)},estimated,5000",
+    "2026-01-26,{each(0, 99_999)},estimated,7",
+    "2026-02-05,307,actual",
+    "2026-02-07,0,estimated,0",
+  ])
+  expect curve.pieces.map(piece => (piece.segment.used, piece.source))
+    == [(100, :measured), (200, :filled), (100, :filled), (300, :measured), (60, :filled)]
+}
+
+test "an unread first meter is filled in from the next one" {
+  curve = curve_of(["2026-01-01,0,actual", "2026-01-03,999,estimated,0", "2026-01-04,7,actual"])
+  expect curve.totals == [0, 7, 14, 21]
+}
+
+test "an unread meter that can't be filled in is refused" {
+  expect refusal(["2026-01-01,0,actual", "2026-01-03,999,estimated,0"])
+    .ends_with("on 2026-01-03 wasn't read, and no meter has two actual readings to go by")
+  expect refusal([
+    "2026-01-01,0,actual", "2026-01-02,999999999999,actual", "2026-01-04,0,estimated,0",
+  ]).ends_with("its likely use is more than a meter can show")
 }

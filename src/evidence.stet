@@ -1,18 +1,23 @@
-// Decides which readings the curve may see.
+// Decides which readings the curve may see, and how much was used between them.
 import time { DayNumber }
 import ./readings { BadReadings, Reading, date_of }
-import ./segment { Units }
+import ./segment { Days, Units }
 import ./smoothing { Interval }
 
-// A day on which someone really read the dial.
-pub data Anchor { day: DayNumber, value: Units }
+// A day on which someone really read a dial. `closing` ends the interval before it, and is none if
+// that meter was taken out unread. `opening` starts the next interval, perhaps on a new meter.
+pub data Anchor { day: DayNumber, closing: Units?, opening: Units }
 
 pub data Evidence { anchors: List<Anchor> }
 
 pub fn anchor_of(reading: Reading) -> Anchor? {
   match reading.kind {
-    :actual => Anchor { day: reading.day, value: reading.value }
-    :estimated => none
+    :actual | :replaced => Anchor {
+      day: reading.day,
+      closing: reading.value,
+      opening: reading.opening(),
+    }
+    :estimated => Anchor { day: reading.day, closing: none, opening: try reading.new_meter }
   }
 }
 
@@ -20,26 +25,72 @@ pub fn sift(history: [Reading]) -> Evidence {
   Evidence { anchors: history.filter_map(reading => anchor_of(reading)) }
 }
 
+pub spec fn joins(interval: Interval, from: Anchor, to: Anchor) -> Bool {
+  interval.days == to.day - from.day
+    and if to.closing is some(closing) { interval.used == closing - from.opening }
+}
+
 // Returns the interval from each anchor to the next.
 pub fn intervals_between(anchors: [Anchor]) -> List<Interval> {
   require not anchors.is_empty()
   claim if succeeds {
-    result.size == anchors.size - 1 and every at, interval in result {
-      interval.days == anchors[at + 1].day - anchors[at].day
-        and interval.used == anchors[at + 1].value - anchors[at].value
-    }
+    result.size == anchors.size - 1
+      and every at, interval in result { joins(interval, anchors[at], anchors[at + 1]) }
   }
 
-  var intervals = List<Interval>()
-  for at in 1..anchors.size { intervals.push(measure(anchors[at - 1], anchors[at])) }
+  var intervals = List<Interval>(), before: Interval? = none, after: Interval? = none
+  for at in 1..anchors.size {
+    (from, to) = (anchors[at - 1], anchors[at])
+    if measure(from, to) is some(measured) {
+      intervals.push(measured)
+      before = measured
+      continue
+    }
+
+    // A run of unread meters shares its neighbors, so only its first looks ahead.
+    if at == 1 or from.closing is not none { after = first_measured(anchors[at..]) }
+    intervals.push(fill(from, to, before, after))
+  }
+
   intervals
 }
 
-fn measure(from: Anchor, to: Anchor) -> Interval {
-  used = Units.of(to.value - from.value) else fail BadReadings {
-    message: "the meter falls from {from.value} on {date_of(from.day)} to {to.value} on "
-      + "{date_of(to.day)}",
+fn measure(from: Anchor, to: Anchor) -> Interval? {
+  closing = try to.closing
+  used = Units.of(closing - from.opening) else fail BadReadings {
+    message: "the meter falls from {from.opening} on {date_of(from.day)} to {closing} on "
+      + "{date_of(to.day)} (if it was replaced, say so with new_meter)",
   }
 
   Interval { days: to.day - from.day, used }
+}
+
+fn first_measured(anchors: [Anchor]) -> Interval? {
+  for at in 1..anchors.size {
+    if measure(anchors[at - 1], anchors[at]) is some(measured) { return measured }
+  }
+
+  none
+}
+
+// Gives an unread meter's last days the average daily use of the measured intervals around them.
+fn fill(from: Anchor, to: Anchor, before: Interval?, after: Interval?) -> Interval {
+  unread = "the meter that was taken out on {date_of(to.day)} wasn't read"
+  one = before
+    else after
+    else fail BadReadings { message: "{unread}, and no meter has two actual readings to go by" }
+  days: Days = to.day - from.day
+  used = Units.of(average_use(days, one, after else one))
+    else fail BadReadings { message: "{unread}, and its likely use is more than a meter can show" }
+  Interval { days, used, source: :filled }
+}
+
+fn average_use(days: Days, one: Interval, other: Interval) -> Int {
+  // The filled days are no busier than the busier neighbor, so they can't be a spike.
+  claim result * one.days <= one.used * days or result * other.days <= other.used * days
+
+  // Nor are they a dip, apart from the fraction of a unit that's rounded off.
+  claim (result + 1) * one.days > one.used * days or (result + 1) * other.days > other.used * days
+
+  (one.used + other.used) * days / (one.days + other.days)
 }

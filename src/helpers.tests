@@ -5,14 +5,19 @@ import ./readings { History, Kind, Reading, parse }
 
 pub fn day(date: Str) -> DayNumber { (Date.parse(date) else panic("not a date")).day_number() }
 
-pub fn history_of(rows: [Str]) -> History { parse("date,reading,kind\n{rows.join("\n")}") }
+// A row may leave out its last cell, new_meter.
+pub fn history_of(rows: [Str]) -> History {
+  full_rows = rows.map(row => if row.count(",") == 2 { "{row}," } else { "{row}" })
+  parse("date,reading,kind,new_meter\n{full_rows.join("\n")}")
+}
 
 pub fn curve_of(rows: [Str]) -> Curve { fit(sift(history_of(rows))) }
 
 type Wait = Int where 1 <= it <= 100
 
-// One step in a made-up household's life. An estimate is off by `error`.
-pub data Visit { wait: Wait, used: u16, kind: Kind, error: i16 }
+// One step in a made-up household's life. An estimate is off by `error`. If the visit replaces
+// the meter, the new one starts at `new_meter`.
+pub data Visit { wait: Wait, used: u16, kind: Kind, error: i16 = 0, new_meter: u32 = 0 }
 
 // A reading, and how much the household had really used by then.
 pub data Entry { reading: Reading, truth: Int }
@@ -23,12 +28,18 @@ pub fn live(visits: [Visit]) -> List<Entry> {
   var life: List<Entry> = [
     Entry { reading: Reading { day: today, kind: :actual, value: dial }, truth },
   ]
-  for visit in visits + [Visit { wait: 30, used: 300, kind: :actual, error: 0 }] {
+  for visit in visits + [Visit { wait: 30, used: 300, kind: :actual }] {
     today += visit.wait
     dial += visit.used
     truth += visit.used
     value = if visit.kind == :estimated { (dial + visit.error).abs() } else { dial }
-    life.push(Entry { reading: Reading { day: today, kind: visit.kind, value }, truth })
+    var reading = Reading { day: today, kind: visit.kind, value }
+    if visit.kind == :replaced {
+      dial = visit.new_meter
+      reading.new_meter = dial
+    }
+
+    life.push(Entry { reading, truth })
   }
 
   life

@@ -3,10 +3,15 @@ import csv
 import time { Date, DayNumber }
 import ./segment { Units, max_units }
 
-pub type Kind = actual | estimated
+// `replaced` is an actual reading of a meter that was taken out between two bills.
+pub type Kind = actual | estimated | replaced
 
-// A reading counts as taken at the start of its day.
-pub data Reading { day: DayNumber, kind: Kind, value: Units }
+// A reading counts as taken at the start of its day. If the meter was replaced on that day, `value`
+// is the old one's last reading and `new_meter` is the new one's first.
+pub data Reading { day: DayNumber, kind: Kind, value: Units, new_meter: Units? = none }
+
+// Returns the value that the use after this reading is counted from.
+pub fn Reading.opening(self) -> Units { @new_meter else @value }
 
 // Readings in date order, with at most one for each day.
 pub type History = List<Reading> where every at in 1..it.size { it[at - 1].day < it[at].day }
@@ -17,7 +22,7 @@ pub data BadReadings { message: Text }
 pub fn date_of(day: DayNumber) -> Date { Date.from_day_number(day) }
 
 const required_columns = ["date", "reading", "kind"]
-const optional_columns = ["note"]
+const optional_columns = ["new_meter", "note"]
 
 pub fn parse(text: Str) -> History {
   var readings = parse_rows(text) catch csv.ParseError(e) {
@@ -71,8 +76,23 @@ fn parse_row(rows: csv.Reader) -> Reading {
   date = Date.parse(cell(rows, "date"))
     else fail BadReadings { message: "the date must be a real one, written like 2026-03-31" }
   kind = Kind.from_name(cell(rows, "kind").lower_ascii())
-    else fail BadReadings { message: "the kind must be actual or estimated" }
-  Reading { day: date.day_number(), kind, value: parse_units(rows, "reading") }
+    else fail BadReadings { message: "the kind must be actual, estimated or replaced" }
+  value = parse_units(rows, "reading")
+  if not cell(rows, "new_meter").is_empty() {
+    return Reading {
+      day: date.day_number(),
+      kind,
+      value,
+      new_meter: parse_units(rows, "new_meter"),
+    }
+  }
+
+  // A reconditioned meter doesn't start at 0, so a guess could make a spike.
+  if kind == :replaced {
+    fail BadReadings { message: "a replaced meter needs the new one's first reading in new_meter" }
+  }
+
+  Reading { day: date.day_number(), kind, value }
 }
 
 fn parse_units(rows: csv.Reader, column: Str) -> Units {

@@ -22,7 +22,8 @@ test "a bad cell is refused with its line" {
     == "line 2: the date must be a real one, written like 2026-03-31"
   expect row_refusal("2026-01-01,{each("-1", "1.5", "", "1000000000000")},actual")
     == "line 2: reading must be a whole number from 0 to 999999999999"
-  expect row_refusal("2026-01-01,1,guess") == "line 2: the kind must be actual or estimated"
+  expect row_refusal("2026-01-01,1,guess")
+    == "line 2: the kind must be actual, estimated or replaced"
   expect row_refusal("2026-01-01,1").starts_with("line 2: ")
   expect row_refusal("9999-12-31,999999999999,actual") == "accepted"
 }
@@ -36,4 +37,11 @@ test "a missing or unknown column is refused" {
   expect refusal("") == "the first line has no column named date"
   expect refusal("date,reading\n") == "the first line has no column named kind"
   expect refusal("date,reading,kind,serial\n").starts_with("the column 'serial' isn't one of date")
+}
+
+test "a replacement has both meters' readings" {
+  expect parse("date,reading,kind,new_meter\n1970-01-01,900,replaced,5")
+    == [Reading { day: 0, kind: :replaced, value: 900, new_meter: 5 }]
+  expect row_refusal("2026-01-01,900,replaced")
+    == "line 2: a replaced meter needs the new one's first reading in new_meter"
 }

@@ -5,7 +5,10 @@
 // range.
 import ./segment { Days, Pace, Segment, Units, even_pace, max_pace }
 
-pub data Interval { days: Days, used: Units }
+// Where an interval's use comes from. It's `filled` in if its meter was taken out unread.
+pub type Source = measured | filled
+
+pub data Interval { days: Days, used: Units, source: Source = :measured }
 
 pub fn Interval.daily_use(self) -> F64 { F64(@used) / F64(@days) }
 
