@@ -1,6 +1,6 @@
 // The never-falling curve of cumulative use.
 import time { DayNumber }
-import ./evidence { Anchor, Evidence, intervals_between }
+import ./evidence { Anchor, Evidence, estimated_intervals, intervals_between }
 import ./readings { BadReadings }
 import ./segment { Segment }
 import ./smoothing { Source, smooth }
@@ -46,11 +46,36 @@ pub spec fn keeps_totals(curve: Curve, anchors: [Anchor]) -> Bool {
 pub fn fit(evidence: Evidence) -> Curve {
   claim if succeeds { keeps_totals(result, evidence.anchors) }
 
-  if evidence.anchors.size < 2 {
-    fail BadReadings { message: "a chart needs at least two actual readings" }
+  // Even an estimate with no actual reading after it leaves the earlier days alone.
+  claim if succeeds {
+    result.totals.starts_with(through_anchors(evidence.anchors).totals)
   }
 
-  anchors = evidence.anchors
+  if evidence.anchors.is_empty() or evidence.anchors.size + evidence.pending.size < 2 {
+    fail BadReadings { message: "a chart needs an actual reading, and another reading after it" }
+  }
+
+  var curve = through_anchors(evidence.anchors)
+  spec settled = curve
+  intervals = estimated_intervals(evidence.anchors[evidence.anchors.size - 1], evidence.pending)
+  last_rate = curve.pieces.last().map(piece => piece.segment.daily_use_at(1.0))
+  for segment in smooth(intervals, last_rate) {
+    invariant curve.first_day == settled.first_day and curve.totals.size >= settled.totals.size
+    invariant every at, total in settled.totals { curve.totals[at] == total }
+
+    curve.add(segment, :estimated)
+  }
+
+  curve
+}
+
+fn through_anchors(anchors: [Anchor]) -> Curve {
+  require not anchors.is_empty()
+  claim if succeeds { keeps_totals(result, anchors) }
+  claim if succeeds {
+    every anchor in anchors { result.first_day <= anchor.day <= result.end_day() }
+  }
+
   var curve = Curve { first_day: anchors[0].day }
   intervals = intervals_between(anchors)
   for at, segment in smooth(intervals) {

@@ -1,5 +1,6 @@
 import ./evidence { sift }
 import ./helpers { Visit, curve_of, day, live, readings_in }
+import ./readings { Reading }
 
 fn refusal(rows: [Str]) -> Text {
   _ = curve_of(rows) catch e { return e.message }
@@ -35,9 +36,10 @@ test "a meter that runs backward is refused" {
 }
 
 test "too few readings are refused" {
-  expect refusal([]) == "a chart needs at least two actual readings"
-  expect refusal(["2026-01-01,0,estimated", "2026-02-01,9,actual"])
-    == "a chart needs at least two actual readings"
+  too_few = "a chart needs an actual reading, and another reading after it"
+  expect refusal([]) == too_few
+  expect refusal(["2026-01-01,0,estimated", "2026-02-01,9,{each("actual", "estimated")}"])
+    == too_few
 }
 
 test "replaced meters give the same curve as one meter that stayed" (visits: List<Visit>) {
@@ -83,4 +85,33 @@ test "an unread meter that can't be filled in is refused" {
   expect refusal([
     "2026-01-01,0,actual", "2026-01-02,999999999999,actual", "2026-01-04,0,estimated,0",
   ]).ends_with("its likely use is more than a meter can show")
+}
+
+test "estimates carry the curve on until an actual reading comes" {
+  curve = curve_of(["2026-01-01,0,actual", "2026-01-03,20,actual", "2026-01-06,98,estimated"])
+  expect curve.totals == [0, 10, 20, 37, 65, 98]
+  expect curve.pieces.map(piece => piece.source) == [:measured, :estimated]
+}
+
+test "a lower estimate withdraws higher ones, and never takes back measured use" {
+  expect curve_of([
+    "2026-01-01,0,actual", "2026-01-02,90,estimated", "2026-01-04,30,estimated",
+  ]).totals == [0, 10, 20, 30]
+  expect curve_of(["2026-01-01,0,actual", "2026-01-02,9,actual", "2026-01-04,5,estimated"]).totals
+    == [0, 9, 9, 9]
+}
+
+test "pending estimates end at the latest one" (visits: List<Visit>, estimates: List<u32>) {
+  var history = readings_in(live(visits))
+  settled = fit(sift(history))
+  last = history[history.size - 1]
+  for at, value in estimates {
+    history.push(Reading { day: last.day + 9 * (at + 1), kind: :estimated, value })
+  }
+
+  curve = fit(sift(history))
+  latest = history[history.size - 1]
+  expect curve.totals[..settled.totals.size] == settled.totals[..]
+  expect curve.end_day() == latest.day
+  expect curve.use_between(last.day, latest.day) == max(latest.value - last.value, 0)
 }

@@ -8,7 +8,8 @@ import ./smoothing { Interval }
 // that meter was taken out unread. `opening` starts the next interval, perhaps on a new meter.
 pub data Anchor { day: DayNumber, closing: Units?, opening: Units }
 
-pub data Evidence { anchors: List<Anchor> }
+// All that the curve is made from. `pending` has the estimates that come after the last anchor.
+pub data Evidence { anchors: List<Anchor>, pending: List<Reading> }
 
 pub fn anchor_of(reading: Reading) -> Anchor? {
   match reading.kind {
@@ -22,7 +23,12 @@ pub fn anchor_of(reading: Reading) -> Anchor? {
 }
 
 pub fn sift(history: [Reading]) -> Evidence {
-  Evidence { anchors: history.filter_map(reading => anchor_of(reading)) }
+  var settled = history.size
+  while settled > 0 and anchor_of(history[settled - 1]) is none { settled -= 1 }
+  Evidence {
+    anchors: history.filter_map(reading => anchor_of(reading)),
+    pending: copy history[settled..],
+  }
 }
 
 pub spec fn joins(interval: Interval, from: Anchor, to: Anchor) -> Bool {
@@ -93,4 +99,25 @@ fn average_use(days: Days, one: Interval, other: Interval) -> Int {
   claim (result + 1) * one.days > one.used * days or (result + 1) * other.days > other.used * days
 
   (one.used + other.used) * days / (one.days + other.days)
+}
+
+// Returns the intervals that carry on from the last anchor through the pending estimates.
+pub fn estimated_intervals(last: Anchor, pending: [Reading]) -> List<Interval> {
+  // A lower estimate withdraws the higher ones before it.
+  var standing = List<Reading>()
+  for estimate in pending {
+    while standing.last() is some(earlier) and earlier.value > estimate.value { _ = standing.pop() }
+    standing.push(estimate)
+  }
+
+  var intervals = List<Interval>(), day = last.day, dial = last.opening
+  for estimate in standing {
+    // An estimate below the last actual reading can't take back what was measured.
+    used = max(estimate.value - dial, 0)
+    intervals.push(Interval { days: estimate.day - day, used, source: :estimated })
+    day = estimate.day
+    dial += used
+  }
+
+  intervals
 }

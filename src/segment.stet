@@ -34,6 +34,14 @@ pub fn Segment.running_totals(self) -> List<Units> {
   List.filled_by(@days, day => @used_after(day + 1))
 }
 
+// Returns the curve's slope, in units a day, at a fraction of the way along the segment.
+pub fn Segment.daily_use_at(self, along: F64) -> F64 {
+  pace = F64(@start_pace) * (1.0 - along) * (1.0 - 3.0 * along)
+    + F64(even_pace) * 6.0 * along * (1.0 - along)
+    + F64(@end_pace) * along * (3.0 * along - 2.0)
+  pace / F64(even_pace) * F64(@used) / F64(@days)
+}
+
 fn Segment.used_after(self, elapsed: Int) -> Units {
   require 0 <= elapsed <= @days
   claim result == exact_used_after(self, elapsed)

@@ -26,3 +26,14 @@ test "the longest and largest segment doesn't overflow" {
   expect 0 < segment.used_after(max_days / 2) < max_units
   expect segment.used_after(max_days) == max_units
 }
+
+test "the slope at noon is that day's use" (used: u16, start_pace: Pace, end_pace: Pace) {
+  segment = Segment { days: 50, used, start_pace, end_pace }
+  for day in 0..50 {
+    whole_units = segment.used_after(day + 1) - segment.used_after(day)
+    slope = segment.daily_use_at((F64(day) + 0.5) / 50.0)
+
+    // Rounding moves a day by up to a unit, and the bend within it by up to used / days^3.
+    expect (slope - F64(whole_units)).abs() <= 1.0 + F64(used) / 125_000.0
+  }
+}

@@ -6,11 +6,13 @@
 import ./segment { Days, Pace, Segment, Units, even_pace, max_pace }
 
 // Where an interval's use comes from. It's `filled` in if its meter was taken out unread.
-pub type Source = measured | filled
+pub type Source = measured | filled | estimated
 
 pub data Interval { days: Days, used: Units, source: Source = :measured }
 
 pub fn Interval.daily_use(self) -> F64 { F64(@used) / F64(@days) }
+
+fn Interval.highest_rate(self) -> F64 { @daily_use() * F64(max_pace / even_pace) }
 
 // Each sweep at least halves the error, so this many reach the precision of a float.
 const sweeps = 60
@@ -20,13 +22,14 @@ const sweeps = 60
 const telling_days = 14.0
 
 // Returns a segment for each interval, such that the daily use doesn't jump from one to the next.
-pub fn smooth(intervals: [Interval]) -> List<Segment> {
+// To carry on from an earlier curve, pass the daily use that it ended with.
+pub fn smooth(intervals: [Interval], start_rate: F64? = none) -> List<Segment> {
   claim result.size == intervals.size
   claim every at, interval in intervals {
     result[at].days == interval.days and result[at].used == interval.used
   }
 
-  rates = rates_at_ends(intervals)
+  rates = rates_at_ends(intervals, start_rate)
   List.filled_by(intervals.size, at => Segment {
     days: intervals[at].days,
     used: intervals[at].used,
@@ -36,11 +39,13 @@ pub fn smooth(intervals: [Interval]) -> List<Segment> {
 }
 
 // Returns the daily use at the start of each interval, and at the end of the last.
-fn rates_at_ends(intervals: [Interval]) -> List<F64> {
+fn rates_at_ends(intervals: [Interval], start_rate: F64?) -> List<F64> {
   var rates = List.filled(intervals.size + 1, 0.0)
   if intervals.is_empty() { return rates }
+  if start_rate is some(rate) { rates[0] = min(rate, intervals[0].highest_rate()) }
+  first_free = if start_rate is none { 0 } else { 1 }
   for _ in 0..sweeps {
-    for at in 0..rates.size { rates[at] = smoothest_rate(intervals, rates, at) }
+    for at in first_free..rates.size { rates[at] = smoothest_rate(intervals, rates, at) }
   }
 
   rates
@@ -55,7 +60,7 @@ fn smoothest_rate(intervals: [Interval], rates: [F64], at: Int) -> F64 {
     // On its own, an interval bends least when its daily use is level at this end.
     pull += stiffness(interval) * (3.0 * interval.daily_use() - rates[far_end]) / 2.0
     weight += stiffness(interval)
-    highest = min(highest, interval.daily_use() * F64(max_pace / even_pace))
+    highest = min(highest, interval.highest_rate())
   }
 
   (pull / weight).clamp(0.0, highest)
