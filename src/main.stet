@@ -2,8 +2,7 @@
 import cli
 import io
 import system
-import ./curve { fit }
-import ./evidence { sift }
+import ./guarantees { curve_through }
 import ./readings { BadReadings }
 import ./tables
 
@@ -17,7 +16,7 @@ Options is cli.Cli { file as "READINGS", out as "-o --out FILE" }
 
 fn render(input: [u8]) -> Text {
   text = input.utf8() else fail BadReadings { message: "the readings aren't UTF-8 text" }
-  tables.days_csv(fit(sift(readings.parse(text))))
+  tables.days_csv(curve_through(readings.parse(text)))
 }
 
 fn would_overwrite_input(options: Options) -> Bool {
