@@ -34,6 +34,12 @@ pub fn Curve.use_between(self, from: Int, to: Int) -> Int {
   @total_before(to) - @total_before(from)
 }
 
+// Returns the pieces that have a day in `from..to`.
+pub fn Curve.pieces_within(self, from: Int, to: Int) -> [Piece] {
+  first = @pieces.partition_point(piece => piece.to() <= from)
+  @pieces[first..@pieces.partition_point(piece => piece.from < to)]
+}
+
 // Says that the curve gives the days between neighboring anchors just what their own meter moved.
 pub spec fn keeps_totals(curve: Curve, anchors: [Anchor]) -> Bool {
   every at in 1..anchors.size {

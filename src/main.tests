@@ -15,10 +15,22 @@ fn failure(exit_code: u8, message: Str) -> CommandResult {
 test "readings come from a file or standard input, and the output is printed or saved"
     with scenarios {
   with_tool(() => {
-    expect run_command("in.csv") == CommandResult { stdout: steady_days }
-    expect run_command("", input: steady) == CommandResult { stdout: steady_days }
-    expect run_command("in.csv -o days.csv") == CommandResult {}
+    expect run_command("in.csv --format days") == CommandResult { stdout: steady_days }
+    expect run_command("--format days", input: steady) == CommandResult { stdout: steady_days }
+    expect run_command("in.csv --format days -o days.csv") == CommandResult {}
     expect read_file("days.csv") == steady_days
+  })
+}
+
+test "the table of months leaves unknown use blank" with scenarios {
+  with_tool(() => {
+    expect run_command("--format months", input: "{steady}2025-12-20,5,estimated\n").stdout == """
+      month,used,billed,bills,days_covered,days_not_measured
+      2025-12,,0,0,0,0
+      2026-01,20,95,1,2,0
+      2026-02,10,30,1,1,0
+
+      """
   })
 }
 
@@ -52,5 +64,5 @@ test "damaged input is charted or refused, and never panics" (position: u8, new_
   var input = copy steady.bytes
   at = Int(position) % input.size
   if new_byte is some(byte) { input[at] = byte } else { input.truncate(at) }
-  _ = render(input) catch e { expect not e.message.is_empty() }
+  _ = render(input, Options { file: none, out: none }) catch e { expect not e.message.is_empty() }
 }

@@ -17,7 +17,7 @@ fn Interval.highest_rate(self) -> F64 { @daily_use() * F64(max_pace / even_pace)
 // Each sweep at least halves the error, so this many reach the precision of a float.
 const sweeps = 60
 
-// An interval much shorter than this says little about the weeks around it, as it depends on that
+// An interval shorter than this says little about the weeks around it, as it depends on that
 // day's weather and on the hour of the visit.
 const telling_days = 14.0
 
@@ -67,10 +67,10 @@ fn smoothest_rate(intervals: [Interval], rates: [F64], at: Int) -> F64 {
 }
 
 // A plain spline's stiffness is 1 / days, which would let one odd day swing the months around it.
-// This is close to that for long intervals, and fades for short ones.
+// So it fades for short intervals.
 fn stiffness(interval: Interval) -> F64 {
   days = F64(interval.days)
-  days.powi(2) / (days.powi(3) + telling_days.powi(3))
+  min(days / telling_days, 1.0).powi(3) / days
 }
 
 fn pace(interval: Interval, rate: F64) -> Pace {

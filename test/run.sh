@@ -20,7 +20,7 @@ expect_text() {
 
 printf 'date,reading,kind\n2026-01-31,100,actual\n2026-02-02,120,actual\n' > in
 printf 'date,used\n2026-01-31,10\n2026-02-01,10\n' > expected
-expect_exit 0 "$PROGRAM" in -o saved
+expect_exit 0 "$PROGRAM" in --format days -o saved
 diff expected saved
 
 expect_exit 1 "$PROGRAM" expected
