@@ -42,6 +42,15 @@ pub fn Segment.daily_use_at(self, along: F64) -> F64 {
   pace / F64(even_pace) * F64(@used) / F64(@days)
 }
 
+pub fn Segment.peak_daily_use(self) -> F64 {
+  (start, end) = (F64(@start_pace), F64(@end_pace))
+
+  // The slope is a parabola. If it's humped, its top may be between the ends.
+  hump = 6.0 * F64(even_pace) - 3.0 * (start + end)
+  top = if hump > 0.0 { (0.5 + (end - start) / (2.0 * hump)).clamp(0.0, 1.0) } else { 0.0 }
+  max(@daily_use_at(top), max(@daily_use_at(0.0), @daily_use_at(1.0)))
+}
+
 fn Segment.used_after(self, elapsed: Int) -> Units {
   require 0 <= elapsed <= @days
   claim result == exact_used_after(self, elapsed)

@@ -37,3 +37,13 @@ test "the slope at noon is that day's use" (used: u16, start_pace: Pace, end_pac
     expect (slope - F64(whole_units)).abs() <= 1.0 + F64(used) / 125_000.0
   }
 }
+
+test "the peak is the highest slope" (start_pace: Pace, end_pace: Pace) {
+  segment = Segment { days: 10, used: 10, start_pace, end_pace }
+  var highest = 0.0
+  for step in 0..=200 {
+    highest = max(highest, segment.daily_use_at(F64(step) / 200.0))
+  }
+
+  expect (segment.peak_daily_use() - highest).abs() < 0.001
+}

@@ -1,0 +1,88 @@
+import ./helpers { Visit, history_of, live, readings_in }
+
+fn chart_of(rows: [Str]) -> Text { draw(Report.new(history_of(rows)), "Title", "kWh") }
+
+// Returns the source after each opening of this kind of element, up to the next one.
+fn elements(chart: Str, tag: Str, class: Str) -> List<Str> {
+  chart.split_text("<{tag} class='{class}'").list()[1..].map(rest => rest)
+}
+
+fn number(text: Str) -> F64 { text.to_float() else panic("not a number") }
+
+fn attribute(element: Str, name: Str) -> Str {
+  (element.cut_text(" {name}='").1 else panic("no such attribute")).cut('\'').0
+}
+
+fn size_of(rect: Str) -> (F64, F64) {
+  (number(attribute(rect, "width")), number(attribute(rect, "height")))
+}
+
+// Returns the area that stands for one unit. Coordinates are printed to the nearest 0.01.
+fn unit_area(report: Report) -> F64 {
+  axis = daily_panel.axis_for(report)
+  strips_of(report.months)[0].day_width * (axis.y(0.0) - axis.y(1.0))
+}
+
+test "a bar's area is the amount used, even if it's cut across strips" (visits: List<Visit>) {
+  life = live(visits)
+  report = Report.new(readings_in(life))
+  bars = elements(draw(report, "Title", "kWh"), "rect", "measured")
+  actual = life.filter(entry => entry.reading.kind != :estimated)
+  var next_bar = 0
+  for at in 1..actual.size {
+    var area = 0.0, rounding = 0.0
+    for strip in strips_of(report.months) {
+      if strip.to() <= actual[at - 1].reading.day or strip.from() >= actual[at].reading.day {
+        continue
+      }
+
+      (width, height) = size_of(bars[next_bar])
+      area += width * height
+      rounding += 0.0051 * (width + height)
+      next_bar += 1
+    }
+
+    expect (area - F64(actual[at].truth - actual[at - 1].truth) * unit_area(report)).abs()
+      <= rounding
+  }
+
+  expect next_bar == bars.size
+}
+
+test "the area under the drawn curve is the amount used" (visits: List<Visit>) {
+  life = live(visits)
+  report = Report.new(readings_in(life))
+  zero = daily_panel.axis_for(report).y(0.0)
+  var area = 0.0, rounding = 0.0
+  for path in elements(draw(report, "Title", "kWh"), "path", "curve") {
+    points = attribute(path, "d").words().map(word => number(word.trim_chars(path_commands)))
+    width = points[4] - points[0]
+    area += width * (zero - (points[1] + points[3] + points[5]) / 3.0)
+    rounding += 0.0051 * width + 0.0101 * daily_panel.height
+  }
+
+  expect (area - F64(life[life.size - 1].truth) * unit_area(report)).abs() <= rounding
+}
+
+const path_commands = ascii_set("MQ")
+
+test "estimated and catch-up bills are outlined over the measured bar" {
+  chart = chart_of(["2026-01-01,0,actual", "2026-01-11,50,estimated", "2026-01-21,200,actual"])
+  expect elements(chart, "rect", "measured").size == 1
+  (_, estimate) = size_of(elements(chart, "rect", "estimate-outline")[0])
+  (_, catch_up) = size_of(elements(chart, "rect", "catch-up-outline")[0])
+  expect (catch_up - 3.0 * estimate).abs() <= 0.02
+}
+
+test "use that wasn't measured is marked" {
+  chart = chart_of(["2026-01-01,0,actual", "2026-01-11,50,actual", "2026-01-21,120,estimated"])
+  expect elements(chart, "rect", "unmeasured").size == 1
+  expect chart.contains("120 kWh from 1 Jan 2026 to 21 Jan 2026, of which 70 kWh wasn")
+}
+
+test "a title or a unit can't inject markup" {
+  report = Report.new(history_of(["2026-01-01,0,actual", "2026-01-11,0,actual"]))
+  chart = draw(report, "<b>&\u{1}", "<i>")
+  expect not chart.contains("<b>") and not chart.contains("<i>") and not chart.contains("\u{1}")
+  expect not chart.contains("NaN")
+}

@@ -1,0 +1,116 @@
+// The upper plot: a bar for each interval, whose area is the amount used, and the curve over them.
+import markup
+import ./bills { Bill }
+import ./curve { Piece }
+import ./layout { Axis, Strip, short_number }
+import ./report { Report }
+import ./smoothing { Source }
+import ./svg { LegendKey, px }
+import ./wording { day_count, long_date, quantity }
+
+pub const height = 230.0
+
+pub fn axis_for(report: Report) -> Axis {
+  peaks = report.curve.pieces.map(piece => piece.segment.peak_daily_use())
+  outlines = report.bills.filter(bill => is_outlined(bill)).map(bill => billed_per_day(bill))
+  Axis.fitting(peaks + outlines, height, margin: 14.0, least_step: 0.001)
+}
+
+// A bill between two actual readings would only repeat its interval's bar.
+fn is_outlined(bill: Bill) -> Bool { bill.is_estimated() or bill.start.kind == :estimated }
+
+pub fn billed_per_day(bill: Bill) -> F64 { F64(bill.amount) / F64(bill.days()) }
+
+pub fn legend_for(report: Report) -> List<LegendKey> {
+  var keys = List<LegendKey>()
+  keys.push(LegendKey { swatch: :block, class: "measured", words: "Measured use" })
+  if report.curve.pieces.any(piece => piece.source != :measured) {
+    keys.push(LegendKey { swatch: :block, class: "unmeasured", words: "Not measured" })
+  }
+
+  keys.push(LegendKey { swatch: :stroke, class: "curve", words: "Smooth curve" })
+  keys.push(LegendKey { swatch: :point, class: "actual-reading", words: "Actual reading" })
+  if report.history.any(reading => reading.kind == :estimated) {
+    keys.push(LegendKey { swatch: :point, class: "estimated-reading", words: "Estimate" })
+    keys.push(LegendKey { swatch: :block, class: "estimate-outline", words: "Estimated bill" })
+  }
+
+  if report.catch_ups.any(found => is_outlined(found.bill)) {
+    keys.push(LegendKey { swatch: :block, class: "catch-up-outline", words: "Catch-up bill" })
+  }
+
+  keys
+}
+
+pub fn draw(report: Report, strip: Strip, axis: Axis, unit: Str) -> List<Html> {
+  pieces = report.curve.pieces_within(strip.from(), strip.to())
+  var parts: List<Html> = [svg.grid(strip, axis)]
+  for piece in pieces { parts.push(interval_bar(piece, strip, axis, unit)) }
+
+  first_bill = report.bills.partition_point(bill => bill.end.day <= strip.from())
+  for bill in report.bills[first_bill..] {
+    if bill.start.day >= strip.to() { break }
+    if not is_outlined(bill) { continue }
+    class = if report.is_catch_up(bill) { "catch-up-outline" } else { "estimate-outline" }
+    (x1, x2) = (strip.x(bill.start.day), strip.x(bill.end.day))
+    parts.push(svg.bar(class, x1, x2, axis, billed_per_day(bill)))
+  }
+
+  for piece in pieces { parts.push(curve_path(piece, strip, axis)) }
+  for piece in pieces { parts.push(area_label(piece, strip, axis)) }
+
+  first_reading = report.history.partition_point(reading => reading.day < strip.from())
+  for reading in report.history[first_reading..] {
+    if reading.day > strip.to() { break }
+    class = if reading.kind == :estimated { "estimated-reading" } else { "actual-reading" }
+    parts.push(
+      svg.with_tooltip(
+        svg.dot(class, strip.x(reading.day), axis.y(0.0), min(3.5, max(strip.day_width, 2.5))),
+        "{long_date(reading.day)}: {reading.value} ({reading.kind.name})",
+      )
+    )
+  }
+
+  parts.push(svg.month_names(strip, height + 20.0))
+  parts
+}
+
+table describe(source: Source) -> Str {
+  :measured  => "measured"
+  :filled    => "filled in"
+  :estimated => "estimated"
+}
+
+fn interval_bar(piece: Piece, strip: Strip, axis: Axis, unit: Str) -> Html {
+  (used, days) = (piece.segment.used, piece.segment.days)
+  class = if piece.source == :measured { "measured" } else { "unmeasured" }
+  svg.with_tooltip(
+    svg.bar(class, strip.x(piece.from), strip.x(piece.to()), axis, F64(used) / F64(days)),
+    "{long_date(piece.from)} to {long_date(piece.to())}: "
+      + "{quantity(used, unit)} {describe(piece.source)} in {day_count(days)}",
+  )
+}
+
+// Writes the amount at the foot of a bar that's wide enough. A bar that's cut at the strip's edge
+// has only part of its area here, and its label says so.
+fn area_label(piece: Piece, strip: Strip, axis: Axis) -> Html {
+  amount = short_number(F64(piece.segment.used))
+  is_cut = piece.from < strip.from() or piece.to() > strip.to()
+  words = if is_cut { "part of {amount}" } else { amount }
+  if strip.x(piece.to()) - strip.x(piece.from) < 6.0 * F64(words.size + 1) { return "" }
+  svg.label("area", strip.middle(piece.from, piece.to()), axis.y(0.0) - 8.0, words)
+}
+
+// A cubic's slope is a parabola, so one quadratic Bézier draws it exactly.
+fn curve_path(piece: Piece, strip: Strip, axis: Axis) -> Html {
+  (from, to) = (max(piece.from, strip.from()), min(piece.to(), strip.to()))
+  [start, middle, end] = [F64(from), F64(from + to) / 2.0, F64(to)].map(day => {
+    axis.y(piece.segment.daily_use_at((day - F64(piece.from)) / F64(piece.segment.days)))
+  }) else panic("three days give three heights")
+
+  control = 2.0 * middle - (start + end) / 2.0
+  class = if piece.source == :measured { "curve" } else { "curve guessed" }
+  steps = "M{px(strip.x(from))} {px(start)} "
+    + "Q{px(strip.middle(from, to))} {px(control)} {px(strip.x(to))} {px(end)}"
+  "<path class='{class}' d='{steps}'/>\n"
+}
