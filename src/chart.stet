@@ -1,7 +1,8 @@
 // Puts the SVG page together.
 import markup
 import ./daily_panel
-import ./layout { left, page_width, strips_of }
+import ./layout { page_width, strips_of }
+import ./month_panel
 import ./report { Report }
 import ./svg { LegendKey, px }
 import ./wording { long_date, quantity }
@@ -20,9 +21,13 @@ pub fn draw(report: Report, title: Str, unit: Str) -> Text {
 
   daily_axis = daily_panel.axis_for(report)
   daily_legend = daily_panel.legend_for(report)
+  month_axis = month_panel.axis_for(report)
+  month_legend = month_panel.legend_for(report)
   for strip in strips_of(report.months) {
     page.add_heading("Daily use, {unit} a day", daily_legend)
     page.add_plot(daily_panel.draw(report, strip, daily_axis, unit), daily_panel.height + 24.0)
+    page.add_heading("Calendar months, {unit}", month_legend)
+    page.add_plot(month_panel.draw(report, strip, month_axis, unit), month_panel.height + 46.0)
   }
 
   (width, height) = (px(page_width), px(page.y + margin))

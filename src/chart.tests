@@ -86,3 +86,34 @@ test "a title or a unit can't inject markup" {
   expect not chart.contains("<b>") and not chart.contains("<i>") and not chart.contains("\u{1}")
   expect not chart.contains("NaN")
 }
+
+test "each month's bill stands beside its use, on one scale" {
+  chart = chart_of(["2026-01-01,0,actual", "2026-02-01,155,estimated", "2026-03-01,590,actual"])
+  used = elements(chart, "rect", "used").map(rect => size_of(rect).1)
+  (_, estimate) = size_of(elements(chart, "rect", "billed-estimate")[0])
+  (_, catch_up) = size_of(elements(chart, "rect", "billed-catch-up")[0])
+  expect used.size == 2
+  for (height, amount) in [(used[1], 280.0), (estimate, 155.0), (catch_up, 435.0)] {
+    expect (height - used[0] * amount / 310.0).abs() <= 0.02
+  }
+
+  for tooltip in [
+    "Jan 2026: 155 kWh billed",
+    "Jan 2026: 310 kWh used",
+    "Feb 2026: 435 kWh billed",
+  ] {
+    expect chart.contains(tooltip)
+  }
+}
+
+test "a month says if it has no bill, several, or only some of its days" {
+  chart = chart_of([
+    "2025-12-20,0,estimated",
+    "2026-01-22,0,actual",
+    "2026-02-02,110,actual",
+    "2026-02-28,370,actual",
+  ])
+  for caption in ["no bill", "use unknown", "10/31 days", "2 bills", "27/28 days"] {
+    expect chart.count(">{caption}<") == 1
+  }
+}

@@ -20,6 +20,13 @@ text { font: 12px 'Helvetica Neue', Arial, 'Liberation Sans', sans-serif; fill: 
 .catch-up-outline { fill: none; stroke: #d9640f; stroke-width: 1.8 }
 .actual-reading { fill: #16222e }
 .estimated-reading { fill: #fff; stroke: #16222e; stroke-width: 1.2 }
+.billed { fill: #9aa5b1 }
+.billed-estimate { fill: #e6eaee; stroke: #66727f; stroke-dasharray: 4 3 }
+.billed-catch-up { fill: #ee8a3c }
+.used { fill: #0f6aa3 }
+.used-unmeasured { fill: url(#hatch); stroke: #0f6aa3 }
+.amount { font-size: 10.5px; text-anchor: middle }
+.amount.fair { fill: #0d4f78; font-weight: bold }
 </style>
 <defs>
 <pattern id="hatch" width="6" height="6" patternUnits="userSpaceOnUse" patternTransform="rotate(45)">
