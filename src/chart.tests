@@ -117,3 +117,19 @@ test "a month says if it has no bill, several, or only some of its days" {
     expect chart.count(">{caption}<") == 1
   }
 }
+
+test "every note is printed once, and marked in the plots" (visits: List<Visit>) {
+  report = Report.new(readings_in(live(visits)))
+  chart = draw(report, "Title", "kWh")
+  replacements = visits.count(visit => visit.kind == :replaced)
+  expect chart.count(">Catch-up bill of ") == report.catch_ups.size
+  expect elements(chart, "line", "catch-up-leader").size == report.catch_ups.size
+  expect chart.count(">Meter replaced on ") == replacements
+  expect elements(chart, "line", "meter-leader").size == replacements
+}
+
+test "a replacement at the first or the last reading has its note" {
+  chart = chart_of(["2026-01-01,70,replaced,0", "2026-02-01,310,replaced,0"])
+  expect chart.contains("Meter replaced on 1 Jan 2026")
+  expect chart.contains("Meter replaced on 1 Feb 2026")
+}

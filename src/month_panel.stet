@@ -6,12 +6,12 @@ import ./report { Report }
 import ./svg { LegendKey }
 import ./wording { month_name, quantity }
 
-pub const height = 200.0
+pub const height = 220.0
 
 pub fn axis_for(report: Report) -> Axis {
   amounts =
     report.months.map(month => F64(month.used)) + report.months.map(month => F64(month.billed()))
-  Axis.fitting(amounts, height, margin: 20.0, least_step: 1.0)
+  Axis.fitting(amounts, height, margin: 40.0, least_step: 1.0)
 }
 
 table Style  | class: Str        | words: Str {
@@ -43,14 +43,26 @@ pub fn legend_for(report: Report) -> List<LegendKey> {
     .map(style => LegendKey { swatch: :block, class: style.class, words: style.words })
 }
 
+fn bar_width(strip: Strip) -> F64 { min(13.0 * strip.day_width, 56.0) }
+
+pub fn billed_middle(month: Month, strip: Strip) -> F64 {
+  strip.middle(month.from, month.to) - 1.0 - bar_width(strip) / 2.0
+}
+
 pub fn draw(report: Report, strip: Strip, axis: Axis, unit: Str) -> List<Html> {
   var parts: List<Html> = [svg.grid(strip, axis), svg.month_names(strip, height + 18.0)]
-  width = min(12.5 * strip.day_width, 56.0)
+  width = bar_width(strip)
   for month in strip.months {
     middle = strip.middle(month.from, month.to)
     name = "{month_name(month.name.month)} {month.name.year}"
     if billed_style(month, report) is some(style) {
-      bar = labeled_bar(style, middle - width - 1.0, width, axis, month.billed())
+      bar = labeled_bar(
+        style,
+        billed_middle(month, strip) - width / 2.0,
+        width,
+        axis,
+        month.billed(),
+      )
       parts.push(svg.with_tooltip(bar, "{name}: {quantity(month.billed(), unit)} billed"))
     }
 

@@ -14,6 +14,7 @@ text { font: 12px 'Helvetica Neue', Arial, 'Liberation Sans', sans-serif; fill: 
 .measured { fill: #b5d8ec; fill-opacity: 0.85; stroke: #7fb3d3; stroke-width: 0.6 }
 .unmeasured { fill: url(#hatch); stroke: #7fb3d3; stroke-width: 0.6 }
 .area { font-size: 11px; fill: #0d4f78; text-anchor: middle }
+.area { stroke: #c3dfef; stroke-width: 3; stroke-linejoin: round; paint-order: stroke }
 .curve { fill: none; stroke: #0f6aa3; stroke-width: 2.5; stroke-linecap: round }
 .curve.guessed { stroke-dasharray: 2 5 }
 .estimate-outline { fill: none; stroke: #66727f; stroke-width: 1.3; stroke-dasharray: 4 3 }
@@ -27,6 +28,12 @@ text { font: 12px 'Helvetica Neue', Arial, 'Liberation Sans', sans-serif; fill: 
 .used-unmeasured { fill: url(#hatch); stroke: #0f6aa3 }
 .amount { font-size: 10.5px; text-anchor: middle }
 .amount.fair { fill: #0d4f78; font-weight: bold }
+.badge { font-size: 11px; font-weight: bold; fill: #fff; text-anchor: middle }
+.catch-up-badge { fill: #c4560a }
+.catch-up-leader { stroke: #c4560a; stroke-dasharray: 1 3 }
+.meter-badge { fill: #6b4fa3 }
+.meter-leader { stroke: #6b4fa3; stroke-dasharray: 5 3 }
+.note { font-size: 13px }
 </style>
 <defs>
 <pattern id="hatch" width="6" height="6" patternUnits="userSpaceOnUse" patternTransform="rotate(45)">
