@@ -56,8 +56,8 @@ pub fn draw(report: Report, strip: Strip, axis: Axis, unit: Str) -> List<Html> {
     parts.push(svg.bar(class, x1, x2, axis, billed_per_day(bill)))
   }
 
-  for piece in pieces { parts.push(curve_path(piece, strip, axis)) }
   for piece in pieces { parts.push(area_label(piece, strip, axis)) }
+  for piece in pieces { parts.push(curve_path(piece, strip, axis)) }
 
   first_reading = report.history.partition_point(reading => reading.day < strip.from())
   for reading in report.history[first_reading..] {

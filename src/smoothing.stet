@@ -1,8 +1,8 @@
 // Chooses how steep the curve is at each reading.
 //
 // Any paces keep the totals and never make a day negative, so this only decides how fair and how
-// smooth the curve is. It finds the cubic spline that bends least among those whose paces are in
-// range.
+// smooth the curve is. It finds the cubic spline that bends least, and then limits each slope so
+// that the curve can't fall (Hyman's filter).
 import ./segment { Days, Pace, Segment, Units, even_pace, max_pace }
 
 // Where an interval's use comes from. It's `filled` in if its meter was taken out unread.
@@ -14,12 +14,9 @@ pub fn Interval.daily_use(self) -> F64 { F64(@used) / F64(@days) }
 
 fn Interval.highest_rate(self) -> F64 { @daily_use() * F64(max_pace / even_pace) }
 
-// Each sweep at least halves the error, so this many reach the precision of a float.
-const sweeps = 60
-
-// An interval shorter than this says little about the weeks around it, as it depends on that
-// day's weather and on the hour of the visit.
-const telling_days = 14.0
+// An interval shorter than this says little about longer ones beside it, as it depends on a few
+// days' weather and on the hour of the visit.
+const telling_days = 14
 
 // Returns a segment for each interval, such that the daily use doesn't jump from one to the next.
 // To carry on from an earlier curve, pass the daily use that it ended with.
@@ -40,37 +37,68 @@ pub fn smooth(intervals: [Interval], start_rate: F64? = none) -> List<Segment> {
 
 // Returns the daily use at the start of each interval, and at the end of the last.
 fn rates_at_ends(intervals: [Interval], start_rate: F64?) -> List<F64> {
-  var rates = List.filled(intervals.size + 1, 0.0)
-  if intervals.is_empty() { return rates }
-  if start_rate is some(rate) { rates[0] = min(rate, intervals[0].highest_rate()) }
-  first_free = if start_rate is none { 0 } else { 1 }
-  for _ in 0..sweeps {
-    for at in first_free..rates.size { rates[at] = smoothest_rate(intervals, rates, at) }
+  if intervals.is_empty() { return [] }
+  var equations = least_bending(intervals)
+  if start_rate is some(rate) {
+    equations[0] = Equation { own: 1.0, total: min(rate, intervals[0].highest_rate()) }
+  }
+
+  var rates = solve(equations)
+  for at, interval in intervals {
+    for end in at..=at + 1 { rates[end] = rates[end].clamp(0.0, interval.highest_rate()) }
   }
 
   rates
 }
 
-// Returns the best value for `rates[at]`, if the others stay as they are.
-fn smoothest_rate(intervals: [Interval], rates: [F64], at: Int) -> F64 {
-  var pull = 0.0, weight = 0.0, highest = F64.infinity()
-  for (side, far_end) in [(at - 1, at - 1), (at, at + 1)] {
-    interval = intervals.get(side) else continue
+// Says that a rate and its two neighbors, each times its factor here, add up to `total`.
+data Equation { previous: F64 = 0.0, own: F64 = 0.0, next: F64 = 0.0, total: F64 = 0.0 }
 
-    // On its own, an interval bends least when its daily use is level at this end.
-    pull += stiffness(interval) * (3.0 * interval.daily_use() - rates[far_end]) / 2.0
-    weight += stiffness(interval)
-    highest = min(highest, interval.highest_rate())
+// An interval with the average m, and the rates a and b at its ends, bends by
+// ((a - b)^2 + 3 * trust * (a + b - 2m)^2) / days. With full trust, that's the natural spline.
+fn least_bending(intervals: [Interval]) -> List<Equation> {
+  var equations = List.filled(intervals.size + 1, Equation {})
+  for at, interval in intervals {
+    (days, pull) = (F64(interval.days), 3.0 * trust(intervals, at))
+    for end in at..=at + 1 {
+      equations[end].own += (pull + 1.0) / days
+      equations[end].total += 2.0 * pull * interval.daily_use() / days
+    }
+
+    equations[at].next = (pull - 1.0) / days
+    equations[at + 1].previous = (pull - 1.0) / days
   }
 
-  (pull / weight).clamp(0.0, highest)
+  equations
 }
 
-// A plain spline's stiffness is 1 / days, which would let one odd day swing the months around it.
-// So it fades for short intervals.
-fn stiffness(interval: Interval) -> F64 {
-  days = F64(interval.days)
-  min(days / telling_days, 1.0).powi(3) / days
+// How far an interval's average should steer the curve beside it, from nearly 0 to 1. Without this,
+// one odd day between a reading and a replacement would swing the months on both sides.
+fn trust(intervals: [Interval], at: Int) -> F64 {
+  var longest = 0
+  for nearby in intervals[max(at - 1, 0)..min(at + 2, intervals.size)] {
+    longest = max(longest, nearby.days)
+  }
+
+  min(F64(intervals[at].days) / F64(min(longest, telling_days)), 1.0).powi(3)
+}
+
+// The Thomas algorithm. It needs no pivoting, as each `own` outweighs its neighbors' factors.
+fn solve(take equations: List<Equation>) -> List<F64> {
+  for at in 1..equations.size {
+    above = equations[at - 1]
+    factor = equations[at].previous / above.own
+    equations[at].own -= factor * above.next
+    equations[at].total -= factor * above.total
+  }
+
+  var rates = List.filled(equations.size, 0.0), next_rate = 0.0
+  for at, equation in reverse equations {
+    next_rate = (equation.total - equation.next * next_rate) / equation.own
+    rates[at] = next_rate
+  }
+
+  rates
 }
 
 fn pace(interval: Interval, rate: F64) -> Pace {

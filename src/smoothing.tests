@@ -24,6 +24,15 @@ test "one odd day hardly bends the months beside it" {
   expect 1000 <= found[0].1 <= 1030 and 1000 <= found[2].0 <= 1030
 }
 
+test "the curve runs on through a short interval without a cliff" {
+  (start, end) = paces([(30, 600), (1, 15), (30, 300)])[1]
+  expect 950 <= end <= start <= 1050
+}
+
+test "daily readings are all trusted" {
+  expect paces([(1, 10), (1, 20)]) == paces([(30, 300), (30, 600)])
+}
+
 test "the daily use doesn't jump at a reading" (intervals: List<Interval>) {
   segments = smooth(intervals)
   for at in 1..segments.size {
