@@ -1,4 +1,6 @@
 import ./helpers { Visit, history_of, live, readings_in }
+import ./readings { Kind, Reading }
+import ./segment { Units }
 
 fn chart_of(rows: [Str]) -> Text { draw(Report.new(history_of(rows)), "Title", "kWh") }
 
@@ -132,4 +134,24 @@ test "a replacement at the first or the last reading has its note" {
   chart = chart_of(["2026-01-01,70,replaced,0", "2026-02-01,310,replaced,0"])
   expect chart.contains("Meter replaced on 1 Jan 2026")
   expect chart.contains("Meter replaced on 1 Feb 2026")
+}
+
+// Unlike `live`, this makes huge readings, unread meters and estimates at either end.
+test "an odd history is charted or refused, and never panics" (
+  rows: List<(u8, Kind, Units, Units?)>,
+) {
+  var history = List<Reading>(), today = 0, dial: Units = 0
+  for (wait, kind, drawn, new_meter) in rows {
+    today += 1 + Int(wait)
+
+    // Few histories would get as far as the chart if their actual readings could fall.
+    value = if kind == :estimated { drawn } else { max(drawn, dial) }
+    dial = new_meter else if kind == :estimated { dial } else { value }
+    history.push(Reading { day: today, kind, value, new_meter })
+  }
+
+  report = Report.new(history) catch _ { return }
+  chart = draw(report, "Title", "kWh")
+  expect not chart.contains("NaN") and not chart.contains("height='-")
+  expect report.months.sum(month => month.billed()) == report.bills.sum(bill => bill.amount)
 }
