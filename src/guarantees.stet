@@ -45,7 +45,7 @@ pub spec fn on_one_meter(history: [Reading], first: Int, last: Int) -> Bool {
 pub proof fn estimate_is_ignored(history: [Reading], at: Int, later: Int, without: [Reading]) {
   require 0 <= at < later < history.size
   require history[at].kind == :estimated, history[at].new_meter is none
-  require history[later].kind != :estimated
+  require history[later].kind != :estimated or history[later].new_meter is not none
   require without == history[..at] + history[at + 1..]
   claim sift(history) == sift(without)
 
