@@ -4,6 +4,8 @@
 - **What happens after the last actual reading?** The spec only says that an estimate stops counting once a later actual reading exists. Until then, the curve carries on through the estimates, is marked as estimated, and leaves the measured days alone.
 - **What if a meter was taken out unread?** Nothing measured its last days, and its closing estimate mustn't bend the curve. Those days get the average daily use of the nearest measured interval on each side, and are marked as filled in.
 - **What if the file doesn't mention a replacement?** A reading that falls is refused. A new meter that starts higher than the old one can't be told from real use, so it's drawn as use.
+- **What if a replacement comes a day or two from a reading?** Both are actual, so rule 1 keeps the use between them. If that was unusual, it shows as a narrow blip, just as it would with no replacement.
+- **Is the bill after a missed visit a catch-up bill, if nothing was estimated?** Here it is, if it runs between two actual readings and is more than 1.5 times as long as the median bill.
 - **Are "billed amounts" money?** The input has no prices, so they're units.
 
 ## Rules that must always hold
@@ -14,3 +16,18 @@
 5. The months add up: no unit that I used or was billed for is lost or counted twice.
 6. Every catch-up bill is explained, with figures that add up to the bill.
 7. A bar's area is the amount used.
+
+## Other rules
+- A bill goes in the month of its last day, so one that's read on 1 March is February's. A month's bar is the sum of its bills.
+- A bill is negative if it gives back more than its own days used.
+- A month that the readings cover only in part shows just those days, and says how many. It isn't scaled up.
+- Use before the first actual reading is unknown, though bills from then are shown.
+- After the last actual reading, a lower estimate withdraws the higher ones before it, and one below that reading counts as no use.
+- A day's use is the difference of two running totals, each rounded to the nearest unit. So steady use may vary by a unit from day to day.
+- A new actual reading can move use between earlier days, but never across an actual reading.
+- An interval of under 14 days steers the curve less than the longer ones beside it.
+- A dial that rolls over is refused as falling. Write its later readings with the extra digit.
+- Two rows for one date are refused. So is an unknown column, which might be the one that marks a replacement.
+- A chart needs an actual reading and another reading after it. An unread meter also needs a measured interval to go by, and is refused if its filled-in use would pass 12 digits.
+- More than 16 months wrap into rows, all on the same scales. Labels of 10,000 or more are shortened, and tooltips have the exact figures.
+- `--out` is written whole or not at all, and never over the file named as the readings.
