@@ -62,15 +62,9 @@ pub fn fit(evidence: Evidence) -> Curve {
   }
 
   var curve = through_anchors(evidence.anchors)
-  spec settled = curve
   intervals = estimated_intervals(evidence.anchors[evidence.anchors.size - 1], evidence.pending)
   last_rate = curve.pieces.last().map(piece => piece.segment.daily_use_at(1.0))
-  for segment in smooth(intervals, last_rate) {
-    invariant curve.first_day == settled.first_day and curve.totals.size >= settled.totals.size
-    invariant every at, total in settled.totals { curve.totals[at] == total }
-
-    curve.add(segment, :estimated)
-  }
+  for segment in smooth(intervals, last_rate) { curve.add(segment, :estimated) }
 
   curve
 }

@@ -48,8 +48,6 @@ pub proof fn estimate_is_ignored(history: [Reading], at: Int, later: Int, withou
   require history[later].kind != :estimated or history[later].new_meter is not none
   require without == history[..at] + history[at + 1..]
   claim sift(history) == sift(without)
-
-  prove history == history[..at] + [history[at]] + history[at + 1..]
 }
 
 // The closing estimate of a meter that was taken out unread makes no difference either.

@@ -28,9 +28,6 @@ proof fn next_anchor(history: [Reading], at: Int) {
   } else {
     anchors_in(history[..at + 1]).size == anchors_in(history[..at]).size
   }
-
-  prove history == history[..at] + [history[at]] + history[at + 1..]
-  prove history[..at + 1] == history[..at] + [history[at]]
 }
 
 // The curve and the dial agree from `first` up to the latest anchor before `last`.

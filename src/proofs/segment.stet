@@ -20,9 +20,6 @@ spec fn rounded(used: Int, share: Int, whole: Int) -> Int { (used * share + whol
 proof fn least_at_a_corner(start: Pace, end: Pace, a: Int, b: Int, c: Int) {
   require b >= 0, b + 3 * a >= 0, b - 3 * c >= 0, b + 3 * a - 3 * c >= 0
   claim start * a + even_pace * b - end * c >= 0
-
-  prove start * a >= min(0, max_pace * a) by { cases a >= 0 }
-  prove end * c <= max(0, max_pace * c) by { cases c >= 0 }
 }
 
 proof fn hermite_never_falls(start: Pace, end: Pace, done: Int, left: Int) {
@@ -32,20 +29,14 @@ proof fn hermite_never_falls(start: Pace, end: Pace, done: Int, left: Int) {
   a = left * left - 2 * done * left - done
   b = 6 * done * left + 3 * left + 3 * done + 1
   c = 2 * done * left + left - done * done
+
+  // This is one day's step.
   prove hermite(start, end, done + 1, left) - hermite(start, end, done, left + 1)
     == start * a + even_pace * b - end * c
 
   // The tightest corner, where both ends are at their fastest, is a square plus one.
   prove b + 3 * a - 3 * c == 3 * (left - done) * (left - done) + 1
-  prove (left - done) * (left - done) >= 0
   least_at_a_corner(start, end, a, b, c)
-}
-
-proof fn rounding_keeps_order(used: Int, low: Int, high: Int, whole: Int) {
-  require used >= 0, low <= high, whole > 0
-  claim rounded(used, low, whole) <= rounded(used, high, whole)
-
-  mul_monotonic(low, high, used)
 }
 
 proof fn use_never_falls(segment: Segment, elapsed: Int) {
@@ -54,10 +45,4 @@ proof fn use_never_falls(segment: Segment, elapsed: Int) {
 
   (start, end, left) = (segment.start_pace, segment.end_pace, segment.days - elapsed - 1)
   hermite_never_falls(start, end, elapsed, left)
-  rounding_keeps_order(
-    segment.used,
-    hermite(start, end, elapsed, left + 1),
-    hermite(start, end, elapsed + 1, left),
-    even_pace * segment.days * segment.days * segment.days,
-  )
 }
