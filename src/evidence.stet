@@ -1,8 +1,9 @@
 // Decides which readings the curve may see, and how much was used between them.
 import time { DayNumber }
 import ./readings { BadReadings, Reading, date_of }
-import ./segment { Days, Units }
+import ./segment { Units }
 import ./smoothing { Interval }
+import ./unread
 
 // A day on which someone really read a dial. `closing` ends the interval before it, and is none if
 // that meter was taken out unread. `opening` starts the next interval, perhaps on a new meter.
@@ -44,21 +45,27 @@ pub fn intervals_between(anchors: [Anchor]) -> List<Interval> {
       and every at, interval in result { joins(interval, anchors[at], anchors[at + 1]) }
   }
 
-  var intervals = List<Interval>(), before: Interval? = none, after: Interval? = none
+  measured = measure_all(anchors)
+  var intervals = List<Interval>(), passed = 0
   for at in 1..anchors.size {
-    (from, to) = (anchors[at - 1], anchors[at])
-    if measure(from, to) is some(measured) {
-      intervals.push(measured)
-      before = measured
-      continue
+    if anchors[at].closing is none {
+      intervals.push(fill(anchors[at - 1], anchors[at], measured[..passed], measured[passed..]))
+    } else {
+      intervals.push(measured[passed])
+      passed += 1
     }
-
-    // A run of unread meters shares its neighbors, so only its first looks ahead.
-    if at == 1 or from.closing is not none { after = first_measured(anchors[at..]) }
-    intervals.push(fill(from, to, before, after))
   }
 
   intervals
+}
+
+fn measure_all(anchors: [Anchor]) -> List<Interval> {
+  var measured = List<Interval>()
+  for at in 1..anchors.size {
+    if measure(anchors[at - 1], anchors[at]) is some(interval) { measured.push(interval) }
+  }
+
+  measured
 }
 
 fn measure(from: Anchor, to: Anchor) -> Interval? {
@@ -71,34 +78,14 @@ fn measure(from: Anchor, to: Anchor) -> Interval? {
   Interval { days: to.day - from.day, used }
 }
 
-fn first_measured(anchors: [Anchor]) -> Interval? {
-  for at in 1..anchors.size {
-    if measure(anchors[at - 1], anchors[at]) is some(measured) { return measured }
+fn fill(from: Anchor, to: Anchor, before: [Interval], after: [Interval]) -> Interval {
+  problem = "the meter that was taken out on {date_of(to.day)} wasn't read"
+  if before.is_empty() and after.is_empty() {
+    fail BadReadings { message: "{problem}, and no meter has two actual readings to go by" }
   }
 
-  none
-}
-
-// Gives an unread meter's last days the average daily use of the measured intervals around them.
-fn fill(from: Anchor, to: Anchor, before: Interval?, after: Interval?) -> Interval {
-  unread = "the meter that was taken out on {date_of(to.day)} wasn't read"
-  one = before
-    else after
-    else fail BadReadings { message: "{unread}, and no meter has two actual readings to go by" }
-  days: Days = to.day - from.day
-  used = Units.of(average_use(days, one, after else one))
-    else fail BadReadings { message: "{unread}, and its likely use is more than a meter can show" }
-  Interval { days, used, source: :filled }
-}
-
-fn average_use(days: Days, one: Interval, other: Interval) -> Int {
-  // The filled days are no busier than the busier neighbor, so they can't be a spike.
-  claim result * one.days <= one.used * days or result * other.days <= other.used * days
-
-  // Nor are they a dip, apart from the fraction of a unit that's rounded off.
-  claim (result + 1) * one.days > one.used * days or (result + 1) * other.days > other.used * days
-
-  (one.used + other.used) * days / (one.days + other.days)
+  unread.fill(to.day - from.day, before, after)
+    else fail BadReadings { message: "{problem}, and its likely use is more than a meter can show" }
 }
 
 // Returns the intervals that carry on from the last anchor through the pending estimates.

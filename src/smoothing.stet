@@ -16,7 +16,7 @@ fn Interval.highest_rate(self) -> F64 { @daily_use() * F64(max_pace / even_pace)
 
 // An interval shorter than this says little about longer ones beside it, as it depends on a few
 // days' weather and on the hour of the visit.
-const telling_days = 14
+pub const telling_days = 14
 
 // Returns a segment for each interval, such that the daily use doesn't jump from one to the next.
 // To carry on from an earlier curve, pass the daily use that it ended with.
