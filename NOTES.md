@@ -27,6 +27,7 @@
 - A new actual reading can move use between earlier days, but never across an actual reading.
 - An interval of under 14 days steers the curve less than the longer ones beside it.
 - To fill in an unread meter, each side needs 14 measured days, or half as many as are filled in if that's fewer. The nearest intervals are added up until there are enough, but if that reaches one that's long enough by itself, only that one counts. A side with too few days is left out, unless both have too few.
+- No filled day is busier than the busier side's average day, rounded up. That comes before smoothness, so the daily use may step where filled days meet an interval with under a third of their use, or other filled days.
 - A dial that rolls over is refused as falling. Write its later readings with the extra digit.
 - Two rows for one date are refused. So is an unknown column, which might be the one that marks a replacement.
 - A chart needs an actual reading and another reading after it. An unread meter also needs a measured interval to go by, and is refused if its filled-in use would pass 12 digits.

@@ -17,6 +17,13 @@ pub const even_pace = 1000
 pub const max_pace = 3 * even_pace
 pub type Pace = Int where 0 <= it <= max_pace
 
+// A pace that a whole segment is to stay under.
+pub type PeakPace = Int where even_pace <= it <= max_pace
+
+// Returns the slowest that a segment's ends can be, as slower ones would make it bulge past `peak`.
+// The gap below the peak is a cubic too, so it can be three times its average at each end.
+pub fn slowest_end(peak: PeakPace) -> Pace { max(peak - 3 * (peak - even_pace), 0) }
+
 pub data Segment { days: Days, used: Units, start_pace: Pace, end_pace: Pace }
 
 // Returns the use so far at the end of each day, to the nearest unit.

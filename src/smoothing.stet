@@ -2,24 +2,31 @@
 //
 // Any paces keep the totals and never make a day negative, so this only decides how fair and how
 // smooth the curve is. It finds the cubic spline that bends least, and then limits each slope so
-// that the curve can't fall (Hyman's filter).
-import ./segment { Days, Pace, Segment, Units, even_pace, max_pace }
+// that the curve can't fall (Hyman's filter), or go faster than an interval's peak.
+import ./segment { Days, Pace, PeakPace, Segment, Units, even_pace, max_pace, slowest_end }
 
 // Where an interval's use comes from. It's `filled` in if its meter was taken out unread.
 pub type Source = measured | filled | estimated
 
-pub data Interval { days: Days, used: Units, source: Source = :measured }
+// The curve never goes faster than `peak` within the interval.
+pub data Interval { days: Days, used: Units, source: Source = :measured, peak: PeakPace = max_pace }
 
 pub fn Interval.daily_use(self) -> F64 { F64(@used) / F64(@days) }
 
-fn Interval.highest_rate(self) -> F64 { @daily_use() * F64(max_pace / even_pace) }
+fn Interval.rate_at(self, pace: Pace) -> F64 { @daily_use() * (F64(pace) / F64(even_pace)) }
+
+// The limits on the daily use at each end of the interval.
+fn Interval.lowest_rate(self) -> F64 { @rate_at(slowest_end(@peak)) }
+
+fn Interval.highest_rate(self) -> F64 { @rate_at(@peak) }
 
 // An interval shorter than this says little about longer ones beside it, as it depends on a few
 // days' weather and on the hour of the visit.
 pub const telling_days = 14
 
-// Returns a segment for each interval, such that the daily use doesn't jump from one to the next.
-// To carry on from an earlier curve, pass the daily use that it ended with.
+// Returns a segment for each interval, such that the daily use doesn't jump from one to the next,
+// unless no rate there suits both. To carry on from an earlier curve, pass the daily use that it
+// ended with.
 pub fn smooth(intervals: [Interval], start_rate: F64? = none) -> List<Segment> {
   claim result.size == intervals.size
   claim every at, interval in intervals {
@@ -45,7 +52,11 @@ fn rates_at_ends(intervals: [Interval], start_rate: F64?) -> List<F64> {
 
   var rates = solve(equations)
   for at, interval in intervals {
-    for end in at..=at + 1 { rates[end] = rates[end].clamp(0.0, interval.highest_rate()) }
+    for end in at..=at + 1 { rates[end] = max(rates[end], interval.lowest_rate()) }
+  }
+
+  for at, interval in intervals {
+    for end in at..=at + 1 { rates[end] = min(rates[end], interval.highest_rate()) }
   }
 
   rates
@@ -103,6 +114,9 @@ fn solve(take equations: List<Equation>) -> List<F64> {
 
 fn pace(interval: Interval, rate: F64) -> Pace {
   if interval.used == 0 { return even_pace }
-  (rate / interval.daily_use() * F64(even_pace)).round().to_int(0, max_pace)
+  wanted = (rate / interval.daily_use() * F64(even_pace)).round().to_int(0, max_pace)
     else panic("a rate is at most three times its interval's average")
+
+  // Beside a far quieter interval the rate may be too low, and then a step is better than a bulge.
+  wanted.clamp(slowest_end(interval.peak), interval.peak)
 }

@@ -33,13 +33,37 @@ test "daily readings are all trusted" {
   expect paces([(1, 10), (1, 20)]) == paces([(30, 300), (30, 600)])
 }
 
-test "the daily use doesn't jump at a reading" (intervals: List<Interval>) {
-  segments = smooth(intervals)
-  for at in 1..segments.size {
-    (before, after) = (intervals[at - 1].daily_use(), intervals[at].daily_use())
-    jump = before * F64(segments[at - 1].end_pace) - after * F64(segments[at].start_pace)
+fn is_joined(before: Segment, after: Segment) -> Bool {
+  (one, other) = (F64(before.used) / F64(before.days), F64(after.used) / F64(after.days))
+  jump = one * F64(before.end_pace) - other * F64(after.start_pace)
 
-    // Each pace is rounded to the nearest thousandth.
-    expect jump.abs() <= 0.5001 * (before + after)
+  // Each pace is rounded to the nearest thousandth.
+  jump.abs() <= 0.5001 * (one + other)
+}
+
+test "the daily use doesn't jump at a reading" (drawn: List<(Days, Units, Source)>) {
+  segments = smooth(drawn.map(((days, used, source)) => Interval { days, used, source }))
+  for at in 1..segments.size { expect is_joined(segments[at - 1], segments[at]) }
+}
+
+test "the curve stays under each peak, and only jumps where it has to" (intervals: List<Interval>) {
+  segments = smooth(intervals)
+  for at, interval in intervals {
+    expect segments[at].peak_daily_use() <= interval.highest_rate() * (1.0 + 1e-12)
   }
+
+  for at in 1..segments.size {
+    (before, after) = (intervals[at - 1], intervals[at])
+    if before.lowest_rate() <= after.highest_rate()
+        and after.lowest_rate() <= before.highest_rate() {
+      expect is_joined(segments[at - 1], segments[at])
+    }
+  }
+}
+
+test "a level interval draws its neighbors to it, or steps down to one that can't get there" {
+  level = Interval { days: 30, used: 300, peak: even_pace }
+  segments = smooth([Interval { days: 30, used: 150 }, level, Interval { days: 30, used: 30 }])
+  expect segments[0].end_pace == 2000 and segments[2].start_pace == max_pace
+  expect segments[1].start_pace == even_pace and segments[1].end_pace == even_pace
 }

@@ -1,5 +1,5 @@
 // Fills in the last days of a meter that was taken out unread, from the measured use around them.
-import ./segment { Days, Units }
+import ./segment { Days, PeakPace, Units, even_pace, max_pace }
 import ./smoothing { Interval, telling_days }
 
 // Some measured intervals, added up.
@@ -25,7 +25,9 @@ pub fn fill(days: Days, before: [Interval], after: [Interval]) -> Interval? {
     (false, false) => (earlier.plus(later), earlier.plus(later))
   }
 
-  Interval { days, used: try Units.of(average_use(days, one, other)), source: :filled }
+  used = try Units.of(average_use(days, one, other))
+  busier = if one.used * other.days >= other.used * one.days { one } else { other }
+  Interval { days, used, source: :filled, peak: pace_of(busier, days, used) }
 }
 
 // Adds up intervals until they cover `wanted` days or run out. If it comes to one that's long
@@ -52,4 +54,10 @@ fn average_use(days: Days, one: Stretch, other: Stretch) -> Int {
   claim (result + 1) * one.days > one.used * days or (result + 1) * other.days > other.used * days
 
   Int((one.used + other.used) * days / (one.days + other.days))
+}
+
+// Returns the busier side's daily use, as a pace of the filled days.
+fn pace_of(busier: Stretch, days: Days, used: Units) -> PeakPace {
+  if used == 0 { return even_pace }
+  Int(min(busier.used * days * even_pace / (i128(used) * busier.days), max_pace))
 }

@@ -47,3 +47,33 @@ test "the largest use over the longest gap doesn't overflow" {
   expect fill(3_652_000, busiest, busiest) is none
   expect fill(1, busiest, busiest)?.used == max_units
 }
+
+fn busiest_filled_day(rows: [Str]) -> Int? {
+  curve = curve_of(rows)
+  piece = try curve.pieces.first_where(found => found.source == :filled)
+  List
+    .filled_by(piece.segment.days, at => curve.use_between(piece.from + at, piece.from + at + 1))
+    .max()
+}
+
+test "the filled days don't bulge between quiet days, or flare up beside busy ones" {
+  odd = each(0, 90, 9000)
+  expect busiest_filled_day([
+    "2025-01-01,0,actual",
+    "2025-01-02,{odd},actual",
+    "2025-06-01,1500,estimated,0",
+    "2025-06-02,{odd},actual",
+    "2025-08-01,{odd + 600},actual",
+  ]) == 10
+}
+
+test "the filled days don't bulge where the curve comes down steeply on both sides" {
+  expect busiest_filled_day([
+    "2025-01-01,0,actual",
+    "2025-01-31,30000,actual",
+    "2025-03-02,33000,actual",
+    "2025-06-01,0,estimated,0",
+    "2025-07-01,3000,actual",
+    "2025-07-31,33000,actual",
+  ]) == 100
+}
