@@ -1,9 +1,10 @@
 // The never-falling curve of cumulative use.
 import time { DayNumber }
-import ./evidence { Anchor, Evidence, estimated_intervals, intervals_between }
+import ./evidence { Anchor, Evidence, estimated_intervals, intervals_between, measured_in }
 import ./readings { BadReadings }
-import ./segment { Segment }
+import ./segment { Segment, is_under }
 import ./smoothing { Source, smooth }
+import ./unread { is_spike_above }
 
 pub data Piece { from: DayNumber, segment: Segment, source: Source }
 
@@ -49,8 +50,30 @@ pub spec fn keeps_totals(curve: Curve, anchors: [Anchor]) -> Bool {
   }
 }
 
+pub spec fn Curve.stays_under(self, from: Int, to: Int, limit: Int) -> Bool {
+  every day in from..to {
+    @first_day <= day < @end_day()
+      and @totals[day - @first_day + 1] - @totals[day - @first_day] <= limit
+  }
+}
+
+// Says that no day before `anchors[at]` is a spike, if its meter was taken out unread there.
+pub spec fn has_no_spike_at(curve: Curve, anchors: [Anchor], at: Int) -> Bool {
+  if not 1 <= at < anchors.size or anchors[at].closing is not none { return true }
+  (from, to) = (anchors[at - 1].day, anchors[at].day)
+  (before, after) = (measured_in(anchors[..at]), measured_in(anchors[at..]))
+  every limit: Int {
+    if is_spike_above(limit, to - from, before, after) { curve.stays_under(from, to, limit) }
+  }
+}
+
+pub spec fn has_no_spike(curve: Curve, anchors: [Anchor]) -> Bool {
+  every at in 1..anchors.size { has_no_spike_at(curve, anchors, at) }
+}
+
 pub fn fit(evidence: Evidence) -> Curve {
   claim if succeeds { keeps_totals(result, evidence.anchors) }
+  claim if succeeds { has_no_spike(result, evidence.anchors) }
 
   // Even an estimate with no actual reading after it leaves the earlier days alone.
   claim if succeeds {
@@ -71,7 +94,10 @@ pub fn fit(evidence: Evidence) -> Curve {
 
 fn through_anchors(anchors: [Anchor]) -> Curve {
   require not anchors.is_empty()
-  claim if succeeds { keeps_totals(result, anchors) }
+  claim if succeeds {
+    keeps_totals(result, anchors) and has_no_spike(result, anchors)
+  }
+
   claim if succeeds {
     every anchor in anchors { result.first_day <= anchor.day <= result.end_day() }
   }
@@ -82,6 +108,13 @@ fn through_anchors(anchors: [Anchor]) -> Curve {
     invariant curve.first_day == anchors[0].day and curve.end_day() == anchors[at].day
     invariant every done in 0..=at { curve.first_day <= anchors[done].day <= curve.end_day() }
     invariant keeps_totals(curve, anchors[..at + 1])
+    invariant every done in 1..=at { has_no_spike_at(curve, anchors, done) }
+
+    prove every limit: Int {
+      if is_under(segment.used, segment.days, intervals[at].peak, limit) {
+        segment.stays_under(limit)
+      }
+    }
 
     curve.add(segment, intervals[at].source)
   }
@@ -93,6 +126,9 @@ fn Curve.add(edit self, segment: Segment, source: Source) {
   claim @first_day == old @first_day and @totals.size == old @totals.size + segment.days
   claim every at, total in old @totals { @totals[at] == total }
   claim @totals[@totals.size - 1] == @totals[old @totals.size - 1] + segment.used
+  claim every limit: Int {
+    if segment.stays_under(limit) { @stays_under((old self).end_day(), @end_day(), limit) }
+  }
 
   so_far = @totals[@totals.size - 1]
   @pieces.push(Piece { from: @end_day(), segment, source })

@@ -1,9 +1,11 @@
 // Decides which readings the curve may see, and how much was used between them.
+part proofs/evidence
+
 import time { DayNumber }
 import ./readings { BadReadings, Reading, date_of }
-import ./segment { Units }
+import ./segment { Days, Units }
 import ./smoothing { Interval }
-import ./unread
+import ./unread { is_no_spike }
 
 // A day on which someone really read a dial. `closing` ends the interval before it, and is none if
 // that meter was taken out unread. `opening` starts the next interval, perhaps on a new meter.
@@ -37,6 +39,25 @@ pub spec fn joins(interval: Interval, from: Anchor, to: Anchor) -> Bool {
     and if to.closing is some(closing) { interval.used == closing - from.opening }
 }
 
+// Returns each interval that has an actual reading of one meter at both ends.
+pub spec fn measured_in(anchors: [Anchor]) -> [Interval] {
+  if anchors.size < 2 { return [] }
+  (from, to) = (anchors[anchors.size - 2], anchors[anchors.size - 1])
+  earlier = measured_in(anchors[..anchors.size - 1])
+  closing = to.closing else return earlier
+  days = Days.of(to.day - from.day) else return earlier
+  used = Units.of(closing - from.opening) else return earlier
+  earlier + [Interval { days, used }]
+}
+
+pub spec fn are_no_spikes(intervals: [Interval], anchors: [Anchor]) -> Bool {
+  intervals.size < anchors.size and every at, interval in intervals {
+    if anchors[at + 1].closing is none {
+      is_no_spike(interval, measured_in(anchors[..at + 1]), measured_in(anchors[at + 1..]))
+    }
+  }
+}
+
 // Returns the interval from each anchor to the next.
 pub fn intervals_between(anchors: [Anchor]) -> List<Interval> {
   require not anchors.is_empty()
@@ -45,9 +66,20 @@ pub fn intervals_between(anchors: [Anchor]) -> List<Interval> {
       and every at, interval in result { joins(interval, anchors[at], anchors[at + 1]) }
   }
 
+  claim if succeeds { are_no_spikes(result, anchors) }
+
   measured = measure_all(anchors)
   var intervals = List<Interval>(), passed = 0
   for at in 1..anchors.size {
+    invariant intervals.size == at - 1 and passed == measured_in(anchors[..at]).size
+    invariant every done, interval in intervals {
+      joins(interval, anchors[done], anchors[done + 1])
+    }
+
+    invariant are_no_spikes(intervals, anchors)
+
+    proof measured_splits(anchors, at)
+    prove measured_in(anchors[..at + 1]) == measured[..measured_in(anchors[..at + 1]).size]
     if anchors[at].closing is none {
       intervals.push(fill(anchors[at - 1], anchors[at], measured[..passed], measured[passed..]))
     } else {
@@ -60,8 +92,20 @@ pub fn intervals_between(anchors: [Anchor]) -> List<Interval> {
 }
 
 fn measure_all(anchors: [Anchor]) -> List<Interval> {
+  require not anchors.is_empty()
+  claim if succeeds { result == measured_in(anchors) }
+  claim if succeeds {
+    every at in 1..anchors.size {
+      if anchors[at].closing is some(closing) {
+        anchors[at - 1].day < anchors[at].day and anchors[at - 1].opening <= closing
+      }
+    }
+  }
+
   var measured = List<Interval>()
   for at in 1..anchors.size {
+    invariant measured == measured_in(anchors[..at])
+
     if measure(anchors[at - 1], anchors[at]) is some(interval) { measured.push(interval) }
   }
 
@@ -79,6 +123,10 @@ fn measure(from: Anchor, to: Anchor) -> Interval? {
 }
 
 fn fill(from: Anchor, to: Anchor, before: [Interval], after: [Interval]) -> Interval {
+  claim if succeeds {
+    result.days == to.day - from.day and is_no_spike(result, before, after)
+  }
+
   problem = "the meter that was taken out on {date_of(to.day)} wasn't read"
   if before.is_empty() and after.is_empty() {
     fail BadReadings { message: "{problem}, and no meter has two actual readings to go by" }

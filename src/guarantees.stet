@@ -1,37 +1,71 @@
 // The rules about the curve, stated in terms of the user's own readings.
 part proofs/guarantees
 
-import ./curve { Curve, fit, keeps_totals }
-import ./evidence { Anchor, anchor_of, sift }
+import ./curve { Curve, fit, has_no_spike, has_no_spike_at, keeps_totals }
+import ./evidence { Anchor, anchor_of, measured_in, measured_splits, sift }
 import ./readings { Reading }
+import ./unread { all_are_within, is_spike_above }
 
 pub fn curve_through(history: [Reading]) -> Curve {
-  // The use between any two actual readings of a meter is just what its dial moved. That includes
-  // an old meter's last reading and a new one's first, so a replacement adds nothing.
-  claim if succeeds {
-    every first in 0..history.size {
-      every last in first + 1..history.size {
-        if on_one_meter(history, first, last) and history[last].kind != :estimated {
-          result.use_between(history[first].day, history[last].day)
-            == history[last].value - (history[first].new_meter else history[first].value)
-        }
-      }
-    }
-  }
+  claim if succeeds { keeps_actual_use(result, history) }
+  claim if succeeds { has_no_spike(result, anchors_in(history)) }
+  claim if succeeds { invents_no_peak(result, history) }
 
   curve = fit(sift(history))
-  prove every first in 0..history.size {
+  proof actual_use_is_kept(curve, history)
+  proof no_peak_is_invented(curve, history)
+
+  curve
+}
+
+// Says that the use between any two actual readings of a meter is just what its dial moved. That
+// includes an old meter's last reading and a new one's first, so a replacement adds nothing.
+pub spec fn keeps_actual_use(curve: Curve, history: [Reading]) -> Bool {
+  every first in 0..history.size {
     every last in first + 1..history.size {
       if on_one_meter(history, first, last) and history[last].kind != :estimated {
         curve.use_between(history[first].day, history[last].day)
           == history[last].value - (history[first].new_meter else history[first].value)
       }
     }
-  } by {
-    use_is_kept(curve, history, first, last)
   }
+}
 
-  curve
+// Says that however an unread meter's last days are filled in, none of them is busier than the
+// household was ever measured to be.
+pub spec fn invents_no_peak(curve: Curve, history: [Reading]) -> Bool {
+  every first in 0..history.size {
+    every last in first + 1..history.size {
+      every limit: Int {
+        if went_unread(history, first, last) and dials_are_within(history, limit) {
+          curve.stays_under(history[first].day, history[last].day, limit)
+        }
+      }
+    }
+  }
+}
+
+// Says that a meter was taken out at `last`, and that nobody had read it since `first`.
+pub spec fn went_unread(history: [Reading], first: Int, last: Int) -> Bool {
+  on_one_meter(history, first, last)
+    and history[last].new_meter is not none
+    and every at in first + 1..=last { history[at].kind == :estimated }
+}
+
+// Says that no dial averaged more than `limit` a day between two actual readings.
+pub spec fn dials_are_within(history: [Reading], limit: Int) -> Bool {
+  every first in 0..history.size {
+    every last in first + 1..history.size {
+      if on_one_meter(history, first, last) and history[last].kind != :estimated {
+        history[last].value - (history[first].new_meter else history[first].value)
+          <= limit * (history[last].day - history[first].day)
+      }
+    }
+  }
+}
+
+pub spec fn anchors_in(history: [Reading]) -> [Anchor] {
+  history.filter_map(reading => anchor_of(reading))
 }
 
 // Says that a dial was really read at `first`, and that its meter was still there at `last`.

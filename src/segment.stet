@@ -26,11 +26,49 @@ pub fn slowest_end(peak: PeakPace) -> Pace { max(peak - 3 * (peak - even_pace), 
 
 pub data Segment { days: Days, used: Units, start_pace: Pace, end_pace: Pace }
 
+// Says that `used` units in `days` days come to at most `limit` a day, even at the pace `peak`.
+pub spec fn is_under(used: Int, days: Int, peak: Int, limit: Int) -> Bool {
+  used * peak <= limit * even_pace * days
+}
+
+// Says that the segment's ends keep all of it under the pace `peak`.
+pub spec fn Segment.peaks_at(self, peak: PeakPace) -> Bool {
+  slowest_end(peak) <= @start_pace <= peak and slowest_end(peak) <= @end_pace <= peak
+}
+
+pub spec fn Segment.stays_under(self, limit: Int) -> Bool {
+  any peak: PeakPace { @peaks_at(peak) and is_under(@used, @days, peak, limit) }
+}
+
 // Returns the use so far at the end of each day, to the nearest unit.
 pub fn Segment.running_totals(self) -> List<Units> {
   claim result.size == @days
   claim result[@days - 1] == @used
   claim every day in 1..result.size { result[day - 1] <= result[day] }
+  claim every limit: Int {
+    if @stays_under(limit) {
+      result[0] <= limit and every day in 1..result.size { result[day] - result[day - 1] <= limit }
+    }
+  }
+
+  prove exact_used_after(self, 0) == 0
+  prove every limit: Int {
+    if @stays_under(limit) {
+      every day in 0..Int(@days) {
+        exact_used_after(self, day + 1) - exact_used_after(self, day) <= limit
+      }
+    }
+  } by {
+    prove every day in 0..Int(@days) {
+      every peak: PeakPace {
+        if @peaks_at(peak) and is_under(@used, @days, peak, limit) {
+          exact_used_after(self, day + 1) - exact_used_after(self, day) <= limit
+        }
+      }
+    } by {
+      use_stays_under(self, day, peak, limit)
+    }
+  }
 
   prove every day in 1..Int(@days) {
     exact_used_after(self, day) <= exact_used_after(self, day + 1)

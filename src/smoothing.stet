@@ -33,6 +33,8 @@ pub fn smooth(intervals: [Interval], start_rate: F64? = none) -> List<Segment> {
     result[at].days == interval.days and result[at].used == interval.used
   }
 
+  claim every at, interval in intervals { result[at].peaks_at(interval.peak) }
+
   rates = rates_at_ends(intervals, start_rate)
   List.filled_by(intervals.size, at => Segment {
     days: intervals[at].days,

@@ -1,8 +1,20 @@
 // From neighboring anchors to any two actual readings.
 part of guarantees
 
-spec fn anchors_in(history: [Reading]) -> [Anchor] {
-  history.filter_map(reading => anchor_of(reading))
+proof fn actual_use_is_kept(curve: Curve, history: [Reading]) {
+  require keeps_totals(curve, anchors_in(history))
+  claim keeps_actual_use(curve, history)
+
+  prove every first in 0..history.size {
+    every last in first + 1..history.size {
+      if on_one_meter(history, first, last) and history[last].kind != :estimated {
+        curve.use_between(history[first].day, history[last].day)
+          == history[last].value - (history[first].new_meter else history[first].value)
+      }
+    }
+  } by {
+    use_is_kept(curve, history, first, last)
+  }
 }
 
 proof fn use_is_kept(curve: Curve, history: [Reading], first: Int, last: Int) {
@@ -43,4 +55,99 @@ proof fn latest_anchor_agrees(curve: Curve, history: [Reading], first: Int, last
 
   next_anchor(history, last - 1)
   if last > first + 1 { latest_anchor_agrees(curve, history, first, last - 1) }
+}
+
+proof fn no_peak_is_invented(curve: Curve, history: [Reading]) {
+  require has_no_spike(curve, anchors_in(history))
+  claim invents_no_peak(curve, history)
+
+  prove every first in 0..history.size {
+    every last in first + 1..history.size {
+      every limit: Int {
+        if went_unread(history, first, last) and dials_are_within(history, limit) {
+          curve.stays_under(history[first].day, history[last].day, limit)
+        }
+      }
+    }
+  } by {
+    unread_days_stay_under(curve, history, first, last, limit)
+  }
+}
+
+proof fn unread_days_stay_under(
+  curve: Curve,
+  history: [Reading],
+  first: Int,
+  last: Int,
+  limit: Int,
+) {
+  require has_no_spike(curve, anchors_in(history))
+  require went_unread(history, first, last), dials_are_within(history, limit)
+  claim curve.stays_under(history[first].day, history[last].day, limit)
+
+  (anchors, at) = (anchors_in(history), anchors_in(history[..last]).size)
+  prove latest_read(history, last) == first
+  latest_read_is_last_anchor(history, last)
+  next_anchor(history, last)
+  prove anchors[at - 1].day == history[first].day and anchors[at].day == history[last].day
+  measured_are_within(history, history.size, limit)
+  prove history[..history.size] == history
+  measured_splits(anchors, at)
+  measured_splits(anchors, at - 1)
+  prove all_are_within(measured_in(anchors[..at]), limit)
+  prove all_are_within(measured_in(anchors[at..]), limit)
+  prove is_spike_above(
+    limit,
+    anchors[at].day - anchors[at - 1].day,
+    measured_in(anchors[..at]),
+    measured_in(anchors[at..]),
+  )
+  prove has_no_spike_at(curve, anchors, at)
+}
+
+// Returns the last row before `end` at which a dial was really read, or -1 if there's none.
+spec fn latest_read(history: [Reading], end: Int) -> Int {
+  claim if 0 <= end <= history.size {
+    -1 <= result < end
+      and (result < 0
+        or history[result].kind != :estimated
+        or history[result].new_meter is not none)
+      and every at in result + 1..end {
+        history[at].kind == :estimated and history[at].new_meter is none
+      }
+  }
+
+  if not 0 < end <= history.size { return -1 }
+  if anchor_of(history[end - 1]) is none { latest_read(history, end - 1) } else { end - 1 }
+}
+
+proof fn latest_read_is_last_anchor(history: [Reading], end: Int) {
+  require 0 <= end <= history.size
+  claim anchors_in(history[..end]).size <= anchors_in(history).size
+  claim if latest_read(history, end) < 0 {
+    anchors_in(history[..end]).size == 0
+  } else {
+    anchors_in(history[..end]).size > 0
+      and anchor_of(history[latest_read(history, end)])
+        == anchors_in(history)[anchors_in(history[..end]).size - 1]
+  }
+
+  if end > 0 {
+    next_anchor(history, end - 1)
+    latest_read_is_last_anchor(history, end - 1)
+  }
+}
+
+proof fn measured_are_within(history: [Reading], end: Int, limit: Int) {
+  require 0 <= end <= history.size, dials_are_within(history, limit)
+  claim anchors_in(history[..end]).size <= anchors_in(history).size
+  claim all_are_within(measured_in(anchors_in(history)[..anchors_in(history[..end]).size]), limit)
+
+  if end > 0 {
+    next_anchor(history, end - 1)
+    latest_read_is_last_anchor(history, end - 1)
+    measured_are_within(history, end - 1, limit)
+    first = latest_read(history, end - 1)
+    prove if first >= 0 { on_one_meter(history, first, end - 1) }
+  }
 }
