@@ -75,22 +75,46 @@ pub spec fn on_one_meter(history: [Reading], first: Int, last: Int) -> Bool {
     and every at in first + 1..last { history[at].new_meter is none }
 }
 
-// Taking an estimate out leaves the evidence as it was, and `fit` sees nothing else.
-pub proof fn estimate_is_ignored(history: [Reading], at: Int, later: Int, without: [Reading]) {
-  require 0 <= at < later < history.size
-  require history[at].kind == :estimated, history[at].new_meter is none
-  require history[later].kind != :estimated or history[later].new_meter is not none
-  require without == history[..at] + history[at + 1..]
-  claim sift(history) == sift(without)
+// Says that `other` is `history` without one estimate, which has a later actual reading.
+pub spec fn drops_settled_estimate(history: [Reading], other: [Reading], at: Int) -> Bool {
+  0 <= at < history.size
+    and history[at].kind == :estimated
+    and history[at].new_meter is none
+    and (any later in history[at + 1..] { later.kind != :estimated or later.new_meter is not none })
+    and other == history[..at] + history[at + 1..]
 }
 
-// The closing estimate of a meter that was taken out unread makes no difference either.
-pub proof fn closing_estimate_is_ignored(history: [Reading], at: Int, changed: [Reading]) {
-  require 0 <= at < history.size, changed.size == history.size
-  require history[at].kind == :estimated, history[at].new_meter is not none
-  require changed
-    == history[..at] + [Reading { ..history[at], value: changed[at].value }] + history[at + 1..]
-  claim sift(history) == sift(changed)
+// Says that `other` is `history` with another closing estimate for one meter that went unread.
+pub spec fn changes_closing_estimate(history: [Reading], other: [Reading], at: Int) -> Bool {
+  0 <= at < history.size
+    and other.size == history.size
+    and history[at].kind == :estimated
+    and history[at].new_meter is not none
+    and other
+      == history[..at] + [Reading { ..history[at], value: other[at].value }] + history[at + 1..]
+}
+
+pub spec fn differs_by_estimate(history: [Reading], other: [Reading], at: Int) -> Bool {
+  drops_settled_estimate(history, other, at) or changes_closing_estimate(history, other, at)
+}
+
+// Such an estimate changes nothing in the curve, and can't get the readings refused.
+pub proof fn estimate_is_ignored(history: [Reading], other: [Reading], at: Int) {
+  require differs_by_estimate(history, other, at)
+  claim if curve_through(history) returns curve { curve_through(other) == curve }
+  claim if curve_through(other) returns curve { curve_through(history) == curve }
 
   prove history == history[..at] + [history[at]] + history[at + 1..]
+
+  if drops_settled_estimate(history, other, at) {
+    prove every later in at + 1..history.size {
+      if anchor_of(history[later]) is not none { sift(history) == sift(other) }
+    } by {
+      dropped_estimate_is_sifted_out(history, at, later, other)
+    }
+  } else {
+    closing_estimate_is_sifted_out(history, at, other)
+  }
+
+  prove sift(history) == sift(other)
 }

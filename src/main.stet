@@ -23,8 +23,16 @@ Options is cli.Cli {
 }
 
 fn render(input: [u8], options: Options) -> Text {
+  // The output comes from a Report, with all its claims, of just the readings that were given.
+  claim if succeeds {
+    input.utf8() is some(text) and result == present(Report.new(readings.parse(text)), options)
+  }
+
   text = input.utf8() else fail BadReadings { message: "the readings aren't UTF-8 text" }
-  report = Report.new(readings.parse(text))
+  present(Report.new(readings.parse(text)), options)
+}
+
+fn present(report: Report, options: Options) -> Text {
   match options.format {
     :svg => chart.draw(report, options.title, options.unit)
     :months => tables.months_csv(report.months)
@@ -42,6 +50,18 @@ fn complain(exit_code: u8, message: Str) -> u8 {
 }
 
 fn main() -> u8 {
+  // It renders what it read, once, and without --out it prints just that.
+  claim before render(given, _) {
+    any io.Reader.read_all returned input { given == input }
+  }
+
+  claim render.calls.size <= 1
+  claim before io.save_or_print(_, _) { render returned _ }
+  claim if result == 0 {
+    any cli.read<Options>(_, _, _, _, _) returned chosen { chosen.out is not none }
+      or any render returned text { io.printed() == text.bytes }
+  }
+
   options = cli.read<Options>("monthly-use") catch e { return cli.report(e) }
   is_clash = would_overwrite_input(options) catch e { return complain(2, "{e}") }
   if is_clash { return complain(2, "--out would overwrite the readings") }

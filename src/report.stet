@@ -1,21 +1,31 @@
 // Everything that's worked out from the readings.
 import ./bills { Bill, bills_for }
 import ./catch_ups { CatchUp, find_catch_ups }
-import ./curve { Curve }
-import ./guarantees { curve_through }
+import ./curve { Curve, has_no_spike }
+import ./guarantees {
+  anchors_in, curve_through, differs_by_estimate, estimate_is_ignored, invents_no_peak,
+  keeps_actual_use,
+}
 import ./months { Month, months_of }
 import ./readings { History }
 
 // Each list is in date order.
-pub data Report {
-  history: History,
-  curve: Curve,
-  bills: List<Bill>,
-  months: List<Month>,
-  catch_ups: List<CatchUp>,
+pub type Report {
+  pub readonly history: History,
+  pub readonly curve: Curve,
+  pub readonly bills: List<Bill>,
+  pub readonly months: List<Month>,
+  pub readonly catch_ups: List<CatchUp>,
 }
+  claim keeps_actual_use(@curve, @history)
+  claim has_no_spike(@curve, anchors_in(@history)) and invents_no_peak(@curve, @history)
+  claim every month in @months { month.used == @curve.use_between(month.from, month.to) }
 
 pub fn Report.new(take history: History) -> Report {
+  claim if succeeds {
+    result.history == old history and result.curve == curve_through(old history)
+  }
+
   curve = curve_through(history)
   bills = bills_for(history)
   months = months_of(curve, bills, history[0].day)
@@ -26,4 +36,14 @@ pub fn Report.new(take history: History) -> Report {
 pub fn Report.is_catch_up(self, bill: Bill) -> Bool {
   at = @catch_ups.partition_point(found => found.bill.end.day < bill.end.day)
   @catch_ups.get(at) is some(found) and found.bill == bill
+}
+
+// An estimate never bends the report's curve once a later actual reading exists.
+pub proof fn estimate_bends_nothing(history: History, other: History, at: Int) {
+  require differs_by_estimate(history, other, at)
+  claim if Report.new(history) returns one and Report.new(other) returns another {
+    one.curve == another.curve
+  }
+
+  estimate_is_ignored(history, other, at)
 }

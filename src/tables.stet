@@ -4,6 +4,11 @@ import ./months { Month }
 import ./readings { date_of }
 
 pub fn days_csv(curve: Curve) -> Text {
+  claim result.bytes
+    == "date,used\n".bytes + range_list(0, curve.totals.size - 1).flat_map(
+      at => "{date_of(curve.first_day + at)},{curve.totals[at + 1] - curve.totals[at]}\n".bytes
+    )
+
   var csv = "date,used\n"
   for day in curve.first_day..curve.end_day() {
     csv.add("{date_of(day)},{curve.use_between(day, day + 1)}\n")

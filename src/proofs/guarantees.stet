@@ -151,3 +151,23 @@ proof fn measured_are_within(history: [Reading], end: Int, limit: Int) {
     prove if first >= 0 { on_one_meter(history, first, end - 1) }
   }
 }
+
+proof fn dropped_estimate_is_sifted_out(
+  history: [Reading],
+  at: Int,
+  later: Int,
+  without: [Reading],
+) {
+  require 0 <= at < later < history.size
+  require history[at].kind == :estimated, history[at].new_meter is none
+  require history[later].kind != :estimated or history[later].new_meter is not none
+  require without == history[..at] + history[at + 1..]
+  claim sift(history) == sift(without)
+}
+
+proof fn closing_estimate_is_sifted_out(history: [Reading], at: Int, changed: [Reading]) {
+  require changes_closing_estimate(history, changed, at)
+  claim sift(history) == sift(changed)
+
+  prove history == history[..at] + [history[at]] + history[at + 1..]
+}
