@@ -74,6 +74,10 @@ pub spec fn has_no_spike(curve: Curve, anchors: [Anchor]) -> Bool {
 pub fn fit(evidence: Evidence) -> Curve {
   claim if succeeds { keeps_totals(result, evidence.anchors) }
   claim if succeeds { has_no_spike(result, evidence.anchors) }
+  claim if succeeds {
+    result.end_day()
+      == (evidence.pending.last()?.day else evidence.anchors[evidence.anchors.size - 1].day)
+  }
 
   // Even an estimate with no actual reading after it leaves the earlier days alone.
   claim if succeeds {
@@ -87,7 +91,13 @@ pub fn fit(evidence: Evidence) -> Curve {
   var curve = through_anchors(evidence.anchors)
   intervals = estimated_intervals(evidence.anchors[evidence.anchors.size - 1], evidence.pending)
   last_rate = curve.pieces.last().map(piece => piece.segment.daily_use_at(1.0))
-  for segment in smooth(intervals, last_rate) { curve.add(segment, :estimated) }
+  spec settled = curve
+  for at, segment in smooth(intervals, last_rate) {
+    invariant curve.first_day == settled.first_day and curve.totals.starts_with(settled.totals)
+    invariant curve.end_day() == settled.end_day() + intervals[..at].sum(interval => interval.days)
+
+    curve.add(segment, :estimated)
+  }
 
   curve
 }
@@ -101,6 +111,8 @@ fn through_anchors(anchors: [Anchor]) -> Curve {
   claim if succeeds {
     every anchor in anchors { result.first_day <= anchor.day <= result.end_day() }
   }
+
+  claim if succeeds { result.end_day() == anchors[anchors.size - 1].day }
 
   var curve = Curve { first_day: anchors[0].day }
   intervals = intervals_between(anchors)

@@ -138,15 +138,22 @@ fn fill(from: Anchor, to: Anchor, before: [Interval], after: [Interval]) -> Inte
 
 // Returns the intervals that carry on from the last anchor through the pending estimates.
 pub fn estimated_intervals(last: Anchor, pending: [Reading]) -> List<Interval> {
+  claim last.day + result.sum(interval => interval.days) == (pending.last()?.day else last.day)
+
   // A lower estimate withdraws the higher ones before it.
   var standing = List<Reading>()
-  for estimate in pending {
+  for at, estimate in pending {
+    invariant standing.last() == pending[..at].last()
+
     while standing.last() is some(earlier) and earlier.value > estimate.value { _ = standing.pop() }
     standing.push(estimate)
   }
 
   var intervals = List<Interval>(), day = last.day, dial = last.opening
-  for estimate in standing {
+  for at, estimate in standing {
+    invariant day == last.day + intervals.sum(interval => interval.days)
+    invariant day == (standing[..at].last()?.day else last.day)
+
     // An estimate below the last actual reading can't take back what was measured.
     used = max(estimate.value - dial, 0)
     intervals.push(Interval { days: estimate.day - day, used, source: :estimated })

@@ -10,10 +10,14 @@ pub fn curve_through(history: [Reading]) -> Curve {
   claim if succeeds { keeps_actual_use(result, history) }
   claim if succeeds { has_no_spike(result, anchors_in(history)) }
   claim if succeeds { invents_no_peak(result, history) }
+  claim if succeeds {
+    history.last() is some(last) and result.end_day() == last.day
+  }
 
   curve = fit(sift(history))
   proof actual_use_is_kept(curve, history)
   proof no_peak_is_invented(curve, history)
+  proof next_anchor(history, history.size - 1)
 
   curve
 }

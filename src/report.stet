@@ -1,12 +1,12 @@
 // Everything that's worked out from the readings.
-import ./bills { Bill, bills_for }
+import ./bills { Bill, are_bills_of, bills_follow_history, bills_for }
 import ./catch_ups { CatchUp, find_catch_ups }
 import ./curve { Curve, has_no_spike }
 import ./guarantees {
   anchors_in, curve_through, differs_by_estimate, estimate_is_ignored, invents_no_peak,
   keeps_actual_use,
 }
-import ./months { Month, months_of }
+import ./months { Month, are_months_of, months_of }
 import ./readings { History }
 
 // Each list is in date order.
@@ -19,7 +19,10 @@ pub type Report {
 }
   claim keeps_actual_use(@curve, @history)
   claim has_no_spike(@curve, anchors_in(@history)) and invents_no_peak(@curve, @history)
-  claim every month in @months { month.used == @curve.use_between(month.from, month.to) }
+  claim are_bills_of(@bills, @history) and are_months_of(@months, @curve, @bills)
+  // No unit that was used is lost or counted twice, and each bill is in exactly one month.
+  claim @months.sum(month => month.used) == @curve.use_between(@curve.first_day, @curve.end_day())
+  claim @months.flat_map(month => month.bills) == @bills
 
 pub fn Report.new(take history: History) -> Report {
   claim if succeeds {
@@ -28,6 +31,7 @@ pub fn Report.new(take history: History) -> Report {
 
   curve = curve_through(history)
   bills = bills_for(history)
+  proof bills_follow_history(bills, history)
   months = months_of(curve, bills, history[0].day)
   catch_ups = find_catch_ups(history, bills, curve)
   Report { history, curve, bills, months, catch_ups }
