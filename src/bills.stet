@@ -23,6 +23,11 @@ pub spec fn dial_movement(history: [Reading]) -> Int {
   dial_movement(history[..history.size - 1]) + last.value - (before.new_meter else before.value)
 }
 
+pub spec fn moved_between(history: [Reading], first: Int, last: Int) -> Int {
+  if not 0 <= first <= last < history.size { return 0 }
+  dial_movement(history[..last + 1]) - dial_movement(history[..first + 1])
+}
+
 // Says that the bill is for what the dials moved between two rows, with only replacements between.
 pub spec fn is_bill_of(bill: Bill, history: [Reading]) -> Bool {
   0 <= bill.first < bill.last < history.size
@@ -30,8 +35,7 @@ pub spec fn is_bill_of(bill: Bill, history: [Reading]) -> Bool {
     and bill.end == history[bill.last]
     and bill.end.kind != :replaced
     and (every at in bill.first + 1..bill.last { history[at].kind == :replaced })
-    and bill.amount
-      == dial_movement(history[..bill.last + 1]) - dial_movement(history[..bill.first + 1])
+    and bill.amount == moved_between(history, bill.first, bill.last)
 }
 
 // Says that each bill starts where the one before it ended, and that no reading is left unbilled.

@@ -62,3 +62,24 @@ test "each actual reading after an estimate is explained with nothing left over"
     billed_before += bill.amount
   }
 }
+
+test "a bill that settles an estimate and ends at an unread meter has all three parts" {
+  estimates = Estimates { count: 1, since: day("2026-01-01"), billed: 150, used: 100 }
+  expect splits([
+    "2026-01-01,0,actual",
+    "2026-01-11,150,estimated",
+    "2026-01-16,150,replaced,900",
+    "2026-01-21,920,estimated,0",
+    "2026-01-31,100,actual",
+  ]) == [Split { cause: :estimates(estimates), recent: 100, earlier: -50, guessed: -30 }]
+}
+
+test "a long bill is split across replacements, and may start at an unread meter" {
+  expect splits([
+    "2026-01-01,0,actual",
+    "2026-01-11,100,actual",
+    "2026-01-21,777,estimated,5000",
+    "2026-02-05,5150,replaced,0",
+    "2026-02-20,150,actual",
+  ]) == [Split { cause: :long_wait(10), recent: 100, earlier: 200, guessed: 0 }]
+}

@@ -79,6 +79,22 @@ pub spec fn on_one_meter(history: [Reading], first: Int, last: Int) -> Bool {
     and every at in first + 1..last { history[at].new_meter is none }
 }
 
+// Returns the last row before `end` at which a dial was really read, or -1 if there's none.
+pub spec fn latest_read(history: [Reading], end: Int) -> Int {
+  claim if 0 <= end <= history.size {
+    -1 <= result < end
+      and (result < 0
+        or history[result].kind != :estimated
+        or history[result].new_meter is not none)
+      and every at in result + 1..end {
+        history[at].kind == :estimated and history[at].new_meter is none
+      }
+  }
+
+  if not 0 < end <= history.size { return -1 }
+  if anchor_of(history[end - 1]) is none { latest_read(history, end - 1) } else { end - 1 }
+}
+
 // Says that `other` is `history` without one estimate, which has a later actual reading.
 pub spec fn drops_settled_estimate(history: [Reading], other: [Reading], at: Int) -> Bool {
   0 <= at < history.size

@@ -91,7 +91,7 @@ fn replacement_note(report: Report, at: Int, start: Int, unit: Str) -> Note {
 
 // Says what became of an unread meter's last days, if the curve covers them.
 fn filling(report: Report, at: Int, unit: Str) -> Text {
-  estimates = estimates_ending(report.history[..at + 1], report.curve) else return ""
+  estimates = estimates_ending(report.history, at, report.curve) else return ""
   " The old one's last days are filled in from the measured use around them. "
     + "{compare(estimates, unit)} No later reading can settle that."
 }

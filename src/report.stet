@@ -1,6 +1,6 @@
 // Everything that's worked out from the readings.
 import ./bills { Bill, are_bills_of, bills_follow_history, bills_for }
-import ./catch_ups { CatchUp, find_catch_ups }
+import ./catch_ups { CatchUp, are_catch_ups_of, find_catch_ups, leave_no_surprise }
 import ./curve { Curve, has_no_spike }
 import ./guarantees {
   anchors_in, curve_through, differs_by_estimate, estimate_is_ignored, invents_no_peak,
@@ -23,6 +23,8 @@ pub type Report {
   // No unit that was used is lost or counted twice, and each bill is in exactly one month.
   claim @months.sum(month => month.used) == @curve.use_between(@curve.first_day, @curve.end_day())
   claim @months.flat_map(month => month.bills) == @bills
+  claim are_catch_ups_of(@catch_ups, @history, @bills, @curve)
+  claim leave_no_surprise(@catch_ups, @bills, @curve)
 
 pub fn Report.new(take history: History) -> Report {
   claim if succeeds {

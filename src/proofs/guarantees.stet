@@ -105,22 +105,6 @@ proof fn unread_days_stay_under(
   prove has_no_spike_at(curve, anchors, at)
 }
 
-// Returns the last row before `end` at which a dial was really read, or -1 if there's none.
-spec fn latest_read(history: [Reading], end: Int) -> Int {
-  claim if 0 <= end <= history.size {
-    -1 <= result < end
-      and (result < 0
-        or history[result].kind != :estimated
-        or history[result].new_meter is not none)
-      and every at in result + 1..end {
-        history[at].kind == :estimated and history[at].new_meter is none
-      }
-  }
-
-  if not 0 < end <= history.size { return -1 }
-  if anchor_of(history[end - 1]) is none { latest_read(history, end - 1) } else { end - 1 }
-}
-
 proof fn latest_read_is_last_anchor(history: [Reading], end: Int) {
   require 0 <= end <= history.size
   claim anchors_in(history[..end]).size <= anchors_in(history).size
