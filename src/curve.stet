@@ -19,6 +19,20 @@ pub type Curve {
   claim @totals.size >= 1 and @totals[0] == 0
   // No day's use is negative.
   claim every at in 1..@totals.size { @totals[at - 1] <= @totals[at] }
+  // The bars are drawn from `pieces`, and the months come from `totals`, so they have to agree.
+  claim @first_day + @totals.size - 1 == end_of(@pieces, @first_day)
+  claim every at, piece in @pieces {
+    piece.from == end_of(@pieces[..at], @first_day) and agrees(piece, @first_day, @totals)
+  }
+
+spec fn end_of(pieces: [Piece], first_day: Int) -> Int {
+  if pieces.last() is some(last) { last.from + last.segment.days } else { first_day }
+}
+
+spec fn agrees(piece: Piece, first_day: Int, totals: [Int]) -> Bool {
+  (start, end) = (piece.from - first_day, piece.from + piece.segment.days - first_day)
+  0 <= start and end < totals.size and totals[end] - totals[start] == piece.segment.used
+}
 
 // Returns the day of the last reading, whose own use isn't known yet.
 pub fn Curve.end_day(self) -> Int { @first_day + @totals.size - 1 }
