@@ -1,69 +1,248 @@
 #!/usr/bin/env python3
 """Runs the built program on made-up households, and checks its output against their real use."""
 import csv
+import math
 import os
 import random
+import re
+import statistics
 import subprocess
-from collections import Counter
+from collections import Counter, namedtuple
 from datetime import date, timedelta
+from fractions import Fraction
 from xml.etree import ElementTree
+
+SVG = "{http://www.w3.org/2000/svg}"
+UNIT = '"m³"'
+
+# `truth` is how much the household had really used by that day. The program never sees it.
+Row = namedtuple("Row", "day reading kind new_meter truth")
+Bill = namedtuple("Bill", "rows days amount")
+
+# How many times each awkward case came up.
+seen = Counter()
+
+
+def attempt(rows, *options):
+    lines = [",".join("" if cell is None else str(cell) for cell in row[:4]) + "\n" for row in rows]
+    random.Random(len(rows)).shuffle(lines)
+    text = "date,reading,kind,new_meter\n" + "".join(lines)
+    command = [os.environ["PROGRAM"], *options]
+    return subprocess.run(command, input=text, capture_output=True, text=True)
 
 
 def run(rows, *options):
-    text = "date,reading,kind,new_meter\n" + "".join(",".join(map(str, row)) + "\n" for row in rows)
-    return subprocess.run(
-        [os.environ["PROGRAM"], *options], input=text, stdout=subprocess.PIPE, text=True, check=True
-    ).stdout
+    done = attempt(rows, *options)
+    assert done.returncode == 0, done.stderr
+    return done.stdout
 
 
 def table(rows, name):
     return list(csv.DictReader(run(rows, "--format", name).splitlines()))
 
 
+def daily_use(rows):
+    return {date.fromisoformat(row["date"]): int(row["used"]) for row in table(rows, "days")}
+
+
+def days_between(first, last):
+    return [first.day + timedelta(n) for n in range((last.day - first.day).days)]
+
+
+def was_read(row):
+    """Says if someone really read a dial that day, even if only a new meter's."""
+    return row.kind != "estimated" or row.new_meter is not None
+
+
+def opening(row):
+    return row.reading if row.new_meter is None else row.new_meter
+
+
 def household(rng):
-    """Returns its readings, and how much it had really used by each actual one."""
+    """Returns its readings in date order. At least one is actual and has another after it."""
+    guess, size = ("estimated", False), rng.choice([rng.randrange(3), rng.randrange(40)])
+    visits = [("actual", False), guess, ("replaced", True), ("actual", True), ("estimated", True)]
+    plan = [guess] * rng.choice([0, 0, 1, 3]) + rng.choices(visits, [5, 0, 1, 1, 1])
+    plan += rng.choices(visits, [10, 6, 2, 1, 2], k=1 + size) + [guess] * rng.choice([0, 0, 1, 3])
     day, dial, used = date(2019, 1, 1) + timedelta(rng.randrange(2000)), rng.randrange(10**5), 0
-    rows, truth = [(day, dial, "actual", "")], {day: 0}
-    kinds = rng.choices(["actual", "estimated", "replaced"], [5, 3, 1], k=rng.randrange(40))
-    for kind in kinds + ["actual"]:
-        day += timedelta(rng.choice([1, 2, 27, 30, 33, 61, 95]))
+    rows = []
+    for kind, is_replaced in plan:
+        day += timedelta(rng.choice([1, 2, 7, 27, 30, 33, 61, 95]))
         step = rng.choice([0, 1, rng.randrange(900), rng.randrange(10**6)])
         dial, used = dial + step, used + step
-        if kind == "estimated":
-            rows.append((day, rng.randrange(2 * dial + 1), kind, ""))
+        reading = rng.randrange(2 * dial + 1) if kind == "estimated" else dial
+        if is_replaced:
+            dial = rng.choice([0, rng.randrange(10**8)])
+        rows.append(Row(day, reading, kind, dial if is_replaced else None, used))
+    return rows
+
+
+def intervals(rows):
+    read = [row for row in rows if was_read(row)]
+    return list(zip(read, read[1:]))
+
+
+def measured(rows):
+    return [(first, last) for first, last in intervals(rows) if last.kind != "estimated"]
+
+
+def added_up(pairs):
+    return sum((b.day - a.day).days for a, b in pairs), sum(b.truth - a.truth for a, b in pairs)
+
+
+def sides_of(first, last, rows):
+    """Returns the days and the use that an unread meter goes by, as NOTES.md words the rule."""
+    wanted = min(14, math.ceil((last.day - first.day).days / 2))
+    before = [pair for pair in reversed(measured(rows)) if pair[1].day <= first.day]
+    after = [pair for pair in measured(rows) if pair[0].day >= last.day]
+    sides = []
+    for side in before, after:
+        enough = [side[:n] for n in range(1, len(side) + 1) if added_up(side[:n])[0] >= wanted]
+        if enough:
+            farthest = added_up(enough[0][-1:])
+            sides.append(farthest if farthest[0] >= wanted else added_up(enough[0]))
+    seen[f"an unread meter with {len(sides)} sides to go by"] += 1
+    return sides or [added_up(before + after)]
+
+
+def check_days(rows, days):
+    start = next(row for row in rows if was_read(row))
+    assert list(days) == days_between(start, rows[-1])
+    assert min(days.values()) >= 0
+    for first, last in intervals(rows):
+        use = [days[day] for day in days_between(first, last)]
+        if last.kind != "estimated":
+            assert sum(use) == last.truth - first.truth
             continue
-        truth[day] = used
-        if kind == "replaced":
-            old, dial = dial, rng.choice([0, rng.randrange(10**8)])
-            rows.append((day, old, kind, dial))
-        else:
-            rows.append((day, dial, kind, ""))
-    return rows, truth
+        sides = sides_of(first, last, rows)
+        assert sum(use) == sum(used for _, used in sides) * len(use) // sum(n for n, _ in sides)
+        assert max(use) <= max(math.ceil(Fraction(used, n)) for n, used in sides)
 
 
-for seed in range(100):
-    print("seed", seed)
-    rng = random.Random(seed)
-    rows, truth = household(rng)
-    rng.shuffle(rows)
+def check_estimates(rows, days):
+    latest = max(at for at, row in enumerate(rows) if was_read(row))
+    read, pending = [row for row in rows if was_read(row)], rows[latest + 1 :]
+    reguessed = [row._replace(reading=7) if row.kind == "estimated" else row for row in read]
+    assert daily_use(reguessed + pending) == days
+    if pending:
+        estimated = sum(days[day] for day in days_between(rows[latest], rows[-1]))
+        assert estimated == max(rows[-1].reading - opening(rows[latest]), 0)
+    if pending and len(read) > 1:
+        assert daily_use(read) == {day: used for day, used in days.items() if day < read[-1].day}
 
-    days = table(rows, "days")
-    assert days == table([row for row in rows if row[2] != "estimated"], "days")
-    so_far, by_month, before = 0, Counter(), {}
-    for row in days:
-        assert int(row["used"]) >= 0
-        so_far += int(row["used"])
-        by_month[row["date"][:7]] += int(row["used"])
-        before[date.fromisoformat(row["date"]) + timedelta(1)] = so_far
-    assert all(before[day] == used for day, used in truth.items() if day != min(truth))
 
-    months = table(rows, "months")
-    assert {row["month"]: int(row["used"]) for row in months} == dict(by_month)
-    assert sum(int(row["billed"]) for row in months) == so_far
+def dial_movement(rows):
+    return sum(last.reading - opening(first) for first, last in zip(rows, rows[1:]))
 
-    chart = ElementTree.fromstring(run(rows, "--title", "Tom & <Ann's>", "--unit", '"m³"'))
-    assert chart.findtext("{http://www.w3.org/2000/svg}title") == "Tom & <Ann's>"
-    tooltips = [title.text for title in chart.iter("{http://www.w3.org/2000/svg}title")]
+
+def bills_for(rows):
+    ends = [0] + [at for at, row in enumerate(rows) if at > 0 and row.kind != "replaced"]
+    spans = [rows[first : last + 1] for first, last in zip(ends, ends[1:])]
+    return [Bill(span, days_between(span[0], span[-1]), dial_movement(span)) for span in spans]
+
+
+def check_months(rows, days, months):
+    measured_days = {day for pair in measured(rows) for day in days_between(*pair)}
+    all_bills, expected = bills_for(rows), []
+    for name in sorted({f"{day:%Y-%m}" for day in days_between(rows[0], rows[-1])}):
+        covered = [day for day in days if day.isoformat().startswith(name)]
+        bills = [bill for bill in all_bills if bill.days[-1].isoformat().startswith(name)]
+        used = sum(days[day] for day in covered) if covered else ""
+        billed, unmeasured = sum(bill.amount for bill in bills), set(covered) - measured_days
+        expected.append([name, used, billed, len(bills), len(covered), len(unmeasured)])
+    assert [list(month.values()) for month in months] == [list(map(str, row)) for row in expected]
+
+
+def notes_in(chart):
+    """Returns each note's heading and body, with its wrapped lines joined."""
+    notes = []
+    for text in chart.iter(f"{SVG}text"):
+        if text.get("class") == "note strong":
+            notes.append([text.text, ""])
+        elif text.get("class") == "note":
+            notes[-1][1] += text.text + " "
+    return notes
+
+
+def amount(pattern, words):
+    """Returns the figure that stands for # in the pattern, or 0 if the words don't have it."""
+    found = re.search(pattern.replace("#", f"(−?[0-9,]+) {UNIT}"), words)
+    return int(found[1].replace(",", "").replace("−", "-")) if found else 0
+
+
+def long_date(day):
+    return f"{day.day} {day:%b %Y}"
+
+
+def check_notes(rows, days, notes):
+    assert [heading for heading, _ in notes if heading.startswith("Meter")] == [
+        f"Meter replaced on {long_date(row.day)}" for row in rows if row.new_meter is not None
+    ]
+    bills = bills_for(rows)
+    usual = statistics.median_low([len(bill.days) for bill in bills] or [0])
+    catch_ups = [note for note in notes if not note[0].startswith("Meter")]
+    for bill in bills:
+        start, end = bill.rows[0], bill.rows[-1]
+        settles = not was_read(start) and any(row.kind != "estimated" for row in bill.rows)
+        is_late = was_read(start) and end.kind == "actual" and len(bill.days) > 1.5 * usual
+        if not settles and not is_late:
+            continue
+        heading, body = catch_ups.pop(0)
+        assert amount(f"^Catch-up bill of {long_date(end.day)}: #$", heading) == bill.amount
+        assert long_date(end.day) in heading
+        if start.day not in days:
+            seen["a catch-up bill with nothing to go by"] += 1
+            assert "no telling" in body
+            continue
+        recent = amount("has # for", body)
+        earlier = amount("plus (?:the )?#", body) - amount("less the #", body)
+        guessed = amount("# above the curve", body) - amount("# below the curve", body)
+        assert recent + earlier + guessed == bill.amount
+        assert recent == sum(days[day] for day in (bill.days if settles else bill.days[-usual:]))
+        if settles:
+            assert earlier == amount("the curve shows #", body) - amount("billed # for", body)
+        seen["a catch-up bill that ends on an estimate"] += guessed != 0
+        seen["a catch-up bill after a missed visit"] += is_late
+    assert catch_ups == []
+
+
+def check_chart(rows, days, months):
+    chart = ElementTree.fromstring(run(rows, "--title", "Tom & <Ann's>", "--unit", UNIT))
+    assert chart.findtext(f"{SVG}title") == "Tom & <Ann's>"
+    tooltips = [title.text for title in chart.iter(f"{SVG}title")]
     for row in months:
         name = date.fromisoformat(row["month"] + "-01").strftime("%b %Y")
-        assert f'{name}: {int(row["used"]):,} "m³" used' in tooltips
+        expected = [f'{name}: {int(row["billed"]):,} {UNIT} billed'] if row["bills"] != "0" else []
+        expected += [f'{name}: {int(row["used"]):,} {UNIT} used'] if row["used"] else []
+        assert [tip.replace("−", "-") for tip in tooltips if tip.startswith(name)] == expected
+    check_notes(rows, days, notes_in(chart))
+
+
+def check(rows):
+    if intervals(rows) and not measured(rows):
+        seen["an unread meter that's refused"] += 1
+        done = attempt(rows)
+        assert done.returncode == 1 and "no meter has two actual readings" in done.stderr
+        return
+    replacements = [row.kind for row in rows if row.new_meter is not None]
+    seen["a replacement on a billing day"] += "actual" in replacements
+    seen["an estimate before the first actual reading"] += not was_read(rows[0])
+    seen["an estimate after the last actual reading"] += not was_read(rows[-1])
+    seen["a replacement that isn't billed yet"] += rows[-1].kind == "replaced"
+    days, months = daily_use(rows), table(rows, "months")
+    check_days(rows, days)
+    check_estimates(rows, days)
+    check_months(rows, days, months)
+    check_chart(rows, days, months)
+    if rows[0].kind == rows[-1].kind == "actual" and measured(rows) == intervals(rows):
+        seen["a household whose every unit was measured"] += 1
+        assert sum(int(month["billed"]) for month in months) == rows[-1].truth - rows[0].truth
+
+
+for seed in range(400):
+    print("seed", seed)
+    check(household(random.Random(seed)))
+
+# A change to `household` mustn't quietly stop it from making one of these.
+print(seen)
+assert len(seen) == 12 and min(seen.values()) >= 3
