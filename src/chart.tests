@@ -1,6 +1,4 @@
-import ./helpers { Visit, history_of, live, readings_in }
-import ./readings { Kind, Reading }
-import ./segment { Units }
+import ./helpers { OddRow, Visit, history_of, live, odd_history, readings_in }
 
 fn chart_of(rows: [Str]) -> Text { draw(Report.new(history_of(rows)), "Title", "kWh") }
 
@@ -136,22 +134,38 @@ test "a replacement at the first or the last reading has its note" {
   expect chart.contains("Meter replaced on 1 Feb 2026")
 }
 
-// Unlike `live`, this makes huge readings, unread meters and estimates at either end.
-test "an odd history is charted or refused, and never panics" (
-  rows: List<(u8, Kind, Units, Units?)>,
-) {
-  var history = List<Reading>(), today = 0, dial: Units = 0
-  for (wait, kind, drawn, new_meter) in rows {
-    today += 1 + Int(wait)
-
-    // Few histories would get as far as the chart if their actual readings could fall.
-    value = if kind == :estimated { drawn } else { max(drawn, dial) }
-    dial = new_meter else if kind == :estimated { dial } else { value }
-    history.push(Reading { day: today, kind, value, new_meter })
-  }
-
-  report = Report.new(history) catch _ { return }
+test "an odd history is charted or refused, and never panics" (rows: List<OddRow>) {
+  report = Report.new(odd_history(rows)) catch _ { return }
   chart = draw(report, "Title", "kWh")
   expect not chart.contains("NaN") and not chart.contains("height='-")
   expect report.months.sum(month => month.billed()) == report.bills.sum(bill => bill.amount)
+}
+
+test "the bars of filled and estimated days have their area too" (rows: List<OddRow>) {
+  report = Report.new(odd_history(rows)) catch _ { return }
+  bars = elements(draw(report, "Title", "kWh"), "rect", "unmeasured")
+  var next_bar = 0
+  for strip in strips_of(report.months) {
+    for piece in report.curve.pieces {
+      days = min(piece.to(), strip.to()) - max(piece.from, strip.from())
+      if piece.source == :measured or days <= 0 { continue }
+      share = F64(days) / F64(piece.segment.days)
+      used = share * F64(report.curve.use_between(piece.from, piece.to()))
+      axis = daily_panel.axis_for(report)
+      (width, height) = size_of(bars[next_bar])
+      area = used * strip.day_width * axis.height / (axis.high - axis.low)
+      expect (width * height - area).abs() <= 0.0051 * (width + height + 0.01)
+      next_bar += 1
+    }
+  }
+
+  expect next_bar == bars.size
+}
+
+test "just the months with a catch-up bill are colored for one" (rows: List<OddRow>) {
+  report = Report.new(odd_history(rows)) catch _ { return }
+  catch_ups = report.catch_ups.map(found => found.bill)
+  for bill in report.bills { expect report.is_catch_up(bill) == catch_ups.has(bill) }
+  expect elements(draw(report, "Title", "kWh"), "rect", "billed-catch-up").size
+    == report.months.count(month => month.bills.any(bill => catch_ups.has(bill)))
 }

@@ -2,6 +2,7 @@ import time { Date, DayNumber }
 import ./curve { Curve, fit }
 import ./evidence { sift }
 import ./readings { History, Kind, Reading, parse }
+import ./segment { Units }
 
 pub fn day(date: Str) -> DayNumber { (Date.parse(date) else panic("not a date")).day_number() }
 
@@ -46,3 +47,20 @@ pub fn live(visits: [Visit]) -> List<Entry> {
 }
 
 pub fn readings_in(life: [Entry]) -> History { life.map(entry => entry.reading) }
+
+pub data OddRow { wait: u8, kind: Kind, value: Units, new_meter: Units? }
+
+// Unlike `live`, this makes huge readings, unread meters and estimates at either end.
+pub fn odd_history(rows: [OddRow]) -> History {
+  var history = List<Reading>(), today = 0, dial: Units = 0
+  for row in rows {
+    today += 1 + Int(row.wait)
+
+    // Few histories would get as far as the chart if their actual readings could fall.
+    value = if row.kind == :estimated { row.value } else { max(row.value, dial) }
+    dial = row.new_meter else if row.kind == :estimated { dial } else { value }
+    history.push(Reading { day: today, kind: row.kind, value, new_meter: row.new_meter })
+  }
+
+  history
+}
