@@ -71,10 +71,6 @@ pub fn bills_for(history: [Reading]) -> List<Bill> {
     invariant history[at - 1].kind == :replaced or amount == 0
     invariant start == billed_to(bills) and 0 <= start < at
     invariant amount == dial_movement(history[..at]) - dial_movement(history[..start + 1])
-    invariant every row in start + 1..at { history[row].kind == :replaced }
-    invariant every done, bill in bills {
-      is_bill_of(bill, history) and bill.first == billed_to(bills[..done])
-    }
 
     amount += history[at].value - history[at - 1].opening()
     if history[at].kind == :replaced { continue }

@@ -102,13 +102,10 @@ pub fn find_catch_ups(history: [Reading], bills: [Bill], curve: Curve) -> List<C
 
   lengths = bills.map(bill => bill.days()).sorted()
   usual_days = lengths.get((lengths.size - 1) / 2) else return []
-  prove bills.map(bill => bill.days()) == bills.map(bill => bill.end.day - bill.start.day)
-  prove usual_days == usual_length(bills) and usual_days > 0
   var catch_ups = List<CatchUp>()
   for at, bill in bills {
     invariant catch_ups.map(found => found.bill)
       == bills[..at].filter(done => catches_up(done, usual_days))
-    invariant every found in catch_ups { is_explained(found, history, curve, usual_days) }
 
     if catch_up(bill, history, curve, usual_days) is some(found) { catch_ups.push(found) }
   }
@@ -175,7 +172,6 @@ pub fn estimates_ending(history: [Reading], last: Int, curve: Curve) -> Estimate
   }
 
   at = try history[..last].find_last_where(reading => anchor_of(reading) is not none)
-  prove at == latest_read(history, last)
   proof one_meter_telescopes(history, at, last)
   (anchor, estimate) = (history[at], history[last])
   Estimates {

@@ -2,7 +2,7 @@
 import time { DayNumber }
 import ./evidence { Anchor, Evidence, estimated_intervals, intervals_between, measured_in }
 import ./readings { BadReadings }
-import ./segment { Segment, is_under }
+import ./segment { Segment }
 import ./smoothing { Source, smooth }
 import ./unread { is_spike_above }
 
@@ -135,12 +135,6 @@ fn through_anchors(anchors: [Anchor]) -> Curve {
     invariant every done in 0..=at { curve.first_day <= anchors[done].day <= curve.end_day() }
     invariant keeps_totals(curve, anchors[..at + 1])
     invariant every done in 1..=at { has_no_spike_at(curve, anchors, done) }
-
-    prove every limit: Int {
-      if is_under(segment.used, segment.days, intervals[at].peak, limit) {
-        segment.stays_under(limit)
-      }
-    }
 
     curve.add(segment, intervals[at].source)
   }

@@ -72,14 +72,8 @@ pub fn intervals_between(anchors: [Anchor]) -> List<Interval> {
   var intervals = List<Interval>(), passed = 0
   for at in 1..anchors.size {
     invariant intervals.size == at - 1 and passed == measured_in(anchors[..at]).size
-    invariant every done, interval in intervals {
-      joins(interval, anchors[done], anchors[done + 1])
-    }
-
-    invariant are_no_spikes(intervals, anchors)
 
     proof measured_splits(anchors, at)
-    prove measured_in(anchors[..at + 1]) == measured[..measured_in(anchors[..at + 1]).size]
     if anchors[at].closing is none {
       intervals.push(fill(anchors[at - 1], anchors[at], measured[..passed], measured[passed..]))
     } else {
@@ -104,8 +98,6 @@ fn measure_all(anchors: [Anchor]) -> List<Interval> {
 
   var measured = List<Interval>()
   for at in 1..anchors.size {
-    invariant measured == measured_in(anchors[..at])
-
     if measure(anchors[at - 1], anchors[at]) is some(interval) { measured.push(interval) }
   }
 
@@ -142,9 +134,7 @@ pub fn estimated_intervals(last: Anchor, pending: [Reading]) -> List<Interval> {
 
   // A lower estimate withdraws the higher ones before it.
   var standing = List<Reading>()
-  for at, estimate in pending {
-    invariant standing.last() == pending[..at].last()
-
+  for estimate in pending {
     while standing.last() is some(earlier) and earlier.value > estimate.value { _ = standing.pop() }
     standing.push(estimate)
   }

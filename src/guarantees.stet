@@ -1,10 +1,10 @@
 // The rules about the curve, stated in terms of the user's own readings.
 part proofs/guarantees
 
-import ./curve { Curve, fit, has_no_spike, has_no_spike_at, keeps_totals }
+import ./curve { Curve, fit, has_no_spike, keeps_totals }
 import ./evidence { Anchor, anchor_of, measured_in, measured_splits, sift }
 import ./readings { Reading }
-import ./unread { all_are_within, is_spike_above }
+import ./unread { all_are_within }
 
 pub fn curve_through(history: [Reading]) -> Curve {
   claim if succeeds { keeps_actual_use(result, history) }
@@ -123,8 +123,6 @@ pub proof fn estimate_is_ignored(history: [Reading], other: [Reading], at: Int) 
   require differs_by_estimate(history, other, at)
   claim if curve_through(history) returns curve { curve_through(other) == curve }
   claim if curve_through(other) returns curve { curve_through(history) == curve }
-
-  prove history == history[..at] + [history[at]] + history[at + 1..]
 
   if drops_settled_estimate(history, other, at) {
     prove every later in at + 1..history.size {

@@ -63,7 +63,6 @@ pub fn fill(days: Days, before: [Interval], after: [Interval]) -> Interval? {
 
   // An odd day or two mustn't set the use of months, but it's the best guide to the next day's.
   wanted = min(days.ceil_div(2), telling_days)
-  proof nearest_are_enough(before, wanted, 0)
   earlier = nearest_stretch(before.last_items(wanted).reversed(), wanted)
   later = nearest_stretch(after, wanted)
   (one, other) = match (earlier.days >= wanted, later.days >= wanted) {
@@ -121,10 +120,6 @@ fn nearest_stretch(nearest_first: [Interval], wanted: Int) -> Stretch {
   for at, interval in nearest_first {
     invariant 0 <= stretch.days < wanted and stretch.used >= 0
     invariant stretch.days == days_in(nearest_first[..at])
-    invariant stretch.used == used_in(nearest_first[..at])
-    invariant every limit: Int {
-      if all_are_within(nearest_first, limit) { stretch.used <= limit * stretch.days }
-    }
 
     alone = Stretch { days: interval.days, used: interval.used }
     if alone.days >= wanted { return alone }

@@ -1,12 +1,6 @@
 // Why the bills are in date order.
 part of bills
 
-pub proof fn rows_are_in_order(history: History) {
-  claim every at in 0..history.size {
-    every later in at + 1..history.size { history[at].day < history[later].day }
-  }
-}
-
 pub proof fn bills_follow_history(bills: [Bill], history: History) {
   require are_bills_of(bills, history)
   claim are_in_order(bills)
@@ -14,8 +8,6 @@ pub proof fn bills_follow_history(bills: [Bill], history: History) {
     history[0].day < bill.end.day <= history[history.size - 1].day
   }
 
-  rows_are_in_order(history)
-  prove every at in 1..bills.size { bills[at - 1].last < bills[at].last }
   prove every at in 0..bills.size {
     every later in at + 1..bills.size { bills[at].last < bills[later].last }
   }

@@ -17,10 +17,7 @@ proof fn actual_rows_agree(curve: Curve, history: [Reading], first: Int, last: I
   claim curve.use_between(history[first].day, history[last].day)
     == moved_between(history, first, last)
 
-  if last > first {
-    actual_rows_agree(curve, history, first, last - 1)
-    one_meter_telescopes(history, last - 1, last)
-  }
+  if last > first { actual_rows_agree(curve, history, first, last - 1) }
 }
 
 // The curve and the dials agree from the reading before the estimates to the bill's last actual

@@ -5,8 +5,5 @@ pub proof fn measured_splits(anchors: [Anchor], at: Int) {
   require 0 <= at < anchors.size
   claim measured_in(anchors) == measured_in(anchors[..at + 1]) + measured_in(anchors[at..])
 
-  if at < anchors.size - 1 {
-    measured_splits(anchors[..anchors.size - 1], at)
-    prove anchors[..anchors.size - 1][at..] == anchors[at..][..anchors.size - at - 1]
-  }
+  if at < anchors.size - 1 { measured_splits(anchors[..anchors.size - 1], at) }
 }

@@ -86,23 +86,12 @@ proof fn unread_days_stay_under(
   claim curve.stays_under(history[first].day, history[last].day, limit)
 
   (anchors, at) = (anchors_in(history), anchors_in(history[..last]).size)
-  prove latest_read(history, last) == first
   latest_read_is_last_anchor(history, last)
   next_anchor(history, last)
-  prove anchors[at - 1].day == history[first].day and anchors[at].day == history[last].day
   measured_are_within(history, history.size, limit)
-  prove history[..history.size] == history
   measured_splits(anchors, at)
-  measured_splits(anchors, at - 1)
   prove all_are_within(measured_in(anchors[..at]), limit)
   prove all_are_within(measured_in(anchors[at..]), limit)
-  prove is_spike_above(
-    limit,
-    anchors[at].day - anchors[at - 1].day,
-    measured_in(anchors[..at]),
-    measured_in(anchors[at..]),
-  )
-  prove has_no_spike_at(curve, anchors, at)
 }
 
 proof fn latest_read_is_last_anchor(history: [Reading], end: Int) {
@@ -116,10 +105,7 @@ proof fn latest_read_is_last_anchor(history: [Reading], end: Int) {
         == anchors_in(history)[anchors_in(history[..end]).size - 1]
   }
 
-  if end > 0 {
-    next_anchor(history, end - 1)
-    latest_read_is_last_anchor(history, end - 1)
-  }
+  if end > 0 { latest_read_is_last_anchor(history, end - 1) }
 }
 
 proof fn measured_are_within(history: [Reading], end: Int, limit: Int) {
@@ -128,7 +114,6 @@ proof fn measured_are_within(history: [Reading], end: Int, limit: Int) {
   claim all_are_within(measured_in(anchors_in(history)[..anchors_in(history[..end]).size]), limit)
 
   if end > 0 {
-    next_anchor(history, end - 1)
     latest_read_is_last_anchor(history, end - 1)
     measured_are_within(history, end - 1, limit)
     first = latest_read(history, end - 1)

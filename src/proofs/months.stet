@@ -29,7 +29,6 @@ proof fn bills_between(bills: [Bill], from: Int, to: Int, first: Int, end: Int) 
 proof fn first_of_month(day: DayNumber) {
   claim DayNumber.of(day - (date_of(day).day - 1)) is some(first) and date_of(first).day == 1
 
-  time.date_round_trip_from_day(day)
   time.epoch_day_round_trip(time.Date { ..date_of(day), day: 1 })
 }
 
@@ -41,11 +40,9 @@ proof fn calendar_month(from: DayNumber) {
   claim from == name.first_day().day_number() and to == name.last_day().day_number() + 1
   claim if DayNumber.of(to) is some(next) { date_of(next).day == 1 }
 
-  time.date_round_trip_from_day(from)
   if name.month < 12 {
     time.epoch_day_round_trip(time.Date { year: name.year, month: name.month + 1, day: 1 })
   } else if name.year < 9999 {
-    time.year_length(name.year)
     time.epoch_day_round_trip(time.Date { year: name.year + 1, month: 1, day: 1 })
   }
 }

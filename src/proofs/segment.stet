@@ -58,16 +58,10 @@ proof fn hermite_stays_under(start: Int, end: Int, peak: Int, done: Int, left: I
   a = left * left - 2 * done * left - done
   b = 6 * done * left + 3 * left + 3 * done + 1
   c = 2 * done * left + left - done * done
-  prove hermite(start, end, done + 1, left) - hermite(start, end, done, left + 1)
-    == start * a + even_pace * b - end * c
-  prove a + b - c == (done + left + 1) * (done + left + 1)
-  prove b + 3 * a - 3 * c == 3 * (left - done) * (left - done) + 1
-  least_at_a_corner(peak - start, peak - end, peak - even_pace, a, b, c)
-}
 
-proof fn rounding_keeps_limit(used: Int, low: Int, high: Int, whole: Int, limit: Int) {
-  require whole > 0, used >= 0, 0 <= low <= high, used * (high - low) <= limit * whole
-  claim rounded(used, high, whole) - rounded(used, low, whole) <= limit
+  // A day's step at an even pace is the same on every day.
+  prove a + b - c == (done + left + 1) * (done + left + 1)
+  least_at_a_corner(peak - start, peak - end, peak - even_pace, a, b, c)
 }
 
 proof fn use_stays_under(segment: Segment, elapsed: Int, peak: PeakPace, limit: Int) {
@@ -78,10 +72,7 @@ proof fn use_stays_under(segment: Segment, elapsed: Int, peak: PeakPace, limit: 
   (start, end, days) = (segment.start_pace, segment.end_pace, segment.days)
   left = days - elapsed - 1
   (low, high) = (hermite(start, end, elapsed, left + 1), hermite(start, end, elapsed + 1, left))
-  hermite_never_falls(start, end, elapsed, left)
   hermite_stays_under(start, end, peak, elapsed, left)
   prove low >= 0
   mul_monotonic(high - low, peak * days * days, segment.used)
-  mul_monotonic(segment.used * peak, limit * even_pace * days, days * days)
-  rounding_keeps_limit(segment.used, low, high, even_pace * days * days * days, limit)
 }

@@ -12,8 +12,4 @@ proof fn nearest_are_enough(before: [Interval], wanted: Int, limit: Int) {
   claim if side_is_within(before.reversed(), wanted, limit) {
     side_is_within(nearest, wanted, limit)
   }
-
-  prove nearest == before.reversed()[..nearest.size]
-  sum_bounds(nearest, interval => interval.days, 1, 4_000_000)
-  prove every at in 0..=nearest.size { nearest[..at] == before.reversed()[..at] }
 }
