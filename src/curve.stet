@@ -89,6 +89,10 @@ pub fn fit(evidence: Evidence) -> Curve {
   claim if succeeds { keeps_totals(result, evidence.anchors) }
   claim if succeeds { has_no_spike(result, evidence.anchors) }
   claim if succeeds {
+    evidence.anchors.first() is some(first) and result.first_day == first.day
+  }
+
+  claim if succeeds {
     result.end_day()
       == (evidence.pending.last()?.day else evidence.anchors[evidence.anchors.size - 1].day)
   }
@@ -97,6 +101,8 @@ pub fn fit(evidence: Evidence) -> Curve {
   claim if succeeds {
     result.totals.starts_with(through_anchors(evidence.anchors).totals)
   }
+
+  claim if succeeds and evidence.pending.is_empty() { result == through_anchors(evidence.anchors) }
 
   if evidence.anchors.is_empty() or evidence.anchors.size + evidence.pending.size < 2 {
     fail BadReadings { message: "a chart needs an actual reading, and another reading after it" }
@@ -108,6 +114,7 @@ pub fn fit(evidence: Evidence) -> Curve {
   spec settled = curve
   for at, segment in smooth(intervals, last_rate) {
     invariant curve.first_day == settled.first_day and curve.totals.starts_with(settled.totals)
+    invariant at > 0 or curve == settled
     invariant curve.end_day() == settled.end_day() + intervals[..at].sum(interval => interval.days)
 
     curve.add(segment, :estimated)
@@ -126,6 +133,7 @@ fn through_anchors(anchors: [Anchor]) -> Curve {
     every anchor in anchors { result.first_day <= anchor.day <= result.end_day() }
   }
 
+  claim if succeeds { result.first_day == anchors[0].day }
   claim if succeeds { result.end_day() == anchors[anchors.size - 1].day }
 
   var curve = Curve { first_day: anchors[0].day }

@@ -136,3 +136,17 @@ pub proof fn estimate_is_ignored(history: [Reading], other: [Reading], at: Int) 
 
   prove sift(history) == sift(other)
 }
+
+// Estimates that no actual reading has settled yet only add days to the end of the curve.
+pub proof fn pending_estimates_only_extend(settled: [Reading], history: [Reading]) {
+  require settled.size > 0, history.starts_with(settled)
+  require latest_read(history, history.size) == settled.size - 1
+  claim if curve_through(settled) returns short and curve_through(history) returns long {
+    long.first_day == short.first_day and long.totals.starts_with(short.totals)
+  }
+
+  prove history == settled + history[settled.size..]
+  prove anchors_in(history[settled.size..]).size == 0
+  prove sift(history).anchors == sift(settled).anchors
+  prove sift(settled).pending.is_empty()
+}
