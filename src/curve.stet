@@ -113,8 +113,6 @@ pub fn fit(evidence: Evidence) -> Curve {
   last_rate = curve.pieces.last().map(piece => piece.segment.daily_use_at(1.0))
   spec settled = curve
   for at, segment in smooth(intervals, last_rate) {
-    invariant curve.first_day == settled.first_day and curve.totals.starts_with(settled.totals)
-    invariant at > 0 or curve == settled
     invariant curve.end_day() == settled.end_day() + intervals[..at].sum(interval => interval.days)
 
     curve.add(segment, :estimated)

@@ -133,8 +133,6 @@ pub proof fn estimate_is_ignored(history: [Reading], other: [Reading], at: Int) 
   } else {
     closing_estimate_is_sifted_out(history, at, other)
   }
-
-  prove sift(history) == sift(other)
 }
 
 // Estimates that no actual reading has settled yet only add days to the end of the curve.
@@ -145,8 +143,6 @@ pub proof fn pending_estimates_only_extend(settled: [Reading], history: [Reading
     long.first_day == short.first_day and long.totals.starts_with(short.totals)
   }
 
-  prove history == settled + history[settled.size..]
   prove anchors_in(history[settled.size..]).size == 0
   prove sift(history).anchors == sift(settled).anchors
-  prove sift(settled).pending.is_empty()
 }

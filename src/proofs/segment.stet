@@ -73,6 +73,5 @@ proof fn use_stays_under(segment: Segment, elapsed: Int, peak: PeakPace, limit: 
   left = days - elapsed - 1
   (low, high) = (hermite(start, end, elapsed, left + 1), hermite(start, end, elapsed + 1, left))
   hermite_stays_under(start, end, peak, elapsed, left)
-  prove low >= 0
   mul_monotonic(high - low, peak * days * days, segment.used)
 }
