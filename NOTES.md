@@ -3,6 +3,7 @@
 ## Open questions about the spec
 - **What happens after the last actual reading?** The spec only says that an estimate stops counting once a later actual reading exists. Until then, the curve carries on through the estimates, is marked as estimated, and leaves the measured days alone.
 - **What if a meter was taken out unread?** Nothing measured its last days, and its closing estimate mustn't bend the curve. Those days get the average daily use of the measured days on each side, and are marked as filled in. That ignores the seasons, so a long gap is rough. So is one in a file that has only a few measured days, which is charted and not refused.
+- **What if filled days can't be both smooth and free of a spike?** Beside a far quieter interval, a smooth curve would have to bulge. Rule 4 comes first, so the daily use steps there. That can happen beside an interval with under a third of their daily use, or between two unread meters.
 - **What if the file doesn't mention a replacement?** A reading that falls is refused. A new meter that starts higher than the old one can't be told from real use, so it's drawn as use.
 - **What if a replacement comes a day or two from a reading?** Both are actual, so rule 1 keeps the use between them. If that was unusual, it shows as a narrow blip, just as it would with no replacement.
 - **Is the bill after a missed visit a catch-up bill, if nothing was estimated?** Here it is, if it runs between two actual readings and is more than 1.5 times as long as the median bill.
@@ -27,7 +28,7 @@
 - A new actual reading can move use between earlier days, but never across an actual reading.
 - An interval of under 14 days steers the curve less than the longer ones beside it.
 - To fill in an unread meter, each side needs 14 measured days, or half as many as are filled in if that's fewer. The nearest intervals are added up until there are enough, but if that reaches one that's long enough by itself, only that one counts. A side with too few days is left out, unless both have too few.
-- No filled day is busier than the busier side's average day, rounded up. That comes before smoothness, so the daily use may step where filled days meet an interval with under a third of their use, or other filled days.
+- No filled day is busier than the busier side's average day, rounded up.
 - A dial that rolls over is refused as falling. Write its later readings with the extra digit.
 - Two rows for one date are refused. So is an unknown column, which might be the one that marks a replacement.
 - A chart needs an actual reading and another reading after it. An unread meter also needs a measured interval to go by, and is refused if its filled-in use would pass 12 digits.

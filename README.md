@@ -38,24 +38,48 @@ The readings are CSV, in any order, with one row for a date:
 
 These hold for every list of readings that the program accepts.
 
-- The curve's use between any two actual readings of a meter is exactly what its dial moved. That
-  includes an old meter's last reading and a new one's first, so a replacement adds nothing.
-- No day's use is negative.
-- Once a later actual reading exists, an estimate makes no difference to the data that the curve is
-  fitted to. Until then, it changes no day before the last actual reading.
-- The average that fills in an unread meter's last days is no higher than the busier of the two
-  intervals that it's taken from. Choosing those intervals is only tested.
-- The months' use adds up to the curve's total. The bills add up to what the dials moved, unless the
-  last row is `replaced` and so not billed yet.
+- **Actual use is kept.** The curve's use between any two actual readings of a meter is exactly what
+  its dial moved. That includes an old meter's last reading and a new one's first, so a replacement
+  adds nothing. Each interval's amount is the sum of its days.
+- **No day's use is negative.**
+- **An estimate doesn't bend the curve.** Once a later actual reading exists, taking an estimate out
+  gives the very same curve, and so does changing the closing estimate of an unread meter. Until
+  then, estimates only add days after the last actual reading.
+- **An unread meter makes no spike.** None of its filled days is busier than the average day of the
+  busiest measured interval, rounded up. Nor is one busier than the average day, rounded up, of the
+  busier of the two sides that NOTES.md describes, as long as one side has enough days. These are
+  upper limits: the amount that's filled in is only tested.
+- **Each bill is what the dials moved** since the bill before it. The bills leave nothing out,
+  except `replaced` rows at the end, which aren't billed yet.
+- **The months add up.** They're consecutive calendar months, each has the use of its own days, and
+  together they have all of the curve's. Each bill is in exactly one, that of its last day.
+- **Every catch-up bill is found,** and no other bill is called one. In particular, a bill on an
+  actual reading is always a catch-up bill if it differs from the use of its own days. Its parts are
+  the curve's use for its own or its latest days, what the earlier days left over or under, and the
+  error of any closing estimate, and they add up to the bill. Only a bill that settles estimates
+  from before the first actual reading has no parts.
+
+The proofs start at the list of readings, after the CSV is parsed, and end at the figures of the
+`Report` in src/report.stet. The command is proved to make its output from the report of the input
+that it read, and without `--out`, to print just that. Of the formats, only `days` is proved to show
+the figures as they are.
 
 ## What's only tested
 
-- Reading the CSV, and that good readings are accepted.
+- Reading the CSV, and that good readings are accepted. The proofs would allow refusing them.
 - That the curve is smooth and fair. Ten scattered readings of a made-up seasonal house give each of
   its months to within 2%.
-- Where each month begins and ends, and which month a bill goes in.
-- Finding the catch-up bills, and the figures and words that explain them.
-- All that's printed and drawn, including that the area of each bar, and under the curve, is the
-  amount used.
+- How much is filled in for an unread meter, and how much the estimates after the last actual
+  reading add.
+- Which days are marked as not measured, and how many days each month covers.
+- The table of months, and the words and printed figures of the notes.
+- All that's drawn, including that the area of each bar, and under the curve, is the amount used.
+- That `--out` gets the output, whole or not at all, and never replaces the readings.
 
-Overflow and indexes are checked at run time where they aren't proved safe.
+test/households.py runs the built program on 400 made-up households, with every kind of row, and
+compares the days, the months and the notes with their real use and with a plain model.
+
+## What's checked at run time
+
+Overflow, indexes, the ranges of numbers and the order of the readings are checked at run time where
+they aren't proved safe. The program isn't proved never to stop at such a check.
