@@ -65,6 +65,7 @@ pub spec fn keeps_totals(curve: Curve, anchors: [Anchor]) -> Bool {
 }
 
 pub spec fn Curve.stays_under(self, from: Int, to: Int, limit: Int) -> Bool {
+  opaque
   every day in from..to {
     @first_day <= day < @end_day()
       and @totals[day - @first_day + 1] - @totals[day - @first_day] <= limit

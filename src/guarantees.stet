@@ -1,10 +1,10 @@
 // The rules about the curve, stated in terms of the user's own readings.
 part proofs/guarantees
 
-import ./curve { Curve, fit, has_no_spike, keeps_totals }
+import ./curve { Curve, fit, has_no_spike, has_no_spike_at, keeps_totals }
 import ./evidence { Anchor, anchor_of, measured_in, measured_splits, sift }
 import ./readings { Reading }
-import ./unread { all_are_within }
+import ./unread { all_are_within, is_spike_above }
 
 pub fn curve_through(history: [Reading]) -> Curve {
   claim if succeeds { keeps_actual_use(result, history) }
@@ -58,6 +58,7 @@ pub spec fn went_unread(history: [Reading], first: Int, last: Int) -> Bool {
 
 // Says that no dial averaged more than `limit` a day between two actual readings.
 pub spec fn dials_are_within(history: [Reading], limit: Int) -> Bool {
+  opaque
   every first in 0..history.size {
     every last in first + 1..history.size {
       if on_one_meter(history, first, last) and history[last].kind != :estimated {

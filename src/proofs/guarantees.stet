@@ -88,10 +88,38 @@ proof fn unread_days_stay_under(
   (anchors, at) = (anchors_in(history), anchors_in(history[..last]).size)
   latest_read_is_last_anchor(history, last)
   next_anchor(history, last)
+
+  // The two rows are neighboring anchors, and the second has no closing reading.
+  prove latest_read(history, last) == first
+  prove anchors[at - 1].day == history[first].day and anchors[at].day == history[last].day
+  prove 1 <= at < anchors.size and anchors[at].closing is none
+
   measured_are_within(history, history.size, limit)
+  filled_days_stay_under(curve, anchors, at, limit, history[first].day, history[last].day)
+}
+
+// If every measured interval is within the limit, a busier filled day would be a spike.
+proof fn filled_days_stay_under(
+  curve: Curve,
+  anchors: [Anchor],
+  at: Int,
+  limit: Int,
+  from: Int,
+  to: Int,
+) {
+  require has_no_spike(curve, anchors), all_are_within(measured_in(anchors), limit)
+  require 1 <= at < anchors.size, anchors[at].closing is none
+  require from == anchors[at - 1].day, to == anchors[at].day
+  claim curve.stays_under(from, to, limit)
+
+  (before, after) = (measured_in(anchors[..at]), measured_in(anchors[at..]))
   measured_splits(anchors, at)
-  prove all_are_within(measured_in(anchors[..at]), limit)
-  prove all_are_within(measured_in(anchors[at..]), limit)
+
+  // The intervals on both sides are among them.
+  prove all_are_within(before, limit) and all_are_within(after, limit)
+
+  // So the curve's own claim applies.
+  prove is_spike_above(limit, to - from, before, after) and has_no_spike_at(curve, anchors, at)
 }
 
 proof fn latest_read_is_last_anchor(history: [Reading], end: Int) {
