@@ -145,5 +145,7 @@ pub proof fn pending_estimates_only_extend(settled: [Reading], history: [Reading
   }
 
   prove anchors_in(history[settled.size..]).size == 0
+
+  // Both curves start from the same anchors.
   prove sift(history).anchors == sift(settled).anchors
 }

@@ -91,8 +91,10 @@ proof fn unread_days_stay_under(
 
   // The two rows are neighboring anchors, and the second has no closing reading.
   prove latest_read(history, last) == first
-  prove anchors[at - 1].day == history[first].day and anchors[at].day == history[last].day
-  prove 1 <= at < anchors.size and anchors[at].closing is none
+    and 1 <= at < anchors.size
+    and anchors[at].closing is none
+    and anchors[at - 1].day == history[first].day
+    and anchors[at].day == history[last].day
 
   measured_are_within(history, history.size, limit)
   filled_days_stay_under(curve, anchors, at, limit, history[first].day, history[last].day)
