@@ -79,3 +79,36 @@ test "scattered readings of a seasonal house give its real months to within 2%" 
     expect (month.used - truth).abs() * 50 <= truth
   }
 }
+
+fn used_by_month(rows: [Str]) -> List<Int> { months_for(history_of(rows)).map(month => month.used) }
+
+test "a day without use before a replacement leaves the months around it level" {
+  expect used_by_month([
+    "2025-01-01,0,actual",
+    "2025-04-01,900,actual",
+    "2025-04-02,900,replaced,0",
+    "2025-07-01,900,{each("actual", "estimated")}",
+  ]) == [310, 280, 310, 290, 310, 300]
+}
+
+test "a busy day on a new meter makes no spike in the month before it" {
+  expect used_by_month([
+    "2025-01-01,0,actual",
+    "2025-04-01,900,replaced,0",
+    "2025-04-02,10,actual",
+    "2025-04-03,40,actual",
+  ]) == [310, 280, 310, 40]
+}
+
+// This house uses 4 or 5 units a month, and its dial happens to turn on the day of the replacement.
+test "one unit on the day of a replacement doesn't double a slow meter's months" {
+  used = used_by_month([
+    "2025-01-01,0,actual",
+    "2026-01-01,55,actual",
+    "2026-01-02,56,replaced,0",
+    "2027-01-01,55,actual",
+  ])
+  for at, amount in used {
+    expect 4 <= amount <= if at == 12 { 6 } else { 5 }
+  }
+}
