@@ -112,3 +112,52 @@ test "one unit on the day of a replacement doesn't double a slow meter's months"
     expect 4 <= amount <= if at == 12 { 6 } else { 5 }
   }
 }
+
+type ShortWait = Int where 1 <= it <= 13
+type LongWait = Int where 14 <= it <= 400
+type RunLength = Int where 1 <= it <= 20
+type EstimateCount = Int where 0 <= it <= 3
+
+// The wait for one reading, or a run of daily ones.
+type Gap = short(ShortWait) | long(LongWait) | daily(RunLength)
+
+fn waits_in(gaps: [Gap]) -> List<Int> {
+  gaps.flat_map(gap => match gap {
+    :short(days) => List.filled(1, Int(days))
+    :long(days) => List.filled(1, Int(days))
+    :daily(count) => List.filled(count, 1)
+  })
+}
+
+// A house uses `usual` units a day, but `odd` a day in a short interval that ends in a replacement.
+// The last few readings after that are estimates, and happen to be right.
+test "no month is wrong by more than five times the odd use of a few days" (
+  before: List<Gap>,
+  after: List<Gap>,
+  usual: u8,
+  odd: u8,
+  odd_days: ShortWait,
+  estimates: EstimateCount,
+) {
+  odd_at = waits_in(before).size
+  waits = waits_in(before) + [Int(odd_days)] + waits_in(after)
+  start = day("2025-01-01")
+  var history: List<Reading> = [Reading { day: start, kind: :actual, value: 0 }]
+  var real_days = List<Int>()
+  for at, wait in waits {
+    real_days.grow_by(wait, if at == odd_at { odd } else { usual })
+    history.push(Reading {
+      day: start + real_days.size,
+      kind: if at > odd_at and at >= waits.size - estimates { :estimated } else { :actual },
+      value: history[at].opening() + real_days.last_items(wait).sum(),
+      new_meter: if at == odd_at { 0 } else { none },
+    })
+  }
+
+  // Two weeks can steer a month, which doubles the odd use, and a short neighbor can add as much.
+  odd_use = (Int(odd) - usual).abs() * odd_days
+  for month in months_for(history) {
+    truth = real_days[month.from - start..].first_items(month.days()).sum()
+    expect (month.used - truth).abs() <= 5 * odd_use
+  }
+}
