@@ -6,6 +6,7 @@
 - **What if filled days can't be both smooth and free of a spike?** Beside a far quieter interval, a smooth curve would have to bulge. Rule 4 comes first, so the daily use steps there. That can happen beside an interval with under a third of their daily use, or between two unread meters.
 - **What if the file doesn't mention a replacement?** A reading that falls is refused. A new meter that starts higher than the old one can't be told from real use, so it's drawn as use.
 - **What if a replacement comes a day or two from a reading?** Both are actual, so rule 1 keeps the use between them. If that was unusual, it shows as a narrow blip, just as it would with no replacement.
+- **What if the curve can't be both smooth and fair beside a few quiet days?** To be smooth, it would have to come down to meet them, and move use between the months on both sides. Fair months come first, so the daily use steps beside an interval of under 14 days that has under a third of a longer neighbor's daily use.
 - **Is the bill after a missed visit a catch-up bill, if nothing was estimated?** Here it is, if it runs between two actual readings and is more than 1.5 times as long as the median bill.
 - **Are "billed amounts" money?** The input has no prices, so they're units.
 
@@ -26,7 +27,8 @@
 - After the last actual reading, a lower estimate withdraws the higher ones before it, and one below that reading counts as no use.
 - A day's use is the difference of two running totals, each rounded to the nearest unit. So steady use may vary by a unit from day to day.
 - A new actual reading can move use between earlier days, but never across an actual reading.
-- An interval of under 14 days steers the curve less than the longer ones beside it.
+- An interval of under 14 days steers the curve less than the longer ones beside it, and the longer they are, the less. Several in a row steer a long one only by their average over about two weeks.
+- Pending estimates carry on from the daily use that the curve ended with. After a short interval they go by the last few weeks instead, so the daily use may step there. If the curve has under 14 days so far, and they have 14 or more, they start afresh.
 - To fill in an unread meter, each side needs 14 measured days, or half as many as are filled in if that's fewer. The nearest intervals are added up until there are enough, but if that reaches one that's long enough by itself, only that one counts. A side with too few days is left out, unless both have too few.
 - No filled day is busier than the busier side's average day, rounded up.
 - A dial that rolls over is refused as falling. Write its later readings with the extra digit.

@@ -111,9 +111,9 @@ pub fn fit(evidence: Evidence) -> Curve {
 
   var curve = through_anchors(evidence.anchors)
   intervals = estimated_intervals(evidence.anchors[evidence.anchors.size - 1], evidence.pending)
-  last_rate = curve.pieces.last().map(piece => piece.segment.daily_use_at(1.0))
+  segments = smooth(intervals, curve.pieces.map(piece => piece.segment))
   spec settled = curve
-  for at, segment in smooth(intervals, last_rate) {
+  for at, segment in segments {
     invariant curve.end_day() == settled.end_day() + intervals[..at].sum(interval => interval.days)
 
     curve.add(segment, :estimated)

@@ -97,7 +97,7 @@ test "a busy day on a new meter makes no spike in the month before it" {
     "2025-04-01,900,replaced,0",
     "2025-04-02,10,actual",
     "2025-04-03,40,actual",
-  ]) == [310, 280, 310, 40]
+  ]) == [309, 280, 311, 40]
 }
 
 // This house uses 4 or 5 units a month, and its dial happens to turn on the day of the replacement.

@@ -2,7 +2,8 @@
 //
 // Any paces keep the totals and never make a day negative, so this only decides how fair and how
 // smooth the curve is. It finds the cubic spline that bends least, and then limits each slope so
-// that the curve can't fall (Hyman's filter), or go faster than an interval's peak.
+// that the curve can't fall (Hyman's filter), or go faster than an interval's peak. A few odd
+// days are left as a narrow blip, and don't bend the months around them.
 import ./segment { Days, Pace, PeakPace, Segment, Units, even_pace, max_pace, slowest_end }
 
 // Where an interval's use comes from. It's `filled` in if its meter was taken out unread.
@@ -24,10 +25,17 @@ fn Interval.highest_rate(self) -> F64 { @rate_at(@peak) }
 // days' weather and on the hour of the visit.
 pub const telling_days = 14
 
+fn is_short(days: Int) -> Bool { days < telling_days }
+
+// The days of one or more intervals in a row, and their use.
+data Span { days: Int, used: F64 }
+
+fn Interval.span(self) -> Span { Span { days: @days, used: F64(@used) } }
+
 // Returns a segment for each interval, such that the daily use doesn't jump from one to the next,
-// unless no rate there suits both. To carry on from an earlier curve, pass the daily use that it
-// ended with.
-pub fn smooth(intervals: [Interval], start_rate: F64? = none) -> List<Segment> {
+// unless no rate there suits both, or a short one can't meet a long one's. To carry on from an
+// earlier curve, pass its segments.
+pub fn smooth(intervals: [Interval], earlier: [Segment] = []) -> List<Segment> {
   claim result.size == intervals.size
   claim every at, interval in intervals {
     result[at].days == interval.days and result[at].used == interval.used
@@ -35,7 +43,7 @@ pub fn smooth(intervals: [Interval], start_rate: F64? = none) -> List<Segment> {
 
   claim every at, interval in intervals { result[at].peaks_at(interval.peak) }
 
-  rates = rates_at_ends(intervals, start_rate)
+  rates = rates_at_ends(intervals, earlier)
   List.filled_by(intervals.size, at => Segment {
     days: intervals[at].days,
     used: intervals[at].used,
@@ -45,55 +53,119 @@ pub fn smooth(intervals: [Interval], start_rate: F64? = none) -> List<Segment> {
 }
 
 // Returns the daily use at the start of each interval, and at the end of the last.
-fn rates_at_ends(intervals: [Interval], start_rate: F64?) -> List<F64> {
+fn rates_at_ends(intervals: [Interval], earlier: [Segment]) -> List<F64> {
   if intervals.is_empty() { return [] }
-  var equations = least_bending(intervals)
-  if start_rate is some(rate) {
-    equations[0] = Equation { own: 1.0, total: min(rate, intervals[0].highest_rate()) }
+  start_rate = carried_rate(earlier, intervals).map(rate => {
+    if is_short(intervals[0].days) { rate } else { min(rate, intervals[0].highest_rate()) }
+  })
+
+  var rates = spline_rates(intervals.map(interval => interval.span()), start_rate)
+  for at, interval in intervals {
+    for end in at..=at + 1 {
+      if has_say(intervals, at, end) { rates[end] = max(rates[end], interval.lowest_rate()) }
+    }
   }
 
-  var rates = solve(equations)
   for at, interval in intervals {
-    for end in at..=at + 1 { rates[end] = max(rates[end], interval.lowest_rate()) }
-  }
-
-  for at, interval in intervals {
-    for end in at..=at + 1 { rates[end] = min(rates[end], interval.highest_rate()) }
+    for end in at..=at + 1 {
+      if has_say(intervals, at, end) { rates[end] = min(rates[end], interval.highest_rate()) }
+    }
   }
 
   rates
 }
 
+// Returns the daily use that `intervals` carry on from, unless `earlier` is too short to go by.
+fn carried_rate(earlier: [Segment], intervals: [Interval]) -> F64? {
+  last = try earlier.last()
+  if not is_short(last.days) { return last.daily_use_at(1.0) }
+  if is_short(earlier.sum(segment => Int(segment.days)))
+      and not is_short(intervals.sum(interval => Int(interval.days))) {
+    return none
+  }
+
+  // The last segment may be one odd day.
+  pools = pooled(earlier.map(segment => Span { days: segment.days, used: F64(segment.used) }))
+  max(solve(least_bending(pools, none))[pools.size], 0.0)
+}
+
+// Says if an interval's limits apply to the rate at one of its ends. A short one's don't where it
+// meets a long one, or a day without use would drag the months on both sides down to nothing.
+fn has_say(intervals: [Interval], at: Int, end: Int) -> Bool {
+  neighbor = intervals.get(if end == at { at - 1 } else { at + 1 }) else return true
+  is_short(neighbor.days) or not is_short(intervals[at].days)
+}
+
+// The long spans are fitted first, with the short ones pooled, so that no one day in a run of them
+// can steer a long one. Then the short ones are fitted in between.
+fn spline_rates(spans: [Span], start_rate: F64?) -> List<F64> {
+  pools = pooled(spans)
+  pool_rates = solve(least_bending(pools, start_rate))
+  var equations = least_bending(spans, start_rate), pool = 0, days = 0
+  for at, span in spans {
+    if not is_short(span.days) {
+      equations[at] = fixed_at(pool_rates[pool])
+      equations[at + 1] = fixed_at(pool_rates[pool + 1])
+    }
+
+    days += span.days
+    if days == pools[pool].days { (pool, days) = (pool + 1, 0) }
+  }
+
+  solve(equations)
+}
+
+// Joins each run of short spans into ones that are just long enough, and perhaps a short rest.
+fn pooled(spans: [Span]) -> List<Span> {
+  var pools = List<Span>()
+  for span in spans {
+    if edit pools.last() is some(pool) and is_short(pool.days) and is_short(span.days) {
+      pool.days += span.days
+      pool.used += span.used
+    } else {
+      pools.push(span)
+    }
+  }
+
+  pools
+}
+
 // Says that a rate and its two neighbors, each times its factor here, add up to `total`.
 data Equation { previous: F64 = 0.0, own: F64 = 0.0, next: F64 = 0.0, total: F64 = 0.0 }
 
-// An interval with the average m, and the rates a and b at its ends, bends by
+fn fixed_at(rate: F64) -> Equation { Equation { own: 1.0, total: rate } }
+
+// A span with the average m, and the rates a and b at its ends, bends by
 // ((a - b)^2 + 3 * trust * (a + b - 2m)^2) / days. With full trust, that's the natural spline.
-fn least_bending(intervals: [Interval]) -> List<Equation> {
-  var equations = List.filled(intervals.size + 1, Equation {})
-  for at, interval in intervals {
-    (days, pull) = (F64(interval.days), 3.0 * trust(intervals, at))
+fn least_bending(spans: [Span], start_rate: F64?) -> List<Equation> {
+  var equations = List.filled(spans.size + 1, Equation {})
+  for at, span in spans {
+    (days, pull) = (F64(span.days), 3.0 * trust(spans, at))
     for end in at..=at + 1 {
       equations[end].own += (pull + 1.0) / days
-      equations[end].total += 2.0 * pull * interval.daily_use() / days
+      equations[end].total += 2.0 * pull * (span.used / days) / days
     }
 
     equations[at].next = (pull - 1.0) / days
     equations[at + 1].previous = (pull - 1.0) / days
   }
 
+  if start_rate is some(rate) { equations[0] = fixed_at(rate) }
   equations
 }
 
-// How far an interval's average should steer the curve beside it, from nearly 0 to 1. Without this,
-// one odd day between a reading and a replacement would swing the months on both sides.
-fn trust(intervals: [Interval], at: Int) -> F64 {
+// How far a span's average should steer the curve beside it, from nearly 0 to 1. The longer a
+// neighbor is, the more easily it bends, so the less a short span is trusted.
+fn trust(spans: [Span], at: Int) -> F64 {
+  if not is_short(spans[at].days) { return 1.0 }
   var longest = 0
-  for nearby in intervals[max(at - 1, 0)..min(at + 2, intervals.size)] {
+  for nearby in spans[max(at - 1, 0)..min(at + 2, spans.size)] {
     longest = max(longest, nearby.days)
   }
 
-  min(F64(intervals[at].days) / F64(min(longest, telling_days)), 1.0).powi(3)
+  // The doubt is 1 for a single day, and fades as the span gets longer.
+  doubt = F64(telling_days - spans[at].days) / F64(telling_days - 1)
+  (F64(spans[at].days) / F64(longest)).pow(3.0 * doubt)
 }
 
 // The Thomas algorithm. It needs no pivoting, as each `own` outweighs its neighbors' factors.
@@ -116,9 +188,10 @@ fn solve(take equations: List<Equation>) -> List<F64> {
 
 fn pace(interval: Interval, rate: F64) -> Pace {
   if interval.used == 0 { return even_pace }
-  wanted = (rate / interval.daily_use() * F64(even_pace)).round().to_int(0, max_pace)
-    else panic("a rate is at most three times its interval's average")
+  within_reach = min(rate, interval.rate_at(max_pace))
+  wanted = (within_reach / interval.daily_use() * F64(even_pace)).round().to_int(0, max_pace)
+    else panic("a rate is never negative")
 
-  // Beside a far quieter interval the rate may be too low, and then a step is better than a bulge.
+  // If the interval can't meet its neighbor's rate, a step is better than a bulge.
   wanted.clamp(slowest_end(interval.peak), interval.peak)
 }

@@ -41,9 +41,31 @@ fn is_joined(before: Segment, after: Segment) -> Bool {
   jump.abs() <= 0.5001 * (one + other)
 }
 
-test "the daily use doesn't jump at a reading" (drawn: List<(Days, Units, Source)>) {
-  segments = smooth(drawn.map(((days, used, source)) => Interval { days, used, source }))
-  for at in 1..segments.size { expect is_joined(segments[at - 1], segments[at]) }
+// Says that one of the intervals at the reading `at` is short, and can't meet the other, long one.
+fn is_out_of_reach(intervals: [Interval], segments: [Segment], at: Int) -> Bool {
+  (short, rate) = match (intervals[at - 1].days < 14, intervals[at].days < 14) {
+    (true, false) => (intervals[at - 1], intervals[at].rate_at(segments[at].start_pace))
+    (false, true) => (intervals[at], intervals[at - 1].rate_at(segments[at - 1].end_pace))
+    else => return false
+  }
+
+  not short.lowest_rate() <= rate <= short.highest_rate()
+}
+
+test "the daily use doesn't jump at a reading, if it's in reach" (
+  drawn: List<(Days, Units, Source)>,
+) {
+  intervals = drawn.map(((days, used, source)) => Interval { days, used, source })
+  segments = smooth(intervals)
+  for at in 1..segments.size {
+    expect is_joined(segments[at - 1], segments[at]) or is_out_of_reach(intervals, segments, at)
+  }
+}
+
+test "the curve steps down to a few days without use, and comes down smoothly to two weeks" {
+  expect paces([(90, 900), (1, 0), (90, 900)])[0] == (1000, 1000)
+  expect paces([(90, 900), (3, 0), (90, 900)])[0].1 > 980
+  expect paces([(90, 900), (14, 0), (90, 900)])[0].1 == 0
 }
 
 test "the curve stays under each peak, and only jumps where it has to" (intervals: List<Interval>) {
@@ -56,7 +78,7 @@ test "the curve stays under each peak, and only jumps where it has to" (interval
     (before, after) = (intervals[at - 1], intervals[at])
     if before.lowest_rate() <= after.highest_rate()
         and after.lowest_rate() <= before.highest_rate() {
-      expect is_joined(segments[at - 1], segments[at])
+      expect is_joined(segments[at - 1], segments[at]) or is_out_of_reach(intervals, segments, at)
     }
   }
 }
