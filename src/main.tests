@@ -56,6 +56,14 @@ test "the readings are never overwritten" with scenarios {
   })
 }
 
+test "the readings aren't overwritten when they come by standard input" with scenarios {
+  with_tool(() => {
+    expect run_command("-o in.csv", input: steady)
+      == failure(2, "--out would overwrite the readings")
+    expect read_file("in.csv") == steady
+  })
+}
+
 test "whatever fails, the saved file is the old one or the new one" with scenarios {
   with_tool(() => check_all_or_nothing("in.csv -o old.svg"))
 }
