@@ -31,3 +31,27 @@ expect_text err 'no such file or folder'
 
 expect_exit 0 "$PROGRAM" --help
 expect_text out usage
+
+# However the readings come in, and whatever --out calls their file, it's left alone. Any other file
+# is replaced, even one of the same size.
+by_name() { "$PROGRAM" in "$@"; }
+by_link() { "$PROGRAM" symlink "$@"; }
+by_redirect() { "$PROGRAM" "$@" < in; }
+by_pipe() { cat in | "$PROGRAM" "$@"; }
+by_named_pipe() { cat in | "$PROGRAM" /dev/stdin "$@"; }
+
+cp in original
+ln -s in symlink
+ln in hard_link
+for give in by_name by_link by_redirect by_pipe by_named_pipe; do
+  for name in in ./in "$PWD/in" symlink hard_link; do
+    expect_exit 2 $give -o "$name"
+    expect_text err 'would overwrite the readings'
+    cmp original "$name"
+  done
+
+  tr 1 2 < in > other
+  expect_exit 0 $give --format days -o other
+  diff expected other
+  $give --format days -o /dev/stdout | diff expected -
+done
