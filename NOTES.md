@@ -35,4 +35,4 @@
 - Two rows for one date are refused. So is an unknown column, which might be the one that marks a replacement.
 - A chart needs an actual reading and another reading after it. An unread meter also needs a measured interval to go by, and is refused if its filled-in use would pass 12 digits.
 - More than 16 months wrap into rows, all on the same scales. Labels of 10,000 or more are shortened, and tooltips have the exact figures.
-- `--out` is written whole or not at all, and never over the file named as the readings.
+- `--out` is written whole or not at all, and never over the file named as the readings, or one with just the same contents. Readings that were changed on their way through a pipe can't be traced to their file.

@@ -40,9 +40,13 @@ fn present(report: Report, options: Options) -> Text {
   }
 }
 
-fn would_overwrite_input(options: Options) -> Bool {
-  (some(file), some(out)) = (options.file, options.out) else return false
-  io.is_same_file(file.path(), out.path())
+fn would_overwrite_input(options: Options, input: [u8]) -> Bool {
+  out = options.out?.path() else return false
+  if options.file is some(file) and io.is_same_file(file.path(), out) { return true }
+
+  // Standard input or a pipe doesn't say which file it came from, so this goes by the contents.
+  stat = io.stat(out) else return false
+  stat.kind == :file and stat.size == input.size and io.read(out) == input
 }
 
 fn complain(exit_code: u8, message: Str) -> u8 {
@@ -63,11 +67,11 @@ fn main() -> u8 {
   }
 
   options = cli.read<Options>("monthly-use") catch e { return cli.report(e) }
-  is_clash = would_overwrite_input(options) catch e { return complain(2, "{e}") }
-  if is_clash { return complain(2, "--out would overwrite the readings") }
-
   input = io.reader_or_stdin(options.file?.path()).read_all() catch e { return complain(2, "{e}") }
   output = render(input, options) catch e { return complain(1, e.message) }
+
+  is_clash = would_overwrite_input(options, input) catch e { return complain(3, "{e}") }
+  if is_clash { return complain(2, "--out would overwrite the readings") }
   io.save_or_print(options.out?.path(), add => add(output)) catch e { return complain(3, "{e}") }
 
   0
