@@ -45,3 +45,14 @@ test "a replacement has both meters' readings" {
   expect row_refusal("2026-01-01,900,replaced")
     == "line 2: a replaced meter needs the new one's first reading in new_meter"
 }
+
+test "ditto marks in the notes don't swallow a reading" {
+  expect refusal("""
+    date,reading,kind,note
+    2026-01-01,0,actual,read by the tenant
+    2026-02-01,50,actual,"
+    2026-03-01,600,actual,"
+    2026-04-01,700,actual,
+    """)
+    == "line 3: a quote in the note runs on into another reading"
+}
