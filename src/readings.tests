@@ -56,3 +56,33 @@ test "ditto marks in the notes don't swallow a reading" {
     """)
     == "line 3: a quote in the note runs on into another reading"
 }
+
+table Jotting | cell: Str                     | is_good_csv: Bool {
+  blank       | ""                            | true
+  two_lines   | "\"back on\n2026-05-01\""     | true
+  like_a_row  | "\"2026-05-01,12,estimated\"" | true
+  ditto       | "\""                          | false
+  unclosed    | "\"dog"                       | false
+  inches      | "pipe is 6\""                 | false
+}
+
+test "whatever the notes say, every row is read or the file is refused" {
+  jottings = [each(Jotting.all), each(Jotting.all), each(Jotting.all)]
+  (column, line_end) = (each(0..=3), each("\n", "\r\n"))
+  var header: List<Text> = ["date", "reading", "kind"]
+  header.insert(column, "note")
+  var text = header.join(","), expected = List<Reading>()
+  for at, jotting in jottings {
+    var cells: List<Text> = ["{date_of(at)}", "{10 * at}", " Actual"]
+    cells.insert(column, jotting.cell)
+    text.add("{line_end}{cells.join(",")}")
+    expected.push(Reading { day: at, kind: :actual, value: 10 * at })
+  }
+
+  readings = parse(text) catch _ {
+    expect jottings.any(jotting => not jotting.is_good_csv)
+    return
+  }
+
+  expect readings == expected
+}
