@@ -33,6 +33,7 @@
 - No filled day is busier than the busier side's average day, rounded up.
 - A dial that rolls over is refused as falling. Write its later readings with the extra digit.
 - Two rows for one date are refused. So is an unknown column, which might be the one that marks a replacement.
+- A note of several lines is refused if it has both a date and a kind, set off as cells are. That's what two stray quotes make of the rows between them.
 - A chart needs an actual reading and another reading after it. An unread meter also needs a measured interval to go by, and is refused if its filled-in use would pass 12 digits.
 - More than 16 months wrap into rows, all on the same scales. Labels of 10,000 or more are shortened, and tooltips have the exact figures.
 - `--out` is written whole or not at all, and never over the file named as the readings, or one with just the same contents. Readings that were changed on their way through a pipe can't be traced to their file.

@@ -73,6 +73,10 @@ fn check_columns(names: [Text]) {
 }
 
 fn parse_row(rows: csv.Reader) -> Reading {
+  if hides_a_reading(rows.get("note") else "") {
+    fail BadReadings { message: "a quote in the note runs on into another reading" }
+  }
+
   date = Date.parse(cell(rows, "date"))
     else fail BadReadings { message: "the date must be a real one, written like 2026-03-31" }
   kind = Kind.from_name(cell(rows, "kind").lower_ascii())
@@ -93,6 +97,15 @@ fn parse_row(rows: csv.Reader) -> Reading {
   }
 
   Reading { day: date.day_number(), kind, value }
+}
+
+const cell_ends = ascii_set(",\n")
+
+// To CSV, two stray quotes such as ditto marks make one note of all that's between them.
+fn hides_a_reading(note: Str) -> Bool {
+  note.has('\n')
+    and note.split_in(cell_ends).any(part => Date.parse(part.trim()) is not none)
+    and note.split_in(cell_ends).any(part => Kind.from_name(part.trim().lower_ascii()) is not none)
 }
 
 fn parse_units(rows: csv.Reader, column: Str) -> Units {
