@@ -1,13 +1,15 @@
 # Notes
 
 ## Open questions about the spec
+- **Should the curve stay smooth through a holiday or a leak?** It does, if that was read at both ends and lasted about a week or more, and that bends the months around it. In a house that uses 10 units a day and is read each quarter, an empty fortnight in April shows January to March as 442, 314 and 144. A step there would give 310, 280 and 310, but the spec asks for a smooth curve.
+- **Should a bill set the scale of the daily plot?** It does, so that its outline has its true area. A catch-up bill one day after an estimate can be 40 times as tall as the daily use, and flatten the curve. If the meter was replaced on that billing day, the outline stands at the replacement. The alternative is to cut it off at the top.
 - **What happens after the last actual reading?** The spec only says that an estimate stops counting once a later actual reading exists. Until then, the curve carries on through the estimates, is marked as estimated, and leaves the measured days alone.
-- **What if a meter was taken out unread?** Nothing measured its last days, and its closing estimate mustn't bend the curve. Those days get the average daily use of the measured days on each side, and are marked as filled in. That ignores the seasons, so a long gap is rough. So is one in a file that has only a few measured days, which is charted and not refused.
+- **What if a meter was taken out unread?** Nothing measured its last days, and its closing estimate mustn't bend the curve. Those days get the average daily use of the measured days on each side, and are marked as filled in. That ignores the seasons, so a long gap is rough: if only January was measured, the whole summer gets January's daily use. So is one in a file that has only a few measured days, which is charted and not refused.
 - **What if filled days can't be both smooth and free of a spike?** Beside a far quieter interval, a smooth curve would have to bulge. Rule 4 comes first, so the daily use steps there. That can happen beside an interval with under a third of their daily use, or between two unread meters.
 - **What if the file doesn't mention a replacement?** A reading that falls is refused. A new meter that starts higher than the old one can't be told from real use, so it's drawn as use.
 - **What if a replacement comes a day or two from a reading?** Both are actual, so rule 1 keeps the use between them. If that was unusual, it shows as a narrow blip, just as it would with no replacement.
 - **What if the curve can't be both smooth and fair beside a few quiet days?** To be smooth, it would have to come down to meet them, and move use between the months on both sides. Fair months come first, so the daily use steps beside an interval of under 14 days that has under a third of a longer neighbor's daily use.
-- **Is the bill after a missed visit a catch-up bill, if nothing was estimated?** Here it is, if it runs between two actual readings and is more than 1.5 times as long as the median bill.
+- **Is the bill after a missed visit a catch-up bill, if nothing was estimated?** Here it is, if it runs between two actual readings and is more than 1.5 times as long as the median bill. So if a house goes from quarterly to monthly bills, and has more monthly ones, each quarterly bill is explained as if a visit had been missed. The alternative is to compare a bill only with those near it, or to mark missed visits in the file.
 - **Are "billed amounts" money?** The input has no prices, so they're units.
 
 ## Rules that must always hold
@@ -31,7 +33,7 @@
 - Pending estimates carry on from the daily use that the curve ended with. After a short interval they go by the last few weeks instead, so the daily use may step there. If the curve has under 14 days so far, and they have 14 or more, they start afresh.
 - To fill in an unread meter, each side needs 14 measured days, or half as many as are filled in if that's fewer. The nearest intervals are added up until there are enough, but if that reaches one that's long enough by itself, only that one counts. A side with too few days is left out, unless both have too few.
 - No filled day is busier than the busier side's average day, rounded up.
-- A dial that rolls over is refused as falling. Write its later readings with the extra digit.
+- A dial that rolls over is refused as falling, once an actual reading shows it. Until then, an estimate past the rollover is a large negative bill. Write the later readings with the extra digit.
 - Two rows for one date are refused. So is an unknown column, which might be the one that marks a replacement.
 - A note of several lines is refused if it has both a date and a kind, set off as cells are. That's what two stray quotes make of the rows between them.
 - A chart needs an actual reading and another reading after it. An unread meter also needs a measured interval to go by, and is refused if its filled-in use would pass 12 digits.

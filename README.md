@@ -67,14 +67,17 @@ the figures as they are.
 ## What's only tested
 
 - Reading the CSV, and that good readings are accepted. The proofs would allow refusing them.
-- That the curve is smooth and fair. Ten scattered readings of a made-up seasonal house give each of
-  its months to within 2%.
+- That the curve is smooth and fair. The proofs would allow all of a measured interval's use on one
+  day, even beside a replacement. Ten scattered readings of a made-up seasonal house give each of
+  its months to within 2%. In a steady house, one odd interval of under 14 days puts no month out by
+  more than five times the odd amount. NOTES.md says where the curve steps.
 - How much is filled in for an unread meter, and how much the estimates after the last actual
   reading add.
 - Which days are marked as not measured, and how many days each month covers.
 - The table of months, and the words and printed figures of the notes.
 - All that's drawn, including that the area of each bar, and under the curve, is the amount used.
-- That `--out` gets the output, whole or not at all, and never replaces the readings.
+- That `--out` gets the output, whole or not at all, and never replaces the readings, unless another
+  program changed them on the way in.
 
 test/households.py runs the built program on 400 made-up households, with every kind of row, and
 compares the days, the months and the notes with their real use and with a plain model.
