@@ -1,0 +1,84 @@
+import ./helpers { history_of }
+import ./report { Report }
+
+// Returns the rows below the heading: month, used, billed, bills, days covered, days not measured.
+fn months_table(rows: [Str]) -> List<Text> {
+  csv = months_csv(Report.new(history_of(rows)).months)
+  csv.lines()[1..].map(line => "{line}")
+}
+
+test "an empty fortnight leaves the months around it level" {
+  expect months_table([
+    "2025-10-01,0,actual",
+    "2026-01-01,920,actual",
+    "2026-04-01,1820,actual",
+    "2026-04-15,1820,actual",
+    "2026-07-01,2590,actual",
+    "2026-10-01,3510,actual",
+  ])
+    == [
+      "2025-10,310,0,0,31,0",
+      "2025-11,300,0,0,30,0",
+      "2025-12,310,920,1,31,0",
+      "2026-01,310,0,0,31,0",
+      "2026-02,280,0,0,28,0",
+      "2026-03,310,900,1,31,0",
+      "2026-04,160,0,1,30,0",
+      "2026-05,310,0,0,31,0",
+      "2026-06,300,770,1,30,0",
+      "2026-07,310,0,0,31,0",
+      "2026-08,310,0,0,31,0",
+      "2026-09,300,920,1,30,0",
+    ]
+}
+
+test "a leak of 35 days leaves the months around it level" {
+  expect months_table([
+    "2026-01-01,0,actual",
+    "2026-03-20,780,actual",
+    "2026-04-24,2530,actual",
+    "2026-07-01,3210,actual",
+  ])
+    == [
+      "2026-01,310,0,0,31,0",
+      "2026-02,280,0,0,28,0",
+      "2026-03,790,780,1,31,0",
+      "2026-04,1220,1750,1,30,0",
+      "2026-05,310,0,0,31,0",
+      "2026-06,300,680,1,30,0",
+    ]
+}
+
+test "a pending estimate carries on from before a holiday" {
+  expect months_table([
+    "2026-01-01,0,actual",
+    "2026-04-01,900,actual",
+    "2026-04-22,963,actual",
+    "2026-06-01,1363,estimated",
+  ])
+    == [
+      "2026-01,310,0,0,31,0",
+      "2026-02,280,0,0,28,0",
+      "2026-03,310,900,1,31,0",
+      "2026-04,153,63,1,30,9",
+      "2026-05,310,400,1,31,31",
+    ]
+}
+
+test "a holiday that ends in a replacement leaves the months around it level" {
+  expect months_table([
+    "2026-01-01,5000,actual",
+    "2026-03-22,5800,actual",
+    "2026-04-01,6400,estimated",
+    "2026-04-11,5820,replaced,7",
+    "2026-07-01,817,actual",
+  ])
+    == [
+      "2026-01,310,0,0,31,0",
+      "2026-02,280,0,0,28,0",
+      "2026-03,220,1400,2,31,0",
+      "2026-04,210,0,0,30,0",
+      "2026-05,310,0,0,31,0",
+      "2026-06,300,230,1,30,0",
+    ]
+}
