@@ -1,6 +1,8 @@
 import ./evidence { sift }
-import ./helpers { Visit, curve_of, day, live, readings_in }
+import ./helpers { OddRow, Visit, curve_of, day, live, odd_history, readings_in }
 import ./readings { Reading }
+import ./segment { even_pace }
+import ./smoothing { Interval }
 
 fn refusal(rows: [Str]) -> Text {
   _ = curve_of(rows) catch e { return e.message }
@@ -114,4 +116,105 @@ test "pending estimates end at the latest one" (visits: List<Visit>, estimates: 
   expect curve.totals[..settled.totals.size] == settled.totals[..]
   expect curve.end_day() == latest.day
   expect curve.use_between(last.day, latest.day) == max(latest.value - last.value, 0)
+}
+
+type OddDays = Int where 1 <= it <= 35
+
+// A house uses `usual` units a day, except in one interval, with or without a replacement at each
+// end of it. The last few readings after that are estimates, and happen to be right.
+test "in a steady house, one odd interval changes no day outside it" (
+  before: List<u8>,
+  after: List<u8>,
+  usual: u8,
+  odd_days: OddDays,
+  drawn_use: u16,
+  estimates: u8,
+) {
+  usual_use = Int(usual) * odd_days
+  odd_use = if each(true, false) and usual > 0 {
+    drawn_use % usual_use.ceil_div(3)
+  } else {
+    3 * usual_use + 1 + drawn_use
+  }
+
+  waits = before.map(wait => 1 + Int(wait)) + [Int(odd_days)] + after.map(wait => 1 + Int(wait))
+  replaced_at = before.size + each(-1, 0, waits.size)
+
+  // An odd interval needs a measured neighbor.
+  last_actual = max(waits.size - 1 - estimates % 4, max(before.size, 1))
+  var history: List<Reading> = [Reading { day: 0, kind: :actual, value: 0 }]
+  for at, wait in waits {
+    history.push(Reading {
+      day: history[at].day + wait,
+      kind: if at > last_actual { :estimated } else { :actual },
+      value: history[at].opening() + if at == before.size { odd_use } else { usual * wait },
+      new_meter: if at == replaced_at { 7 } else { none },
+    })
+  }
+
+  curve = fit(sift(history))
+  odd_from = history[before.size].day
+  for today in 0..curve.end_day() {
+    used = curve.use_between(today, today + 1)
+    if odd_from <= today < odd_from + odd_days {
+      expect odd_use / odd_days <= used <= odd_use.ceil_div(odd_days)
+    } else {
+      expect used == usual
+    }
+  }
+}
+
+// Finds an odd interval as NOTES.md words the rule.
+fn is_plainly_odd(piece: Piece, curve: Curve) -> Bool {
+  // Each pair has the two daily uses, over a common denominator.
+  pairs = curve.pieces
+    .filter(other => other.source == :measured)
+    .filter(other => other.to() == piece.from or other.from == piece.to())
+    .map(
+      other => (
+        i128(piece.segment.used) * other.segment.days,
+        i128(other.segment.used) * piece.segment.days,
+      )
+    )
+
+  piece.source == :measured
+    and piece.segment.days <= 35
+    and not pairs.is_empty()
+    and (pairs.all(((own, other)) => 3 * own < other)
+      or pairs.all(((own, other)) => own > 3 * other))
+}
+
+fn expect_odd_intervals_cut_out(history: [Reading]) {
+  found = sift(history)
+  curve = fit(found) catch _ { return }
+  var rest = List<Interval>(), shaped = List<Segment>()
+  for at, interval in intervals_between(found.anchors) {
+    segment = curve.pieces[at].segment
+    if is_plainly_odd(curve.pieces[at], curve) {
+      expect segment.start_pace == even_pace and segment.end_pace == even_pace
+    } else {
+      rest.push(interval)
+      shaped.push(segment)
+    }
+  }
+
+  expect shaped == smooth(rest)
+  pending = estimated_intervals(found.anchors[found.anchors.size - 1], found.pending)
+  expect curve.pieces.last_items(pending.size).map(piece => piece.segment)
+    == smooth(pending, shaped)
+}
+
+test "odd intervals are level, and the rest is shaped without them" (
+  visits: List<Visit>,
+  pending: u8,
+) {
+  history = readings_in(live(visits))
+  expect_odd_intervals_cut_out(List.filled_by(history.size, at => Reading {
+    ..history[at],
+    kind: if at >= history.size - pending % 4 { :estimated } else { history[at].kind },
+  }))
+}
+
+test "odd intervals are cut out among unread meters and huge readings too" (rows: List<OddRow>) {
+  expect_odd_intervals_cut_out(odd_history(rows))
 }
