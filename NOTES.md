@@ -1,7 +1,6 @@
 # Notes
 
 ## Open questions about the spec
-- **Should the curve stay smooth through a holiday or a leak?** It does, if that was read at both ends and lasted about a week or more, and that bends the months around it. In a house that uses 10 units a day and is read each quarter, an empty fortnight in April shows January to March as 442, 314 and 144. A step there would give 310, 280 and 310, but the spec asks for a smooth curve.
 - **Should a bill set the scale of the daily plot?** It does, so that its outline has its true area. A catch-up bill one day after an estimate can be 40 times as tall as the daily use, and flatten the curve. If the meter was replaced on that billing day, the outline stands at the replacement. The alternative is to cut it off at the top.
 - **What happens after the last actual reading?** The spec only says that an estimate stops counting once a later actual reading exists. Until then, the curve carries on through the estimates, is marked as estimated, and leaves the measured days alone.
 - **What if a meter was taken out unread?** Nothing measured its last days, and its closing estimate mustn't bend the curve. Those days get the average daily use of the measured days on each side, and are marked as filled in. That ignores the seasons, so a long gap is rough: if only January was measured, the whole summer gets January's daily use. So is one in a file that has only a few measured days, which is charted and not refused.
@@ -20,6 +19,7 @@
 5. The months add up: no unit that I used or was billed for is lost or counted twice.
 6. Every catch-up bill is explained, with figures that add up to the bill.
 7. A bar's area is the amount used.
+8. In a steady house with no unread meter, one odd interval changes no day outside it.
 
 ## Other rules
 - A bill goes in the month of its last day, so one that's read on 1 March is February's. A month's bar is the sum of its bills.
@@ -29,7 +29,9 @@
 - After the last actual reading, a lower estimate withdraws the higher ones before it, and one below that reading counts as no use.
 - A day's use is the difference of two running totals, each rounded to the nearest unit. So steady use may vary by a unit from day to day.
 - A new actual reading can move use between earlier days, but never across an actual reading.
-- An interval of under 14 days steers the curve less than the longer ones beside it, and the longer they are, the less. Several in a row steer a long one only by their average over about two weeks.
+- A measured interval is *odd* if it has at most 35 days, and its daily use is under a third of each neighbor's, or over three times each neighbor's. Its neighbors are the measured intervals that touch it, even across a replacement, and it needs at least one. Odd intervals are found once, in the file as given.
+- An odd interval's use is spread evenly over its days, and the curve steps at its ends. The rest of the curve, with any pending estimates, is shaped as if those days and their units had been cut out. It still counts toward the amount filled in for an unread meter, and the cap on those days.
+- Any other interval of under 14 days steers the curve less than the longer ones beside it, and the longer they are, the less. Several in a row steer a long one only by their average over about two weeks.
 - Pending estimates carry on from the daily use that the curve ended with. After a short interval they go by the last few weeks instead, so the daily use may step there. If the curve has under 14 days so far, and they have 14 or more, they start afresh.
 - To fill in an unread meter, each side needs 14 measured days, or half as many as are filled in if that's fewer. The nearest intervals are added up until there are enough, but if that reaches one that's long enough by itself, only that one counts. A side with too few days is left out, unless both have too few.
 - No filled day is busier than the busier side's average day, rounded up.

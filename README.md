@@ -34,6 +34,13 @@ The readings are CSV, in any order, with one row for a date:
 | `new_meter` | Optional. The first reading of a meter that was fitted that day. It's needed with `replaced`. With `actual`, the meter was replaced on a billing day, and with `estimated`, the old one couldn't be read. |
 | `note` | Optional, and ignored. |
 
+## Limits
+
+- A holiday or a leak leaves the months around it alone if it was read at both ends, lasted at most
+  35 days, and had under a third or over three times the daily use on each side. The curve steps
+  there. A milder or longer change, or one split by another reading, can still bend the months. So
+  can one that an unread meter is filled in from.
+
 ## What's proved
 
 These hold for every list of readings that the program accepts.
@@ -69,8 +76,9 @@ the figures as they are.
 - Reading the CSV, and that good readings are accepted. The proofs would allow refusing them.
 - That the curve is smooth and fair. The proofs would allow all of a measured interval's use on one
   day, even beside a replacement. Ten scattered readings of a made-up seasonal house give each of
-  its months to within 2%. In a steady house, one odd interval of under 14 days puts no month out by
-  more than five times the odd amount. NOTES.md says where the curve steps.
+  its months to within 2%. In a steady house with no unread meter, one odd interval, as NOTES.md
+  defines it, changes no day outside it. A milder one of under 14 days puts no month out by more
+  than five times its unusual use. NOTES.md says where the curve steps.
 - How much is filled in for an unread meter, and how much the estimates after the last actual
   reading add.
 - Which days are marked as not measured, and how many days each month covers.

@@ -1,12 +1,14 @@
 // The never-falling curve of cumulative use.
 import time { DayNumber }
 import ./evidence { Anchor, Evidence, estimated_intervals, intervals_between, measured_in }
+import ./odd_intervals { is_odd, smooth_around_odd }
 import ./readings { BadReadings }
 import ./segment { Segment }
 import ./smoothing { Source, smooth }
 import ./unread { is_spike_above }
 
-pub data Piece { from: DayNumber, segment: Segment, source: Source }
+// An odd piece, such as a holiday, has no say in the shape of the others.
+pub data Piece { from: DayNumber, segment: Segment, source: Source, is_odd: Bool }
 
 pub fn Piece.to(self) -> DayNumber { @from + @segment.days }
 
@@ -111,12 +113,13 @@ pub fn fit(evidence: Evidence) -> Curve {
 
   var curve = through_anchors(evidence.anchors)
   intervals = estimated_intervals(evidence.anchors[evidence.anchors.size - 1], evidence.pending)
-  segments = smooth(intervals, curve.pieces.map(piece => piece.segment))
+  ordinary = curve.pieces.filter_map(piece => if piece.is_odd { none } else { piece.segment })
+  segments = smooth(intervals, ordinary)
   spec settled = curve
   for at, segment in segments {
     invariant curve.end_day() == settled.end_day() + intervals[..at].sum(interval => interval.days)
 
-    curve.add(segment, :estimated)
+    curve.add(segment, :estimated, odd: false)
   }
 
   curve
@@ -137,19 +140,19 @@ fn through_anchors(anchors: [Anchor]) -> Curve {
 
   var curve = Curve { first_day: anchors[0].day }
   intervals = intervals_between(anchors)
-  for at, segment in smooth(intervals) {
+  for at, segment in smooth_around_odd(intervals) {
     invariant curve.first_day == anchors[0].day and curve.end_day() == anchors[at].day
     invariant every done in 0..=at { curve.first_day <= anchors[done].day <= curve.end_day() }
     invariant keeps_totals(curve, anchors[..at + 1])
     invariant every done in 1..=at { has_no_spike_at(curve, anchors, done) }
 
-    curve.add(segment, intervals[at].source)
+    curve.add(segment, intervals[at].source, odd: is_odd(intervals, at))
   }
 
   curve
 }
 
-fn Curve.add(edit self, segment: Segment, source: Source) {
+fn Curve.add(edit self, segment: Segment, source: Source, odd: Bool) {
   claim @first_day == old @first_day and @totals.size == old @totals.size + segment.days
   claim every at, total in old @totals { @totals[at] == total }
   claim @totals[@totals.size - 1] == @totals[old @totals.size - 1] + segment.used
@@ -158,6 +161,6 @@ fn Curve.add(edit self, segment: Segment, source: Source) {
   }
 
   so_far = @totals[@totals.size - 1]
-  @pieces.push(Piece { from: @end_day(), segment, source })
+  @pieces.push(Piece { from: @end_day(), segment, source, is_odd: odd })
   @totals.append(segment.running_totals().map(total => so_far + total))
 }

@@ -1,0 +1,58 @@
+import ./helpers { curve_of, day }
+import ./segment { Days, Units, max_units }
+
+fn measured(pairs: [(Days, Units)]) -> List<Interval> {
+  pairs.map(((days, used)) => Interval { days, used })
+}
+
+fn odd_ones(intervals: [Interval]) -> List<Int> {
+  List.filled_by(intervals.size, at => at).filter(at => is_odd(intervals, at))
+}
+
+fn is_odd_among_tens(days: Days, used: Units) -> Bool {
+  is_odd(measured([(90, 900), (days, used), (90, 900)]), 1)
+}
+
+test "an odd interval has at most 35 days" {
+  expect is_odd_among_tens(35, each(0, 9000))
+  expect not is_odd_among_tens(36, each(0, 9000))
+}
+
+test "just a third, or just three times, isn't odd" {
+  expect is_odd_among_tens(30, each(99, 901))
+  expect not is_odd_among_tens(30, each(100, 900))
+  expect odd_ones(measured([(30, 0), (30, 0)])) == []
+}
+
+test "an odd interval differs from each neighbor, in the same direction" {
+  expect odd_ones(measured([(90, 900), (7, 0), (7, 0), (90, 900)])) == []
+  expect odd_ones(measured([(90, 90), (10, 100), (90, 9000)])) == []
+}
+
+test "one measured neighbor is enough, and filled days are neither odd nor a neighbor" {
+  (usual, empty) = (Interval { days: 90, used: 900 }, Interval { days: 14, used: 0 })
+  expect odd_ones([empty]) == []
+  expect odd_ones([empty, usual, empty]) == [0, 2]
+  expect odd_ones([usual, Interval { ..usual, source: :filled }, empty]) == []
+  expect odd_ones([usual, empty, Interval { ..empty, source: :filled }, usual]) == [1]
+}
+
+test "cutting out one odd interval doesn't make another" {
+  intervals = measured([(90, 900), (20, 20), (20, 0), (90, 900)])
+  expect odd_ones(intervals) == [2]
+  expect smooth_around_odd(intervals)[1] == smooth(measured([(90, 900), (20, 20), (90, 900)]))[1]
+}
+
+test "the largest use beside the longest interval doesn't overflow" {
+  expect odd_ones(measured([(1, max_units), (3_652_000, max_units)])) == [0]
+}
+
+test "an unread meter is still filled in from an odd interval" {
+  curve = curve_of([
+    "2026-01-01,0,actual",
+    "2026-04-01,900,actual",
+    "2026-04-21,940,actual",
+    "2026-05-01,0,estimated,0",
+  ])
+  expect curve.use_between(day("2026-04-21"), day("2026-05-01")) == 20
+}
