@@ -53,3 +53,24 @@ test "estimates from before the first actual reading are explained as unknown" {
   expect notes_of(["2026-01-01,0,estimated", "2026-01-11,90,actual", "2026-01-21,99,actual"])[0]
     .ends_with("there's no telling when its units were used.")
 }
+
+test "quarterly bills that give way to monthly ones aren't missed visits" {
+  expect notes_of([
+    "2025-01-01,0,actual",
+    "2025-04-01,900,actual",
+    "2025-07-01,1810,actual",
+    "2025-10-01,2730,actual",
+    "2025-11-01,3040,actual",
+    "2025-12-01,3340,actual",
+    "2026-01-01,3650,actual",
+    "2026-02-01,3960,actual",
+    "2026-04-01,4550,actual",
+    "2026-05-01,4850,actual",
+    "2026-06-01,5160,actual",
+  ])
+    == [
+      "Catch-up bill of 1 Apr 2026: 590 m³. This bill covers 59 days, where a usual one covers "
+        + "31. It has 310 m³ for the last 31 days, "
+        + "plus 280 m³ for the 28 days before, when no reading was billed.",
+    ]
+}

@@ -82,3 +82,38 @@ test "a holiday that ends in a replacement leaves the months around it level" {
       "2026-06,300,230,1,30,0",
     ]
 }
+
+test "a change from quarterly to monthly bills leaves the months level" {
+  expect months_table([
+    "2025-01-01,0,actual",
+    "2025-04-01,900,actual",
+    "2025-07-01,1810,actual",
+    "2025-10-01,2730,actual",
+    "2025-11-01,3040,actual",
+    "2025-12-01,3340,actual",
+    "2026-01-01,3650,actual",
+    "2026-02-01,3960,actual",
+    "2026-04-01,4550,actual",
+    "2026-05-01,4850,actual",
+    "2026-06-01,5160,actual",
+  ])
+    == [
+      "2025-01,310,0,0,31,0",
+      "2025-02,280,0,0,28,0",
+      "2025-03,310,900,1,31,0",
+      "2025-04,300,0,0,30,0",
+      "2025-05,310,0,0,31,0",
+      "2025-06,300,910,1,30,0",
+      "2025-07,310,0,0,31,0",
+      "2025-08,310,0,0,31,0",
+      "2025-09,300,920,1,30,0",
+      "2025-10,310,310,1,31,0",
+      "2025-11,300,300,1,30,0",
+      "2025-12,310,310,1,31,0",
+      "2026-01,310,310,1,31,0",
+      "2026-02,280,0,0,28,0",
+      "2026-03,310,590,1,31,0",
+      "2026-04,300,300,1,30,0",
+      "2026-05,310,310,1,31,0",
+    ]
+}
