@@ -83,3 +83,35 @@ test "a long bill is split across replacements, and may start at an unread meter
     "2026-02-20,150,actual",
   ]) == [Split { cause: :long_wait(10), recent: 100, earlier: 200, guessed: 0 }]
 }
+
+// A supplier bills every `1 + wait` days, at least three times, and then changes its schedule.
+data Schedule { wait: u8, more_bills: u8 }
+
+fn lengths_in(schedules: [Schedule]) -> List<Int> {
+  schedules.flat_map(found => List.filled(3 + found.more_bills % 8, 1 + Int(found.wait)))
+}
+
+test "on any schedules, just the visit that was missed is explained" (
+  before: List<Schedule>,
+  wait: u8,
+  after: List<Schedule>,
+) {
+  (usual, missed) = (1 + Int(wait), each(0, 1, 2))
+  lengths = lengths_in(before)
+    + [usual, usual, usual, (1 + missed) * usual, usual, usual, usual]
+    + lengths_in(after)
+  var history: List<Reading> = [Reading { day: 0, kind: :actual, value: 0 }]
+  for at, days in lengths {
+    today = history[at].day + days
+    history.push(Reading { day: today, kind: :actual, value: 10 * today })
+  }
+
+  split = Split {
+    cause: :long_wait(usual),
+    recent: 10 * usual,
+    earlier: 10 * missed * usual,
+    guessed: 0,
+  }
+
+  expect catch_ups_in(history).map(found => found.split) == if missed == 0 { [] } else { [split] }
+}

@@ -179,9 +179,9 @@ def check_notes(rows, days, notes):
         f"Meter replaced on {long_date(row.day)}" for row in rows if row.new_meter is not None
     ]
     bills = bills_for(rows)
-    usual = statistics.median_low([len(bill.days) for bill in bills] or [0])
     catch_ups = [note for note in notes if not note[0].startswith("Meter")]
-    for bill in bills:
+    for at, bill in enumerate(bills):
+        usual = statistics.median_low(len(b.days) for n, b in enumerate(bills) if abs(n - at) <= 2)
         start, end = bill.rows[0], bill.rows[-1]
         settles = not was_read(start) and any(row.kind != "estimated" for row in bill.rows)
         is_late = was_read(start) and end.kind == "actual" and len(bill.days) > 1.5 * usual
