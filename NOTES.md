@@ -8,7 +8,6 @@
 - **What if the file doesn't mention a replacement?** A reading that falls is refused. A new meter that starts higher than the old one can't be told from real use, so it's drawn as use.
 - **What if a replacement comes a day or two from a reading?** Both are actual, so rule 1 keeps the use between them. If that was unusual, it shows as a narrow blip, just as it would with no replacement.
 - **What if the curve can't be both smooth and fair beside a few quiet days?** To be smooth, it would have to come down to meet them, and move use between the months on both sides. Fair months come first, so the daily use steps beside an interval of under 14 days that has under a third of a longer neighbor's daily use.
-- **Is the bill after a missed visit a catch-up bill, if nothing was estimated?** Here it is, if it runs between two actual readings and is more than 1.5 times as long as the median bill. So if a house goes from quarterly to monthly bills, and has more monthly ones, each quarterly bill is explained as if a visit had been missed. The alternative is to compare a bill only with those near it, or to mark missed visits in the file.
 - **Are "billed amounts" money?** The input has no prices, so they're units.
 
 ## Rules that must always hold
@@ -23,6 +22,7 @@
 
 ## Other rules
 - A bill goes in the month of its last day, so one that's read on 1 March is February's. A month's bar is the sum of its bills.
+- A bill between two actual readings is a catch-up bill, for a missed visit, if it's more than 1.5 times its usual length. That's the median of itself and up to two bills on each side, or the shorter of two middles, and it's the length that the note uses.
 - A bill is negative if it gives back more than its own days used.
 - A month that the readings cover only in part shows just those days, and says how many. It isn't scaled up.
 - Use before the first actual reading is unknown, though bills from then are shown.

@@ -40,6 +40,8 @@ The readings are CSV, in any order, with one row for a date:
   35 days, and had under a third or over three times the daily use on each side. The curve steps
   there. A milder or longer change, or one split by another reading, can still bend the months. So
   can one that an unread meter is filled in from.
+- A missed visit is found by comparing a bill's length with those beside it. So one or two longer
+  bills in a row can't be told from missed visits, and three or more are taken for a new schedule.
 
 ## What's proved
 

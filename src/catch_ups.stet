@@ -21,9 +21,11 @@ pub data Split { cause: Cause, recent: Int, earlier: Int, guessed: Int }
 // `split` is none if the bill ends at the first actual reading, as its days were never measured.
 pub data CatchUp { bill: Bill, split: Split? }
 
-// The median, or the shorter of the two in the middle.
-pub spec fn usual_length(bills: [Bill]) -> Int {
-  bills.map(bill => bill.end.day - bill.start.day).sorted().get((bills.size - 1) / 2) else 0
+// The median of a bill and up to two on each side, or the shorter of the two in the middle.
+pub spec fn usual_length(bills: [Bill], at: Int) -> Int {
+  if not 0 <= at < bills.size { return 0 }
+  near = bills[max(at - 2, 0)..min(at + 3, bills.size)]
+  near.map(bill => bill.end.day - bill.start.day).sorted()[(near.size - 1) / 2]
 }
 
 spec fn starts_on_estimate(bill: Bill) -> Bool {
@@ -81,9 +83,19 @@ pub spec fn are_catch_ups_of(
   bills: [Bill],
   curve: Curve,
 ) -> Bool {
-  usual_days = usual_length(bills)
-  catch_ups.map(found => found.bill) == bills.filter(bill => catches_up(bill, usual_days))
-    and every found in catch_ups { is_explained(found, history, curve, usual_days) }
+  catch_ups.map(found => found.bill) == catching_up_before(bills, bills.size)
+    and every found in catch_ups {
+      any at in 0..bills.size {
+        found.bill == bills[at] and is_explained(found, history, curve, usual_length(bills, at))
+      }
+    }
+}
+
+// Returns the catch-up bills among the first `end`.
+pub spec fn catching_up_before(bills: [Bill], end: Int) -> [Bill] {
+  if not 0 < end <= bills.size { return [] }
+  (earlier, bill) = (catching_up_before(bills, end - 1), bills[end - 1])
+  if catches_up(bill, usual_length(bills, end - 1)) { earlier + [bill] } else { earlier }
 }
 
 // Says that no bill on an actual reading differs from its own days' use without being explained.
@@ -100,13 +112,11 @@ pub fn find_catch_ups(history: [Reading], bills: [Bill], curve: Curve) -> List<C
   claim are_catch_ups_of(result, history, bills, curve)
   claim leave_no_surprise(result, bills, curve)
 
-  lengths = bills.map(bill => bill.days()).sorted()
-  usual_days = lengths.get((lengths.size - 1) / 2) else return []
   var catch_ups = List<CatchUp>()
   for at, bill in bills {
-    invariant catch_ups.map(found => found.bill)
-      == bills[..at].filter(done => catches_up(done, usual_days))
+    invariant catch_ups.map(found => found.bill) == catching_up_before(bills, at)
 
+    usual_days = usual_days_at(bills, at)
     if catch_up(bill, history, curve, usual_days) is some(found) { catch_ups.push(found) }
   }
 
@@ -119,6 +129,16 @@ pub fn find_catch_ups(history: [Reading], bills: [Bill], curve: Curve) -> List<C
   }
 
   catch_ups
+}
+
+// Only the nearby bills count, since a supplier may change how often it bills.
+fn usual_days_at(bills: [Bill], at: Int) -> Int {
+  require 0 <= at < bills.size
+  claim result == usual_length(bills, at) and result > 0
+
+  var lengths = bills[max(at - 2, 0)..min(at + 3, bills.size)].map(bill => bill.days())
+  lengths.sort()
+  lengths[(lengths.size - 1) / 2]
 }
 
 // No part is worked out from the bill's amount, so that their adding up to it means something.
