@@ -169,3 +169,20 @@ test "just the months with a catch-up bill are colored for one" (rows: List<OddR
   expect elements(draw(report, "Title", "kWh"), "rect", "billed-catch-up").size
     == report.months.count(month => month.bills.any(bill => catch_ups.has(bill)))
 }
+
+// The bill of 2 April has one day, and makes up for two low estimates.
+const short_catch_up: List<Str> = [
+  "2026-01-01,0,actual",
+  "2026-02-01,310,actual",
+  "2026-03-01,450,estimated",
+  "2026-04-01,600,estimated",
+  "2026-04-02,910,actual,0",
+  "2026-05-01,290,actual",
+  "2026-06-01,600,actual",
+]
+
+test "a catch-up bill of one day is cut off, and doesn't flatten the plot" {
+  chart = chart_of(short_catch_up)
+  expect size_of(elements(chart, "rect", "measured")[0]).1 == (daily_panel.height - 14.0) / 2.0
+  expect chart.count(">310 kWh</text>") == 1
+}
