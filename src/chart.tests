@@ -186,3 +186,73 @@ test "a catch-up bill of one day is cut off, and doesn't flatten the plot" {
   expect size_of(elements(chart, "rect", "measured")[0]).1 == (daily_panel.height - 14.0) / 2.0
   expect chart.count(">310 kWh</text>") == 1
 }
+
+// Returns the top and the bottom of each outline that's drawn whole, in the order of the bills.
+fn whole_outlines(chart: Str) -> List<(F64, F64)> {
+  chart.lines()
+    .filter(
+      line => line.starts_with("<rect class='estimate-outline'")
+        or line.starts_with("<rect class='catch-up-outline'")
+    )
+    .map(rect => span_of(rect))
+}
+
+fn span_of(rect: Str) -> (F64, F64) {
+  top = number(attribute(rect, "y"))
+  (top, top + size_of(rect).1)
+}
+
+fn is_near(one: (F64, F64), other: (F64, F64)) -> Bool {
+  (one.0 - other.0).abs() <= 0.011 and (one.1 - other.1).abs() <= 0.011
+}
+
+fn expect_outlines_in_scale(report: Report) {
+  (chart, axis) = (draw(report, "Title", "kWh"), daily_panel.axis_for(report))
+  peak = report.curve.pieces.map(piece => piece.segment.peak_daily_use()).max() else panic("none")
+  if peak > 0.0 {
+    // The margin is 14 pixels, and no scale ends below 0.001.
+    expect axis.y(max(2.0 * peak, 0.001)) <= 14.01 and axis.y(-2.0 * peak) >= axis.height - 14.01
+  }
+
+  outlines = whole_outlines(chart)
+  var whole = 0, cut = 0
+  for strip in strips_of(report.months) {
+    for bill in report.bills {
+      if bill.start.kind != :estimated and bill.end.kind != :estimated { continue }
+      if bill.end.day <= strip.from() or bill.start.day >= strip.to() { continue }
+      per_day = F64(bill.amount) / F64(bill.days())
+      if peak > 0.0 and per_day.abs() > 2.0 * peak {
+        expect chart.contains(">{layout.short_number(F64(bill.amount))} kWh</text>")
+        cut += 1
+      } else {
+        expect is_near(outlines[whole], (axis.y(max(per_day, 0.0)), axis.y(min(per_day, 0.0))))
+        expect 0.0 <= outlines[whole].0 and outlines[whole].1 <= axis.height + 0.011
+        whole += 1
+      }
+    }
+  }
+
+  expect outlines.size == whole and elements(chart, "path", "cut-mark").size == cut
+  for leader in elements(chart, "line", "catch-up-leader") {
+    expect 0.0 <= number(attribute(leader, "y2")) <= axis.height
+  }
+}
+
+test "an outline is whole up to twice the curve's peak, and cut off with its amount above that" (
+  visits: List<Visit>,
+) {
+  expect_outlines_in_scale(Report.new(readings_in(live(visits))))
+}
+
+test "no outline in an odd history flattens the plot or leaves it" (rows: List<OddRow>) {
+  expect_outlines_in_scale(Report.new(odd_history(rows)) catch _ { return })
+}
+
+test "an outline of just twice the peak is whole, and so is any if nothing was used" {
+  (estimate, actual) = each((200, 200), (201, 200), (400, 200), (401, 200), (5000, 0))
+  expect_outlines_in_scale(Report.new(history_of([
+    "2026-01-01,0,actual",
+    "2026-01-11,{estimate},estimated",
+    "2026-01-21,{actual},actual",
+  ])))
+}
