@@ -1,7 +1,6 @@
 # Notes
 
 ## Open questions about the spec
-- **Should a bill set the scale of the daily plot?** It does, so that its outline has its true area. A catch-up bill one day after an estimate can be 40 times as tall as the daily use, and flatten the curve. If the meter was replaced on that billing day, the outline stands at the replacement. The alternative is to cut it off at the top.
 - **What happens after the last actual reading?** The spec only says that an estimate stops counting once a later actual reading exists. Until then, the curve carries on through the estimates, is marked as estimated, and leaves the measured days alone.
 - **What if a meter was taken out unread?** Nothing measured its last days, and its closing estimate mustn't bend the curve. Those days get the average daily use of the measured days on each side, and are marked as filled in. That ignores the seasons, so a long gap is rough: if only January was measured, the whole summer gets January's daily use. So is one in a file that has only a few measured days, which is charted and not refused.
 - **What if filled days can't be both smooth and free of a spike?** Beside a far quieter interval, a smooth curve would have to bulge. Rule 4 comes first, so the daily use steps there. That can happen beside an interval with under a third of their daily use, or between two unread meters.
@@ -39,5 +38,6 @@
 - Two rows for one date are refused. So is an unknown column, which might be the one that marks a replacement.
 - A note of several lines is refused if it has both a date and a kind, set off as cells are. That's what two stray quotes make of the rows between them.
 - A chart needs an actual reading and another reading after it. An unread meter also needs a measured interval to go by, and is refused if its filled-in use would pass 12 digits.
+- Bills' outlines may stretch the daily scale to at most twice the curve's peak, above or below zero, before the usual margin. A taller one is cut off there with a zigzag, and has its bill's amount beside it. If the curve is all zero, the outlines set the scale and none is cut off.
 - More than 16 months wrap into rows, all on the same scales. Labels of 10,000 or more are shortened, and tooltips have the exact figures.
 - `--out` is written whole or not at all, and never over the file named as the readings, or one with just the same contents. Readings that were changed on their way through a pipe can't be traced to their file.

@@ -23,6 +23,7 @@ pub fn draw(report: Report, title: Str, unit: Str) -> Text {
   page.add_text("summary", summary(report, unit), font_size: 14.0)
 
   daily_axis = daily_panel.axis_for(report)
+  reach = daily_panel.reach_for(report)
   daily_legend = daily_panel.legend_for(report)
   month_axis = month_panel.axis_for(report)
   month_legend = month_panel.legend_for(report)
@@ -35,8 +36,9 @@ pub fn draw(report: Report, title: Str, unit: Str) -> Text {
     page.add_heading("Daily use, {unit} a day", daily_legend)
     if not strip_notes.is_empty() { page.y += markers.lane_height }
     page.add_plot(
-      daily_panel.draw(report, strip, daily_axis, unit)
-        + markers.over_days(strip_notes, strip, daily_axis),
+      daily_panel.draw(report, strip, daily_axis, reach, unit)
+        + markers.over_days(strip_notes, strip, daily_axis, reach)
+        + daily_panel.labels(report, strip, daily_axis, reach, unit),
       daily_panel.height + 24.0,
     )
     page.add_heading("Calendar months, {unit}", month_legend)

@@ -256,3 +256,26 @@ test "an outline of just twice the peak is whole, and so is any if nothing was u
     "2026-01-21,{actual},actual",
   ])))
 }
+
+test "the amounts of outlines that are cut off stay apart, and on the plot" {
+  chart = chart_of([
+    "2026-01-01,0,actual",
+    "2026-03-01,100,estimated",
+    "2026-03-02,600,actual",
+    "2026-03-03,1200,estimated",
+    "2026-03-04,620,actual",
+    "2026-12-30,700,estimated",
+    "2026-12-31,3640,actual",
+  ])
+  plates = elements(chart, "rect", "cut-amount-plate")
+  expect plates.size == 4
+  for at, plate in plates {
+    (x, (top, bottom)) = (number(attribute(plate, "x")), span_of(plate))
+    expect layout.left <= x and x + size_of(plate).0 <= layout.right
+    expect 0.0 <= top and bottom <= daily_panel.height
+    for earlier in plates[..at] {
+      expect number(attribute(earlier, "x")) + size_of(earlier).0 <= x
+        or (span_of(earlier).0 - top).abs() >= 13.99
+    }
+  }
+}

@@ -2,7 +2,7 @@
 import markup
 import ./bills { Bill }
 import ./curve { Piece }
-import ./layout { Axis, Strip, short_number }
+import ./layout { Axis, Strip, left, right, short_number }
 import ./report { Report }
 import ./smoothing { Source }
 import ./svg { LegendKey, px }
@@ -11,15 +11,36 @@ import ./wording { day_count, long_date, quantity }
 pub const height = 230.0
 
 pub fn axis_for(report: Report) -> Axis {
-  peaks = report.curve.pieces.map(piece => piece.segment.peak_daily_use())
-  outlines = report.bills.filter(bill => is_outlined(bill)).map(bill => billed_per_day(bill))
-  Axis.fitting(peaks + outlines, height, margin: 14.0, least_step: 0.001)
+  reach = reach_for(report)
+  outlines = report.bills.filter(bill => is_outlined(bill)).map(bill => drawn_per_day(bill, reach))
+  Axis.fitting(outlines + [peak_of(report)], height, margin: 14.0, least_step: 0.001)
+}
+
+fn peak_of(report: Report) -> F64 {
+  report.curve.pieces.map(piece => piece.segment.peak_daily_use()).max()
+    else panic("a curve has a piece")
+}
+
+// Returns how far from zero an outline may go. A taller one would flatten the curve.
+pub fn reach_for(report: Report) -> F64 {
+  peak = peak_of(report)
+  if peak > 0.0 { 2.0 * peak } else { F64.infinity() }
 }
 
 // A bill between two actual readings would only repeat its interval's bar.
 fn is_outlined(bill: Bill) -> Bool { bill.is_estimated() or bill.start.kind == :estimated }
 
-pub fn billed_per_day(bill: Bill) -> F64 { F64(bill.amount) / F64(bill.days()) }
+fn outlined_in(report: Report, strip: Strip) -> List<Bill> {
+  first = report.bills.partition_point(bill => bill.end.day <= strip.from())
+  end = report.bills.partition_point(bill => bill.start.day < strip.to())
+  report.bills[first..end].filter(bill => is_outlined(bill))
+}
+
+fn billed_per_day(bill: Bill) -> F64 { F64(bill.amount) / F64(bill.days()) }
+
+pub fn drawn_per_day(bill: Bill, reach: F64) -> F64 { billed_per_day(bill).clamp(-reach, reach) }
+
+fn is_cut_off(bill: Bill, reach: F64) -> Bool { billed_per_day(bill).abs() > reach }
 
 pub fn legend_for(report: Report) -> List<LegendKey> {
   var keys = List<LegendKey>()
@@ -42,18 +63,22 @@ pub fn legend_for(report: Report) -> List<LegendKey> {
   keys
 }
 
-pub fn draw(report: Report, strip: Strip, axis: Axis, unit: Str) -> List<Html> {
+pub fn draw(report: Report, strip: Strip, axis: Axis, reach: F64, unit: Str) -> List<Html> {
   pieces = report.curve.pieces_within(strip.from(), strip.to())
   var parts: List<Html> = [svg.grid(strip, axis)]
   for piece in pieces { parts.push(interval_bar(piece, strip, axis, unit)) }
 
-  first_bill = report.bills.partition_point(bill => bill.end.day <= strip.from())
-  for bill in report.bills[first_bill..] {
-    if bill.start.day >= strip.to() { break }
-    if not is_outlined(bill) { continue }
+  for bill in outlined_in(report, strip) {
     class = if report.is_catch_up(bill) { "catch-up-outline" } else { "estimate-outline" }
     (x1, x2) = (strip.x(bill.start.day), strip.x(bill.end.day))
-    parts.push(svg.bar(class, x1, x2, axis, billed_per_day(bill)))
+    per_day = drawn_per_day(bill, reach)
+    parts.push(
+      if is_cut_off(bill, reach) {
+        svg.cut_bar(class, x1, x2, axis, per_day)
+      } else {
+        svg.bar(class, x1, x2, axis, per_day)
+      }
+    )
   }
 
   for piece in pieces { parts.push(area_label(piece, strip, axis)) }
@@ -73,6 +98,38 @@ pub fn draw(report: Report, strip: Strip, axis: Axis, unit: Str) -> List<Html> {
 
   parts.push(svg.month_names(strip, height + 20.0))
   parts
+}
+
+// Writes the amount of each bill that's cut off. These go over all the lines in the plot.
+pub fn labels(report: Report, strip: Strip, axis: Axis, reach: F64, unit: Str) -> List<Html> {
+  // Labels that would meet go in different rows. These have where each row's last one ended.
+  var parts = List<Html>(), top_rows = [0.0; 3], bottom_rows = [0.0; 3]
+  for bill in outlined_in(report, strip).filter(found => is_cut_off(found, reach)) {
+    words = "{short_number(F64(bill.amount))} {unit}"
+    width = svg.tag_width(words)
+    x = place_beside(strip.x(bill.start.day), strip.x(bill.end.day), width)
+    edit rows = if bill.amount > 0 { top_rows } else { bottom_rows }
+    row = rows.find_min_by(end => max(end, x)) else panic("there are rows")
+    rows[row] = x + width
+
+    inward = 5.0 + (F64(row) + 0.5) * svg.tag_height
+    y = axis.y(drawn_per_day(bill, reach)) + if bill.amount > 0 { inward } else { -inward }
+    parts.push(
+      svg.with_tooltip(
+        svg.tag("cut-amount", x + width / 2.0, y, words),
+        "Bill of {long_date(bill.end.day)}: {quantity(bill.amount, unit)}",
+      )
+    )
+  }
+
+  parts
+}
+
+// Returns where a label starts: within `x1..x2` if it fits, or else on a side that has room.
+fn place_beside(x1: F64, x2: F64, width: F64) -> F64 {
+  gap = 4.0
+  if x2 - x1 >= width + 2.0 * gap { return x2 - gap - width }
+  if x2 + gap + width <= right { x2 + gap } else { max(x1 - gap - width, left) }
 }
 
 table describe(source: Source) -> Str {

@@ -1,6 +1,6 @@
 // The numbered badges that tie each note to its place in the plots.
 import markup
-import ./daily_panel { billed_per_day }
+import ./daily_panel { drawn_per_day }
 import ./layout { Axis, Strip, right }
 import ./month_panel
 import ./notes { Note }
@@ -17,14 +17,14 @@ pub fn badge(note: Note, x: F64, y: F64) -> Html {
 }
 
 // Draws the badges in a lane above the daily plot, each with a line down to its subject.
-pub fn over_days(notes: [Note], strip: Strip, axis: Axis) -> List<Html> {
+pub fn over_days(notes: [Note], strip: Strip, axis: Axis, reach: F64) -> List<Html> {
   var pointers = List<(F64, Note, Html)>()
   for note in notes {
     (x, class, foot) = match note.subject {
       :catch_up(bill) => (
         strip.middle(bill.start.day, bill.end.day),
         "catch-up-leader",
-        axis.y(billed_per_day(bill)),
+        axis.y(drawn_per_day(bill, reach)),
       )
       :replacement(day) => (strip.x(day), "meter-leader", axis.y(0.0))
     }

@@ -19,6 +19,9 @@ text { font: 12px 'Helvetica Neue', Arial, 'Liberation Sans', sans-serif; fill: 
 .curve.guessed { stroke-dasharray: 2 5 }
 .estimate-outline { fill: none; stroke: #66727f; stroke-width: 1.3; stroke-dasharray: 4 3 }
 .catch-up-outline { fill: none; stroke: #d9640f; stroke-width: 1.8 }
+.cut-mark { fill: none; stroke: #33404d; stroke-width: 1.3 }
+.cut-amount { font-size: 11px; text-anchor: middle }
+.cut-amount-plate { fill: #fff }
 .actual-reading { fill: #16222e }
 .estimated-reading { fill: #fff; stroke: #16222e; stroke-width: 1.2 }
 .billed { fill: #9aa5b1 }

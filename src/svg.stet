@@ -27,6 +27,30 @@ pub fn bar(class: Str, x1: F64, x2: F64, axis: Axis, value: F64) -> Html {
   box(class, x1, top, x2 - x1, axis.y(min(value, 0.0)) - top)
 }
 
+// Draws the sides of a bar that's too tall, and a zigzag across them where they stop, at `value`.
+pub fn cut_bar(class: Str, x1: F64, x2: F64, axis: Axis, value: F64) -> Html {
+  (zero, y) = (px(axis.y(0.0)), axis.y(value))
+  sides = "M{px(x1)} {px(y)}V{zero}H{px(x2)}V{px(y)}"
+
+  // It overhangs, so that it shows on a bar of one day.
+  teeth = ((x2 - x1) / 8.0).ceil().to_int() else panic("a bar fits on the page")
+  start = (x1 + x2) / 2.0 - 4.0 * F64(teeth + 1)
+  zigzag = "M{px(start)} {px(y + 2.5)}{"l4 -5 4 5".repeat(teeth + 1)}"
+  "<path class='{class}' d='{sides}'/>\n<path class='cut-mark' d='{zigzag}'/>\n"
+}
+
+pub const tag_height = 14.0
+
+// SVG can't measure text, so this allows for a wide font.
+pub fn tag_width(words: Str) -> F64 { 4.0 + 6.4 * F64(words.char_count()) }
+
+// Writes a label around a point, on a plate that hides whatever was drawn there.
+pub fn tag(class: Str, x: F64, y: F64, words: Str) -> Html {
+  width = tag_width(words)
+  plate = box("{class}-plate", x - width / 2.0, y - tag_height / 2.0, width, tag_height)
+  Html.join([plate, label(class, x, y + 4.0, words)])
+}
+
 pub fn with_tooltip(shape: Html, words: Str) -> Html { "<g><title>{words}</title>{shape}</g>\n" }
 
 pub fn moved_down(y: F64, parts: [Html]) -> Html {
