@@ -279,3 +279,11 @@ test "the amounts of outlines that are cut off stay apart, and on the plot" {
     }
   }
 }
+
+test "a month's catch-up color covers just its catch-up bill" {
+  chart = chart_of(short_catch_up)
+  january = size_of(elements(chart, "rect", "used")[0]).1
+  expect (size_of(elements(chart, "rect", "billed-catch-up")[0]).1 - january).abs() <= 0.01
+  expect elements(chart, "rect", "billed").size == 3
+  expect elements(chart, "text", "amount").count(label => label.contains(">600</text>")) == 1
+}
