@@ -162,12 +162,11 @@ test "the bars of filled and estimated days have their area too" (rows: List<Odd
   expect next_bar == bars.size
 }
 
-test "just the months with a catch-up bill are colored for one" (rows: List<OddRow>) {
+test "just the catch-up bills are colored as such" (rows: List<OddRow>) {
   report = Report.new(odd_history(rows)) catch _ { return }
   catch_ups = report.catch_ups.map(found => found.bill)
   for bill in report.bills { expect report.is_catch_up(bill) == catch_ups.has(bill) }
-  expect elements(draw(report, "Title", "kWh"), "rect", "billed-catch-up").size
-    == report.months.count(month => month.bills.any(bill => catch_ups.has(bill)))
+  expect elements(draw(report, "Title", "kWh"), "rect", "billed-catch-up").size == catch_ups.size
 }
 
 // The bill of 2 April has one day, and makes up for two low estimates.
@@ -286,4 +285,48 @@ test "a month's catch-up color covers just its catch-up bill" {
   expect (size_of(elements(chart, "rect", "billed-catch-up")[0]).1 - january).abs() <= 0.01
   expect elements(chart, "rect", "billed").size == 3
   expect elements(chart, "text", "amount").count(label => label.contains(">600</text>")) == 1
+}
+
+fn expect_bills_stacked(report: Report) {
+  (chart, axis) = (draw(report, "Title", "kWh"), month_panel.axis_for(report))
+  blocks = chart.lines().filter(line => line.contains("<rect class='billed"))
+  sums = elements(chart, "text", "amount")
+  expect blocks.size == report.bills.size
+  var next_block = 0
+  for at, month in report.months.filter(found => not found.bills.is_empty()) {
+    var above = 0, below = 0
+    for bill in month.bills {
+      class = if report.catch_ups.any(found => found.bill == bill) {
+        "billed-catch-up"
+      } else if bill.end.kind == :estimated {
+        "billed-estimate"
+      } else {
+        "billed"
+      }
+
+      (high, low) = if bill.amount < 0 {
+        (below, below + bill.amount)
+      } else {
+        (above + bill.amount, above)
+      }
+
+      expect blocks[next_block].contains("class='{class}'") and chart.contains("'key {class}'")
+      expect is_near(span_of(blocks[next_block]), (axis.y(F64(high)), axis.y(F64(low))))
+      (above, below, next_block) = (max(above, high), min(below, low), next_block + 1)
+    }
+
+    // The stack is within the plot, and its sum is written outside it.
+    (top, bottom) = (axis.y(F64(above)), axis.y(F64(below)))
+    expect 39.99 <= top and bottom <= axis.height + 0.01
+    expect sums[at].cut('<').0.ends_with(">{layout.short_number(F64(above + below))}")
+    expect not top <= number(attribute(sums[at], "y")) <= bottom + 9.0
+  }
+}
+
+test "a month's bills are stacked, each in its own color" (visits: List<Visit>) {
+  expect_bills_stacked(Report.new(readings_in(live(visits))))
+}
+
+test "the bills of an odd history are stacked too" (rows: List<OddRow>) {
+  expect_bills_stacked(Report.new(odd_history(rows)) catch _ { return })
 }
