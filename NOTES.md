@@ -20,7 +20,7 @@
 8. In a steady house with no unread meter, one odd interval changes no day outside it.
 
 ## Other rules
-- A bill goes in the month of its last day, so one that's read on 1 March is February's. A month's bar is the sum of its bills.
+- A bill goes in the month of its last day, so one that's read on 1 March is February's. A month's bills are stacked in date order, each in its own color, with negative ones below zero. The label is their sum.
 - A bill between two actual readings is a catch-up bill, for a missed visit, if it's more than 1.5 times its usual length. That's the median of itself and up to two bills on each side, or the shorter of two middles, and it's the length that the note uses.
 - A bill is negative if it gives back more than its own days used.
 - A month that the readings cover only in part shows just those days, and says how many. It isn't scaled up.

@@ -50,7 +50,7 @@ pub fn over_months(notes: [Note], strip: Strip, axis: Axis) -> List<Html> {
     note = try notes.first_where(
       found => found.subject is :catch_up(_) and month.from <= found.day < month.to
     )
-    top = axis.y(F64(max(month.billed(), 0)))
+    top = axis.y(month_panel.stack_top(month))
     badge(note, month_panel.billed_middle(month, strip), top - 19.0 - radius)
   })
 }

@@ -1,5 +1,6 @@
 // The lower plot: what was billed in each calendar month, beside what was used in it.
 import markup
+import ./bills { Bill }
 import ./layout { Axis, Strip, short_number }
 import ./months { Month }
 import ./report { Report }
@@ -9,10 +10,16 @@ import ./wording { month_name, quantity }
 pub const height = 220.0
 
 pub fn axis_for(report: Report) -> Axis {
-  amounts =
-    report.months.map(month => F64(month.used)) + report.months.map(month => F64(month.billed()))
+  amounts = report.months.map(month => F64(month.used))
+    + report.months.map(month => stack_top(month))
+    + report.months.map(month => stack_bottom(month))
   Axis.fitting(amounts, height, margin: 40.0, least_step: 1.0)
 }
+
+// A month's bills are stacked up from zero, and its negative ones down.
+pub fn stack_top(month: Month) -> F64 { F64(month.bills.sum(bill => max(bill.amount, 0))) }
+
+fn stack_bottom(month: Month) -> F64 { F64(month.bills.sum(bill => min(bill.amount, 0))) }
 
 table Style  | class: Str        | words: Str {
   billed     | "billed"          | "Billed"
@@ -22,10 +29,9 @@ table Style  | class: Str        | words: Str {
   unmeasured | "used-unmeasured" | "Not all measured"
 }
 
-fn billed_style(month: Month, report: Report) -> Style? {
-  if month.bills.is_empty() { return none }
-  if month.bills.any(bill => report.is_catch_up(bill)) { return :catch_up }
-  if month.bills.any(bill => bill.is_estimated()) { :estimate } else { :billed }
+fn billed_style(bill: Bill, report: Report) -> Style {
+  if report.is_catch_up(bill) { return :catch_up }
+  if bill.is_estimated() { :estimate } else { :billed }
 }
 
 fn used_style(month: Month) -> Style? {
@@ -34,12 +40,10 @@ fn used_style(month: Month) -> Style? {
 }
 
 pub fn legend_for(report: Report) -> List<LegendKey> {
+  var shown = List<Style>()
+  for bill in report.bills { shown.push_unique(billed_style(bill, report)) }
   Style.all
-    .filter(
-      style => report.months.any(
-        month => billed_style(month, report) == style or used_style(month) == style
-      )
-    )
+    .filter(style => shown.has(style) or report.months.any(month => used_style(month) == style))
     .map(style => LegendKey { swatch: :block, class: style.class, words: style.words })
 }
 
@@ -55,19 +59,13 @@ pub fn draw(report: Report, strip: Strip, axis: Axis, unit: Str) -> List<Html> {
   for month in strip.months {
     middle = strip.middle(month.from, month.to)
     name = "{month_name(month.name.month)} {month.name.year}"
-    if billed_style(month, report) is some(style) {
-      bar = labeled_bar(
-        style,
-        billed_middle(month, strip) - width / 2.0,
-        width,
-        axis,
-        month.billed(),
-      )
+    if not month.bills.is_empty() {
+      bar = billed_stack(month, report, billed_middle(month, strip) - width / 2.0, width, axis)
       parts.push(svg.with_tooltip(bar, "{name}: {quantity(month.billed(), unit)} billed"))
     }
 
     if used_style(month) is some(style) {
-      bar = labeled_bar(style, middle + 1.0, width, axis, month.used)
+      bar = used_bar(style, middle + 1.0, width, axis, month.used)
       parts.push(svg.with_tooltip(bar, "{name}: {quantity(month.used, unit)} used"))
     }
 
@@ -79,13 +77,26 @@ pub fn draw(report: Report, strip: Strip, axis: Axis, unit: Str) -> List<Html> {
   parts
 }
 
-fn labeled_bar(style: Style, x: F64, width: F64, axis: Axis, amount: Int) -> Html {
+// Draws a block for each bill, and writes their sum on the side of zero that it's on.
+fn billed_stack(month: Month, report: Report, x: F64, width: F64, axis: Axis) -> Html {
+  var parts = List<Html>(), above = 0.0, below = 0.0
+  for bill in month.bills {
+    edit base = if bill.amount < 0 { below } else { above }
+    class = billed_style(bill, report).class
+    parts.push(svg.bar(class, x, x + width, axis, F64(bill.amount), base))
+    base += F64(bill.amount)
+  }
+
+  label_y = if month.billed() < 0 { axis.y(below) + 13.0 } else { axis.y(above) - 5.0 }
+  parts.push(svg.label("amount", x + width / 2.0, label_y, short_number(F64(month.billed()))))
+  Html.join(parts)
+}
+
+fn used_bar(style: Style, x: F64, width: F64, axis: Axis, amount: Int) -> Html {
   value = F64(amount)
-  label_y = axis.y(value) + if amount < 0 { 13.0 } else { -5.0 }
-  class = if style is :used | :unmeasured { "amount fair" } else { "amount" }
   Html.join([
     svg.bar(style.class, x, x + width, axis, value),
-    svg.label(class, x + width / 2.0, label_y, short_number(value)),
+    svg.label("amount fair", x + width / 2.0, axis.y(value) - 5.0, short_number(value)),
   ])
 }
 

@@ -27,6 +27,7 @@ text { font: 12px 'Helvetica Neue', Arial, 'Liberation Sans', sans-serif; fill: 
 .billed { fill: #9aa5b1 }
 .billed-estimate { fill: #e6eaee; stroke: #66727f; stroke-dasharray: 4 3 }
 .billed-catch-up { fill: #ee8a3c }
+.billed, .billed-catch-up { stroke: #fff; stroke-width: 0.5 }
 .used { fill: #0f6aa3 }
 .used-unmeasured { fill: url(#hatch); stroke: #0f6aa3 }
 .amount { font-size: 10.5px; text-anchor: middle }

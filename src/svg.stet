@@ -21,10 +21,10 @@ pub fn box(class: Str, x: F64, y: F64, width: F64, height: F64) -> Html {
   "<rect class='{class}' x='{px(x)}' y='{px(y)}' width='{px(width)}' height='{px(height)}'/>\n"
 }
 
-// Draws a bar from zero to `value`, which may be negative.
-pub fn bar(class: Str, x1: F64, x2: F64, axis: Axis, value: F64) -> Html {
-  top = axis.y(max(value, 0.0))
-  box(class, x1, top, x2 - x1, axis.y(min(value, 0.0)) - top)
+// Draws a bar that stands on `base`, or hangs from it if `value` is negative.
+pub fn bar(class: Str, x1: F64, x2: F64, axis: Axis, value: F64, base: F64 = 0.0) -> Html {
+  top = axis.y(base + max(value, 0.0))
+  box(class, x1, top, x2 - x1, axis.y(base + min(value, 0.0)) - top)
 }
 
 // Draws the sides of a bar that's too tall, and a zigzag across them where they stop, at `value`.
