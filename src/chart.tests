@@ -330,3 +330,23 @@ test "a month's bills are stacked, each in its own color" (visits: List<Visit>) 
 test "the bills of an odd history are stacked too" (rows: List<OddRow>) {
   expect_bills_stacked(Report.new(odd_history(rows)) catch _ { return })
 }
+
+// Says if the drawn curve comes within its own thickness of a label's letters.
+fn runs_through(path: Str, label: Str) -> Bool {
+  points = attribute(path, "d").words().map(word => number(word.trim_chars(path_commands)))
+  (x, y) = (number(attribute(label, "x")), number(attribute(label, "y")))
+  half_width = 3.0 * F64((label.cut('>').1 else panic("no words")).cut('<').0.char_count())
+  for step in -20..=20 {
+    along = (x + half_width * F64(step) / 20.0 - points[0]) / (points[4] - points[0])
+    rest = 1.0 - along
+    height = rest * rest * points[1] + 2.0 * rest * along * points[3] + along * along * points[5]
+    if 0.0 <= along <= 1.0 and y - 10.25 < height < y + 1.25 { return true }
+  }
+
+  false
+}
+
+test "the curve doesn't run through the amount on a low bar" {
+  chart = chart_of(["2026-01-01,0,actual", "2026-04-01,900,actual", "2026-05-01,915,actual"])
+  expect not runs_through(elements(chart, "path", "curve")[1], elements(chart, "text", "area")[1])
+}
