@@ -350,3 +350,29 @@ test "the curve doesn't run through the amount on a low bar" {
   chart = chart_of(["2026-01-01,0,actual", "2026-04-01,900,actual", "2026-05-01,915,actual"])
   expect not runs_through(elements(chart, "path", "curve")[1], elements(chart, "text", "area")[1])
 }
+
+fn expect_amounts_readable(report: Report) {
+  for plot in draw(report, "Title", "kWh").split_text("<g transform=") {
+    (labels, plates) = (elements(plot, "text", "area"), elements(plot, "rect", "area-plate"))
+    for label in labels {
+      expect not elements(plot, "path", "curve").any(path => runs_through(path, label))
+    }
+
+    // Any other line is hidden by the label's plate, since none is drawn after the first of those.
+    expect plates.size == labels.size
+    on_top = plot.cut_text("<rect class='area-plate'").1 else continue
+    expect ["<path", "<line", "-outline'"].all(shape => not on_top.contains(shape))
+    for at, plate in plates {
+      ((top, bottom), y) = (span_of(plate), number(attribute(labels[at], "y")))
+      expect -2.01 <= top <= y - 9.0 and y + 1.0 <= bottom <= daily_panel.height
+    }
+  }
+}
+
+test "no line runs through an interval's amount" (visits: List<Visit>) {
+  expect_amounts_readable(Report.new(readings_in(live(visits))))
+}
+
+test "no line runs through an amount in an odd history" (rows: List<OddRow>) {
+  expect_amounts_readable(Report.new(odd_history(rows)) catch _ { return })
+}
