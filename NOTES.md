@@ -39,5 +39,6 @@
 - A note of several lines is refused if it has both a date and a kind, set off as cells are. That's what two stray quotes make of the rows between them.
 - A chart needs an actual reading and another reading after it. An unread meter also needs a measured interval to go by, and is refused if its filled-in use would pass 12 digits.
 - Bills' outlines may stretch the daily scale to at most twice the curve's peak, above or below zero, before the usual margin. A taller one is cut off there with a zigzag, and has its bill's amount beside it. If the curve is all zero, the outlines set the scale and none is cut off.
+- An interval's amount is at the foot of its bar, or just above the curve where that's too low. Other lines pass behind it.
 - More than 16 months wrap into rows, all on the same scales. Labels of 10,000 or more are shortened, and tooltips have the exact figures.
 - `--out` is written whole or not at all, and never over the file named as the readings, or one with just the same contents. Readings that were changed on their way through a pipe can't be traced to their file.

@@ -364,7 +364,7 @@ fn expect_amounts_readable(report: Report) {
     expect ["<path", "<line", "-outline'"].all(shape => not on_top.contains(shape))
     for at, plate in plates {
       ((top, bottom), y) = (span_of(plate), number(attribute(labels[at], "y")))
-      expect -2.01 <= top <= y - 9.0 and y + 1.0 <= bottom <= daily_panel.height
+      expect 0.0 <= top <= y - 9.0 and y + 1.0 <= bottom <= daily_panel.height
     }
   }
 }
@@ -375,4 +375,10 @@ test "no line runs through an interval's amount" (visits: List<Visit>) {
 
 test "no line runs through an amount in an odd history" (rows: List<OddRow>) {
   expect_amounts_readable(Report.new(odd_history(rows)) catch _ { return })
+}
+
+test "an amount stays in the plot when nothing was used and a bill is negative" {
+  expect_amounts_readable(Report.new(history_of([
+    "2026-01-01,900,estimated", "2026-02-01,0,actual", "2026-03-01,0,actual",
+  ])))
 }

@@ -81,7 +81,6 @@ pub fn draw(report: Report, strip: Strip, axis: Axis, reach: F64, unit: Str) -> 
     )
   }
 
-  for piece in pieces { parts.push(area_label(piece, strip, axis)) }
   for piece in pieces { parts.push(curve_path(piece, strip, axis)) }
 
   first_reading = report.history.partition_point(reading => reading.day < strip.from())
@@ -100,8 +99,14 @@ pub fn draw(report: Report, strip: Strip, axis: Axis, reach: F64, unit: Str) -> 
   parts
 }
 
-// Writes the amount of each bill that's cut off. These go over all the lines in the plot.
+// The amounts are drawn last, so that no line runs through one.
 pub fn labels(report: Report, strip: Strip, axis: Axis, reach: F64, unit: Str) -> List<Html> {
+  pieces = report.curve.pieces_within(strip.from(), strip.to())
+  pieces.map(piece => area_label(piece, strip, axis)) + cut_labels(report, strip, axis, reach, unit)
+}
+
+// Writes the amount of each bill that's cut off.
+fn cut_labels(report: Report, strip: Strip, axis: Axis, reach: F64, unit: Str) -> List<Html> {
   // Labels that would meet go in different rows. These have where each row's last one ended.
   var parts = List<Html>(), top_rows = [0.0; 3], bottom_rows = [0.0; 3]
   for bill in outlined_in(report, strip).filter(found => is_cut_off(found, reach)) {
@@ -127,8 +132,8 @@ pub fn labels(report: Report, strip: Strip, axis: Axis, reach: F64, unit: Str) -
 
 // Returns where a label starts: within `x1..x2` if it fits, or else on a side that has room.
 fn place_beside(x1: F64, x2: F64, width: F64) -> F64 {
+  if x2 - x1 >= width + 2.0 { return (x1 + x2 - width) / 2.0 }
   gap = 4.0
-  if x2 - x1 >= width + 2.0 * gap { return x2 - gap - width }
   if x2 + gap + width <= right { x2 + gap } else { max(x1 - gap - width, left) }
 }
 
@@ -148,22 +153,42 @@ fn interval_bar(piece: Piece, strip: Strip, axis: Axis, unit: Str) -> Html {
   )
 }
 
-// Writes the amount at the foot of a bar that's wide enough. A bar that's cut at the strip's edge
-// has only part of its area here, and its label says so.
+// Writes the amount of a bar that's wide enough. A bar that's cut at the strip's edge has only part
+// of its area here, and its label says so.
 fn area_label(piece: Piece, strip: Strip, axis: Axis) -> Html {
   amount = short_number(F64(piece.segment.used))
   is_cut = piece.from < strip.from() or piece.to() > strip.to()
   words = if is_cut { "part of {amount}" } else { amount }
   if strip.x(piece.to()) - strip.x(piece.from) < 6.0 * F64(words.size + 1) { return "" }
-  svg.label("area", strip.middle(piece.from, piece.to()), axis.y(0.0) - 8.0, words)
+  x = strip.middle(piece.from, piece.to())
+  svg.tag("area", x, clear_of_curve(piece, strip, axis, x, svg.tag_width(words)), words)
+}
+
+// Returns the height for a label's middle: the foot of the bar, or just above a curve that's low.
+fn clear_of_curve(piece: Piece, strip: Strip, axis: Axis, x: F64, width: F64) -> F64 {
+  (foot, clearance) = (axis.y(0.0) - 12.0, svg.tag_height / 2.0 + 2.0)
+  var top = axis.height, bottom = 0.0
+  for step in -8..=8 {
+    y = curve_y(piece, axis, strip.day_at(x + width * F64(step) / 16.0))
+    (top, bottom) = (min(top, y), max(bottom, y))
+  }
+
+  wanted = if bottom + clearance <= foot { foot } else { min(foot, top - clearance) }
+
+  // Even zero can be at the top of the plot, if nothing was used. The margin there fits a label.
+  max(wanted, svg.tag_height / 2.0)
+}
+
+fn curve_y(piece: Piece, axis: Axis, day: F64) -> F64 {
+  axis.y(piece.segment.daily_use_at((day - F64(piece.from)) / F64(piece.segment.days)))
 }
 
 // A cubic's slope is a parabola, so one quadratic Bézier draws it exactly.
 fn curve_path(piece: Piece, strip: Strip, axis: Axis) -> Html {
   (from, to) = (max(piece.from, strip.from()), min(piece.to(), strip.to()))
-  [start, middle, end] = [F64(from), F64(from + to) / 2.0, F64(to)].map(day => {
-    axis.y(piece.segment.daily_use_at((day - F64(piece.from)) / F64(piece.segment.days)))
-  }) else panic("three days give three heights")
+  days = [F64(from), F64(from + to) / 2.0, F64(to)]
+  [start, middle, end] =
+    days.map(day => curve_y(piece, axis, day)) else panic("three days give three heights")
 
   control = 2.0 * middle - (start + end) / 2.0
   class = if piece.source == :measured { "curve" } else { "curve guessed" }

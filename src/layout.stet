@@ -28,6 +28,8 @@ pub fn Strip.x(self, day: Int) -> F64 {
   left + F64(day.clamp(@from(), @to()) - @from()) * @day_width
 }
 
+pub fn Strip.day_at(self, x: F64) -> F64 { F64(@from()) + (x - left) / @day_width }
+
 pub fn Strip.middle(self, from: Int, to: Int) -> F64 { (@x(from) + @x(to)) / 2.0 }
 
 // A vertical scale that includes zero, with a tick at each multiple of `step`.

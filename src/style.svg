@@ -14,7 +14,7 @@ text { font: 12px 'Helvetica Neue', Arial, 'Liberation Sans', sans-serif; fill: 
 .measured { fill: #b5d8ec; fill-opacity: 0.85; stroke: #7fb3d3; stroke-width: 0.6 }
 .unmeasured { fill: url(#hatch); stroke: #7fb3d3; stroke-width: 0.6 }
 .area { font-size: 11px; fill: #0d4f78; text-anchor: middle }
-.area { stroke: #c3dfef; stroke-width: 3; stroke-linejoin: round; paint-order: stroke }
+.area-plate { fill: #c0deef }
 .curve { fill: none; stroke: #0f6aa3; stroke-width: 2.5; stroke-linecap: round }
 .curve.guessed { stroke-dasharray: 2 5 }
 .estimate-outline { fill: none; stroke: #66727f; stroke-width: 1.3; stroke-dasharray: 4 3 }

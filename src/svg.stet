@@ -41,8 +41,8 @@ pub fn cut_bar(class: Str, x1: F64, x2: F64, axis: Axis, value: F64) -> Html {
 
 pub const tag_height = 14.0
 
-// SVG can't measure text, so this allows for a wide font.
-pub fn tag_width(words: Str) -> F64 { 4.0 + 6.4 * F64(words.char_count()) }
+// SVG can't measure text, so this goes by a digit's width.
+pub fn tag_width(words: Str) -> F64 { 4.0 + 6.0 * F64(words.char_count()) }
 
 // Writes a label around a point, on a plate that hides whatever was drawn there.
 pub fn tag(class: Str, x: F64, y: F64, words: Str) -> Html {
