@@ -74,3 +74,17 @@ test "damaged input is charted or refused, and never panics" (position: u8, new_
   if new_byte is some(byte) { input[at] = byte } else { input.truncate(at) }
   _ = render(input, Options { file: none, out: none }) catch e { expect not e.message.is_empty() }
 }
+
+test "an estimate past the dial's rollover is refused" with scenarios {
+  input = """
+    date,reading,kind,new_meter
+    2026-01-01,99600,actual,
+    2026-02-01,99900,actual,
+    2026-03-01,250,estimated,
+    """
+  message = "the estimate of 250 on 2026-03-01 is under half the 99900 that was read on "
+    + "2026-02-01 (a dial that rolled over needs the extra digit)"
+  with_tool(() => {
+    expect run_command("--format {each("svg", "months", "days")}", input) == failure(1, message)
+  })
+}

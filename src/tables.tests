@@ -117,3 +117,36 @@ test "a change from quarterly to monthly bills leaves the months level" {
       "2026-05,310,310,1,31,0",
     ]
 }
+
+test "a catch-up bill of one day is in its month's sum" {
+  expect months_table([
+    "2026-01-01,0,actual",
+    "2026-02-01,310,actual",
+    "2026-03-01,450,estimated",
+    "2026-04-01,600,estimated",
+    "2026-04-02,910,actual,0",
+    "2026-05-01,290,actual",
+    "2026-06-01,600,actual",
+  ])
+    == [
+      "2026-01,310,310,1,31,0",
+      "2026-02,280,140,1,28,0",
+      "2026-03,310,150,1,31,0",
+      "2026-04,300,600,2,30,0",
+      "2026-05,310,310,1,31,0",
+    ]
+}
+
+test "a very low estimate is accepted once an actual reading settles it" {
+  expect months_table([
+    "2026-01-01,1000,actual",
+    "2026-02-01,1310,actual",
+    "2026-03-01,100,estimated",
+    "2026-04-01,1900,actual",
+  ])
+    == [
+      "2026-01,310,310,1,31,0",
+      "2026-02,280,-1210,1,28,0",
+      "2026-03,310,1800,1,31,0",
+    ]
+}
