@@ -1,6 +1,6 @@
 import ./evidence { sift }
 import ./helpers { OddRow, Visit, curve_of, day, live, odd_history, readings_in }
-import ./readings { Reading }
+import ./readings { Kind, Reading, date_of }
 import ./segment { even_pace }
 import ./smoothing { Interval }
 
@@ -107,7 +107,8 @@ test "pending estimates end at the latest one" (visits: List<Visit>, estimates: 
   var history = readings_in(live(visits))
   settled = fit(sift(history))
   last = history[history.size - 1]
-  for at, value in estimates {
+  for at, drawn in estimates {
+    value = max(Int(drawn), last.value.ceil_div(2))
     history.push(Reading { day: last.day + 9 * (at + 1), kind: :estimated, value })
   }
 
@@ -116,6 +117,32 @@ test "pending estimates end at the latest one" (visits: List<Visit>, estimates: 
   expect curve.totals[..settled.totals.size] == settled.totals[..]
   expect curve.end_day() == latest.day
   expect curve.use_between(last.day, latest.day) == max(latest.value - last.value, 0)
+}
+
+test "just the pending estimates under half the last reading are refused" (
+  dial: u32,
+  new_meter: u32?,
+  estimates: List<u32>,
+) {
+  kind = if new_meter is none { Kind.actual } else { each(Kind.all) }
+  var history: List<Reading> = [
+    Reading { day: 0, kind: :actual, value: 0 },
+    Reading { day: 30, kind: :actual, value: dial },
+    Reading { day: 60, kind, value: dial, new_meter: new_meter.map(start => Int(start)) },
+  ]
+  opening = Int(new_meter else dial)
+  for at, value in estimates.map(drawn => Int(drawn)) + [opening / 2 + each(0, 1)] {
+    history.push(Reading { day: 90 + at, kind: :estimated, value })
+  }
+
+  too_low = history[3..].first_where(estimate => 2 * estimate.value < opening)
+  _ = fit(sift(history + [Reading { day: 9000, kind: :actual, value: opening }]))
+  _ = fit(sift(history)) catch e {
+    expect too_low is some(estimate) and e.message.contains(" on {date_of(estimate.day)} is under")
+    return
+  }
+
+  expect too_low is none
 }
 
 type OddDays = Int where 1 <= it <= 35

@@ -10,6 +10,7 @@ pub fn curve_through(history: [Reading]) -> Curve {
   claim if succeeds { keeps_actual_use(result, history) }
   claim if succeeds { has_no_spike(result, anchors_in(history)) }
   claim if succeeds { invents_no_peak(result, history) }
+  claim if succeeds { ends_without_rollover(history) }
   claim if succeeds {
     history.last() is some(last) and result.end_day() == last.day
   }
@@ -66,6 +67,14 @@ pub spec fn dials_are_within(history: [Reading], limit: Int) -> Bool {
           <= limit * (history[last].day - history[first].day)
       }
     }
+  }
+}
+
+// Says that no estimate after the last dial that was really read is under half of what it showed.
+pub spec fn ends_without_rollover(history: [Reading]) -> Bool {
+  read = latest_read(history, history.size)
+  read >= 0 and every at in read + 1..history.size {
+    2 * history[at].value >= (history[read].new_meter else history[read].value)
   }
 }
 
