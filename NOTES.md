@@ -25,7 +25,7 @@
 - A bill is negative if it gives back more than its own days used.
 - A month that the readings cover only in part shows just those days, and says how many. It isn't scaled up.
 - Use before the first actual reading is unknown, though bills from then are shown.
-- After the last actual reading, a lower estimate withdraws the higher ones before it, and one below that reading counts as no use.
+- After the last actual reading, a lower estimate withdraws the higher ones before it, and one below that reading, but not under half of it, counts as no use.
 - A day's use is the difference of two running totals, each rounded to the nearest unit. So steady use may vary by a unit from day to day.
 - A new actual reading can move use between earlier days, but never across an actual reading.
 - A measured interval is *odd* if it has at most 35 days, and its daily use is under a third of each neighbor's, or over three times each neighbor's. Its neighbors are the measured intervals that touch it, even across a replacement, and it needs at least one. Odd intervals are found once, in the file as given.
@@ -34,7 +34,7 @@
 - Pending estimates carry on from the daily use that the curve ended with. After a short interval they go by the last few weeks instead, so the daily use may step there. If the curve has under 14 days so far, and they have 14 or more, they start afresh.
 - To fill in an unread meter, each side needs 14 measured days, or half as many as are filled in if that's fewer. The nearest intervals are added up until there are enough, but if that reaches one that's long enough by itself, only that one counts. A side with too few days is left out, unless both have too few.
 - No filled day is busier than the busier side's average day, rounded up.
-- A dial that rolls over is refused as falling, once an actual reading shows it. Until then, an estimate past the rollover is a large negative bill. Write the later readings with the extra digit.
+- A dial that rolls over is refused as falling, once an actual reading shows it. Until then, an estimate after the last actual reading is refused if it's under half of that reading, or of the new meter's first one if a meter was fitted then. The message names the earliest such estimate. Write the later readings with the extra digit.
 - Two rows for one date are refused. So is an unknown column, which might be the one that marks a replacement.
 - A note of several lines is refused if it has both a date and a kind, set off as cells are. That's what two stray quotes make of the rows between them.
 - A chart needs an actual reading and another reading after it. An unread meter also needs a measured interval to go by, and is refused if its filled-in use would pass 12 digits.

@@ -1,6 +1,8 @@
 // The never-falling curve of cumulative use.
 import time { DayNumber }
-import ./evidence { Anchor, Evidence, estimated_intervals, intervals_between, measured_in }
+import ./evidence {
+  Anchor, Evidence, estimated_intervals, intervals_between, measured_in, refuse_rollover,
+}
 import ./odd_intervals { is_odd, smooth_around_odd }
 import ./readings { BadReadings }
 import ./segment { Segment }
@@ -100,6 +102,12 @@ pub fn fit(evidence: Evidence) -> Curve {
       == (evidence.pending.last()?.day else evidence.anchors[evidence.anchors.size - 1].day)
   }
 
+  claim if succeeds {
+    every estimate in evidence.pending {
+      2 * estimate.value >= evidence.anchors[evidence.anchors.size - 1].opening
+    }
+  }
+
   // Even an estimate with no actual reading after it leaves the earlier days alone.
   claim if succeeds {
     result.totals.starts_with(through_anchors(evidence.anchors).totals)
@@ -112,7 +120,9 @@ pub fn fit(evidence: Evidence) -> Curve {
   }
 
   var curve = through_anchors(evidence.anchors)
-  intervals = estimated_intervals(evidence.anchors[evidence.anchors.size - 1], evidence.pending)
+  last = evidence.anchors[evidence.anchors.size - 1]
+  refuse_rollover(last, evidence.pending)
+  intervals = estimated_intervals(last, evidence.pending)
   ordinary = curve.pieces.filter_map(piece => if piece.is_odd { none } else { piece.segment })
   segments = smooth(intervals, ordinary)
   spec settled = curve

@@ -128,6 +128,19 @@ fn fill(from: Anchor, to: Anchor, before: [Interval], after: [Interval]) -> Inte
     else fail BadReadings { message: "{problem}, and its likely use is more than a meter can show" }
 }
 
+// An estimate far below the last anchor has probably gone past the end of the dial, and would be
+// billed as a huge credit.
+pub fn refuse_rollover(last: Anchor, pending: [Reading]) {
+  claim succeeds == every estimate in pending { 2 * estimate.value >= last.opening }
+
+  estimate = pending.first_where(found => 2 * found.value < last.opening) else return
+  fail BadReadings {
+    message: "the estimate of {estimate.value} on {date_of(estimate.day)} is under half the "
+      + "{last.opening} that was read on {date_of(last.day)} "
+      + "(a dial that rolled over needs the extra digit)",
+  }
+}
+
 // Returns the intervals that carry on from the last anchor through the pending estimates.
 pub fn estimated_intervals(last: Anchor, pending: [Reading]) -> List<Interval> {
   claim last.day + result.sum(interval => interval.days) == (pending.last()?.day else last.day)
