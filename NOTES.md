@@ -1,13 +1,7 @@
 # Notes
 
 ## Open questions about the spec
-- **What happens after the last actual reading?** The spec only says that an estimate stops counting once a later actual reading exists. Until then, the curve carries on through the estimates, is marked as estimated, and leaves the measured days alone.
-- **What if a meter was taken out unread?** Nothing measured its last days, and its closing estimate mustn't bend the curve. Those days get the average daily use of the measured days on each side, and are marked as filled in. That ignores the seasons, so a long gap is rough: if only January was measured, the whole summer gets January's daily use. So is one in a file that has only a few measured days, which is charted and not refused.
-- **What if filled days can't be both smooth and free of a spike?** Beside a far quieter interval, a smooth curve would have to bulge. Rule 4 comes first, so the daily use steps there. That can happen beside an interval with under a third of their daily use, or between two unread meters.
-- **What if the file doesn't mention a replacement?** A reading that falls is refused. A new meter that starts higher than the old one can't be told from real use, so it's drawn as use.
-- **What if a replacement comes a day or two from a reading?** Both are actual, so rule 1 keeps the use between them. If that was unusual, it shows as a narrow blip, just as it would with no replacement.
-- **What if the curve can't be both smooth and fair beside a few quiet days?** To be smooth, it would have to come down to meet them, and move use between the months on both sides. Fair months come first, so the daily use steps beside an interval of under 14 days that has under a third of a longer neighbor's daily use.
-- **Are "billed amounts" money?** The input has no prices, so they're units.
+- **Should an unread meter's closing estimate be refused if it's under half the last actual reading?** It isn't. The new meter's first reading is on the same row, and counts as the last actual reading, so that estimate isn't pending. If the old dial rolled over, its last bill is a large negative one, and the replacement's note sets it beside the filled-in use.
 
 ## Rules that must always hold
 1. What I used between any two actual readings is kept exactly, in whole units.
@@ -20,6 +14,16 @@
 8. In a steady house with no unread meter, one odd interval changes no day outside it.
 
 ## Other rules
+The owner has decided these:
+- After the last actual reading, the curve carries on through the estimates, is marked as estimated, and leaves the measured days alone.
+- If a meter was taken out unread, its last days get the average daily use of the measured days on each side, and are marked as filled in. That ignores the seasons, so a long gap is rough. So is one in a file that has only a few measured days, which is charted and not refused.
+- Where filled days can't be both smooth and free of a spike, rule 4 comes first, and the daily use steps. That can happen beside an interval with under a third of their daily use, or between two unread meters.
+- If the file doesn't mention a replacement, a reading that falls is refused. A new meter that starts higher than the old one can't be told from real use, so it's drawn as use.
+- If a replacement comes a day or two from a reading, rule 1 keeps the use between them. If that was unusual, it shows as a narrow blip, just as it would with no replacement.
+- Fair months come before smoothness, so the daily use steps beside an interval of under 14 days that has under a third of a longer neighbor's daily use, even if it isn't odd.
+- Billed amounts are units and not money, as the input has no prices.
+
+The rest:
 - A bill goes in the month of its last day, so one that's read on 1 March is February's. A month's bills are stacked in date order, each in its own color, with negative ones below zero. The label is their sum.
 - A bill between two actual readings is a catch-up bill, for a missed visit, if it's more than 1.5 times its usual length. That's the median of itself and up to two bills on each side, or the shorter of two middles, and it's the length that the note uses.
 - A bill is negative if it gives back more than its own days used.

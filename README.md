@@ -42,6 +42,8 @@ The readings are CSV, in any order, with one row for a date:
   can one that an unread meter is filled in from.
 - A missed visit is found by comparing a bill's length with those beside it. So one or two longer
   bills in a row can't be told from missed visits, and three or more are taken for a new schedule.
+- A mistyped year isn't caught. The row is sorted by the date that it has, so 2062 for 2026 on the
+  last reading spreads one bill over decades.
 
 ## What's proved
 
@@ -88,7 +90,8 @@ the figures as they are.
   reading add.
 - Which days are marked as not measured, and how many days each month covers.
 - The table of months, and the words and printed figures of the notes.
-- All that's drawn, including that the area of each bar, and under the curve, is the amount used.
+- All that's drawn, including that the area of each bar, and under the curve, is the amount used,
+  where outlines are cut off, how a month's bills are stacked, and that the amounts are readable.
 - That `--out` gets the output, whole or not at all, and never replaces the readings, unless another
   program changed them on the way in.
 
