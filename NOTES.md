@@ -1,7 +1,7 @@
 # Notes
 
 ## Open questions about the spec
-- **Should an unread meter's closing estimate be refused if it's under half the last actual reading?** It isn't. The new meter's first reading is on the same row, and counts as the last actual reading, so that estimate isn't pending. If the old dial rolled over, its last bill is a large negative one, and the replacement's note sets it beside the filled-in use.
+- **Should the estimates of a meter that was taken out unread be refused if they're under half its last reading?** They aren't. The new meter's first reading counts as an actual one, so they don't come after the last. If the old dial rolled over, there's a large negative bill, and the replacement's note sets it beside the filled-in use.
 
 ## Rules that must always hold
 1. What I used between any two actual readings is kept exactly, in whole units.

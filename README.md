@@ -61,8 +61,8 @@ These hold for every list of readings that the program accepts.
   busier of the two sides that NOTES.md describes, as long as one side has enough days. These are
   upper limits: the amount that's filled in is only tested.
 - **An estimate that looks like a rollover is refused.** No estimate after the last actual reading
-  is under half of it. If a meter was fitted then, its first reading counts, even if the old one went
-  unread.
+  is under half of it. A new meter's first reading counts as an actual one, so the estimates of a
+  meter that was taken out unread aren't checked.
 - **Each bill is what the dials moved** since the bill before it. The bills leave nothing out,
   except `replaced` rows at the end, which aren't billed yet.
 - **The months add up.** They're consecutive calendar months, each has the use of its own days, and
