@@ -1,26 +1,30 @@
 # Notes
 
 ## Open questions about the spec
-- **Should the estimates of a meter that was taken out unread be refused if they're under half its last reading?** They aren't. The new meter's first reading counts as an actual one, so they don't come after the last. If the old dial rolled over, there's a large negative bill, and the replacement's note sets it beside the filled-in use.
+- **With `--seasons`, should an odd interval count toward the fill of an unread meter?** It does, as it does without the option. The ticket says that an odd interval "has no say in the rest", which is taken to mean the curve's shape, and that a fill goes by "the nearest measured intervals", which an odd one is. So a leak beside an unread meter raises the fill.
 
 ## Rules that must always hold
 1. What I used between any two actual readings is kept exactly, in whole units.
 2. No day's use is negative.
 3. An estimate never bends the curve once a later actual reading exists.
-4. Replacing my meter never appears as a spike.
+4. Replacing my meter never appears as a spike. With `--seasons`, a filled day is a spike only if it has more than its weight times the level that it's filled in from, rounded up.
 5. The months add up: no unit that I used or was billed for is lost or counted twice.
 6. Every catch-up bill is explained, with figures that add up to the bill.
 7. A bar's area is the amount used.
-8. In a steady house with no unread meter, one odd interval changes no day outside it.
+8. In a steady house with no unread meter, one odd interval changes no day outside it. With `--seasons`, a steady house is one that keeps to one level.
+9. With `--seasons`, if my months are just in proportion to their weights, and my readings are on the firsts of months, I get exactly those months, up to my last actual reading. That's so however rarely the meter is read, or if it's replaced, even unread.
+
+Rules 1 to 8 hold without `--seasons`, and with any figures.
 
 ## Other rules
 The owner has decided these:
 - After the last actual reading, the curve carries on through the estimates, is marked as estimated, and leaves the measured days alone.
-- If a meter was taken out unread, its last days get the average daily use of the measured days on each side, and are marked as filled in. That ignores the seasons, so a long gap is rough. So is one in a file that has only a few measured days, which is charted and not refused.
+- Without `--seasons`, if a meter was taken out unread, its last days get the average daily use of the measured days on each side, and are marked as filled in. That ignores the seasons, so a long gap is rough. So is one in a file that has only a few measured days, which is charted and not refused.
 - Where filled days can't be both smooth and free of a spike, rule 4 comes first, and the daily use steps. That can happen beside an interval with under a third of their daily use, or between two unread meters.
 - If the file doesn't mention a replacement, a reading that falls is refused. A new meter that starts higher than the old one can't be told from real use, so it's drawn as use.
 - If a replacement comes a day or two from a reading, rule 1 keeps the use between them. If that was unusual, it shows as a narrow blip, just as it would with no replacement.
 - Fair months come before smoothness, so the daily use steps beside an interval of under 14 days that has under a third of a longer neighbor's daily use, even if it isn't odd.
+- The estimates of a meter that was taken out unread aren't checked for a rollover, as the new meter's first reading counts as an actual one. If the old dial rolled over, there's a large negative bill, and the replacement's note sets it beside the filled-in use.
 - Billed amounts are units and not money, as the input has no prices.
 
 The rest:
@@ -36,8 +40,8 @@ The rest:
 - An odd interval's use is spread evenly over its days, and the curve steps at its ends. The rest of the curve, with any pending estimates, is shaped as if those days and their units had been cut out. It still counts toward the amount filled in for an unread meter, and the cap on those days.
 - Any other interval of under 14 days steers the curve less than the longer ones beside it, and the longer they are, the less. Several in a row steer a long one only by their average over about two weeks.
 - Pending estimates carry on from the daily use that the curve ended with. After a short interval they go by the last few weeks instead, so the daily use may step there. If the curve has under 14 days so far, and they have 14 or more, they start afresh.
-- To fill in an unread meter, each side needs 14 measured days, or half as many as are filled in if that's fewer. The nearest intervals are added up until there are enough, but if that reaches one that's long enough by itself, only that one counts. A side with too few days is left out, unless both have too few.
-- No filled day is busier than the busier side's average day, rounded up.
+- To fill in an unread meter without `--seasons`, each side needs 14 measured days, or half as many as are filled in if that's fewer. The nearest intervals are added up until there are enough, but if that reaches one that's long enough by itself, only that one counts. A side with too few days is left out, unless both have too few.
+- Without `--seasons`, no filled day is busier than the busier side's average day, rounded up.
 - A dial that rolls over is refused as falling, once an actual reading shows it. Until then, an estimate after the last actual reading is refused if it's under half of that reading, or of the new meter's first one if a meter was fitted then. The message names the earliest such estimate. Write the later readings with the extra digit.
 - Two rows for one date are refused. So is an unknown column, which might be the one that marks a replacement.
 - A note of several lines is refused if it has both a date and a kind, set off as cells are. That's what two stray quotes make of the rows between them.
@@ -46,3 +50,19 @@ The rest:
 - An interval's amount is at the foot of its bar, or just above the curve where that's too low. Other lines pass behind it.
 - More than 16 months wrap into rows, all on the same scales. Labels of 10,000 or more are shortened, and tooltips have the exact figures.
 - `--out` is written whole or not at all, and never over the file named as the readings, or one with just the same contents. Readings that were changed on their way through a pipe can't be traced to their file.
+
+With `--seasons`, the owner has decided these:
+- The option takes just twelve whole numbers from 1 to 99999, set off by commas, January first. Anything else exits with 2, and a message that has the word "twelve". Only the proportions matter.
+- Each day has a *weight* above zero, which depends only on the figures and the calendar. A month's weights add up to its figure, or to 29/28 of it in a leap February, and there's no step between months or years. The *level* of some days is their use divided by their weight.
+- Measured use follows the weights. Where all the intervals have one level, every day has it, but for rounding. Across a reading, the curve is smooth, except where it may step without the option, and at the ends of filled days.
+- The readings still shape the curve. A house that uses ten times README.md's figures plus 15 a day, and is read quarterly from 2025 to 2028, has its months out by under 5% of its use in all.
+- Odd intervals are found by level in place of daily use, and one is shared out by weight alone. Lengths, such as the 35 days, are still calendar days.
+- To fill in an unread meter, the nearest measured intervals on each side are taken until they weigh at least as much as the unread days, or run out. The fill is the unread days' weight times the level of all those together, rounded down, and it's shared out by weight alone. So a filled winter may be busier than any measured day.
+- Pending estimates keep their amounts, follow the weights, and leave the measured days alone.
+- The chart draws the curve that the months come from, and gives the twelve figures under its title. Catch-up notes take their figures from that curve.
+
+The rest, with `--seasons`:
+- The rules above on where the curve steps, and on what pending estimates carry on from, go by level in place of daily use.
+- Filled days are cut out like an odd interval, so they have no say in the shape of the measured days or of pending estimates.
+- The level changes smoothly within an interval. If it's far below its neighbors', it can come down to zero for some days in the middle.
+- A figure may have leading zeros, but no sign or space.
