@@ -2,9 +2,13 @@ import time { Date, DayNumber }
 import ./curve { Curve, fit }
 import ./evidence { sift }
 import ./readings { History, Kind, Reading, parse }
+import ./seasons { Seasons }
 import ./segment { Units }
 
 pub fn day(date: Str) -> DayNumber { (Date.parse(date) else panic("not a date")).day_number() }
+
+// The seasons of a house that's heated by gas.
+pub fn gas() -> Seasons { Seasons.new([170, 150, 130, 80, 40, 13, 13, 14, 30, 80, 120, 160]) }
 
 // A row may leave out its last cell, new_meter.
 pub fn history_of(rows: [Str]) -> History {

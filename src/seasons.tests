@@ -1,0 +1,72 @@
+import arrays
+import ./helpers { day, gas }
+
+// Years that aren't leap years, and years that are, with both ends of the calendar.
+const years = [1900, 2025, 9999, 0, 2000, 2024]
+
+fn month_weights(seasons: Seasons, year: Int, month: Int) -> List<Weight> {
+  first = time.Date { year, month, day: 1 }
+  seasons.weights_from(first.day_number(), time.days_in_month(year, month))
+}
+
+test "just twelve whole numbers from 1 to 99999, set off by commas, are seasons" {
+  expect Seasons.read("1,2,3,4,5,6,7,8,9,10,011,99999")?.figures
+    == [1, 2, 3, 4, 5, 6, 7, 8, 9, 10, 11, 99_999]
+
+  last = each("", ",", ",0", ",100000", ",-1", ",+1", ", 1", ",1.0", ",1e2", ",1,", ",1,1", ";1")
+  expect Seasons.read("1,2,3,4,5,6,7,8,9,10,11{last}") is none
+  expect Seasons.read("") is none
+}
+
+test "a month's weights add up to its figure, or 29/28 of it in a leap February" (
+  figures: [Figure; 12],
+) {
+  seasons = Seasons.new(figures)
+  january = i128(month_weights(seasons, 2025, 1).sum())
+  for year in years {
+    for month in 1..=12 {
+      weights = month_weights(seasons, year, month)
+      parts = if weights.size == 29 { 29 } else { 28 }
+      expect january * figures[month - 1] * parts == i128(weights.sum()) * figures[0] * 28
+    }
+  }
+}
+
+test "every day has some weight, however light its month is beside the others" (heavy: [Bool; 12]) {
+  seasons = Seasons.new(arrays.map(heavy, is_heavy => if is_heavy { Figure(99_999) } else { 1 }))
+  expect seasons.weights_from(day("2024-01-01"), 731).all(weight => weight > weight_step / 5)
+}
+
+test "only the proportions matter" {
+  expect Seasons.new(arrays.map(gas().figures, figure => Figure(figure * 587))).weights
+    == gas().weights
+}
+
+test "months in proportion to their lengths give every day one weight" {
+  seasons = Seasons.new([31, 28, 31, 30, 31, 30, 31, 31, 30, 31, 30, 31])
+  expect seasons.weights_from(day("2024-01-01"), 731) == List.filled(731, 28 * weight_step)
+}
+
+// Carries the parabola through three days on to the end of the nearest, which is given first.
+fn edge_of(nearest_first: [Weight]) -> F64 {
+  F64(11 * nearest_first[0] - 7 * nearest_first[1] + 2 * nearest_first[2]) / 6.0
+}
+
+test "the weights don't step between months or years" (figures: [Figure; 12]) {
+  seasons = Seasons.new(figures)
+  for at in 0..24 {
+    before = month_weights(seasons, 2023 + at / 12, at % 12 + 1)
+    after = month_weights(seasons, 2023 + (at + 1) / 12, (at + 1) % 12 + 1)
+    averages = F64(before.sum()) / F64(before.size) + F64(after.sum()) / F64(after.size)
+
+    // Each pace is rounded to the nearest thousandth, and each weight to a whole number.
+    expect (edge_of(before.reversed()) - edge_of(after)).abs() <= 0.0005 * averages + 7.0
+  }
+}
+
+test "a gas year's weights change by under 5% a day" {
+  weights = gas().weights_from(day("2023-01-01"), 1000)
+  for at in 1..weights.size {
+    expect 20 * (weights[at] - weights[at - 1]).abs() < weights[at]
+  }
+}
