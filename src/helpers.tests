@@ -8,7 +8,9 @@ import ./segment { Units }
 pub fn day(date: Str) -> DayNumber { (Date.parse(date) else panic("not a date")).day_number() }
 
 // The seasons of a house that's heated by gas.
-pub fn gas() -> Seasons { Seasons.new([170, 150, 130, 80, 40, 13, 13, 14, 30, 80, 120, 160]) }
+pub fn gas() -> Seasons {
+  Seasons.new([170, 150, 130, 80, 40, 13, 13, 14, 30, 80, 120, 160])
+}
 
 // A row may leave out its last cell, new_meter.
 pub fn history_of(rows: [Str]) -> History {

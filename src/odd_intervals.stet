@@ -22,9 +22,9 @@ pub fn is_odd(intervals: [Interval], at: Int) -> Bool {
   has_neighbor and (is_quiet or is_busy)
 }
 
-// Compares the daily uses exactly, so that just a third doesn't count.
+// Compares the levels exactly, so that just a third doesn't count.
 fn is_under_a_third(one: Interval, other: Interval) -> Bool {
-  3 * i128(one.used) * other.days < i128(other.used) * one.days
+  3 * i128(one.used) * other.weight_or_days() < i128(other.used) * one.weight_or_days()
 }
 
 // Returns a segment for each interval. The odd ones are level, and the rest are smoothed as if
@@ -32,7 +32,9 @@ fn is_under_a_third(one: Interval, other: Interval) -> Bool {
 pub fn smooth_around_odd(intervals: [Interval]) -> List<Segment> {
   claim result.size == intervals.size
   claim every at, interval in intervals {
-    result[at].days == interval.days and result[at].used == interval.used
+    result[at].days == interval.days
+      and result[at].used == interval.used
+      and result[at].weight == interval.weight
   }
 
   claim every at, interval in intervals { result[at].peaks_at(interval.peak) }
@@ -49,5 +51,11 @@ pub fn smooth_around_odd(intervals: [Interval]) -> List<Segment> {
 }
 
 fn level(interval: Interval) -> Segment {
-  Segment { days: interval.days, used: interval.used, start_pace: even_pace, end_pace: even_pace }
+  Segment {
+    days: interval.days,
+    used: interval.used,
+    start_pace: even_pace,
+    end_pace: even_pace,
+    weight: interval.weight,
+  }
 }

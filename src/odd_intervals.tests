@@ -24,6 +24,16 @@ test "just a third, or just three times, isn't odd" {
   expect odd_ones(measured([(30, 0), (30, 0)])) == []
 }
 
+test "with seasons, it's the level that's odd, and the days are still counted" {
+  (winter, summer) = (Interval { days: 90, used: 900, weight: 900 }, Interval { days: 35, used: 0 })
+  expect odd_ones([winter, Interval { ..summer, used: 35, weight: 35 }, winter]) == []
+  expect odd_ones([winter, Interval { ..summer, used: 350, weight: 35 }, winter]) == [1]
+  expect odd_ones([winter, Interval { ..summer, used: each(10, 90), weight: 30 }, winter]) == []
+  expect odd_ones([winter, Interval { ..summer, used: each(9, 91), weight: 30 }, winter]) == [1]
+  expect odd_ones([winter, Interval { ..summer, weight: 9000 }, winter]) == [1]
+  expect odd_ones([winter, Interval { ..summer, days: 36, weight: 1 }, winter]) == []
+}
+
 test "an odd interval differs from each neighbor, in the same direction" {
   expect odd_ones(measured([(90, 900), (7, 0), (7, 0), (90, 900)])) == []
   expect odd_ones(measured([(90, 90), (10, 100), (90, 9000)])) == []

@@ -2,13 +2,10 @@
 // day.
 import time { DayNumber }
 import ./readings { date_of }
-import ./segment { Days, Pace, Segment, even_pace }
+import ./segment { Days, Pace, Segment, Weight, even_pace }
 
 // The typical use of a month. Only the proportions matter.
 pub type Figure = Int where 1 <= it <= 99_999
-
-// What one or more days weigh.
-pub type Weight = Int where 1 <= it
 
 // Weights are whole numbers, so that a month's add up exactly. A figure of 1 weighs 28 times this,
 // or 29 times in a leap February. It's about the most that lets any month fit in a Segment.

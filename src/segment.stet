@@ -11,7 +11,10 @@ pub type Units = Int where 0 <= it <= max_units
 const max_days = 3_652_424
 pub type Days = Int where 1 <= it <= max_days
 
-// The daily use at one end of a segment, in thousandths of the segment's average. Beyond three
+// What one or more days weigh, if the user gave their seasons.
+pub type Weight = Int where 1 <= it
+
+// The level at one end of a segment, in thousandths of the segment's average. Beyond three
 // times the average, a cubic may have to fall to make up for it.
 pub const even_pace = 1000
 pub const max_pace = 3 * even_pace
@@ -24,7 +27,19 @@ pub type PeakPace = Int where even_pace <= it <= max_pace
 // The gap below the peak is a cubic too, so it can be three times its average at each end.
 pub fn slowest_end(peak: PeakPace) -> Pace { max(peak - 3 * (peak - even_pace), 0) }
 
-pub data Segment { days: Days, used: Units, start_pace: Pace, end_pace: Pace }
+// A level is use divided by weight. Without seasons there's no `weight`, and it's the daily use.
+// With them, it's weighted.stet that spreads the use over the days.
+pub data Segment {
+  days: Days,
+  used: Units,
+  start_pace: Pace,
+  end_pace: Pace,
+  weight: Weight? = none,
+}
+
+pub fn Segment.end_level(self) -> F64 {
+  F64(@end_pace) / F64(even_pace) * F64(@used) / F64(@weight else @days)
+}
 
 // Says that `used` units in `days` days come to at most `limit` a day, even at the pace `peak`.
 pub spec fn is_under(used: Int, days: Int, peak: Int, limit: Int) -> Bool {

@@ -4,19 +4,30 @@
 // smooth the curve is. It finds the cubic spline that bends least, and then limits each slope so
 // that the curve can't fall (Hyman's filter), or go faster than an interval's peak. A few odd
 // days are left as a narrow blip, and don't bend the months around them.
-import ./segment { Days, Pace, PeakPace, Segment, Units, even_pace, max_pace, slowest_end }
+//
+// A rate here is a level: the use for each unit of weight, or without seasons, for each day.
+import ./segment { Days, Pace, PeakPace, Segment, Units, Weight, even_pace, max_pace, slowest_end }
 
 // Where an interval's use comes from. It's `filled` in if its meter was taken out unread.
 pub type Source = measured | filled | estimated
 
-// The curve never goes faster than `peak` within the interval.
-pub data Interval { days: Days, used: Units, source: Source = :measured, peak: PeakPace = max_pace }
+// The curve never goes faster than `peak` within the interval. It has a `weight` just if there are
+// seasons.
+pub data Interval {
+  days: Days,
+  used: Units,
+  source: Source = :measured,
+  peak: PeakPace = max_pace,
+  weight: Weight? = none,
+}
 
-pub fn Interval.daily_use(self) -> F64 { F64(@used) / F64(@days) }
+pub fn Interval.weight_or_days(self) -> Weight { @weight else @days }
 
-fn Interval.rate_at(self, pace: Pace) -> F64 { @daily_use() * (F64(pace) / F64(even_pace)) }
+fn Interval.level(self) -> F64 { F64(@used) / F64(@weight_or_days()) }
 
-// The limits on the daily use at each end of the interval.
+fn Interval.rate_at(self, pace: Pace) -> F64 { @level() * (F64(pace) / F64(even_pace)) }
+
+// The limits on the level at each end of the interval.
 fn Interval.lowest_rate(self) -> F64 { @rate_at(slowest_end(@peak)) }
 
 fn Interval.highest_rate(self) -> F64 { @rate_at(@peak) }
@@ -27,18 +38,24 @@ pub const telling_days = 14
 
 fn is_short(days: Int) -> Bool { days < telling_days }
 
-// The days of one or more intervals in a row, and their use.
-data Span { days: Int, used: F64 }
+// The days of one or more intervals in a row, their use and their weight.
+data Span { days: Int, used: F64, weight: F64 }
 
-fn Interval.span(self) -> Span { Span { days: @days, used: F64(@used) } }
+fn Span.daily_weight(self) -> F64 { @weight / F64(@days) }
 
-// Returns a segment for each interval, such that the daily use doesn't jump from one to the next,
+fn Interval.span(self) -> Span {
+  Span { days: @days, used: F64(@used), weight: F64(@weight_or_days()) }
+}
+
+// Returns a segment for each interval, such that the level doesn't jump from one to the next,
 // unless no rate there suits both, or a short one can't meet a long one's. To carry on from an
 // earlier curve, pass its segments.
 pub fn smooth(intervals: [Interval], earlier: [Segment] = []) -> List<Segment> {
   claim result.size == intervals.size
   claim every at, interval in intervals {
-    result[at].days == interval.days and result[at].used == interval.used
+    result[at].days == interval.days
+      and result[at].used == interval.used
+      and result[at].weight == interval.weight
   }
 
   claim every at, interval in intervals { result[at].peaks_at(interval.peak) }
@@ -49,17 +66,18 @@ pub fn smooth(intervals: [Interval], earlier: [Segment] = []) -> List<Segment> {
     used: intervals[at].used,
     start_pace: pace(intervals[at], rates[at]),
     end_pace: pace(intervals[at], rates[at + 1]),
+    weight: intervals[at].weight,
   })
 }
 
-// Returns the daily use at the start of each interval, and at the end of the last.
+// Returns the level at the start of each interval, and at the end of the last.
 fn rates_at_ends(intervals: [Interval], earlier: [Segment]) -> List<F64> {
   if intervals.is_empty() { return [] }
   start_rate = carried_rate(earlier, intervals).map(rate => {
     if is_short(intervals[0].days) { rate } else { min(rate, intervals[0].highest_rate()) }
   })
 
-  var rates = spline_rates(intervals.map(interval => interval.span()), start_rate)
+  var rates = levels(intervals.map(interval => interval.span()), start_rate, spline_rates)
   for at, interval in intervals {
     for end in at..=at + 1 {
       if has_say(intervals, at, end) { rates[end] = max(rates[end], interval.lowest_rate()) }
@@ -75,18 +93,48 @@ fn rates_at_ends(intervals: [Interval], earlier: [Segment]) -> List<F64> {
   rates
 }
 
-// Returns the daily use that `intervals` carry on from, unless `earlier` is too short to go by.
+// Returns the level that `intervals` carry on from, unless `earlier` is too short to go by.
 fn carried_rate(earlier: [Segment], intervals: [Interval]) -> F64? {
   last = try earlier.last()
-  if not is_short(last.days) { return last.daily_use_at(1.0) }
+  if not is_short(last.days) { return last.end_level() }
   if is_short(earlier.sum(segment => Int(segment.days)))
       and not is_short(intervals.sum(interval => Int(interval.days))) {
     return none
   }
 
   // The last segment may be one odd day.
-  pools = pooled(earlier.map(segment => Span { days: segment.days, used: F64(segment.used) }))
-  max(solve(least_bending(pools, none))[pools.size], 0.0)
+  pools = pooled(earlier.map(segment => Span {
+    days: segment.days,
+    used: F64(segment.used),
+    weight: F64(segment.weight else segment.days),
+  }))
+
+  max(levels(pools, none, (spans, rate) => solve(least_bending(spans, rate)))[pools.size], 0.0)
+}
+
+// Returns the level at the start of each span, and at the end of the last. `daily_rates` fits a
+// spline through the daily use of some spans, perhaps from a given start.
+//
+// One spline goes through the use and another through the weights, and the level is their ratio. A
+// spline through the levels themselves would do far worse, as a little hot water makes a summer's
+// level soar, and that would spill into the heavy months beside it.
+fn levels(
+  spans: [Span],
+  start_level: F64?,
+  daily_rates: fn([Span], F64?) -> List<F64>,
+) -> List<F64> {
+  if spans.all(span => span.weight == F64(span.days)) { return daily_rates(spans, start_level) }
+  start_weight = start_level.map(_ => spans[0].daily_weight())
+  use_rates = daily_rates(spans, start_level.map(level => level * spans[0].daily_weight()))
+  weight_rates = daily_rates(spans.map(span => Span { ..span, used: span.weight }), start_weight)
+  List.filled_by(spans.size + 1, at => {
+    (before, after) = (spans[max(at - 1, 0)], spans[min(at, spans.size - 1)])
+
+    // The weights' spline can dip to zero or below, so it's topped up, at the level on both sides.
+    missing = max(min(before.daily_weight(), after.daily_weight()) - weight_rates[at], 0.0)
+    level = (before.used + after.used) / (before.weight + after.weight)
+    (use_rates[at] + missing * level) / (weight_rates[at] + missing)
+  })
 }
 
 // Says if an interval's limits apply to the rate at one of its ends. A short one's don't where it
@@ -122,6 +170,7 @@ fn pooled(spans: [Span]) -> List<Span> {
     if edit pools.last() is some(pool) and is_short(pool.days) and is_short(span.days) {
       pool.days += span.days
       pool.used += span.used
+      pool.weight += span.weight
     } else {
       pools.push(span)
     }
@@ -189,7 +238,7 @@ fn solve(take equations: List<Equation>) -> List<F64> {
 fn pace(interval: Interval, rate: F64) -> Pace {
   if interval.used == 0 { return even_pace }
   within_reach = min(rate, interval.rate_at(max_pace))
-  wanted = (within_reach / interval.daily_use() * F64(even_pace)).round().to_int(0, max_pace)
+  wanted = (within_reach / interval.level() * F64(even_pace)).round().to_int(0, max_pace)
     else panic("a rate is never negative")
 
   // If the interval can't meet its neighbor's rate, a step is better than a bulge.

@@ -33,8 +33,12 @@ test "daily readings are all trusted" {
   expect paces([(1, 10), (1, 20)]) == paces([(30, 300), (30, 600)])
 }
 
+fn average_level(segment: Segment) -> F64 {
+  F64(segment.used) / F64(segment.weight else segment.days)
+}
+
 fn is_joined(before: Segment, after: Segment) -> Bool {
-  (one, other) = (F64(before.used) / F64(before.days), F64(after.used) / F64(after.days))
+  (one, other) = (average_level(before), average_level(after))
   jump = one * F64(before.end_pace) - other * F64(after.start_pace)
 
   // Each pace is rounded to the nearest thousandth.
@@ -68,7 +72,8 @@ test "the curve steps down to a few days without use, and comes down smoothly to
   expect paces([(90, 900), (14, 0), (90, 900)])[0].1 == 0
 }
 
-test "the curve stays under each peak, and only jumps where it has to" (intervals: List<Interval>) {
+test "the curve stays under each peak, and only jumps where it has to" (drawn: List<Interval>) {
+  intervals = drawn.map(interval => Interval { ..interval, weight: none })
   segments = smooth(intervals)
   for at, interval in intervals {
     expect segments[at].peak_daily_use() <= interval.highest_rate() * (1.0 + 1e-12)
@@ -88,4 +93,38 @@ test "a level interval draws its neighbors to it, or steps down to one that can'
   segments = smooth([Interval { days: 30, used: 150 }, level, Interval { days: 30, used: 30 }])
   expect segments[0].end_pace == 2000 and segments[2].start_pace == max_pace
   expect segments[1].start_pace == even_pace and segments[1].end_pace == even_pace
+}
+
+// A day of any seasons weighs from 2^15 to 2^36.
+type DayWeight = Int where 1 << 15 <= it <= 1 << 36
+
+test "with weights, the level doesn't jump at a reading, if it's in reach" (
+  drawn: List<(Days, Units, DayWeight)>,
+) {
+  intervals = drawn.map(((days, used, weight)) => Interval { days, used, weight: days * weight })
+  segments = smooth(intervals)
+  for at in 1..segments.size {
+    expect is_joined(segments[at - 1], segments[at]) or is_out_of_reach(intervals, segments, at)
+  }
+}
+
+test "one level gives even paces, and is carried on, whatever the weights" (
+  drawn: List<(Days, u16)>,
+  level: u8,
+  settled: u8,
+) {
+  intervals = drawn.map(((days, drawn_weight)) => {
+    weight = 1 + days * Int(drawn_weight) / 100
+    Interval { days, used: weight * level, weight }
+  })
+
+  earlier = smooth(intervals.first_items(settled))
+  for segment in earlier + smooth(intervals[earlier.size..], earlier) {
+    expect segment.start_pace == even_pace and segment.end_pace == even_pace
+  }
+}
+
+test "estimates carry on from the level, and not from the daily use" {
+  winter = smooth([Interval { days: 90, used: 900, weight: 450 }])
+  expect smooth([Interval { days: 90, used: 50, weight: 50 }], winter)[0].start_pace == 2000
 }

@@ -4,8 +4,7 @@
 // paces, plus a hump or a dip that makes the total right. With equal weights, that's the segment's
 // own cubic. The shape only gives each day a share, and the use is shared out in exact integers, so
 // rounding can't lose a unit or make a day negative.
-import ./seasons { Weight }
-import ./segment { Segment, Units, even_pace }
+import ./segment { Segment, Units, Weight, even_pace }
 
 // A day's pace is worked out this many times more finely than a Pace.
 const fineness = 100_000.0
