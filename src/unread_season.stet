@@ -1,0 +1,82 @@
+// Fills in the last days of a meter that was taken out unread, by the season.
+import ./segment { Days, Units, Weight, even_pace }
+import ./smoothing { Interval }
+import ./unread { used_in }
+
+pub spec fn weight_in(intervals: [Interval]) -> Int {
+  intervals.sum(interval => interval.weight else interval.days)
+}
+
+// Says that `first..end` has the nearest measured intervals on each side of the first `passed`,
+// taken until they weigh `wanted` or run out.
+pub spec fn are_nearest(
+  measured: [Interval],
+  passed: Int,
+  wanted: Int,
+  first: Int,
+  end: Int,
+) -> Bool {
+  0 <= first <= passed <= end <= measured.size
+    and (first == 0 or weight_in(measured[first..passed]) >= wanted)
+    and (first == passed or weight_in(measured[first + 1..passed]) < wanted)
+    and (end == measured.size or weight_in(measured[passed..end]) >= wanted)
+    and (end == passed or weight_in(measured[passed..end - 1]) < wanted)
+}
+
+// Says that `used` is `weight` times the level of those intervals together, rounded down.
+pub spec fn is_fill(used: Int, weight: Int, nearest: [Interval]) -> Bool {
+  used * weight_in(nearest) <= weight * used_in(nearest) < (used + 1) * weight_in(nearest)
+}
+
+pub spec fn is_filled_by_season(filled: Interval, measured: [Interval], passed: Int) -> Bool {
+  weight = filled.weight else return false
+  filled.peak == even_pace and any first in 0..=passed {
+    any end in passed..=measured.size {
+      are_nearest(measured, passed, weight, first, end)
+        and is_fill(filled.used, weight, measured[first..end])
+    }
+  }
+}
+
+// Some measured intervals, added up.
+data Tally { weight: Int = 0, used: Int = 0 }
+
+// The measured intervals, in date order. `tallies` adds up none of them, then one, and so on. A
+// heavy day may have to go by years of light ones, and this saves adding those up for each meter.
+pub type Measured { pub readonly intervals: [Interval], tallies: List<Tally> }
+  claim @tallies.size == @intervals.size + 1 and every at, tally in @tallies {
+    tally.weight == weight_in(@intervals[..at]) and tally.used == used_in(@intervals[..at])
+  }
+
+pub fn Measured.new(intervals: [Interval]) -> Measured {
+  claim result.intervals == intervals
+
+  var tallies: List<Tally> = [Tally {}]
+  for at, interval in intervals {
+    tallies.push(Tally {
+      weight: tallies[at].weight + interval.weight_or_days(),
+      used: tallies[at].used + interval.used,
+    })
+  }
+
+  Measured { intervals, tallies }
+}
+
+// The unread days come after `passed` of the intervals. Returns none if their use would be more
+// than a meter can show.
+pub fn Measured.fill(self, passed: Int, days: Days, weight: Weight) -> Interval? {
+  require not @intervals.is_empty(), 0 <= passed <= @intervals.size
+  claim if result is some(filled) {
+    filled.days == days
+      and filled.weight == weight
+      and filled.source == :filled
+      and is_filled_by_season(filled, @intervals, passed)
+  }
+
+  here = @tallies[passed].weight
+  first = max(@tallies.partition_point(tally => tally.weight <= here - weight) - 1, 0)
+  end = min(@tallies.partition_point(tally => tally.weight < here + weight), @intervals.size)
+  (from, to) = (@tallies[first], @tallies[end])
+  used = try Units.of(i128(to.used - from.used) * weight / (to.weight - from.weight))
+  Interval { days, used, source: :filled, peak: even_pace, weight }
+}
