@@ -3,20 +3,30 @@ import time { DayNumber }
 import ./evidence {
   Anchor, Evidence, estimated_intervals, intervals_between, measured_in, refuse_rollover,
 }
-import ./odd_intervals { is_odd, smooth_around_odd }
+import ./odd_intervals { is_cut_out, smooth_around_odd }
 import ./readings { BadReadings }
+import ./seasons { Seasons }
 import ./segment { Segment }
 import ./smoothing { Source, smooth }
 import ./unread { is_spike_above }
+import ./weighted
 
-// An odd piece, such as a holiday, has no say in the shape of the others.
-pub data Piece { from: DayNumber, segment: Segment, source: Source, is_odd: Bool }
+// A piece that's cut out, such as a holiday, has no say in the shape of the others. `hump` is
+// part of its shape if there are seasons, as weighted.stet explains.
+pub data Piece {
+  from: DayNumber,
+  segment: Segment,
+  source: Source,
+  is_cut_out: Bool,
+  hump: Int = 0,
+}
 
 pub fn Piece.to(self) -> DayNumber { @from + @segment.days }
 
 // `totals` has the use so far at the start of each day, from the first reading to the last.
 pub type Curve {
   pub readonly first_day: DayNumber,
+  pub readonly seasons: Seasons?,
   pub readonly totals: List<Int> = [0],
   pub readonly pieces: List<Piece> = [],
 }
@@ -90,9 +100,10 @@ pub spec fn has_no_spike(curve: Curve, anchors: [Anchor]) -> Bool {
   every at in 1..anchors.size { has_no_spike_at(curve, anchors, at) }
 }
 
-pub fn fit(evidence: Evidence) -> Curve {
+pub fn fit(evidence: Evidence, seasons: Seasons? = none) -> Curve {
   claim if succeeds { keeps_totals(result, evidence.anchors) }
-  claim if succeeds { has_no_spike(result, evidence.anchors) }
+  claim if succeeds { result.seasons == seasons }
+  claim if succeeds and seasons is none { has_no_spike(result, evidence.anchors) }
   claim if succeeds {
     evidence.anchors.first() is some(first) and result.first_day == first.day
   }
@@ -110,37 +121,37 @@ pub fn fit(evidence: Evidence) -> Curve {
 
   // Even an estimate with no actual reading after it leaves the earlier days alone.
   claim if succeeds {
-    result.totals.starts_with(through_anchors(evidence.anchors).totals)
+    result.totals.starts_with(through_anchors(evidence.anchors, seasons).totals)
   }
 
-  claim if succeeds and evidence.pending.is_empty() { result == through_anchors(evidence.anchors) }
+  claim if succeeds and evidence.pending.is_empty() {
+    result == through_anchors(evidence.anchors, seasons)
+  }
 
   if evidence.anchors.is_empty() or evidence.anchors.size + evidence.pending.size < 2 {
     fail BadReadings { message: "a chart needs an actual reading, and another reading after it" }
   }
 
-  var curve = through_anchors(evidence.anchors)
+  var curve = through_anchors(evidence.anchors, seasons)
   last = evidence.anchors[evidence.anchors.size - 1]
   refuse_rollover(last, evidence.pending)
-  intervals = estimated_intervals(last, evidence.pending)
-  ordinary = curve.pieces.filter_map(piece => if piece.is_odd { none } else { piece.segment })
+  intervals = estimated_intervals(last, evidence.pending, seasons)
+  ordinary = curve.pieces.filter_map(piece => if piece.is_cut_out { none } else { piece.segment })
   segments = smooth(intervals, ordinary)
   spec settled = curve
   for at, segment in segments {
     invariant curve.end_day() == settled.end_day() + intervals[..at].sum(interval => interval.days)
 
-    curve.add(segment, :estimated, odd: false)
+    curve.add(segment, :estimated, cut_out: false)
   }
 
   curve
 }
 
-fn through_anchors(anchors: [Anchor]) -> Curve {
+fn through_anchors(anchors: [Anchor], seasons: Seasons?) -> Curve {
   require not anchors.is_empty()
-  claim if succeeds {
-    keeps_totals(result, anchors) and has_no_spike(result, anchors)
-  }
-
+  claim if succeeds { keeps_totals(result, anchors) and result.seasons == seasons }
+  claim if succeeds and seasons is none { has_no_spike(result, anchors) }
   claim if succeeds {
     every anchor in anchors { result.first_day <= anchor.day <= result.end_day() }
   }
@@ -148,29 +159,44 @@ fn through_anchors(anchors: [Anchor]) -> Curve {
   claim if succeeds { result.first_day == anchors[0].day }
   claim if succeeds { result.end_day() == anchors[anchors.size - 1].day }
 
-  var curve = Curve { first_day: anchors[0].day }
-  intervals = intervals_between(anchors)
+  var curve = Curve { first_day: anchors[0].day, seasons }
+  intervals = intervals_between(anchors, seasons)
   for at, segment in smooth_around_odd(intervals) {
     invariant curve.first_day == anchors[0].day and curve.end_day() == anchors[at].day
     invariant every done in 0..=at { curve.first_day <= anchors[done].day <= curve.end_day() }
     invariant keeps_totals(curve, anchors[..at + 1])
-    invariant every done in 1..=at { has_no_spike_at(curve, anchors, done) }
+    invariant curve.seasons == seasons
+    invariant if seasons is none {
+      every done in 1..=at { has_no_spike_at(curve, anchors, done) }
+    }
 
-    curve.add(segment, intervals[at].source, odd: is_odd(intervals, at))
+    curve.add(segment, intervals[at].source, is_cut_out(intervals, at))
   }
 
   curve
 }
 
-fn Curve.add(edit self, segment: Segment, source: Source, odd: Bool) {
+fn Curve.add(edit self, segment: Segment, source: Source, cut_out: Bool) {
+  claim @seasons == old @seasons
   claim @first_day == old @first_day and @totals.size == old @totals.size + segment.days
   claim every at, total in old @totals { @totals[at] == total }
   claim @totals[@totals.size - 1] == @totals[old @totals.size - 1] + segment.used
   claim every limit: Int {
-    if segment.stays_under(limit) { @stays_under((old self).end_day(), @end_day(), limit) }
+    if @seasons is none and segment.stays_under(limit) {
+      @stays_under((old self).end_day(), @end_day(), limit)
+    }
   }
 
   so_far = @totals[@totals.size - 1]
-  @pieces.push(Piece { from: @end_day(), segment, source, is_odd: odd })
-  @totals.append(segment.running_totals().map(total => so_far + total))
+  var piece = Piece { from: @end_day(), segment, source, is_cut_out: cut_out }
+  totals = if @seasons is some(seasons) {
+    weights = seasons.weights_from(piece.from, segment.days)
+    piece.hump = weighted.hump_for(segment, weights)
+    weighted.running_totals(segment, piece.hump, weights)
+  } else {
+    segment.running_totals()
+  }
+
+  @pieces.push(piece)
+  @totals.append(totals.map(total => so_far + total))
 }

@@ -1,6 +1,7 @@
 import ./evidence { sift }
-import ./helpers { OddRow, Visit, curve_of, day, live, odd_history, readings_in }
+import ./helpers { OddRow, Visit, any_seasons, curve_of, day, gas, live, odd_history, readings_in }
 import ./readings { Kind, Reading, date_of }
+import ./seasons { Figure }
 import ./segment { even_pace }
 import ./smoothing { Interval }
 
@@ -191,16 +192,20 @@ test "in a steady house, one odd interval changes no day outside it" (
   }
 }
 
+fn weight_in(piece: Piece, curve: Curve) -> Int {
+  curve.seasons?.weight_of(piece.from, piece.segment.days) else piece.segment.days
+}
+
 // Finds an odd interval as NOTES.md words the rule.
 fn is_plainly_odd(piece: Piece, curve: Curve) -> Bool {
-  // Each pair has the two daily uses, over a common denominator.
+  // Each pair has the two levels, over a common denominator.
   pairs = curve.pieces
     .filter(other => other.source == :measured)
     .filter(other => other.to() == piece.from or other.from == piece.to())
     .map(
       other => (
-        i128(piece.segment.used) * other.segment.days,
-        i128(other.segment.used) * piece.segment.days,
+        i128(piece.segment.used) * weight_in(other, curve),
+        i128(other.segment.used) * weight_in(piece, curve),
       )
     )
 
@@ -244,4 +249,182 @@ test "odd intervals are level, and the rest is shaped without them" (
 
 test "odd intervals are cut out among unread meters and huge readings too" (rows: List<OddRow>) {
   expect_odd_intervals_cut_out(odd_history(rows))
+}
+
+test "with any figures, actual use is kept and settled estimates change nothing" (
+  visits: List<Visit>,
+  figures: [Figure; 12],
+) {
+  (life, seasons) = (live(visits), any_seasons(figures))
+  actual = life.filter(entry => entry.reading.kind != :estimated)
+  curve = fit(sift(readings_in(life)), seasons)
+  expect curve.totals.is_sorted()
+  for entry in actual { expect curve.total_before(entry.reading.day) == entry.truth }
+  expect curve == fit(sift(readings_in(actual)), seasons)
+}
+
+// One visit to a house that keeps to one level. It's `replaced` by a meter that starts at 7.
+data LevelVisit { wait: u8, kind: Kind, replaced: Bool }
+
+// `use_of` gives the use of some days. Every estimate is far out, but for those that stay pending.
+fn level_history(
+  visits: [LevelVisit],
+  first_day: DayNumber,
+  next_day: fn(DayNumber, Int) -> DayNumber,
+  use_of: fn(DayNumber, Int) -> Int,
+) -> List<Reading> {
+  var history: List<Reading> = [Reading { day: first_day, kind: :actual, value: 0 }], dial = 0
+
+  // An unread meter needs a measured interval, which can come anywhere.
+  all = visits[..visits.size / 2]
+    + List.filled(2, LevelVisit { wait: 0, kind: :actual, replaced: false })
+    + visits[visits.size / 2..]
+  for at, visit in all {
+    today = next_day(history[at].day, visit.wait)
+    dial += use_of(history[at].day, today - history[at].day)
+    is_wrong = visit.kind == :estimated
+      and all[at..].any(later => later.kind != :estimated or later.replaced)
+    history.push(Reading {
+      day: today,
+      kind: visit.kind,
+      value: if is_wrong { dial / 3 } else { dial },
+      new_meter: if visit.replaced { 7 } else { none },
+    })
+
+    if visit.replaced { dial = 7 }
+  }
+
+  history
+}
+
+test "months in proportion to their weights come back exactly, however they're read" (
+  visits: List<LevelVisit>,
+  figures: [Figure; 12],
+  level: u8,
+) {
+  seasons = any_seasons(figures)
+  history = level_history(
+    visits,
+    day("2023-11-01"),
+    (from, wait) => (date_of(from).plus_months(1 + wait % 40) else panic("too late")).day_number(),
+    (from, days) => months_in(from, from + days).sum(month => level * true_use(month, seasons)),
+  )
+
+  curve = fit(sift(history), seasons)
+  for month in months_in(curve.first_day, curve.end_day()) {
+    expect curve.use_between(month.first_day().day_number(), month.last_day().day_number() + 1)
+      == level * true_use(month, seasons)
+  }
+}
+
+fn months_in(from: DayNumber, to: DayNumber) -> List<time.YearMonth> {
+  date_of(from).year_month().through(date_of(to - 1).year_month())
+}
+
+fn true_use(month: time.YearMonth, seasons: Seasons) -> Int {
+  seasons.figures[month.month - 1] * if month.last_day().day == 29 { 29 } else { 28 }
+}
+
+test "if all the intervals have one level, every day has it" (visits: List<LevelVisit>) {
+  // With these figures, a year's weights fit on a dial.
+  seasons = each(gas(), Seasons.new([1, 300, 1, 1, 300, 300, 1, 2, 300, 1, 1, 1]))
+  history = level_history(
+    visits.first_items(50),
+    day("2023-11-19"),
+    (from, wait) => from + 1 + wait,
+    (from, days) => seasons.weight_of(from, days),
+  )
+
+  curve = fit(sift(history), seasons)
+  for today in curve.first_day..curve.end_day() {
+    expect curve.use_between(today, today + 1) == seasons.weight_on(today)
+  }
+}
+
+test "the readings still shape the curve, if the figures leave out the hot water" {
+  // The ticket's house is read from January, but any quarters will do.
+  first = time.Date { year: 2025, month: each(1, 2, 3), day: 1 }
+  months = first.year_month().through(time.YearMonth { year: 2028, month: first.month })
+  uses = months[..36].map(month => 10 * gas().figures[month.month - 1] + 15 * month.last_day().day)
+  firsts = months.map(month => month.first_day().day_number())
+  history = List.filled_by(13, at => Reading {
+    day: firsts[3 * at],
+    kind: :actual,
+    value: uses[..3 * at].sum(),
+  })
+
+  curve = fit(sift(history), gas())
+  errors =
+    List.filled_by(36, at => (curve.use_between(firsts[at], firsts[at + 1]) - uses[at]).abs())
+  expect 20 * errors.sum() < uses.sum()
+}
+
+test "with seasons, the daily use doesn't step at a reading or at the last actual one" (
+  drawn: List<(u8, u8)>,
+  pending: u8,
+) {
+  // The levels differ by under three times, so no interval is odd or out of reach.
+  seasons = gas()
+  var history: List<Reading> = [Reading { day: 0, kind: :actual, value: 0 }]
+  for at, (wait, level) in drawn + [(60, 0)] {
+    (last, days) = (history[at], 60 + Int(wait))
+    history.push(Reading {
+      day: last.day + days,
+      kind: if at > max(drawn.size - pending % 3, 0) { :estimated } else { :actual },
+      value: last.value + seasons.weight_of(last.day, days) / 1_000_000 * (400 + Int(level)),
+    })
+  }
+
+  curve = fit(sift(history), seasons)
+  for reading in history[1..history.size - 1] {
+    levels = List.filled_by(6, at => {
+      today = reading.day - 3 + at
+      F64(curve.use_between(today, today + 1)) / F64(seasons.weight_on(today))
+    })
+
+    // Each side's level is carried on to the reading in a straight line.
+    (before, after) = (1.5 * levels[2] - 0.5 * levels[1], 1.5 * levels[3] - 0.5 * levels[4])
+    expect (before - after).abs() < 0.01 * before
+  }
+}
+
+test "a light month that's filled in with nothing doesn't drag down the days beside it" {
+  seasons = Seasons.new([310, 280, 310, 1, 310, 300, 310, 310, 300, 310, 300, 310])
+  curve = curve_of(
+    [
+      "2025-01-01,0,actual",
+      "2025-04-01,90,actual",
+      "2025-05-01,95,estimated,0",
+      "2025-07-01,61,{each("actual", "estimated")}",
+    ],
+    seasons,
+  )
+  firsts = List.filled_by(7, at => day("2025-0{at + 1}-01"))
+  expect List.filled_by(6, at => curve.use_between(firsts[at], firsts[at + 1]))
+    == [31, 28, 31, 0, 31, 30]
+}
+
+test "with any figures, odd and filled days go by weight alone, and have no say in the rest" (
+  rows: List<OddRow>,
+  figures: [Figure; 12],
+) {
+  (found, seasons) = (sift(odd_history(rows)), any_seasons(figures))
+  curve = fit(found, seasons) catch _ { return }
+  var rest = List<Interval>(), shaped = List<Segment>()
+  for at, interval in intervals_between(found.anchors, seasons) {
+    piece = curve.pieces[at]
+    if piece.source == :measured and not is_plainly_odd(piece, curve) {
+      rest.push(interval)
+      shaped.push(piece.segment)
+      continue
+    }
+
+    whole = seasons.weight_of(piece.from, interval.days)
+    for today in piece.from..piece.to() {
+      share = i128(interval.used) * seasons.weight_on(today)
+      expect (i128(curve.use_between(today, today + 1)) * whole - share).abs() < whole
+    }
+  }
+
+  expect shaped == smooth(rest)
 }

@@ -3,9 +3,11 @@ part proofs/evidence
 
 import time { DayNumber }
 import ./readings { BadReadings, Reading, date_of }
-import ./segment { Days, Units }
+import ./seasons { Seasons }
+import ./segment { Days, Units, Weight }
 import ./smoothing { Interval }
 import ./unread { is_no_spike }
+import ./unread_season { Measured }
 
 // A day on which someone really read a dial. `closing` ends the interval before it, and is none if
 // that meter was taken out unread. `opening` starts the next interval, perhaps on a new meter.
@@ -59,23 +61,24 @@ pub spec fn are_no_spikes(intervals: [Interval], anchors: [Anchor]) -> Bool {
 }
 
 // Returns the interval from each anchor to the next.
-pub fn intervals_between(anchors: [Anchor]) -> List<Interval> {
+pub fn intervals_between(anchors: [Anchor], seasons: Seasons? = none) -> List<Interval> {
   require not anchors.is_empty()
   claim if succeeds {
     result.size == anchors.size - 1
       and every at, interval in result { joins(interval, anchors[at], anchors[at + 1]) }
   }
 
-  claim if succeeds { are_no_spikes(result, anchors) }
+  claim if succeeds and seasons is none { are_no_spikes(result, anchors) }
 
-  measured = measure_all(anchors)
+  measured = measure_all(anchors, seasons)
+  tallied = Measured.new(measured)
   var intervals = List<Interval>(), passed = 0
   for at in 1..anchors.size {
     invariant intervals.size == at - 1 and passed == measured_in(anchors[..at]).size
 
     proof measured_splits(anchors, at)
     if anchors[at].closing is none {
-      intervals.push(fill(anchors[at - 1], anchors[at], measured[..passed], measured[passed..]))
+      intervals.push(fill(anchors[at - 1], anchors[at], tallied, passed, seasons))
     } else {
       intervals.push(measured[passed])
       passed += 1
@@ -85,9 +88,9 @@ pub fn intervals_between(anchors: [Anchor]) -> List<Interval> {
   intervals
 }
 
-fn measure_all(anchors: [Anchor]) -> List<Interval> {
+fn measure_all(anchors: [Anchor], seasons: Seasons?) -> List<Interval> {
   require not anchors.is_empty()
-  claim if succeeds { result == measured_in(anchors) }
+  claim if succeeds and seasons is none { result == measured_in(anchors) }
   claim if succeeds {
     every at in 1..anchors.size {
       if anchors[at].closing is some(closing) {
@@ -98,33 +101,47 @@ fn measure_all(anchors: [Anchor]) -> List<Interval> {
 
   var measured = List<Interval>()
   for at in 1..anchors.size {
-    if measure(anchors[at - 1], anchors[at]) is some(interval) { measured.push(interval) }
+    if measure(anchors[at - 1], anchors[at], seasons) is some(interval) { measured.push(interval) }
   }
 
   measured
 }
 
-fn measure(from: Anchor, to: Anchor) -> Interval? {
+fn measure(from: Anchor, to: Anchor, seasons: Seasons?) -> Interval? {
   closing = try to.closing
   used = Units.of(closing - from.opening) else fail BadReadings {
     message: "the meter falls from {from.opening} on {date_of(from.day)} to {closing} on "
       + "{date_of(to.day)} (if it was replaced, say so with new_meter)",
   }
 
-  Interval { days: to.day - from.day, used }
+  Interval { days: to.day - from.day, used, weight: weight_between(from.day, to.day, seasons) }
 }
 
-fn fill(from: Anchor, to: Anchor, before: [Interval], after: [Interval]) -> Interval {
-  claim if succeeds {
-    result.days == to.day - from.day and is_no_spike(result, before, after)
+fn weight_between(from: DayNumber, to: DayNumber, seasons: Seasons?) -> Weight? {
+  seasons?.weight_of(from, to - from)
+}
+
+// The unread days come after `passed` of the measured intervals.
+fn fill(from: Anchor, to: Anchor, measured: Measured, passed: Int, seasons: Seasons?) -> Interval {
+  require 0 <= passed <= measured.intervals.size
+  claim if succeeds { result.days == to.day - from.day }
+  claim if succeeds and seasons is none {
+    is_no_spike(result, measured.intervals[..passed], measured.intervals[passed..])
   }
 
   problem = "the meter that was taken out on {date_of(to.day)} wasn't read"
-  if before.is_empty() and after.is_empty() {
+  if measured.intervals.is_empty() {
     fail BadReadings { message: "{problem}, and no meter has two actual readings to go by" }
   }
 
-  unread.fill(to.day - from.day, before, after)
+  days = to.day - from.day
+  filled = if weight_between(from.day, to.day, seasons) is some(weight) {
+    measured.fill(passed, days, weight)
+  } else {
+    unread.fill(days, measured.intervals[..passed], measured.intervals[passed..])
+  }
+
+  filled
     else fail BadReadings { message: "{problem}, and its likely use is more than a meter can show" }
 }
 
@@ -142,7 +159,11 @@ pub fn refuse_rollover(last: Anchor, pending: [Reading]) {
 }
 
 // Returns the intervals that carry on from the last anchor through the pending estimates.
-pub fn estimated_intervals(last: Anchor, pending: [Reading]) -> List<Interval> {
+pub fn estimated_intervals(
+  last: Anchor,
+  pending: [Reading],
+  seasons: Seasons? = none,
+) -> List<Interval> {
   claim last.day + result.sum(interval => interval.days) == (pending.last()?.day else last.day)
 
   // A lower estimate withdraws the higher ones before it.
@@ -159,7 +180,8 @@ pub fn estimated_intervals(last: Anchor, pending: [Reading]) -> List<Interval> {
 
     // An estimate below the last actual reading can't take back what was measured.
     used = max(estimate.value - dial, 0)
-    intervals.push(Interval { days: estimate.day - day, used, source: :estimated })
+    weight = weight_between(day, estimate.day, seasons)
+    intervals.push(Interval { days: estimate.day - day, used, source: :estimated, weight })
     day = estimate.day
     dial += used
   }

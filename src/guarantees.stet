@@ -4,20 +4,25 @@ part proofs/guarantees
 import ./curve { Curve, fit, has_no_spike, has_no_spike_at, keeps_totals }
 import ./evidence { Anchor, anchor_of, measured_in, measured_splits, sift }
 import ./readings { Reading }
+import ./seasons { Seasons }
 import ./unread { all_are_within, is_spike_above }
 
-pub fn curve_through(history: [Reading]) -> Curve {
+pub fn curve_through(history: [Reading], seasons: Seasons? = none) -> Curve {
   claim if succeeds { keeps_actual_use(result, history) }
-  claim if succeeds { has_no_spike(result, anchors_in(history)) }
-  claim if succeeds { invents_no_peak(result, history) }
+  claim if succeeds { result.seasons == seasons }
+  claim if succeeds and seasons is none { has_no_spike(result, anchors_in(history)) }
+  claim if succeeds and seasons is none { invents_no_peak(result, history) }
   claim if succeeds { ends_without_rollover(history) }
   claim if succeeds {
     history.last() is some(last) and result.end_day() == last.day
   }
 
-  curve = fit(sift(history))
+  curve = fit(sift(history), seasons)
   proof actual_use_is_kept(curve, history)
-  proof no_peak_is_invented(curve, history)
+  prove if seasons is none { invents_no_peak(curve, history) } by {
+    no_peak_is_invented(curve, history)
+  }
+
   proof next_anchor(history, history.size - 1)
 
   curve
@@ -129,10 +134,10 @@ pub spec fn differs_by_estimate(history: [Reading], other: [Reading], at: Int) -
 }
 
 // Such an estimate changes nothing in the curve, and can't get the readings refused.
-pub proof fn estimate_is_ignored(history: [Reading], other: [Reading], at: Int) {
+pub proof fn estimate_is_ignored(history: [Reading], other: [Reading], at: Int, seasons: Seasons?) {
   require differs_by_estimate(history, other, at)
-  claim if curve_through(history) returns curve { curve_through(other) == curve }
-  claim if curve_through(other) returns curve { curve_through(history) == curve }
+  claim if curve_through(history, seasons) returns curve { curve_through(other, seasons) == curve }
+  claim if curve_through(other, seasons) returns curve { curve_through(history, seasons) == curve }
 
   if drops_settled_estimate(history, other, at) {
     prove every later in at + 1..history.size {
@@ -146,10 +151,15 @@ pub proof fn estimate_is_ignored(history: [Reading], other: [Reading], at: Int) 
 }
 
 // Estimates that no actual reading has settled yet only add days to the end of the curve.
-pub proof fn pending_estimates_only_extend(settled: [Reading], history: [Reading]) {
+pub proof fn pending_estimates_only_extend(
+  settled: [Reading],
+  history: [Reading],
+  seasons: Seasons?,
+) {
   require settled.size > 0, history.starts_with(settled)
   require latest_read(history, history.size) == settled.size - 1
-  claim if curve_through(settled) returns short and curve_through(history) returns long {
+  claim if curve_through(settled, seasons) returns short
+      and curve_through(history, seasons) returns long {
     long.first_day == short.first_day and long.totals.starts_with(short.totals)
   }
 

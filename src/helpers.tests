@@ -1,8 +1,9 @@
+import arrays
 import time { Date, DayNumber }
 import ./curve { Curve, fit }
 import ./evidence { sift }
 import ./readings { History, Kind, Reading, parse }
-import ./seasons { Seasons }
+import ./seasons { Figure, Seasons }
 import ./segment { Units }
 
 pub fn day(date: Str) -> DayNumber { (Date.parse(date) else panic("not a date")).day_number() }
@@ -12,13 +13,21 @@ pub fn gas() -> Seasons {
   Seasons.new([170, 150, 130, 80, 40, 13, 13, 14, 30, 80, 120, 160])
 }
 
+// Drawn figures seldom put the lightest month beside the heaviest, so the second choice does.
+pub fn any_seasons(figures: [Figure; 12]) -> Seasons {
+  extreme: [Figure; 12] = arrays.map(figures, figure => if figure % 2 == 0 { 99_999 } else { 1 })
+  each(Seasons.new(figures), Seasons.new(extreme))
+}
+
 // A row may leave out its last cell, new_meter.
 pub fn history_of(rows: [Str]) -> History {
   full_rows = rows.map(row => if row.count(",") == 2 { "{row}," } else { "{row}" })
   parse("date,reading,kind,new_meter\n{full_rows.join("\n")}")
 }
 
-pub fn curve_of(rows: [Str]) -> Curve { fit(sift(history_of(rows))) }
+pub fn curve_of(rows: [Str], seasons: Seasons? = none) -> Curve {
+  fit(sift(history_of(rows)), seasons)
+}
 
 type Wait = Int where 1 <= it <= 100
 

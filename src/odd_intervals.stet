@@ -27,8 +27,14 @@ fn is_under_a_third(one: Interval, other: Interval) -> Bool {
   3 * i128(one.used) * other.weight_or_days() < i128(other.used) * one.weight_or_days()
 }
 
-// Returns a segment for each interval. The odd ones are level, and the rest are smoothed as if
-// those had been cut out.
+// Days that were filled in by the season have no say either. Their level is an average of months
+// or years, and rounded down, so the measured days beside them shouldn't be drawn to it.
+pub fn is_cut_out(intervals: [Interval], at: Int) -> Bool {
+  is_odd(intervals, at) or (intervals[at].source == :filled and intervals[at].weight is not none)
+}
+
+// Returns a segment for each interval. Those that are cut out are level, and the rest are smoothed
+// without them.
 pub fn smooth_around_odd(intervals: [Interval]) -> List<Segment> {
   claim result.size == intervals.size
   claim every at, interval in intervals {
@@ -41,7 +47,7 @@ pub fn smooth_around_odd(intervals: [Interval]) -> List<Segment> {
 
   var ordinary = List<Int>()
   for at in 0..intervals.size {
-    if not is_odd(intervals, at) { ordinary.push(at) }
+    if not is_cut_out(intervals, at) { ordinary.push(at) }
   }
 
   smoothed = smooth(ordinary.map(at => intervals[at]))

@@ -8,6 +8,7 @@ import ./guarantees {
 }
 import ./months { Month, are_months_of, months_of }
 import ./readings { History }
+import ./seasons { Seasons }
 
 // Each list is in date order.
 pub type Report {
@@ -18,7 +19,9 @@ pub type Report {
   pub readonly catch_ups: List<CatchUp>,
 }
   claim keeps_actual_use(@curve, @history)
-  claim has_no_spike(@curve, anchors_in(@history)) and invents_no_peak(@curve, @history)
+  claim if @curve.seasons is none {
+    has_no_spike(@curve, anchors_in(@history)) and invents_no_peak(@curve, @history)
+  }
   claim are_bills_of(@bills, @history) and are_months_of(@months, @curve, @bills)
   // No unit that was used is lost or counted twice, and each bill is in exactly one month.
   claim @months.sum(month => month.used) == @curve.use_between(@curve.first_day, @curve.end_day())
@@ -26,12 +29,12 @@ pub type Report {
   claim are_catch_ups_of(@catch_ups, @history, @bills, @curve)
   claim leave_no_surprise(@catch_ups, @bills, @curve)
 
-pub fn Report.new(take history: History) -> Report {
+pub fn Report.new(take history: History, seasons: Seasons? = none) -> Report {
   claim if succeeds {
-    result.history == old history and result.curve == curve_through(old history)
+    result.history == old history and result.curve == curve_through(old history, seasons)
   }
 
-  curve = curve_through(history)
+  curve = curve_through(history, seasons)
   bills = bills_for(history)
   proof bills_follow_history(bills, history)
   months = months_of(curve, bills, history[0].day)
@@ -45,11 +48,11 @@ pub fn Report.is_catch_up(self, bill: Bill) -> Bool {
 }
 
 // An estimate never bends the report's curve once a later actual reading exists.
-pub proof fn estimate_bends_nothing(history: History, other: History, at: Int) {
+pub proof fn estimate_bends_nothing(history: History, other: History, at: Int, seasons: Seasons?) {
   require differs_by_estimate(history, other, at)
-  claim if Report.new(history) returns one and Report.new(other) returns another {
+  claim if Report.new(history, seasons) returns one and Report.new(other, seasons) returns another {
     one.curve == another.curve
   }
 
-  estimate_is_ignored(history, other, at)
+  estimate_is_ignored(history, other, at, seasons)
 }
