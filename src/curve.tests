@@ -312,13 +312,16 @@ test "months in proportion to their weights come back exactly, however they're r
 
   curve = fit(sift(history), seasons)
   for month in months_in(curve.first_day, curve.end_day()) {
-    expect curve.use_between(month.first_day().day_number(), month.last_day().day_number() + 1)
-      == level * true_use(month, seasons)
+    expect use_in(month, curve) == level * true_use(month, seasons)
   }
 }
 
 fn months_in(from: DayNumber, to: DayNumber) -> List<time.YearMonth> {
   date_of(from).year_month().through(date_of(to - 1).year_month())
+}
+
+fn use_in(month: time.YearMonth, curve: Curve) -> Int {
+  curve.use_between(month.first_day().day_number(), month.last_day().day_number() + 1)
 }
 
 fn true_use(month: time.YearMonth, seasons: Seasons) -> Int {
@@ -341,22 +344,35 @@ test "if all the intervals have one level, every day has it" (visits: List<Level
   }
 }
 
-test "the readings still shape the curve, if the figures leave out the hot water" {
-  // The ticket's house is read from January, but any quarters will do.
-  first = time.Date { year: 2025, month: each(1, 2, 3), day: 1 }
+// Returns three years of a gas house's months, with 15 a day for hot water, and its quarterly
+// readings. The last `pending` of those are estimates, and happen to be right.
+fn hot_water_house(first_month: time.Month, pending: Int) -> (List<Int>, Curve) {
+  first = time.Date { year: 2025, month: first_month, day: 1 }
   months = first.year_month().through(time.YearMonth { year: 2028, month: first.month })
   uses = months[..36].map(month => 10 * gas().figures[month.month - 1] + 15 * month.last_day().day)
   firsts = months.map(month => month.first_day().day_number())
   history = List.filled_by(13, at => Reading {
     day: firsts[3 * at],
-    kind: :actual,
+    kind: if at > 12 - pending { :estimated } else { :actual },
     value: uses[..3 * at].sum(),
   })
 
-  curve = fit(sift(history), gas())
-  errors =
-    List.filled_by(36, at => (curve.use_between(firsts[at], firsts[at + 1]) - uses[at]).abs())
-  expect 20 * errors.sum() < uses.sum()
+  (uses, fit(sift(history), gas()))
+}
+
+test "the readings still shape the curve, if the figures leave out the hot water" {
+  // The ticket's house is read from January, but any month will do.
+  (uses, curve) = hot_water_house(each(1..=12), pending: 0)
+  found = months_in(curve.first_day, curve.end_day()).map(month => use_in(month, curve))
+  expect 20 * List.filled_by(36, at => (found[at] - uses[at]).abs()).sum() < uses.sum()
+}
+
+test "a summer's high level doesn't make the curve step down to a winter's estimate" {
+  (_, curve) = hot_water_house(each(1..=12), pending: 1)
+  (measured, estimated) = (curve.pieces[10].segment, curve.pieces[11].segment)
+  start_level =
+    F64(estimated.start_pace * estimated.used) / F64(even_pace * weight_in(curve.pieces[11], curve))
+  expect (start_level / measured.end_level() - 1.0).abs() < 0.001
 }
 
 test "with seasons, the daily use doesn't step at a reading or at the last actual one" (

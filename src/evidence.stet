@@ -4,7 +4,7 @@ part proofs/evidence
 import time { DayNumber }
 import ./readings { BadReadings, Reading, date_of }
 import ./seasons { Seasons }
-import ./segment { Days, Units, Weight }
+import ./segment { Days, Units }
 import ./smoothing { Interval }
 import ./unread { is_no_spike }
 import ./unread_season { Measured }
@@ -114,11 +114,17 @@ fn measure(from: Anchor, to: Anchor, seasons: Seasons?) -> Interval? {
       + "{date_of(to.day)} (if it was replaced, say so with new_meter)",
   }
 
-  Interval { days: to.day - from.day, used, weight: weight_between(from.day, to.day, seasons) }
+  weighed(Interval { days: to.day - from.day, used }, from.day, seasons)
 }
 
-fn weight_between(from: DayNumber, to: DayNumber, seasons: Seasons?) -> Weight? {
-  seasons?.weight_of(from, to - from)
+// Gives an interval that starts on `from` its weights, if there are seasons.
+fn weighed(interval: Interval, from: DayNumber, seasons: Seasons?) -> Interval {
+  given = seasons else return interval
+  Interval {
+    ..interval,
+    weight: given.weight_of(from, interval.days),
+    end_weights: (given.weight_on(from), given.weight_on(from + interval.days - 1)),
+  }
 }
 
 // The unread days come after `passed` of the measured intervals.
@@ -135,8 +141,8 @@ fn fill(from: Anchor, to: Anchor, measured: Measured, passed: Int, seasons: Seas
   }
 
   days = to.day - from.day
-  filled = if weight_between(from.day, to.day, seasons) is some(weight) {
-    measured.fill(passed, days, weight)
+  filled = if seasons is some(given) {
+    measured.fill(passed, days, given.weight_of(from.day, days))
   } else {
     unread.fill(days, measured.intervals[..passed], measured.intervals[passed..])
   }
@@ -180,8 +186,8 @@ pub fn estimated_intervals(
 
     // An estimate below the last actual reading can't take back what was measured.
     used = max(estimate.value - dial, 0)
-    weight = weight_between(day, estimate.day, seasons)
-    intervals.push(Interval { days: estimate.day - day, used, source: :estimated, weight })
+    interval = Interval { days: estimate.day - day, used, source: :estimated }
+    intervals.push(weighed(interval, day, seasons))
     day = estimate.day
     dial += used
   }

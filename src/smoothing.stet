@@ -19,6 +19,7 @@ pub data Interval {
   source: Source = :measured,
   peak: PeakPace = max_pace,
   weight: Weight? = none,
+  end_weights: (Weight, Weight) = (1, 1),  // of its first day and its last
 }
 
 pub fn Interval.weight_or_days(self) -> Weight { @weight else @days }
@@ -39,12 +40,29 @@ pub const telling_days = 14
 fn is_short(days: Int) -> Bool { days < telling_days }
 
 // The days of one or more intervals in a row, their use and their weight.
-data Span { days: Int, used: F64, weight: F64 }
-
-fn Span.daily_weight(self) -> F64 { @weight / F64(@days) }
+data Span { days: Int, used: F64, weight: F64, first_weight: F64, last_weight: F64 }
 
 fn Interval.span(self) -> Span {
-  Span { days: @days, used: F64(@used), weight: F64(@weight_or_days()) }
+  Span {
+    days: @days,
+    used: F64(@used),
+    weight: F64(@weight_or_days()),
+    first_weight: F64(@end_weights.0),
+    last_weight: F64(@end_weights.1),
+  }
+}
+
+// A segment doesn't keep the weights of its ends, but a short one's are near its average.
+fn span_of(segment: Segment) -> Span {
+  weight = F64(segment.weight else segment.days)
+  average = weight / F64(segment.days)
+  Span {
+    days: segment.days,
+    used: F64(segment.used),
+    weight,
+    first_weight: average,
+    last_weight: average,
+  }
 }
 
 // Returns a segment for each interval, such that the level doesn't jump from one to the next,
@@ -103,12 +121,7 @@ fn carried_rate(earlier: [Segment], intervals: [Interval]) -> F64? {
   }
 
   // The last segment may be one odd day.
-  pools = pooled(earlier.map(segment => Span {
-    days: segment.days,
-    used: F64(segment.used),
-    weight: F64(segment.weight else segment.days),
-  }))
-
+  pools = pooled(earlier.map(segment => span_of(segment)))
   max(levels(pools, none, (spans, rate) => solve(least_bending(spans, rate)))[pools.size], 0.0)
 }
 
@@ -124,17 +137,29 @@ fn levels(
   daily_rates: fn([Span], F64?) -> List<F64>,
 ) -> List<F64> {
   if spans.all(span => span.weight == F64(span.days)) { return daily_rates(spans, start_level) }
-  start_weight = start_level.map(_ => spans[0].daily_weight())
-  use_rates = daily_rates(spans, start_level.map(level => level * spans[0].daily_weight()))
+  start_weight = start_level.map(_ => spans[0].first_weight)
+  use_rates = daily_rates(spans, start_level.map(level => level * spans[0].first_weight))
   weight_rates = daily_rates(spans.map(span => Span { ..span, used: span.weight }), start_weight)
   List.filled_by(spans.size + 1, at => {
-    (before, after) = (spans[max(at - 1, 0)], spans[min(at, spans.size - 1)])
-
-    // The weights' spline can dip to zero or below, so it's topped up, at the level on both sides.
-    missing = max(min(before.daily_weight(), after.daily_weight()) - weight_rates[at], 0.0)
-    level = (before.used + after.used) / (before.weight + after.weight)
-    (use_rates[at] + missing * level) / (weight_rates[at] + missing)
+    // The weights' spline misses a peak, and can even go below zero. The weight that it lacks is
+    // taken to be used at the level of the whole year, and not at that of a light season.
+    real_weight = if at < spans.size { spans[at].first_weight } else { spans[at - 1].last_weight }
+    missing = max(real_weight - weight_rates[at], 0.0)
+    (use_rates[at] + missing * level_around(spans, at)) / (weight_rates[at] + missing)
   })
+}
+
+// Returns the level of about a year around the start of `spans[at]`, or of about four spans if
+// they're shorter than quarters.
+fn level_around(spans: [Span], at: Int) -> F64 {
+  var first = at, end = at
+  while end - first < min(4, spans.size) and spans[first..end].sum(span => span.days) < 360 {
+    (first, end) = (max(first - 1, 0), min(end + 1, spans.size))
+  }
+
+  var used = 0.0, weight = 0.0
+  for span in spans[first..end] { (used, weight) = (used + span.used, weight + span.weight) }
+  used / weight
 }
 
 // Says if an interval's limits apply to the rate at one of its ends. A short one's don't where it
@@ -171,6 +196,7 @@ fn pooled(spans: [Span]) -> List<Span> {
       pool.days += span.days
       pool.used += span.used
       pool.weight += span.weight
+      pool.last_weight = span.last_weight
     } else {
       pools.push(span)
     }

@@ -99,9 +99,15 @@ test "a level interval draws its neighbors to it, or steps down to one that can'
 type DayWeight = Int where 1 << 15 <= it <= 1 << 36
 
 test "with weights, the level doesn't jump at a reading, if it's in reach" (
-  drawn: List<(Days, Units, DayWeight)>,
+  drawn: List<(Days, Units, DayWeight, (DayWeight, DayWeight))>,
 ) {
-  intervals = drawn.map(((days, used, weight)) => Interval { days, used, weight: days * weight })
+  intervals = drawn.map(((days, used, weight, end_weights)) => Interval {
+    days,
+    used,
+    weight: days * weight,
+    end_weights,
+  })
+
   segments = smooth(intervals)
   for at in 1..segments.size {
     expect is_joined(segments[at - 1], segments[at]) or is_out_of_reach(intervals, segments, at)
@@ -109,13 +115,13 @@ test "with weights, the level doesn't jump at a reading, if it's in reach" (
 }
 
 test "one level gives even paces, and is carried on, whatever the weights" (
-  drawn: List<(Days, u16)>,
+  drawn: List<(Days, u16, u8)>,
   level: u8,
   settled: u8,
 ) {
-  intervals = drawn.map(((days, drawn_weight)) => {
+  intervals = drawn.map(((days, drawn_weight, edge)) => {
     weight = 1 + days * Int(drawn_weight) / 100
-    Interval { days, used: weight * level, weight }
+    Interval { days, used: weight * level, weight, end_weights: (1 + Int(edge), 1) }
   })
 
   earlier = smooth(intervals.first_items(settled))
