@@ -1,4 +1,5 @@
-import ./helpers { OddRow, Visit, history_of, live, odd_history, readings_in }
+import ./helpers { OddRow, Visit, any_seasons, gas, history_of, live, odd_history, readings_in }
+import ./seasons { Figure, Seasons }
 
 fn chart_of(rows: [Str]) -> Text { draw(Report.new(history_of(rows)), "Title", "kWh") }
 
@@ -333,7 +334,16 @@ test "the bills of an odd history are stacked too" (rows: List<OddRow>) {
 
 // Says if the drawn curve comes within its own thickness of a label's letters.
 fn runs_through(path: Str, label: Str) -> Bool {
+  beziers_in(path).any(points => bezier_runs_through(points, label))
+}
+
+// Returns the x and y of the start, the control point and the end of each Bézier in a path.
+fn beziers_in(path: Str) -> List<List<F64>> {
   points = attribute(path, "d").words().map(word => number(word.trim_chars(path_commands)))
+  List.filled_by(points.size / 4, at => copy points[4 * at..4 * at + 6])
+}
+
+fn bezier_runs_through(points: [F64], label: Str) -> Bool {
   (x, y) = (number(attribute(label, "x")), number(attribute(label, "y")))
   half_width = 3.0 * F64((label.cut('>').1 else panic("no words")).cut('<').0.char_count())
   for step in -20..=20 {
@@ -381,4 +391,93 @@ test "an amount stays in the plot when nothing was used and a bill is negative" 
   expect_amounts_readable(Report.new(history_of([
     "2026-01-01,900,estimated", "2026-02-01,0,actual", "2026-03-01,0,actual",
   ])))
+}
+
+test "the twelve figures are under the title, as they were given" {
+  history = history_of(["2025-01-01,0,actual", "2026-01-01,10000,actual"])
+  seasons = Seasons.new([99_990, 150, 130, 80, 40, 10, 10, 10, 30, 80, 120, 160])
+  lines = elements(draw(Report.new(history, seasons), "Title", "kWh"), "text", "summary")
+  expect lines[1].contains("December: 99990, 150, 130, 80, 40, 10, 10, 10, 30, 80, 120, 160.<")
+  expect not draw(Report.new(history), "Title", "kWh").contains("seasons")
+}
+
+// Returns the Béziers of the whole curve, in date order.
+fn drawn_days(report: Report) -> List<List<F64>> {
+  draw(report, "Title", "kWh")
+    .lines()
+    .filter(line => line.starts_with("<path class='curve"))
+    .flat_map(path => beziers_in(path))
+}
+
+fn expect_days_drawn(report: Report) {
+  (curve, axis, days) = (report.curve, daily_panel.axis_for(report), drawn_days(report))
+  unit_height = axis.height / (axis.high - axis.low)
+  expect days.size == curve.end_day() - curve.first_day
+  for piece in curve.pieces {
+    var area = 0.0
+    for today in piece.from..piece.to() {
+      points = days[today - curve.first_day]
+      area += axis.y(0.0) - (points[1] + points[3] + points[5]) / 3.0
+
+      // The days are rounded to a unit, but a whole interval has just its bar's area.
+      slack = 0.0051 * F64(today + 1 - piece.from)
+        + if today + 1 == piece.to() { 0.0 } else { 0.5 * unit_height }
+      expect (area - F64(curve.use_between(piece.from, today + 1)) * unit_height).abs() <= slack
+
+      // The curve stays between zero and the plot's margin.
+      for along in [0.0, 0.25, 0.5, 0.75, 1.0] {
+        rest = 1.0 - along
+        y = rest * rest * points[1] + 2.0 * rest * along * points[3] + along * along * points[5]
+        expect 13.99 <= y <= axis.y(0.0) + 0.01
+      }
+    }
+  }
+}
+
+test "with any figures, the area under the drawn curve is the use of its days" (
+  visits: List<Visit>,
+  figures: [Figure; 12],
+) {
+  expect_days_drawn(Report.new(readings_in(live(visits.first_items(20))), any_seasons(figures)))
+}
+
+test "with any figures, the curve of an odd history has its area too" (
+  rows: List<OddRow>,
+  figures: [Figure; 12],
+) {
+  history = odd_history(rows.first_items(10))
+  expect_days_drawn(Report.new(history, any_seasons(figures)) catch _ { return })
+}
+
+test "a curve with seasons is drawn from the calendar's first day, and to its last" {
+  (first, last) = each(("0000-01-01", "0000-03-01"), ("9999-11-01", "9999-12-31"))
+  expect_days_drawn(Report.new(history_of(["{first},0,actual", "{last},900,actual"]), gas()))
+}
+
+test "a curve with seasons is drawn without a break at a reading" {
+  days = drawn_days(
+    Report.new(
+      history_of([
+        "2025-01-01,0,actual",
+        "2025-04-01,5850,actual",
+        "2025-07-09,8700,actual",
+        "2025-10-01,10500,actual",
+        "2026-01-01,14000,estimated",
+      ]),
+      gas(),
+    )
+  )
+
+  // The pace on each side of a reading is rounded to the nearest thousandth.
+  for at in 1..days.size {
+    expect (days[at][1] - days[at - 1][5]).abs() <= 0.001 * daily_panel.height
+  }
+}
+
+test "with any figures, no line runs through an interval's amount" (
+  visits: List<Visit>,
+  figures: [Figure; 12],
+) {
+  history = readings_in(live(visits.first_items(10)))
+  expect_amounts_readable(Report.new(history, any_seasons(figures)))
 }

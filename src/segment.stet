@@ -37,6 +37,8 @@ pub data Segment {
   weight: Weight? = none,
 }
 
+pub fn Segment.average_level(self) -> F64 { F64(@used) / F64(@weight else @days) }
+
 pub fn Segment.end_level(self) -> F64 {
   F64(@end_pace) / F64(even_pace) * F64(@used) / F64(@weight else @days)
 }

@@ -33,12 +33,8 @@ test "daily readings are all trusted" {
   expect paces([(1, 10), (1, 20)]) == paces([(30, 300), (30, 600)])
 }
 
-fn average_level(segment: Segment) -> F64 {
-  F64(segment.used) / F64(segment.weight else segment.days)
-}
-
 fn is_joined(before: Segment, after: Segment) -> Bool {
-  (one, other) = (average_level(before), average_level(after))
+  (one, other) = (before.average_level(), after.average_level())
   jump = one * F64(before.end_pace) - other * F64(after.start_pace)
 
   // Each pace is rounded to the nearest thousandth.

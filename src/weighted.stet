@@ -76,6 +76,18 @@ fn better_hump(segment: Segment, hump: Int, weights: [Weight]) -> Int {
   hump - rounded(excess / slope)
 }
 
+// Returns the average level of one day, counting from the segment's first.
+pub fn level_on(segment: Segment, hump: Int, day: Int) -> F64 {
+  segment.average_level() * pace_on(segment, hump, day) / fine_even_pace
+}
+
+// Returns the level just as that day begins.
+pub fn level_before(segment: Segment, hump: Int, day: Int) -> F64 {
+  along = F64(day) / F64(segment.days)
+  pace = max(line_at(segment, along) + F64(hump) * arch_at(along), 0.0)
+  segment.average_level() * pace / fine_even_pace
+}
+
 // Returns the average pace of one day.
 fn pace_on(segment: Segment, hump: Int, day: Int) -> F64 {
   max(line_at(segment, noon(segment, day)) + F64(hump) * arch_on(segment, day), 0.0)
