@@ -5,6 +5,7 @@ import system
 import ./chart
 import ./readings { BadReadings }
 import ./report { Report }
+import ./seasons { Seasons }
 import ./tables
 
 type Format = svg | months | days
@@ -16,20 +17,22 @@ data Options {
   format: Format = :svg,        // the chart, or CSV with a row for each month or day
   title: Text = "Monthly use",  // the chart's title
   unit: Text = "kWh",           // what the meter counts
+  seasons: Seasons? = none,     // twelve figures, set off by commas: each month's typical use
 }
 
 Options is cli.Cli {
-  file as "READINGS", out as "-o --out FILE", format as "--format"
+  file as "READINGS", out as "-o --out FILE", format as "--format", seasons as "--seasons FIGURES"
 }
 
 fn render(input: [u8], options: Options) -> Text {
   // The output comes from a Report, with all its claims, of just the readings that were given.
   claim if succeeds {
-    input.utf8() is some(text) and result == present(Report.new(readings.parse(text)), options)
+    input.utf8() is some(text)
+      and result == present(Report.new(readings.parse(text), options.seasons), options)
   }
 
   text = input.utf8() else fail BadReadings { message: "the readings aren't UTF-8 text" }
-  present(Report.new(readings.parse(text)), options)
+  present(Report.new(readings.parse(text), options.seasons), options)
 }
 
 fn present(report: Report, options: Options) -> Text {
@@ -49,6 +52,15 @@ fn would_overwrite_input(options: Options, input: [u8]) -> Bool {
   stat.kind == :file and stat.size == input.size and io.read(out) == input
 }
 
+// Whatever is wrong with --seasons, even a missing value, the user is told what it takes.
+fn reworded(take problem: cli.Error) -> cli.Error {
+  if "{problem.name}" != "--seasons" { return problem }
+  cli.invalid(
+    "monthly-use",
+    "--seasons takes just twelve whole numbers from 1 to 99999, set off by commas",
+  )
+}
+
 fn complain(exit_code: u8, message: Str) -> u8 {
   io.report(exit_code, "monthly-use: {system.unquoted_line(message)}")
 }
@@ -66,7 +78,7 @@ fn main() -> u8 {
       or any render returned text { io.printed() == text.bytes }
   }
 
-  options = cli.read<Options>("monthly-use") catch e { return cli.report(e) }
+  options = cli.read<Options>("monthly-use") catch e { return cli.report(reworded(e)) }
   input = io.reader_or_stdin(options.file?.path()).read_all() catch e { return complain(2, "{e}") }
   output = render(input, options) catch e { return complain(1, e.message) }
 

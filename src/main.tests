@@ -88,3 +88,193 @@ test "an estimate past the dial's rollover is refused" with scenarios {
     expect run_command("--format {each("svg", "months", "days")}", input) == failure(1, message)
   })
 }
+
+const gas = "170,150,130,80,40,13,13,14,30,80,120,160"
+
+// The readings and the months are given without their headings.
+fn expect_gas_months(rows: [Str], months: [Str]) {
+  input = "date,reading,kind,new_meter\n{rows.join("\n")}\n"
+  stdout = "month,used,billed,bills,days_covered,days_not_measured\n{months.join("\n")}\n"
+  with_tool(() => {
+    expect run_command("--format months --seasons {gas}", input) == CommandResult { stdout }
+  })
+}
+
+test "a yearly reading is shared out by the seasons" with scenarios {
+  expect_gas_months(
+    [
+      "2025-01-01,0,actual,",
+      "2026-01-01,10000,actual,",
+    ],
+    [
+      "2025-01,1700,0,0,31,0",
+      "2025-02,1500,0,0,28,0",
+      "2025-03,1300,0,0,31,0",
+      "2025-04,800,0,0,30,0",
+      "2025-05,400,0,0,31,0",
+      "2025-06,130,0,0,30,0",
+      "2025-07,130,0,0,31,0",
+      "2025-08,140,0,0,31,0",
+      "2025-09,300,0,0,30,0",
+      "2025-10,800,0,0,31,0",
+      "2025-11,1200,0,0,30,0",
+      "2025-12,1600,10000,1,31,0",
+    ],
+  )
+}
+
+test "the seasons go on through estimates, a replacement and a leap February" with scenarios {
+  expect_gas_months(
+    [
+      "2023-07-01,5000,actual,",
+      "2023-10-01,12000,estimated,",
+      "2024-01-01,19000,estimated,",
+      "2024-03-01,25786,replaced,7",
+      "2024-07-01,7371,actual,",
+    ],
+    [
+      "2023-07,364,0,0,31,0",
+      "2023-08,392,0,0,31,0",
+      "2023-09,840,7000,1,30,0",
+      "2023-10,2240,0,0,31,0",
+      "2023-11,3360,0,0,30,0",
+      "2023-12,4480,7000,1,31,0",
+      "2024-01,4760,0,0,31,0",
+      "2024-02,4350,0,0,29,0",
+      "2024-03,3640,0,0,31,0",
+      "2024-04,2240,0,0,30,0",
+      "2024-05,1120,0,0,31,0",
+      "2024-06,364,14150,1,30,0",
+    ],
+  )
+}
+
+test "a winter that went unread is filled in by the season" with scenarios {
+  expect_gas_months(
+    [
+      "2025-06-01,1000,actual,",
+      "2025-10-01,1700,actual,",
+      "2026-01-01,2200,estimated,",
+      "2026-04-01,2700,estimated,0",
+      "2026-09-01,1600,actual,",
+    ],
+    [
+      "2025-06,130,0,0,30,0",
+      "2025-07,130,0,0,31,0",
+      "2025-08,140,0,0,31,0",
+      "2025-09,300,700,1,30,0",
+      "2025-10,800,0,0,31,31",
+      "2025-11,1200,0,0,30,30",
+      "2025-12,1600,500,1,31,31",
+      "2026-01,1700,0,0,31,31",
+      "2026-02,1500,0,0,28,28",
+      "2026-03,1300,500,1,31,31",
+      "2026-04,800,0,0,30,0",
+      "2026-05,400,0,0,31,0",
+      "2026-06,130,0,0,30,0",
+      "2026-07,130,0,0,31,0",
+      "2026-08,140,1600,1,31,0",
+    ],
+  )
+}
+
+test "an unread meter is filled in from intervals that weigh as much on each side" with scenarios {
+  expect_gas_months(
+    [
+      "2025-08-01,0,actual,",
+      "2025-09-01,210,actual,",
+      "2025-10-01,630,actual,",
+      "2025-11-01,1590,actual,",
+      "2026-01-01,3000,estimated,0",
+      "2026-02-01,1870,actual,",
+      "2026-03-01,3520,actual,",
+      "2026-04-01,6120,actual,",
+    ],
+    [
+      "2025-08,210,210,1,31,0",
+      "2025-09,420,420,1,30,0",
+      "2025-10,960,960,1,31,0",
+      "2025-11,1381,0,0,30,30",
+      "2025-12,1841,1410,1,31,31",
+      "2026-01,1870,1870,1,31,0",
+      "2026-02,1650,1650,1,28,0",
+      "2026-03,2600,2600,1,31,0",
+    ],
+  )
+}
+
+test "an interval at an odd level has no say in the months around it" with scenarios {
+  expect_gas_months(
+    [
+      "2025-01-01,0,actual,",
+      "2025-07-01,5830,actual,",
+      "2025-08-01,6480,actual,",
+      "2026-01-01,10520,actual,",
+    ],
+    [
+      "2025-01,1700,0,0,31,0",
+      "2025-02,1500,0,0,28,0",
+      "2025-03,1300,0,0,31,0",
+      "2025-04,800,0,0,30,0",
+      "2025-05,400,0,0,31,0",
+      "2025-06,130,5830,1,30,0",
+      "2025-07,650,650,1,31,0",
+      "2025-08,140,0,0,31,0",
+      "2025-09,300,0,0,30,0",
+      "2025-10,800,0,0,31,0",
+      "2025-11,1200,0,0,30,0",
+      "2025-12,1600,4040,1,31,0",
+    ],
+  )
+}
+
+test "a pending estimate follows the seasons" with scenarios {
+  expect_gas_months(
+    [
+      "2025-01-01,0,actual,",
+      "2025-07-01,5830,actual,",
+      "2026-01-01,10000,estimated,",
+    ],
+    [
+      "2025-01,1700,0,0,31,0",
+      "2025-02,1500,0,0,28,0",
+      "2025-03,1300,0,0,31,0",
+      "2025-04,800,0,0,30,0",
+      "2025-05,400,0,0,31,0",
+      "2025-06,130,5830,1,30,0",
+      "2025-07,130,0,0,31,31",
+      "2025-08,140,0,0,31,31",
+      "2025-09,300,0,0,30,30",
+      "2025-10,800,0,0,31,31",
+      "2025-11,1200,0,0,30,30",
+      "2025-12,1600,4170,1,31,31",
+    ],
+  )
+}
+
+test "every format takes the seasons" with scenarios {
+  with_tool(() => {
+    days = run_command("in.csv --format days --seasons 1,99999,1,1,1,1,1,1,1,1,1,1")
+    expect days
+      == CommandResult { stdout: "date,used\n2026-01-30,0\n2026-01-31,0\n2026-02-01,30\n" }
+    expect run_command("in.csv --seasons {gas}").stdout.contains(gas.replace(",", ", "))
+  })
+}
+
+test "anything but twelve figures exits with 2, and says what it takes" with scenarios {
+  given = each(
+    " 170,150,130,80,40,13,13,14,30,80,120",
+    " 170,150,130,80,40,13,0,14,30,80,120,160",
+    " {gas},1",
+    " -{gas}",
+    " {gas} --seasons 1",
+    " --title x",
+    "=",
+    "",
+  )
+  message = "--seasons takes just twelve whole numbers from 1 to 99999, set off by commas"
+  with_tool(() => {
+    expect run_command("in.csv --format months --seasons{given}")
+      == failure(2, "{message} (see --help)")
+  })
+}
