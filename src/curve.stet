@@ -1,12 +1,13 @@
 // The never-falling curve of cumulative use.
 import time { DayNumber }
 import ./evidence {
-  Anchor, Evidence, estimated_intervals, intervals_between, measured_in, refuse_rollover,
+  Anchor, Evidence, estimated_intervals, intervals_between, is_seasonal_fill, measured_in,
+  refuse_rollover,
 }
 import ./odd_intervals { is_cut_out, smooth_around_odd }
 import ./readings { BadReadings }
 import ./seasons { Seasons }
-import ./segment { Segment }
+import ./segment { Segment, even_pace }
 import ./smoothing { Source, smooth }
 import ./unread { is_spike_above }
 import ./weighted
@@ -100,10 +101,37 @@ pub spec fn has_no_spike(curve: Curve, anchors: [Anchor]) -> Bool {
   every at in 1..anchors.size { has_no_spike_at(curve, anchors, at) }
 }
 
+// Says that no day in `from..to` has more than its weight's part of their use, rounded up.
+pub spec fn Curve.goes_by_weight(self, from: Int, to: Int, seasons: Seasons) -> Bool {
+  opaque
+  @first_day <= from <= to <= @end_day() and every day in from..to {
+    every limit: Int {
+      used = @totals[to - @first_day] - @totals[from - @first_day]
+      if used * seasons.day_weight(day) <= limit * seasons.weight_between(from, to) {
+        @totals[day - @first_day + 1] - @totals[day - @first_day] <= limit
+      }
+    }
+  }
+}
+
+// Says that the days before `anchors[at]` have the seasons' fill, shared out by weight, if its
+// meter was taken out unread there.
+pub spec fn fills_by_season_at(curve: Curve, anchors: [Anchor], at: Int, seasons: Seasons) -> Bool {
+  if not 1 <= at < anchors.size or anchors[at].closing is not none { return true }
+  (from, to) = (anchors[at - 1].day, anchors[at].day)
+  is_seasonal_fill(curve.use_between(from, to), anchors, at, seasons)
+    and curve.goes_by_weight(from, to, seasons)
+}
+
+pub spec fn fills_by_season(curve: Curve, anchors: [Anchor], seasons: Seasons) -> Bool {
+  every at in 1..anchors.size { fills_by_season_at(curve, anchors, at, seasons) }
+}
+
 pub fn fit(evidence: Evidence, seasons: Seasons? = none) -> Curve {
   claim if succeeds { keeps_totals(result, evidence.anchors) }
   claim if succeeds { result.seasons == seasons }
   claim if succeeds and seasons is none { has_no_spike(result, evidence.anchors) }
+  claim if succeeds and seasons is some(given) { fills_by_season(result, evidence.anchors, given) }
   claim if succeeds {
     evidence.anchors.first() is some(first) and result.first_day == first.day
   }
@@ -152,6 +180,7 @@ fn through_anchors(anchors: [Anchor], seasons: Seasons?) -> Curve {
   require not anchors.is_empty()
   claim if succeeds { keeps_totals(result, anchors) and result.seasons == seasons }
   claim if succeeds and seasons is none { has_no_spike(result, anchors) }
+  claim if succeeds and seasons is some(given) { fills_by_season(result, anchors, given) }
   claim if succeeds {
     every anchor in anchors { result.first_day <= anchor.day <= result.end_day() }
   }
@@ -166,6 +195,10 @@ fn through_anchors(anchors: [Anchor], seasons: Seasons?) -> Curve {
     invariant every done in 0..=at { curve.first_day <= anchors[done].day <= curve.end_day() }
     invariant keeps_totals(curve, anchors[..at + 1])
     invariant curve.seasons == seasons
+    invariant if seasons is some(given) {
+      every done in 1..=at { fills_by_season_at(curve, anchors, done, given) }
+    }
+
     invariant if seasons is none {
       every done in 1..=at { has_no_spike_at(curve, anchors, done) }
     }
@@ -185,6 +218,10 @@ fn Curve.add(edit self, segment: Segment, source: Source, cut_out: Bool) {
     if @seasons is none and segment.stays_under(limit) {
       @stays_under((old self).end_day(), @end_day(), limit)
     }
+  }
+
+  claim if @seasons is some(seasons) and segment.peaks_at(even_pace) {
+    @goes_by_weight((old self).end_day(), @end_day(), seasons)
   }
 
   so_far = @totals[@totals.size - 1]

@@ -4,10 +4,10 @@ part proofs/evidence
 import time { DayNumber }
 import ./readings { BadReadings, Reading, date_of }
 import ./seasons { Seasons }
-import ./segment { Days, Units }
+import ./segment { Days, Units, Weight, even_pace }
 import ./smoothing { Interval }
 import ./unread { is_no_spike }
-import ./unread_season { Measured }
+import ./unread_season { Measured, is_filled_by_season }
 
 // A day on which someone really read a dial. `closing` ends the interval before it, and is none if
 // that meter was taken out unread. `opening` starts the next interval, perhaps on a new meter.
@@ -42,14 +42,20 @@ pub spec fn joins(interval: Interval, from: Anchor, to: Anchor) -> Bool {
 }
 
 // Returns each interval that has an actual reading of one meter at both ends.
-pub spec fn measured_in(anchors: [Anchor]) -> [Interval] {
+pub spec fn measured_in(anchors: [Anchor]) -> [Interval] { weighed_in(anchors, none) }
+
+// Returns those intervals with their weights, if there are seasons.
+pub spec fn weighed_in(anchors: [Anchor], seasons: Seasons?) -> [Interval] {
   if anchors.size < 2 { return [] }
   (from, to) = (anchors[anchors.size - 2], anchors[anchors.size - 1])
-  earlier = measured_in(anchors[..anchors.size - 1])
+  earlier = weighed_in(anchors[..anchors.size - 1], seasons)
   closing = to.closing else return earlier
   days = Days.of(to.day - from.day) else return earlier
   used = Units.of(closing - from.opening) else return earlier
-  earlier + [Interval { days, used }]
+  given = seasons else return earlier + [Interval { days, used }]
+  weight = Weight.of(given.weight_between(from.day, to.day)) else return earlier
+  end_weights = (given.weight_on(from.day), given.weight_on(to.day - 1))
+  earlier + [Interval { days, used, weight, end_weights }]
 }
 
 pub spec fn are_no_spikes(intervals: [Interval], anchors: [Anchor]) -> Bool {
@@ -58,6 +64,17 @@ pub spec fn are_no_spikes(intervals: [Interval], anchors: [Anchor]) -> Bool {
       is_no_spike(interval, measured_in(anchors[..at + 1]), measured_in(anchors[at + 1..]))
     }
   }
+}
+
+// Says that `used` is the seasons' fill for the meter that was taken out unread at `anchors[at]`.
+pub spec fn is_seasonal_fill(used: Int, anchors: [Anchor], at: Int, seasons: Seasons) -> Bool {
+  1 <= at < anchors.size
+    and is_filled_by_season(
+      used,
+      seasons.weight_between(anchors[at - 1].day, anchors[at].day),
+      weighed_in(anchors, seasons),
+      weighed_in(anchors[..at], seasons).size,
+    )
 }
 
 // Returns the interval from each anchor to the next.
@@ -69,14 +86,21 @@ pub fn intervals_between(anchors: [Anchor], seasons: Seasons? = none) -> List<In
   }
 
   claim if succeeds and seasons is none { are_no_spikes(result, anchors) }
+  claim if succeeds and seasons is some(given) {
+    every at, interval in result {
+      if anchors[at + 1].closing is none {
+        interval.peak == even_pace and is_seasonal_fill(interval.used, anchors, at + 1, given)
+      }
+    }
+  }
 
   measured = measure_all(anchors, seasons)
   tallied = Measured.new(measured)
   var intervals = List<Interval>(), passed = 0
   for at in 1..anchors.size {
-    invariant intervals.size == at - 1 and passed == measured_in(anchors[..at]).size
+    invariant intervals.size == at - 1 and passed == weighed_in(anchors[..at], seasons).size
 
-    proof measured_splits(anchors, at)
+    proof measured_splits(anchors, at, seasons)
     if anchors[at].closing is none {
       intervals.push(fill(anchors[at - 1], anchors[at], tallied, passed, seasons))
     } else {
@@ -90,11 +114,15 @@ pub fn intervals_between(anchors: [Anchor], seasons: Seasons? = none) -> List<In
 
 fn measure_all(anchors: [Anchor], seasons: Seasons?) -> List<Interval> {
   require not anchors.is_empty()
-  claim if succeeds and seasons is none { result == measured_in(anchors) }
+  claim if succeeds { result == weighed_in(anchors, seasons) }
   claim if succeeds {
     every at in 1..anchors.size {
       if anchors[at].closing is some(closing) {
-        anchors[at - 1].day < anchors[at].day and anchors[at - 1].opening <= closing
+        anchors[at - 1].day < anchors[at].day
+          and anchors[at - 1].opening <= closing
+          and if seasons is some(given) {
+            Weight.of(given.weight_between(anchors[at - 1].day, anchors[at].day)) is not none
+          }
       }
     }
   }
@@ -133,6 +161,16 @@ fn fill(from: Anchor, to: Anchor, measured: Measured, passed: Int, seasons: Seas
   claim if succeeds { result.days == to.day - from.day }
   claim if succeeds and seasons is none {
     is_no_spike(result, measured.intervals[..passed], measured.intervals[passed..])
+  }
+
+  claim if succeeds and seasons is some(given) {
+    result.peak == even_pace
+      and is_filled_by_season(
+        result.used,
+        given.weight_between(from.day, to.day),
+        measured.intervals,
+        passed,
+      )
   }
 
   problem = "the meter that was taken out on {date_of(to.day)} wasn't read"

@@ -1,17 +1,25 @@
 // The rules about the curve, stated in terms of the user's own readings.
 part proofs/guarantees
 
-import ./curve { Curve, fit, has_no_spike, has_no_spike_at, keeps_totals }
-import ./evidence { Anchor, anchor_of, measured_in, measured_splits, sift }
+import ./curve {
+  Curve, fills_by_season, fills_by_season_at, fit, has_no_spike, has_no_spike_at, keeps_totals,
+}
+import ./evidence { Anchor, anchor_of, measured_in, measured_splits, sift, weighed_in }
 import ./readings { Reading }
 import ./seasons { Seasons }
-import ./unread { all_are_within, is_spike_above }
+import ./smoothing { Interval }
+import ./unread { all_are_within, is_spike_above, used_in }
+import ./unread_season { are_nearest, is_fill, weight_in }
 
 pub fn curve_through(history: [Reading], seasons: Seasons? = none) -> Curve {
   claim if succeeds { keeps_actual_use(result, history) }
   claim if succeeds { result.seasons == seasons }
   claim if succeeds and seasons is none { has_no_spike(result, anchors_in(history)) }
   claim if succeeds and seasons is none { invents_no_peak(result, history) }
+  claim if succeeds and seasons is some(given) {
+    fills_by_season(result, anchors_in(history), given)
+  }
+
   claim if succeeds { ends_without_rollover(history) }
   claim if succeeds {
     history.last() is some(last) and result.end_day() == last.day
@@ -53,6 +61,55 @@ pub spec fn invents_no_peak(curve: Curve, history: [Reading]) -> Bool {
       }
     }
   }
+}
+
+// With seasons, a filled day never has more than its weight times the level of the nearest measured
+// intervals, rounded up.
+pub proof fn seasons_make_no_spike(
+  curve: Curve,
+  anchors: [Anchor],
+  at: Int,
+  seasons: Seasons,
+  day: Int,
+) {
+  require fills_by_season(curve, anchors, seasons)
+  require 1 <= at < anchors.size, anchors[at].closing is none
+  require anchors[at - 1].day <= day < anchors[at].day
+
+  spec (from, to) = (anchors[at - 1].day, anchors[at].day)
+  spec measured = weighed_in(anchors, seasons)
+  spec passed = weighed_in(anchors[..at], seasons).size
+  spec weight = seasons.weight_between(from, to)
+  claim any first in 0..=passed {
+    any end in passed..=measured.size {
+      are_nearest(measured, passed, weight, first, end)
+        and is_within_level(
+          curve.use_between(day, day + 1),
+          seasons.day_weight(day),
+          measured[first..end],
+        )
+    }
+  }
+
+  prove fills_by_season_at(curve, anchors, at, seasons)
+  prove every first in 0..=passed {
+    every end in passed..=measured.size {
+      if is_fill(curve.use_between(from, to), weight, measured[first..end]) {
+        is_within_level(
+          curve.use_between(day, day + 1),
+          seasons.day_weight(day),
+          measured[first..end],
+        )
+      }
+    }
+  } by {
+    filled_day_is_within_level(curve, from, to, day, seasons, measured[first..end])
+  }
+}
+
+// Says that `used` is at most `weight` times the level of the intervals together, rounded up.
+pub spec fn is_within_level(used: Int, weight: Int, intervals: [Interval]) -> Bool {
+  (used - 1) * weight_in(intervals) < weight * used_in(intervals)
 }
 
 // Says that a meter was taken out at `last`, and that nobody had read it since `first`.

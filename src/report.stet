@@ -1,7 +1,7 @@
 // Everything that's worked out from the readings.
 import ./bills { Bill, are_bills_of, bills_follow_history, bills_for }
 import ./catch_ups { CatchUp, are_catch_ups_of, find_catch_ups, leave_no_surprise }
-import ./curve { Curve, has_no_spike }
+import ./curve { Curve, fills_by_season, has_no_spike }
 import ./guarantees {
   anchors_in, curve_through, differs_by_estimate, estimate_is_ignored, invents_no_peak,
   keeps_actual_use,
@@ -21,6 +21,9 @@ pub type Report {
   claim keeps_actual_use(@curve, @history)
   claim if @curve.seasons is none {
     has_no_spike(@curve, anchors_in(@history)) and invents_no_peak(@curve, @history)
+  }
+  claim if @curve.seasons is some(seasons) {
+    fills_by_season(@curve, anchors_in(@history), seasons)
   }
   claim are_bills_of(@bills, @history) and are_months_of(@months, @curve, @bills)
   // No unit that was used is lost or counted twice, and each bill is in exactly one month.

@@ -11,8 +11,8 @@ pub type Figure = Int where 1 <= it <= 99_999
 // or 29 times in a leap February. It's about the most that lets any month fit in a Segment.
 const weight_step = 300_000
 
-// `weights` has a list of days for each month, and then one for a leap February.
-pub type Seasons { pub readonly figures: [Figure; 12], weights: List<List<Weight>> }
+// `weights` has a row for each month, and then one for a leap February.
+pub type Seasons { pub readonly figures: [Figure; 12], weights: [[Weight; 31]; 13] }
 
 pub fn Seasons.new(figures: [Figure; 12]) -> Seasons {
   // Figures in the same proportions get the very same weights, rounding and all.
@@ -22,15 +22,16 @@ pub fn Seasons.new(figures: [Figure; 12]) -> Seasons {
 
   averages = List.filled_by(12, month => F64(reduced[month]) / F64(usual_days(month)))
   rates = rates_on_firsts(averages)
-  weights = List.filled_by(13, at => {
+  var weights: [[Weight; 31]; 13] = [[1; 31]; 13]
+  for at in 0..13 {
     (month, leap_days) = if at == 12 { (1, 1) } else { (at, 0) }
-    day_weights(Segment {
+    weights[at] = day_weights(Segment {
       days: usual_days(month) + leap_days,
       used: reduced[month] * (28 + leap_days) * weight_step,
       start_pace: as_pace(rates[month] / averages[month]),
       end_pace: as_pace(rates[(month + 1) % 12] / averages[month]),
     })
-  })
+  }
 
   Seasons { figures, weights }
 }
@@ -55,12 +56,27 @@ pub fn Seasons.weight_on(self, day: DayNumber) -> Weight {
   @weights[if is_leap_february { 12 } else { date.month - 1 }][date.day - 1]
 }
 
+// Days outside the calendar weigh nothing.
+pub spec fn Seasons.day_weight(self, day: Int) -> Int {
+  known = DayNumber.of(day) else return 0
+  @weight_on(known)
+}
+
+pub spec fn Seasons.weight_between(self, from: Int, to: Int) -> Int {
+  range_list(from, to).sum(day => @day_weight(day))
+}
+
 // Returns the weight of each of `days` days, starting with `from`.
 pub fn Seasons.weights_from(self, from: DayNumber, days: Days) -> List<Weight> {
+  claim result.size == days and every at, weight in result { weight == @day_weight(from + at) }
+  claim result.sum() == @weight_between(from, from + days)
+
   List.filled_by(days, at => @weight_on(from + at))
 }
 
 pub fn Seasons.weight_of(self, from: DayNumber, days: Days) -> Weight {
+  claim result == @weight_between(from, from + days)
+
   @weights_from(from, days).sum()
 }
 
@@ -91,7 +107,9 @@ fn as_pace(ratio: F64) -> Pace {
   (ratio * F64(even_pace)).round().to_int() else panic("a month's average is above zero")
 }
 
-fn day_weights(month: Segment) -> List<Weight> {
-  totals = month.running_totals()
-  List.filled_by(totals.size, day => totals[day] - if day == 0 { 0 } else { totals[day - 1] })
+// Days past the end of the month are never looked up.
+fn day_weights(month: Segment) -> [Weight; 31] {
+  var weights: [Weight; 31] = [1; 31], so_far = 0
+  for day, total in month.running_totals() { (weights[day], so_far) = (total - so_far, total) }
+  weights
 }

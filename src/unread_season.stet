@@ -28,12 +28,13 @@ pub spec fn is_fill(used: Int, weight: Int, nearest: [Interval]) -> Bool {
   used * weight_in(nearest) <= weight * used_in(nearest) < (used + 1) * weight_in(nearest)
 }
 
-pub spec fn is_filled_by_season(filled: Interval, measured: [Interval], passed: Int) -> Bool {
-  weight = filled.weight else return false
-  filled.peak == even_pace and any first in 0..=passed {
+// Says that `used` is the fill for unread days that weigh `weight`, after `passed` of the
+// intervals.
+pub spec fn is_filled_by_season(used: Int, weight: Int, measured: [Interval], passed: Int) -> Bool {
+  any first in 0..=passed {
     any end in passed..=measured.size {
       are_nearest(measured, passed, weight, first, end)
-        and is_fill(filled.used, weight, measured[first..end])
+        and is_fill(used, weight, measured[first..end])
     }
   }
 }
@@ -70,13 +71,30 @@ pub fn Measured.fill(self, passed: Int, days: Days, weight: Weight) -> Interval?
     filled.days == days
       and filled.weight == weight
       and filled.source == :filled
-      and is_filled_by_season(filled, @intervals, passed)
+      and filled.peak == even_pace
+      and is_filled_by_season(filled.used, weight, @intervals, passed)
   }
 
   here = @tallies[passed].weight
-  first = max(@tallies.partition_point(tally => tally.weight <= here - weight) - 1, 0)
-  end = min(@tallies.partition_point(tally => tally.weight < here + weight), @intervals.size)
+  (low, high) = (here - weight, here + weight)
+  first = max(@tallies.partition_point(tally => tally.weight <= low) - 1, 0)
+  end = min(@tallies.partition_point(tally => tally.weight < high), @intervals.size)
   (from, to) = (@tallies[first], @tallies[end])
   used = try Units.of(i128(to.used - from.used) * weight / (to.weight - from.weight))
+  prove every at in 0..=passed {
+    weight_in(@intervals[at..passed]) == here - @tallies[at].weight >= 0
+  }
+
+  prove every at in passed..=@intervals.size {
+    weight_in(@intervals[passed..at]) == @tallies[at].weight - here >= 0
+  }
+
+  prove end == @intervals.size or to.weight >= here + weight
+  prove 0 <= first <= passed <= end
+  prove end == passed or @tallies[end - 1].weight < here + weight
+  prove are_nearest(@intervals, passed, weight, first, end)
+  prove weight_in(@intervals[first..end]) == to.weight - from.weight > 0
+  prove used_in(@intervals[first..end]) == to.used - from.used >= 0
+  prove is_fill(used, weight, @intervals[first..end])
   Interval { days, used, source: :filled, peak: even_pace, weight }
 }

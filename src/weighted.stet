@@ -4,6 +4,8 @@
 // paces, plus a hump or a dip that makes the total right. With equal weights, that's the segment's
 // own cubic. The shape only gives each day a share, and the use is shared out in exact integers, so
 // rounding can't lose a unit or make a day negative.
+part proofs/weighted
+
 import ./segment { Segment, Units, Weight, even_pace }
 
 // A day's pace is worked out this many times more finely than a Pace.
@@ -43,11 +45,37 @@ pub fn running_totals(segment: Segment, hump: Int, weights: [Weight]) -> List<Un
 }
 
 fn share_out(used: Units, shares: [Share]) -> List<Units> {
+  require not shares.is_empty()
+  claim result.size == shares.size and result[result.size - 1] == used
+  claim every day in 1..result.size { result[day - 1] <= result[day] }
+  claim every day, share in shares {
+    every limit: Int {
+      if used * share <= limit * shares.sum() { use_on(result, day) <= limit }
+    }
+  }
+
   whole = shares.sum()
   var totals = List<Units>(), so_far: i128 = 0
-  for share in shares {
+  for at, share in shares {
+    invariant totals.size == at and so_far == shares[..at].sum()
+    invariant every day, total in totals {
+      total == (used * shares[..day + 1].sum() + whole / 2) / whole
+    }
+
     so_far += share
     totals.push(Int((used * so_far + whole / 2) / whole))
+  }
+
+  prove every day, share in shares {
+    every limit: Int {
+      if used * share <= limit * whole { use_on(totals, day) <= limit }
+    }
+  } by {
+    prove shares[..day + 1].sum() == shares[..day].sum() + share and shares[..day].sum() >= 0
+    prove use_on(totals, day)
+      == (used * (shares[..day].sum() + share) + whole / 2) / whole
+        - (used * shares[..day].sum() + whole / 2) / whole
+    rounding_stays_under(used, shares[..day].sum(), share, whole, limit)
   }
 
   totals

@@ -1,9 +1,10 @@
 // How the measured intervals divide at an anchor.
 part of evidence
 
-pub proof fn measured_splits(anchors: [Anchor], at: Int) {
+pub proof fn measured_splits(anchors: [Anchor], at: Int, seasons: Seasons?) {
   require 0 <= at < anchors.size
-  claim measured_in(anchors) == measured_in(anchors[..at + 1]) + measured_in(anchors[at..])
+  claim weighed_in(anchors, seasons)
+    == weighed_in(anchors[..at + 1], seasons) + weighed_in(anchors[at..], seasons)
 
-  if at < anchors.size - 1 { measured_splits(anchors[..anchors.size - 1], at) }
+  if at < anchors.size - 1 { measured_splits(anchors[..anchors.size - 1], at, seasons) }
 }

@@ -115,13 +115,37 @@ proof fn filled_days_stay_under(
   claim curve.stays_under(from, to, limit)
 
   (before, after) = (measured_in(anchors[..at]), measured_in(anchors[at..]))
-  measured_splits(anchors, at)
+  measured_splits(anchors, at, none)
 
   // The intervals on both sides are among them.
   prove all_are_within(before, limit) and all_are_within(after, limit)
 
   // So the curve's own claim applies.
   prove is_spike_above(limit, to - from, before, after) and has_no_spike_at(curve, anchors, at)
+}
+
+proof fn filled_day_is_within_level(
+  curve: Curve,
+  from: Int,
+  to: Int,
+  day: Int,
+  seasons: Seasons,
+  nearest: [Interval],
+) {
+  require from <= day < to, curve.goes_by_weight(from, to, seasons)
+  require is_fill(curve.use_between(from, to), seasons.weight_between(from, to), nearest)
+  claim is_within_level(curve.use_between(day, day + 1), seasons.day_weight(day), nearest)
+
+  (own, all) = (seasons.day_weight(day), seasons.weight_between(from, to))
+  (filled, used) = (curve.use_between(from, to), curve.use_between(day, day + 1))
+  prove own >= 0 and all >= 0
+  prove filled * own > (used - 1) * all
+  level_is_kept(filled, used - 1, own, all, used_in(nearest), weight_in(nearest))
+}
+
+proof fn level_is_kept(filled: Int, limit: Int, own: Int, all: Int, used: Int, weight: Int) {
+  require own >= 0, all >= 0, weight > 0, filled * weight <= all * used, filled * own > limit * all
+  claim limit * weight < own * used
 }
 
 proof fn latest_read_is_last_anchor(history: [Reading], end: Int) {
