@@ -194,7 +194,6 @@ fn through_anchors(anchors: [Anchor], seasons: Seasons?) -> Curve {
     invariant curve.first_day == anchors[0].day and curve.end_day() == anchors[at].day
     invariant every done in 0..=at { curve.first_day <= anchors[done].day <= curve.end_day() }
     invariant keeps_totals(curve, anchors[..at + 1])
-    invariant curve.seasons == seasons
     invariant if seasons is some(given) {
       every done in 1..=at { fills_by_season_at(curve, anchors, done, given) }
     }

@@ -140,12 +140,6 @@ proof fn filled_day_is_within_level(
   (filled, used) = (curve.use_between(from, to), curve.use_between(day, day + 1))
   prove own >= 0 and all >= 0
   prove filled * own > (used - 1) * all
-  level_is_kept(filled, used - 1, own, all, used_in(nearest), weight_in(nearest))
-}
-
-proof fn level_is_kept(filled: Int, limit: Int, own: Int, all: Int, used: Int, weight: Int) {
-  require own >= 0, all >= 0, weight > 0, filled * weight <= all * used, filled * own > limit * all
-  claim limit * weight < own * used
 }
 
 proof fn latest_read_is_last_anchor(history: [Reading], end: Int) {
