@@ -1,5 +1,6 @@
 #!/usr/bin/env python3
 """Runs the built program on made-up households, and checks its output against their real use."""
+import calendar
 import csv
 import math
 import os
@@ -22,12 +23,15 @@ Bill = namedtuple("Bill", "rows days amount")
 # How many times each awkward case came up.
 seen = Counter()
 
+# The options that every run gets, and with --seasons, the weight of each day in a year.
+common_options, weights = [], {}
+
 
 def attempt(rows, *options):
     lines = [",".join("" if cell is None else str(cell) for cell in row[:4]) + "\n" for row in rows]
     random.Random(len(rows)).shuffle(lines)
     text = "date,reading,kind,new_meter\n" + "".join(lines)
-    command = [os.environ["PROGRAM"], *options]
+    command = [os.environ["PROGRAM"], *common_options, *options]
     return subprocess.run(command, input=text, capture_output=True, text=True)
 
 
@@ -90,11 +94,16 @@ def added_up(pairs):
     return sum((b.day - a.day).days for a, b in pairs), sum(b.truth - a.truth for a, b in pairs)
 
 
+def measured_around(first, last, rows):
+    """Returns the measured intervals on each side, nearest first."""
+    before = [pair for pair in reversed(measured(rows)) if pair[1].day <= first.day]
+    return before, [pair for pair in measured(rows) if pair[0].day >= last.day]
+
+
 def sides_of(first, last, rows):
     """Returns the days and the use that an unread meter goes by, as NOTES.md words the rule."""
     wanted = min(14, math.ceil((last.day - first.day).days / 2))
-    before = [pair for pair in reversed(measured(rows)) if pair[1].day <= first.day]
-    after = [pair for pair in measured(rows) if pair[0].day >= last.day]
+    before, after = measured_around(first, last, rows)
     sides = []
     for side in before, after:
         enough = [side[:n] for n in range(1, len(side) + 1) if added_up(side[:n])[0] >= wanted]
@@ -105,6 +114,63 @@ def sides_of(first, last, rows):
     return sides or [added_up(before + after)]
 
 
+def place_in_year(day):
+    return calendar.isleap(day.year), day.month, day.day
+
+
+def use_seasons(figures):
+    """Learns the weights from a house whose months are just in proportion to them."""
+    common_options[:] = ["--seasons", ",".join(map(str, figures))]
+    rows = [Row(date(2023, 1, 1), 0, "actual", None, None)]
+    for at in range(1, 25):
+        day = date(2023 + at // 12, at % 12 + 1, 1)
+        parts = 29 if (day - rows[-1].day).days == 29 else 28
+
+        # This is the program's own scale, so no day is rounded.
+        rows.append(Row(day, figures[(at - 1) % 12] * parts * 300_000, "actual", 0, None))
+    weights.update({place_in_year(day): used for day, used in daily_use(rows).items()})
+    assert min(weights.values()) > 0
+
+
+def weight_of(days):
+    return sum(weights[place_in_year(day)] for day in days)
+
+
+def level_of(pairs):
+    return Fraction(added_up(pairs)[1], sum(weight_of(days_between(*pair)) for pair in pairs))
+
+
+def check_by_weight_alone(first, last, days):
+    own = days_between(first, last)
+    level = Fraction(sum(days[day] for day in own), weight_of(own))
+    assert all(abs(days[day] - level * weight_of([day])) < 1 for day in own)
+
+
+def check_seasonal_fill(first, last, rows, days):
+    unread, nearest = days_between(first, last), []
+    for side in measured_around(first, last, rows):
+        missing = weight_of(unread)
+        while side and missing > 0:
+            nearest.append(side.pop(0))
+            missing -= weight_of(days_between(*nearest[-1]))
+    seen["a fill by the season from several intervals a side"] += len(nearest) > 3
+    level = level_of(nearest)
+    assert sum(days[day] for day in unread) == math.floor(weight_of(unread) * level)
+    assert all(days[day] <= math.ceil(weight_of([day]) * level) for day in unread)
+    check_by_weight_alone(first, last, days)
+
+
+def check_odd_levels(rows, days):
+    pairs = measured(rows)
+    for first, last in pairs:
+        own = level_of([(first, last)])
+        others = [level_of([pair]) for pair in pairs if pair[1] == first or pair[0] == last]
+        is_far = all(3 * own < other for other in others) or all(own > 3 * other for other in others)
+        if others and is_far and (last.day - first.day).days <= 35:
+            seen["an interval at an odd level"] += 1
+            check_by_weight_alone(first, last, days)
+
+
 def check_days(rows, days):
     start = next(row for row in rows if was_read(row))
     assert list(days) == days_between(start, rows[-1])
@@ -113,6 +179,9 @@ def check_days(rows, days):
         use = [days[day] for day in days_between(first, last)]
         if last.kind != "estimated":
             assert sum(use) == last.truth - first.truth
+            continue
+        if weights:
+            check_seasonal_fill(first, last, rows, days)
             continue
         sides = sides_of(first, last, rows)
         assert sum(use) == sum(used for _, used in sides) * len(use) // sum(n for n, _ in sides)
@@ -245,6 +314,8 @@ def check(rows):
     seen["a replacement that isn't billed yet"] += rows[-1].kind == "replaced"
     days, months = daily_use(rows), table(rows, "months")
     check_days(rows, days)
+    if weights:
+        check_odd_levels(rows, days)
     check_estimates(rows, days)
     check_months(rows, days, months)
     check_chart(rows, days, months)
@@ -260,3 +331,13 @@ for seed in range(400):
 # A change to `household` mustn't quietly stop it from making one of these.
 print(seen)
 assert len(seen) == 13 and min(seen.values()) >= 3
+
+for seed in range(400, 600):
+    print("seed", seed)
+    rng = random.Random(seed)
+    choices = rng.choice([range(1, 200), range(1, 100_000), [1, 2, 99_999]])
+    use_seasons(rng.choices(choices, k=12))
+    check(household(rng))
+
+print(seen)
+assert len(seen) == 15 and min(seen.values()) >= 3

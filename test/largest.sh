@@ -23,3 +23,29 @@ awk 'BEGIN {
 "$PROGRAM" monthly.csv -o chart.svg
 [ "$(grep -c '>Catch-up bill of ' chart.svg)" -eq 10000 ]
 [ "$(tail -n 1 chart.svg)" = "</svg>" ]
+
+# The same with the heaviest seasons, which the exact arithmetic has to have room for.
+heaviest=99999,99999,99999,99999,99999,99999,99999,99999,99999,99999,99999,99998
+"$PROGRAM" ends.csv --format days --seasons $heaviest > days.csv
+[ "$(awk -F, 'NR > 1 { sum += $2 } END { printf "%d %.0f", NR - 1, sum }' days.csv)" \
+  = "3652424 999999999999" ]
+
+# An empty last quarter bends all the other years, so they aren't shared out by weight alone.
+printf '9999-10-01,999999999999,actual\n' | cat ends.csv - > bent.csv
+"$PROGRAM" bent.csv --format months --seasons $heaviest > months.csv
+[ "$(awk -F, 'NR > 1 { sum += $2 } END { printf "%.0f", sum }' months.csv)" = 999999999999 ]
+
+"$PROGRAM" monthly.csv -o chart.svg --seasons 170,150,130,80,40,13,13,14,30,80,120,160
+[ "$(grep -c '>Catch-up bill of ' chart.svg)" -eq 10000 ]
+[ "$(tail -n 1 chart.svg)" = "</svg>" ]
+
+# Every January goes unread, and is so heavy that it's filled in from thousands of years.
+awk 'BEGIN {
+  print "date,reading,kind,new_meter"
+  for (year = 0; year <= 9999; year++) {
+    printf "%04d-01-01,110,actual,\n%04d-02-01,0,estimated,0\n", year, year
+    for (month = 3; month <= 12; month++) printf "%04d-%02d-01,%d,actual,\n", year, month, (month - 2) * 10
+  }
+}' > unread.csv
+"$PROGRAM" unread.csv --format months --seasons 99999,1,1,1,1,1,1,1,1,1,1,1 > months.csv
+[ "$(grep -c -- '-01,999[0-9][0-9][0-9],.*,31,31$' months.csv)" -eq 10000 ]
