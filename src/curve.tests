@@ -404,6 +404,27 @@ test "with seasons, the daily use doesn't step at a reading or at the last actua
   }
 }
 
+test "if the intervals' levels are close, so is the level at a reading on a light day" (
+  start: u8,
+  drawn: List<(u8, u8)>,
+) {
+  // The second house uses next to nothing in summer.
+  seasons = each(gas(), Seasons.new([170, 150, 130, 80, 20, 1, 1, 1, 10, 80, 120, 160]))
+  var history: List<Reading> = [Reading { day: start, kind: :actual, value: 0 }]
+  for at, (wait, level) in drawn.first_items(20) + [(90, 0)] {
+    (last, days) = (history[at], 1 + Int(wait))
+    used = seasons.weight_of(last.day, days) * (1275 + Int(level)) / 1275
+    history.push(Reading { day: last.day + days, kind: :actual, value: last.value + used })
+  }
+
+  // The levels are from 1 to 1.2, and may be passed by under a tenth.
+  for piece in fit(sift(history), seasons).pieces {
+    for pace in [piece.segment.start_pace, piece.segment.end_pace] {
+      expect 0.9 < piece.segment.average_level() * F64(pace) / F64(even_pace) < 1.32
+    }
+  }
+}
+
 test "a light month that's filled in with nothing doesn't drag down the days beside it" {
   seasons = Seasons.new([310, 280, 310, 1, 310, 300, 310, 310, 300, 310, 300, 310])
   curve = curve_of(

@@ -141,12 +141,28 @@ fn levels(
   use_rates = daily_rates(spans, start_level.map(level => level * spans[0].first_weight))
   weight_rates = daily_rates(spans.map(span => Span { ..span, used: span.weight }), start_weight)
   List.filled_by(spans.size + 1, at => {
+    if at == 0 and start_level is some(given) { return given }
+
     // The weights' spline misses a peak, and can even go below zero. The weight that it lacks is
     // taken to be used at the level of the whole year, and not at that of a light season.
     real_weight = if at < spans.size { spans[at].first_weight } else { spans[at - 1].last_weight }
     missing = max(real_weight - weight_rates[at], 0.0)
-    (use_rates[at] + missing * level_around(spans, at)) / (weight_rates[at] + missing)
+    level = (use_rates[at] + missing * level_around(spans, at)) / (weight_rates[at] + missing)
+    kept_near(level, spans[max(at - 2, 0)..min(at + 2, spans.size)])
   })
+}
+
+// On a light day, the ratio magnifies a small difference between heavy spans. So a level may only
+// pass the nearby ones by the square root of the factor between the lowest and the highest.
+fn kept_near(level: F64, nearby: [Span]) -> F64 {
+  var low = F64.infinity(), high = 0.0
+  for span in nearby {
+    (low, high) = (min(low, span.used / span.weight), max(high, span.used / span.weight))
+  }
+
+  if low == 0.0 { return level }
+  leeway = (high / low).sqrt()
+  level.clamp(low / leeway, high * leeway)
 }
 
 // Returns the level of about a year around the start of `spans[at]`, or of about four spans if
