@@ -39,31 +39,13 @@ pub const telling_days = 14
 
 fn is_short(days: Int) -> Bool { days < telling_days }
 
-// The days of one or more intervals in a row, their use and their weight.
-data Span { days: Int, used: F64, weight: F64, first_weight: F64, last_weight: F64 }
+// The days of one or more intervals in a row, and their use. To fit a spline through the weights,
+// those stand in for the use.
+data Span { days: Int, used: F64 }
 
-fn Interval.span(self) -> Span {
-  Span {
-    days: @days,
-    used: F64(@used),
-    weight: F64(@weight_or_days()),
-    first_weight: F64(@end_weights.0),
-    last_weight: F64(@end_weights.1),
-  }
-}
+fn Interval.span(self) -> Span { Span { days: @days, used: F64(@used) } }
 
-// A segment doesn't keep the weights of its ends, but a short one's are near its average.
-fn span_of(segment: Segment) -> Span {
-  weight = F64(segment.weight else segment.days)
-  average = weight / F64(segment.days)
-  Span {
-    days: segment.days,
-    used: F64(segment.used),
-    weight,
-    first_weight: average,
-    last_weight: average,
-  }
-}
+fn weight_span(days: Days, weight: Weight?) -> Span { Span { days, used: F64(weight else days) } }
 
 // Returns a segment for each interval, such that the level doesn't jump from one to the next,
 // unless no rate there suits both, or a short one can't meet a long one's. To carry on from an
@@ -95,7 +77,7 @@ fn rates_at_ends(intervals: [Interval], earlier: [Segment]) -> List<F64> {
     if is_short(intervals[0].days) { rate } else { min(rate, intervals[0].highest_rate()) }
   })
 
-  var rates = levels(intervals.map(interval => interval.span()), start_rate, spline_rates)
+  var rates = spline_levels(intervals, start_rate)
   for at, interval in intervals {
     for end in at..=at + 1 {
       if has_say(intervals, at, end) { rates[end] = max(rates[end], interval.lowest_rate()) }
@@ -121,43 +103,55 @@ fn carried_rate(earlier: [Segment], intervals: [Interval]) -> F64? {
   }
 
   // The last segment may be one odd day.
-  pools = pooled(earlier.map(segment => span_of(segment)))
-  max(levels(pools, none, (spans, rate) => solve(least_bending(spans, rate)))[pools.size], 0.0)
+  pools = pooled(earlier.map(segment => Span { days: segment.days, used: F64(segment.used) }))
+  use_rate = solve(least_bending(pools, none))[pools.size]
+  last_weight = last.weight else return max(use_rate, 0.0)
+
+  weights = pooled(earlier.map(segment => weight_span(segment.days, segment.weight)))
+  weight_rate = solve(least_bending(weights, none))[pools.size]
+  real_weight = F64(last_weight) / F64(last.days)
+  max(level_at(pools, weights, pools.size, use_rate, weight_rate, real_weight), 0.0)
 }
 
-// Returns the level at the start of each span, and at the end of the last. `daily_rates` fits a
-// spline through the daily use of some spans, perhaps from a given start.
-//
-// One spline goes through the use and another through the weights, and the level is their ratio. A
-// spline through the levels themselves would do far worse, as a little hot water makes a summer's
-// level soar, and that would spill into the heavy months beside it.
-fn levels(
-  spans: [Span],
-  start_level: F64?,
-  daily_rates: fn([Span], F64?) -> List<F64>,
-) -> List<F64> {
-  if spans.all(span => span.weight == F64(span.days)) { return daily_rates(spans, start_level) }
-  start_weight = start_level.map(_ => spans[0].first_weight)
-  use_rates = daily_rates(spans, start_level.map(level => level * spans[0].first_weight))
-  weight_rates = daily_rates(spans.map(span => Span { ..span, used: span.weight }), start_weight)
-  List.filled_by(spans.size + 1, at => {
-    if at == 0 and start_level is some(given) { return given }
+// With seasons, one spline goes through the use and another through the weights, and the level is
+// their ratio. A spline through the levels themselves would do far worse, as a little hot water
+// makes a summer's level soar, and that would spill into the heavy months beside it.
+fn spline_levels(intervals: [Interval], start_level: F64?) -> List<F64> {
+  uses = intervals.map(interval => interval.span())
+  if intervals[0].weight is none { return spline_rates(uses, start_level) }
 
-    // The weights' spline misses a peak, and can even go below zero. The weight that it lacks is
-    // taken to be used at the level of the whole year, and not at that of a light season.
-    real_weight = if at < spans.size { spans[at].first_weight } else { spans[at - 1].last_weight }
-    missing = max(real_weight - weight_rates[at], 0.0)
-    level = (use_rates[at] + missing * level_around(spans, at)) / (weight_rates[at] + missing)
-    kept_near(level, spans[max(at - 2, 0)..min(at + 2, spans.size)])
+  weights = intervals.map(interval => weight_span(interval.days, interval.weight))
+  start_weight = F64(intervals[0].end_weights.0)
+  use_rates = spline_rates(uses, start_level.map(level => level * start_weight))
+  weight_rates = spline_rates(weights, start_level.map(_ => start_weight))
+  List.filled_by(intervals.size + 1, at => {
+    if at == 0 and start_level is some(given) { return given }
+    real_weight = intervals.get(at)?.end_weights.0 else intervals[at - 1].end_weights.1
+    level_at(uses, weights, at, use_rates[at], weight_rates[at], F64(real_weight))
   })
 }
 
-// On a light day, the ratio magnifies a small difference between heavy spans. So a level may only
-// pass the nearby ones by the square root of the factor between the lowest and the highest.
-fn kept_near(level: F64, nearby: [Span]) -> F64 {
+// Returns the level where the span `at` begins, from the two splines' rates there, and what a day
+// there really weighs.
+fn level_at(
+  uses: [Span],
+  weights: [Span],
+  at: Int,
+  use_rate: F64,
+  weight_rate: F64,
+  real_weight: F64,
+) -> F64 {
+  // The weights' spline misses a peak, and can even go below zero. The weight that it lacks is
+  // taken to be used at the level of the whole year, and not at that of a light season.
+  missing = max(real_weight - weight_rate, 0.0)
+  level = (use_rate + missing * level_around(uses, weights, at)) / (weight_rate + missing)
+
+  // On a light day, the ratio magnifies a small difference between heavy spans. So the level may
+  // only pass the nearby ones by the square root of the factor between the lowest and the highest.
   var low = F64.infinity(), high = 0.0
-  for span in nearby {
-    (low, high) = (min(low, span.used / span.weight), max(high, span.used / span.weight))
+  for nearby in max(at - 2, 0)..min(at + 2, uses.size) {
+    own = uses[nearby].used / weights[nearby].used
+    (low, high) = (min(low, own), max(high, own))
   }
 
   if low == 0.0 { return level }
@@ -165,17 +159,15 @@ fn kept_near(level: F64, nearby: [Span]) -> F64 {
   level.clamp(low / leeway, high * leeway)
 }
 
-// Returns the level of about a year around the start of `spans[at]`, or of about four spans if
+// Returns the level of about a year around the start of the span `at`, or of about four spans if
 // they're shorter than quarters.
-fn level_around(spans: [Span], at: Int) -> F64 {
+fn level_around(uses: [Span], weights: [Span], at: Int) -> F64 {
   var first = at, end = at
-  while end - first < min(4, spans.size) and spans[first..end].sum(span => span.days) < 360 {
-    (first, end) = (max(first - 1, 0), min(end + 1, spans.size))
+  while end - first < min(4, uses.size) and uses[first..end].sum(span => span.days) < 360 {
+    (first, end) = (max(first - 1, 0), min(end + 1, uses.size))
   }
 
-  var used = 0.0, weight = 0.0
-  for span in spans[first..end] { (used, weight) = (used + span.used, weight + span.weight) }
-  used / weight
+  uses[first..end].sum(span => span.used) / weights[first..end].sum(span => span.used)
 }
 
 // Says if an interval's limits apply to the rate at one of its ends. A short one's don't where it
@@ -211,8 +203,6 @@ fn pooled(spans: [Span]) -> List<Span> {
     if edit pools.last() is some(pool) and is_short(pool.days) and is_short(span.days) {
       pool.days += span.days
       pool.used += span.used
-      pool.weight += span.weight
-      pool.last_weight = span.last_weight
     } else {
       pools.push(span)
     }
