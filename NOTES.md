@@ -64,5 +64,5 @@ With `--seasons`, the owner has decided these:
 The rest, with `--seasons`:
 - The rules above on where the curve steps, and on what pending estimates carry on from, go by level in place of daily use. So the curve steps down to a pending estimate whose level is under a third of the one that it carries on from.
 - Filled days are cut out like an odd interval, so they have no say in the shape of the measured days or of pending estimates.
-- The level changes smoothly within an interval. If it's far below its neighbors', it can come down to zero for some days in the middle.
+- The level changes smoothly within an interval. If it's well below its neighbors', it can come down to zero for some days in the middle, most easily light ones.
 - A figure may have leading zeros, but no sign or space.

@@ -34,12 +34,28 @@ The readings are CSV, in any order, with one row for a date:
 | `new_meter` | Optional. The first reading of a meter that was fitted that day. It's needed with `replaced`. With `actual`, the meter was replaced on a billing day, and with `estimated`, the old one couldn't be read. |
 | `note` | Optional, and ignored. |
 
+## Seasons
+
+A meter that's seldom read can't show its own winters. `--seasons` gives the typical use of each
+calendar month, January first, as twelve whole numbers from 1 to 99999:
+
+    tmp/monthly-use examples/gas.csv --format months \
+      --seasons 170,150,130,80,40,13,13,14,30,80,120,160
+
+That meter is read yearly. January gets 1,700 and July 130, where without the option each gets 849.
+Only the proportions matter, and the months of a well-read year make good figures.
+
+The figures give each day a *weight*, and the *level* of some days is their use divided by their
+weight. Use follows the weights, while the readings set the level and are still met exactly. An
+unread meter is filled in by the season, and pending estimates follow it too. Bills don't change.
+
 ## Limits
 
+- Figures that don't suit the house give poor months over a long interval or an unread meter.
 - A holiday or a leak leaves the months around it alone if it was read at both ends, lasted at most
   35 days, and had under a third or over three times the daily use on each side. The curve steps
   there. A milder or longer change, or one split by another reading, can still bend the months. So
-  can one that an unread meter is filled in from.
+  can one that an unread meter is filled in from. With `--seasons`, it's the level that's compared.
 - A missed visit is found by comparing a bill's length with those beside it. So one or two longer
   bills in a row can't be told from missed visits, and three or more are taken for a new schedule.
 - A mistyped year isn't caught. The row is sorted by the date that it has, so 2062 for 2026 on the
@@ -47,7 +63,8 @@ The readings are CSV, in any order, with one row for a date:
 
 ## What's proved
 
-These hold for every list of readings that the program accepts.
+These hold for every list of readings that the program accepts, without `--seasons` or with any
+figures, unless they say otherwise.
 
 - **Actual use is kept.** The curve's use between any two actual readings of a meter is exactly what
   its dial moved. That includes an old meter's last reading and a new one's first, so a replacement
@@ -56,10 +73,13 @@ These hold for every list of readings that the program accepts.
 - **An estimate doesn't bend the curve.** Once a later actual reading exists, taking an estimate out
   gives the very same curve, and so does changing the closing estimate of an unread meter. Until
   then, estimates only add days after the last actual reading.
-- **An unread meter makes no spike.** None of its filled days is busier than the average day of the
-  busiest measured interval, rounded up. Nor is one busier than the average day, rounded up, of the
-  busier of the two sides that NOTES.md describes, as long as one side has enough days. These are
-  upper limits: the amount that's filled in is only tested.
+- **Without `--seasons`, an unread meter makes no spike.** None of its filled days is busier than
+  the average day of the busiest measured interval, rounded up. Nor is one busier than the average
+  day, rounded up, of the busier of the two sides that NOTES.md describes, as long as one side has
+  enough days. These are upper limits: the amount that's filled in is only tested.
+- **With `--seasons`, an unread meter is filled in by the season.** It gets its days' weight times
+  the level of the nearest measured intervals that NOTES.md describes, rounded down. No filled day
+  has more than its weight times that level, rounded up. The weights themselves are only tested.
 - **An estimate that looks like a rollover is refused.** No estimate after the last actual reading
   is under half of it. A new meter's first reading counts as an actual one, so the estimates of a
   meter that was taken out unread aren't checked.
@@ -86,8 +106,12 @@ the figures as they are.
   its months to within 2%. In a steady house with no unread meter, one odd interval, as NOTES.md
   defines it, changes no day outside it. A milder one of under 14 days puts no month out by more
   than five times its unusual use. NOTES.md says where the curve steps.
-- How much is filled in for an unread meter, and how much the estimates after the last actual
-  reading add.
+- Reading `--seasons`, and that the weights are smooth and add up to the figures.
+- That measured and estimated use follows the weights. Months that are just in proportion to them,
+  read on the firsts of months, come back exactly. Where the figures leave out a gas house's hot
+  water, three years of quarterly readings still give its months to within 5% of its use in all.
+- How much is filled in for an unread meter without `--seasons`, and how much the estimates after
+  the last actual reading add.
 - Which days are marked as not measured, and how many days each month covers.
 - The table of months, and the words and printed figures of the notes.
 - All that's drawn, including that the area of each bar, and under the curve, is the amount used,
@@ -95,8 +119,9 @@ the figures as they are.
 - That `--out` gets the output, whole or not at all, and never replaces the readings, unless another
   program changed them on the way in.
 
-test/households.py runs the built program on 400 made-up households, with every kind of row, and
-compares the days, the months and the notes with their real use and with a plain model.
+test/households.py runs the built program on 600 made-up households, with every kind of row, and
+compares the days, the months and the notes with their real use and with a plain model. A third of
+them have seasons.
 
 ## What's checked at run time
 
