@@ -481,3 +481,21 @@ test "with any figures, no line runs through an interval's amount" (
   history = readings_in(live(visits.first_items(10)))
   expect_amounts_readable(Report.new(history, any_seasons(figures)))
 }
+
+test "with seasons, a day's dip doesn't run through its amount" {
+  expect_amounts_readable(
+    Report.new(
+      history_of([
+        "2023-12-17,0,actual",
+        "2023-12-18,0,actual",
+        "2023-12-19,0,actual",
+        "2023-12-20,0,actual",
+        "2023-12-21,5,actual",
+        "2023-12-22,7,actual",
+        "2023-12-23,10,actual",
+        "2024-01-22,310,actual",
+      ]),
+      Seasons.new([1, 1, 1, 1, 1, 1, 1, 1, 1, 1, 1, 2]),
+    )
+  )
+}

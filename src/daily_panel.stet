@@ -25,11 +25,8 @@ fn peak_of(report: Report) -> F64 {
 
 fn piece_peak(piece: Piece, seasons: Seasons?) -> F64 {
   given = seasons else return piece.segment.peak_daily_use()
-  highest_between(piece, given, piece.from, piece.to())
-}
-
-fn highest_between(piece: Piece, seasons: Seasons, from: Int, to: Int) -> F64 {
-  arcs_of(piece, seasons, from, to).map(arc => arc.peak()).max() else panic("there's a day")
+  arcs_of(piece, given, piece.from, piece.to()).map(arc => arc.peak()).max()
+    else panic("there's a day")
 }
 
 // Returns how far from zero an outline may go. A taller one would flatten the curve.
@@ -219,7 +216,7 @@ fn heights_under(
     from.to_int_clamped(piece.from, piece.to()),
     to.to_int_clamped(piece.from, piece.to()),
   )
-  arcs.flat_map(arc => [arc.start, arc.average, arc.end, arc.peak()].map(use => axis.y(use)))
+  arcs.flat_map(arc => [arc.trough(), arc.peak()].map(use => axis.y(use)))
 }
 
 fn curve_y(piece: Piece, axis: Axis, day: F64) -> F64 {

@@ -11,9 +11,14 @@ pub data Arc { start: F64, average: F64, end: F64 }
 // Returns the height of the control point that draws the arc as a quadratic Bézier.
 pub fn Arc.control(self) -> F64 { 3.0 * @average - @start - @end }
 
-pub fn Arc.peak(self) -> F64 {
+pub fn Arc.peak(self) -> F64 { max(@turn(), max(@start, @end)) }
+
+pub fn Arc.trough(self) -> F64 { min(@turn(), min(@start, @end)) }
+
+// Returns the top of a hump or the bottom of a dip, or the start if the arc has neither.
+fn Arc.turn(self) -> F64 {
   (rise, fall) = (@control() - @start, @control() - @end)
-  if rise > 0.0 and fall > 0.0 { @start + rise * rise / (rise + fall) } else { max(@start, @end) }
+  if rise * fall > 0.0 { @start + rise * rise / (rise + fall) } else { @start }
 }
 
 // Returns an arc for each of the piece's days in `from..to`.
