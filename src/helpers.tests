@@ -1,4 +1,3 @@
-import arrays
 import time { Date, DayNumber }
 import ./curve { Curve, fit }
 import ./evidence { sift }
@@ -15,7 +14,11 @@ pub fn gas() -> Seasons {
 
 // Drawn figures seldom put the lightest month beside the heaviest, so the second choice does.
 pub fn any_seasons(figures: [Figure; 12]) -> Seasons {
-  extreme: [Figure; 12] = arrays.map(figures, figure => if figure % 2 == 0 { 99_999 } else { 1 })
+  var extreme: [Figure; 12] = [1; 12]
+  for month, figure in figures {
+    if figure % 2 == 0 { extreme[month] = 99_999 }
+  }
+
   each(Seasons.new(figures), Seasons.new(extreme))
 }
 

@@ -1,5 +1,4 @@
-import arrays
-import ./helpers { day, gas }
+import ./helpers { any_seasons, day, gas }
 
 // Years that aren't leap years, and years that are, with both ends of the calendar.
 const years = [1900, 2025, 9999, 0, 2000, 2024]
@@ -32,13 +31,15 @@ test "a month's weights add up to its figure, or 29/28 of it in a leap February"
   }
 }
 
-test "every day has some weight, however light its month is beside the others" (heavy: [Bool; 12]) {
-  seasons = Seasons.new(arrays.map(heavy, is_heavy => if is_heavy { Figure(99_999) } else { 1 }))
+test "every day has some weight, however light its month is beside the others" (
+  figures: [Figure; 12],
+) {
+  seasons = any_seasons(figures)
   expect seasons.weights_from(day("2024-01-01"), 731).all(weight => weight > weight_step / 5)
 }
 
 test "only the proportions matter" {
-  expect Seasons.new(arrays.map(gas().figures, figure => Figure(figure * 587))).weights
+  expect Seasons.read(gas().figures.map(figure => "{figure * 587}").join(","))?.weights
     == gas().weights
 }
 
