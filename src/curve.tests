@@ -302,9 +302,10 @@ test "months in proportion to their weights come back exactly, however they're r
   figures: [Figure; 12],
   level: u8,
 ) {
+  // More visits than this could take the dial past its twelve digits.
   seasons = any_seasons(figures)
   history = level_history(
-    visits,
+    visits.first_items(30),
     day("2023-11-01"),
     (from, wait) => (date_of(from).plus_months(1 + wait % 40) else panic("too late")).day_number(),
     (from, days) => months_in(from, from + days).sum(month => level * true_use(month, seasons)),
