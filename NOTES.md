@@ -1,7 +1,9 @@
 # Notes
 
 ## Open questions about the spec
-- **With `--seasons`, should an odd interval count toward the fill of an unread meter?** It does, as it does without the option. The ticket says that an odd interval "has no say in the rest", which is taken to mean the curve's shape, and that a fill goes by "the nearest measured intervals", which an odd one is. So a leak beside an unread meter raises the fill.
+- **With `--digits`, may estimates add a turn between two actual readings?** They don't, as rule 3 outranks the ticket's "the one before it". Row by row, 9800, an estimate of 0020 and then an actual 9950 would be 10,150 units, and without the estimate 150. So it's 150. The price is that a house that really uses a whole turn between two actual readings loses it, even if its estimates show it, and gets a large negative bill.
+- **May estimates be the only sign of a rollover?** They may. 6000, an estimate of 9000 and then an actual 2000 is 6,000 units, as the ticket says, though it's refused as falling without the estimate. No estimate could give another curve, so this isn't taken to break rule 3.
+- **Can an estimate go back across the top, if it isn't between two actual readings of its meter?** It can't, as the ticket only has dials that roll forward. So after an actual 0050, a pending estimate of 9990 is 9,940 units until the next actual reading, though it may have meant 60 less.
 
 ## Rules that must always hold
 1. What I used between any two actual readings is kept exactly, in whole units.
@@ -13,18 +15,19 @@
 7. A bar's area is the amount used.
 8. In a steady house with no unread meter, one odd interval changes no day outside it. With `--seasons`, a steady house is one that keeps to one level.
 9. With `--seasons`, if my months are just in proportion to their weights, and my readings are on the firsts of months, I get exactly those months, up to my last actual reading. That's so however rarely the meter is read, or if it's replaced, even unread.
+10. With `--digits`, a rollover changes no day, month or bill. They're what a dial with more digits would have given.
 
-Rules 1 to 8 hold without `--seasons`, and with any figures.
+Rules 1 to 8 and 10 hold without `--seasons`, and with any figures.
 
 ## Other rules
 The owner has decided these:
 - After the last actual reading, the curve carries on through the estimates, is marked as estimated, and leaves the measured days alone.
 - Without `--seasons`, if a meter was taken out unread, its last days get the average daily use of the measured days on each side, and are marked as filled in. That ignores the seasons, so a long gap is rough. So is one in a file that has only a few measured days, which is charted and not refused.
 - Where filled days can't be both smooth and free of a spike, rule 4 comes first, and the daily use steps. That can happen beside an interval with under a third of their daily use, or between two unread meters.
-- If the file doesn't mention a replacement, a reading that falls is refused. A new meter that starts higher than the old one can't be told from real use, so it's drawn as use.
+- If the file doesn't mention a replacement, a reading that falls is refused, unless `--digits` makes it a rollover. A new meter that starts higher than the old one can't be told from real use, so it's drawn as use.
 - If a replacement comes a day or two from a reading, rule 1 keeps the use between them. If that was unusual, it shows as a narrow blip, just as it would with no replacement.
 - Fair months come before smoothness, so the daily use steps beside an interval of under 14 days that has under a third of a longer neighbor's daily use, even if it isn't odd.
-- The estimates of a meter that was taken out unread aren't checked for a rollover, as the new meter's first reading counts as an actual one. If the old dial rolled over, there's a large negative bill, and the replacement's note sets it beside the filled-in use.
+- Without `--digits`, the estimates of a meter that was taken out unread aren't checked for a rollover, as the new meter's first reading counts as an actual one. If the old dial rolled over, there's a large negative bill, and the replacement's note sets it beside the filled-in use.
 - Billed amounts are units and not money, as the input has no prices.
 
 The rest:
@@ -42,7 +45,7 @@ The rest:
 - Pending estimates carry on from the daily use that the curve ended with. After a short interval they go by the last few weeks instead, so the daily use may step there. If the curve has under 14 days so far, and they have 14 or more, they start afresh.
 - To fill in an unread meter without `--seasons`, each side needs 14 measured days, or half as many as are filled in if that's fewer. The nearest intervals are added up until there are enough, but if that reaches one that's long enough by itself, only that one counts. A side with too few days is left out, unless both have too few.
 - Without `--seasons`, no filled day is busier than the busier side's average day, rounded up.
-- A dial that rolls over is refused as falling, once an actual reading shows it. Until then, an estimate after the last actual reading is refused if it's under half of that reading, or of the new meter's first one if a meter was fitted then. The message names the earliest such estimate. Write the later readings with the extra digit.
+- Without `--digits`, a dial that rolls over is refused as falling, once an actual reading shows it. Until then, an estimate after the last actual reading is refused if it's under half of that reading, or of the new meter's first one if a meter was fitted then. The message names the earliest such estimate. Both messages mention `--digits`.
 - Two rows for one date are refused. So is an unknown column, which might be the one that marks a replacement.
 - A note of several lines is refused if it has both a date and a kind, set off as cells are. That's what two stray quotes make of the rows between them.
 - A chart needs an actual reading and another reading after it. An unread meter also needs a measured interval to go by, and is refused if its filled-in use would pass 12 digits.
@@ -57,7 +60,7 @@ With `--seasons`, the owner has decided these:
 - Measured use follows the weights. Where all the intervals have one level, every day has it, but for rounding. Across a reading, the curve is smooth, except where it may step without the option, and at the ends of filled days.
 - The readings still shape the curve. A house that uses ten times README.md's figures plus 15 a day, and is read quarterly from 2025 to 2028, has its months out by under 5% of its use in all.
 - Odd intervals are found by level in place of daily use, and one is shared out by weight alone. Lengths, such as the 35 days, are still calendar days.
-- To fill in an unread meter, the nearest measured intervals on each side are taken until they weigh at least as much as the unread days, or run out. The fill is the unread days' weight times the level of all those together, rounded down, and it's shared out by weight alone. So a filled winter may be busier than any measured day.
+- To fill in an unread meter, the nearest measured intervals on each side are taken until they weigh at least as much as the unread days, or run out. The fill is the unread days' weight times the level of all those together, rounded down, and it's shared out by weight alone. So a filled winter may be busier than any measured day. An odd interval counts like any other, so a leak beside an unread meter raises the fill.
 - Pending estimates keep their amounts, follow the weights, and leave the measured days alone.
 - The chart draws the curve that the months come from, and gives the twelve figures under its title. Catch-up notes take their figures from that curve.
 
@@ -66,3 +69,14 @@ The rest, with `--seasons`:
 - Filled days are cut out like an odd interval, so they have no say in the shape of the measured days or of pending estimates.
 - The level changes smoothly within an interval. If it's well below its neighbors', it can come down to zero for some days in the middle, most easily light ones.
 - A figure may have leading zeros, but no sign or space.
+
+With `--digits`, the owner has decided these:
+- The option takes a whole number N from 3 to 9. Anything else exits with 2, and a message that has the word "digits". A *turn* is 10 to the power N.
+- A reading of any kind that's lower than the one before it on the same meter has rolled over, if going on past the top reaches it in under half a turn. Any other fall is treated as it is without the option. A new meter counts from its own first reading.
+- Where the chart or a message quotes a reading, it gives the number that's in the file.
+- A `reading` or `new_meter` of a turn or more exits with 1, and a message that has the word "digits". So does a reading that would pass 12 digits with its turns added. Leading zeros don't count.
+
+The rest, with `--digits`:
+- Estimates never change the use between two actual readings of a meter, which is always under a turn. Where going row by row would give the later one other turns than the two do alone, the rows between are read again, and a rise of over half a turn goes back across the top, if the dial has rolled over. A fall between the two that's no rollover by itself is one only if those rows lead past the top to it.
+- Whether a pending estimate is under half of the last actual reading is judged with the turns added, so none is refused once its meter has rolled over.
+- A quoted reading has no leading zeros, as without the option.
