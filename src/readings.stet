@@ -16,6 +16,12 @@ pub fn Reading.opening(self) -> Units { @new_meter else @value }
 // Readings in date order, with at most one for each day.
 pub type History = List<Reading> where every at in 1..it.size { it[at - 1].day < it[at].day }
 
+// How many digits the dials have, if they may roll over.
+pub type Digits = Int where 3 <= it <= 9
+
+// Returns the units that take a dial once round.
+pub fn turn_of(digits: Digits) -> Int { 10.pow(digits) }
+
 // Why the readings can't be charted, in words for the user.
 pub data BadReadings { message: Text }
 
