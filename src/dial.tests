@@ -1,3 +1,4 @@
+import ./evidence { sift }
 import ./helpers { day }
 import ./readings { Kind }
 
@@ -54,4 +55,63 @@ test "a reading can't pass 12 digits with its turns added" {
   expect unroll(shown, 9) fails BadReadings {
     message: "the reading of 0 on 1975-06-24 would pass 12 digits with its turns added",
   }
+}
+
+fn refusal(shown: Str) -> Text {
+  _ = unroll(rows_of(shown), 4) catch e { return e.message }
+  "accepted"
+}
+
+test "an estimate on the wrong side of the top adds no turn to the actual readings" {
+  expect_unrolled("9800 0020e 9950 0100", "9800 10020e 9950 10100")
+  expect_unrolled("9800 0020e 9950e 0100", "9800 10020e 9950e 10100")
+  expect_unrolled("9900 0050 9990e 0300", "9900 10050 9990e 10300")
+  expect_unrolled("0500e/9800 0020e 9950/3 0100", "500e/9800 10020e 9950/3 100")
+}
+
+test "wild estimates neither add a turn nor hide one" {
+  expect_unrolled("1000 9000e 1310", "1000 9000e 1310")
+  expect_unrolled("9000 0100e 9500", "9000 10100e 9500")
+  expect_unrolled("9810 4900e 0090", "9810 4900e 10090")
+  expect_unrolled("1000 5000e 9000e 3000e 4000", "1000 5000e 9000e 13000e 4000")
+}
+
+test "an estimate may rise by over half a turn" {
+  expect_unrolled("9000 1000 7000e 8000", "9000 11000 17000e 18000")
+  expect_unrolled("9900 0050 9990e", "9900 10050 19990e")
+}
+
+test "estimates can show that a long fall went round by the top" {
+  expect_unrolled("6000 9000e 2000", "6000 9000e 12000")
+  expect_unrolled("6000 9000e 8900e 1000e 5999", "6000 9000e 8900e 11000e 15999")
+}
+
+test "any other fall between actual readings is refused, with the numbers in the file" {
+  expect refusal("9000 1000 7000 2000")
+    .starts_with("the meter falls from 7000 on 2026-01-03 to 2000 on 2026-01-04 ")
+  expect refusal("9000 1000 9900 {each("9950e", "0020e", "5000e")} 9850")
+    .starts_with("the meter falls from 9900 on 2026-01-03 to 9850 on 2026-01-05 ")
+  expect refusal("9900 0050 9990e 0040").starts_with("the meter falls from 50 on 2026-01-02 to 40 ")
+}
+
+type Shown3 = Int where 0 <= it <= 999
+type UnderHalf = Int where 0 <= it <= 499
+data Stretch { guesses: List<Shown3>, used: UnderHalf, new_meter: Shown3? }
+
+test "no estimates change the actual readings' turns" (start: Shown3, stretches: List<Stretch>) {
+  first = Reading { day: 0, kind: :actual, value: start }
+  var shown: List<Reading> = [first], longer: List<Reading> = [first]
+  for stretch in stretches {
+    for value in stretch.guesses {
+      shown.push(Reading { day: shown.size, kind: :estimated, value })
+    }
+
+    value = longer[longer.size - 1].opening() + stretch.used
+    new_meter = stretch.new_meter.map(opening => Int(opening))
+    reading = Reading { day: shown.size, kind: :actual, value, new_meter }
+    longer.push(reading)
+    shown.push(Reading { ..reading, value: value % 1000 })
+  }
+
+  expect sift(unroll(shown, 3)) == sift(longer)
 }

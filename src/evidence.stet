@@ -137,12 +137,15 @@ fn measure_all(anchors: [Anchor], seasons: Seasons?) -> List<Interval> {
 
 fn measure(from: Anchor, to: Anchor, seasons: Seasons?) -> Interval? {
   closing = try to.closing
-  used = Units.of(closing - from.opening) else fail BadReadings {
-    message: "the meter falls from {from.opening} on {date_of(from.day)} to {closing} on "
-      + "{date_of(to.day)} (if it was replaced, say so with new_meter)",
-  }
-
+  used = Units.of(closing - from.opening) else fail falling(from.day, from.opening, to.day, closing)
   weighed(Interval { days: to.day - from.day, used }, from.day, seasons)
+}
+
+pub fn falling(from: DayNumber, opening: Units, to: DayNumber, closing: Units) -> BadReadings {
+  BadReadings {
+    message: "the meter falls from {opening} on {date_of(from)} to {closing} on "
+      + "{date_of(to)} (if it was replaced, say so with new_meter)",
+  }
 }
 
 // Gives an interval that starts on `from` its weights, if there are seasons.
