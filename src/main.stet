@@ -3,7 +3,7 @@ import cli
 import io
 import system
 import ./chart
-import ./readings { BadReadings }
+import ./readings { BadReadings, Digits }
 import ./report { Report }
 import ./seasons { Seasons }
 import ./tables
@@ -18,21 +18,32 @@ data Options {
   title: Text = "Monthly use",  // the chart's title
   unit: Text = "kWh",           // what the meter counts
   seasons: Seasons? = none,     // twelve figures, set off by commas: each month's typical use
+  digits: Digits? = none,       // how many digits the dials have, if they roll over
 }
 
 Options is cli.Cli {
-  file as "READINGS", out as "-o --out FILE", format as "--format", seasons as "--seasons FIGURES"
+  file as "READINGS",
+  out as "-o --out FILE",
+  format as "--format",
+  seasons as "--seasons FIGURES",
+  digits as "--digits N"
 }
 
 fn render(input: [u8], options: Options) -> Text {
   // The output comes from a Report, with all its claims, of just the readings that were given.
   claim if succeeds {
     input.utf8() is some(text)
-      and result == present(Report.new(readings.parse(text), options.seasons), options)
+      and result == present(
+        Report.new(readings.parse(text, options.digits), options.seasons, options.digits),
+        options,
+      )
   }
 
   text = input.utf8() else fail BadReadings { message: "the readings aren't UTF-8 text" }
-  present(Report.new(readings.parse(text), options.seasons), options)
+  present(
+    Report.new(readings.parse(text, options.digits), options.seasons, options.digits),
+    options,
+  )
 }
 
 fn present(report: Report, options: Options) -> Text {

@@ -91,14 +91,17 @@ test "an estimate past the dial's rollover is refused" with scenarios {
 
 const gas = "170,150,130,80,40,13,13,14,30,80,120,160"
 
+fn csv_of(rows: [Str]) -> Text { "date,reading,kind,new_meter\n{rows.join("\n")}\n" }
+
 // The readings and the months are given without their headings.
-fn expect_gas_months(rows: [Str], months: [Str]) {
-  input = "date,reading,kind,new_meter\n{rows.join("\n")}\n"
+fn expect_months(options: Str, rows: [Str], months: [Str]) {
   stdout = "month,used,billed,bills,days_covered,days_not_measured\n{months.join("\n")}\n"
   with_tool(() => {
-    expect run_command("--format months --seasons {gas}", input) == CommandResult { stdout }
+    expect run_command("--format months {options}", csv_of(rows)) == CommandResult { stdout }
   })
 }
+
+fn expect_gas_months(rows: [Str], months: [Str]) { expect_months("--seasons {gas}", rows, months) }
 
 test "a yearly reading is shared out by the seasons" with scenarios {
   expect_gas_months(
@@ -276,5 +279,131 @@ test "anything but twelve figures exits with 2, and says what it takes" with sce
   with_tool(() => {
     expect run_command("in.csv --format months --seasons{given}")
       == failure(2, "{message} (see --help)")
+  })
+}
+
+test "a dial rolls over" with scenarios {
+  expect_months(
+    "--digits 4",
+    [
+      "2025-01-01,9500,actual,",
+      "2025-02-01,9810,actual,",
+      "2025-03-01,0090,actual,",
+      "2025-04-01,0400,actual,",
+    ],
+    [
+      "2025-01,310,310,1,31,0",
+      "2025-02,280,280,1,28,0",
+      "2025-03,310,310,1,31,0",
+    ],
+  )
+}
+
+test "an estimate rolls over" with scenarios {
+  expect_months(
+    "--digits 4",
+    [
+      "2025-01-01,9500,actual,",
+      "2025-02-01,9750,estimated,",
+      "2025-03-01,0020,estimated,",
+      "2025-04-01,0400,actual,",
+    ],
+    [
+      "2025-01,310,250,1,31,0",
+      "2025-02,280,270,1,28,0",
+      "2025-03,310,380,1,31,0",
+    ],
+  )
+}
+
+test "a pending estimate rolls over with seasons" with scenarios {
+  expect_months(
+    "--digits 4 --seasons {gas}",
+    [
+      "2025-01-01,6000,actual,",
+      "2025-04-01,9600,actual,",
+      "2025-06-01,0560,estimated,",
+    ],
+    [
+      "2025-01,1360,0,0,31,0",
+      "2025-02,1200,0,0,28,0",
+      "2025-03,1040,3600,1,31,0",
+      "2025-04,640,0,0,30,30",
+      "2025-05,320,960,1,31,31",
+    ],
+  )
+}
+
+test "a new meter rolls over from its own first reading" with scenarios {
+  expect_months(
+    "--digits 3",
+    [
+      "2025-01-01,800,actual,",
+      "2025-01-21,000,replaced,950",
+      "2025-02-01,060,actual,",
+      "2025-03-01,340,actual,",
+      "2025-04-01,650,actual,",
+      "2025-05-01,950,actual,",
+      "2025-06-01,260,actual,",
+    ],
+    [
+      "2025-01,310,310,1,31,0",
+      "2025-02,280,280,1,28,0",
+      "2025-03,310,310,1,31,0",
+      "2025-04,300,300,1,30,0",
+      "2025-05,310,310,1,31,0",
+    ],
+  )
+}
+
+test "a rollover may be just under half a turn" with scenarios {
+  expect_months(
+    "--digits 4",
+    [
+      "2025-01-01,1000,actual,",
+      "2025-02-01,7000,actual,",
+      "2025-03-01,1999,actual,",
+    ],
+    [
+      "2025-01,6000,6000,1,31,0",
+      "2025-02,4999,4999,1,28,0",
+    ],
+  )
+}
+
+test "a fall of just half a turn isn't a rollover" with scenarios {
+  input = csv_of(["2025-01-01,1000,actual,", "2025-02-01,7000,actual,", "2025-03-01,2000,actual,"])
+  message = "the meter falls from 7000 on 2025-02-01 to 2000 on 2025-03-01 "
+    + "(if it was replaced, say so with new_meter)"
+  with_tool(() => {
+    expect run_command("--format months --digits 4", input) == failure(1, message)
+  })
+}
+
+test "a reading of a turn or more exits with 1" with scenarios {
+  large = each("10000", "1000000000000", "9".repeat(30))
+  (column, cells) = each(("reading", "{large},actual,"), ("new_meter", "9900,replaced,{large}"))
+  input = csv_of(["2025-01-01,9810,actual,", "2025-02-01,{cells}"])
+  with_tool(() => {
+    expect run_command("--format months --digits 4", input)
+      == failure(1, "line 3: {column} must be a whole number of up to 4 digits")
+  })
+}
+
+test "every number of digits from 3 to 9 is taken, and leading zeros don't count" with scenarios {
+  digits = each(3..=9)
+  input =
+    csv_of(["2026-01-30,{"9".repeat(digits)},actual,", "2026-02-02,{"0".repeat(30)}29,actual,"])
+  with_tool(() => {
+    expect run_command("--format days --digits {digits}", input).stdout == steady_days
+  })
+}
+
+test "any other number of digits exits with 2" with scenarios {
+  given = each(" 2", " 10", " 0", " -4", " 4.0", " four", " --title x", "=", "")
+  input = csv_of(["2025-01-01,10,actual,", "2025-02-01,41,actual,"])
+  with_tool(() => {
+    done = run_command("--format months --digits{given}", input)
+    expect done.exit_code == 2 and done.stdout == "" and done.stderr.contains("--digits")
   })
 }

@@ -30,8 +30,8 @@ pub fn date_of(day: DayNumber) -> Date { Date.from_day_number(day) }
 const required_columns = ["date", "reading", "kind"]
 const optional_columns = ["new_meter", "note"]
 
-pub fn parse(text: Str) -> History {
-  var readings = parse_rows(text) catch csv.ParseError(e) {
+pub fn parse(text: Str, digits: Digits? = none) -> History {
+  var readings = parse_rows(text, digits) catch csv.ParseError(e) {
     fail BadReadings { message: "line {e.line}: {e.kind.message()}" }
   }
 
@@ -45,14 +45,14 @@ pub fn parse(text: Str) -> History {
   readings
 }
 
-fn parse_rows(text: Str) -> List<Reading> {
+fn parse_rows(text: Str, digits: Digits?) -> List<Reading> {
   var rows = csv.named_reader(text, ','), readings = List<Reading>()
   rows.rename_columns(name => name.trim().lower_ascii())
   check_columns(rows.names)
   while rows.next() {
     // Spreadsheets save an empty row as a line of commas.
     if rows.row.all(cell => cell.is_blank()) { continue }
-    reading = parse_row(rows) catch e {
+    reading = parse_row(rows, digits) catch e {
       fail BadReadings { message: "line {rows.line}: {e.message}" }
     }
 
@@ -78,7 +78,7 @@ fn check_columns(names: [Text]) {
   }
 }
 
-fn parse_row(rows: csv.Reader) -> Reading {
+fn parse_row(rows: csv.Reader, digits: Digits?) -> Reading {
   if hides_a_reading(rows.get("note") else "") {
     fail BadReadings { message: "a quote in the note runs on into another reading" }
   }
@@ -87,13 +87,13 @@ fn parse_row(rows: csv.Reader) -> Reading {
     else fail BadReadings { message: "the date must be a real one, written like 2026-03-31" }
   kind = Kind.from_name(cell(rows, "kind").lower_ascii())
     else fail BadReadings { message: "the kind must be actual, estimated or replaced" }
-  value = parse_units(rows, "reading")
+  value = parse_units(rows, "reading", digits)
   if not cell(rows, "new_meter").is_empty() {
     return Reading {
       day: date.day_number(),
       kind,
       value,
-      new_meter: parse_units(rows, "new_meter"),
+      new_meter: parse_units(rows, "new_meter", digits),
     }
   }
 
@@ -114,9 +114,14 @@ fn hides_a_reading(note: Str) -> Bool {
     and note.split_in(cell_ends).any(part => Kind.from_name(part.trim().lower_ascii()) is not none)
 }
 
-fn parse_units(rows: csv.Reader, column: Str) -> Units {
+fn parse_units(rows: csv.Reader, column: Str, digits: Digits?) -> Units {
   if cell(rows, column).parse_digits(10) is some(number) and Units.of(number) is some(units) {
-    return units
+    given = digits else return units
+    if units < turn_of(given) { return units }
+  }
+
+  if digits is some(given) {
+    fail BadReadings { message: "{column} must be a whole number of up to {given} digits" }
   }
 
   fail BadReadings { message: "{column} must be a whole number from 0 to {max_units}" }

@@ -2,15 +2,16 @@
 import ./bills { Bill, are_bills_of, bills_follow_history, bills_for }
 import ./catch_ups { CatchUp, are_catch_ups_of, find_catch_ups, leave_no_surprise }
 import ./curve { Curve, fills_by_season, has_no_spike }
+import ./dial { unroll }
 import ./guarantees {
   anchors_in, curve_through, differs_by_estimate, estimate_is_ignored, invents_no_peak,
   keeps_actual_use,
 }
 import ./months { Month, are_months_of, months_of }
-import ./readings { History }
+import ./readings { Digits, History }
 import ./seasons { Seasons }
 
-// Each list is in date order.
+// Each list is in date order. The readings have their turns added, if the dials may roll over.
 pub type Report {
   pub readonly history: History,
   pub readonly curve: Curve,
@@ -32,11 +33,12 @@ pub type Report {
   claim are_catch_ups_of(@catch_ups, @history, @bills, @curve)
   claim leave_no_surprise(@catch_ups, @bills, @curve)
 
-pub fn Report.new(take history: History, seasons: Seasons? = none) -> Report {
-  claim if succeeds {
-    result.history == old history and result.curve == curve_through(old history, seasons)
-  }
+pub fn Report.new(take shown: History, seasons: Seasons? = none, digits: Digits? = none) -> Report {
+  claim if succeeds and digits is none { result.history == old shown }
+  claim if succeeds and digits is some(given) { result.history == unroll(old shown, given) }
+  claim if succeeds { result.curve == curve_through(result.history, seasons) }
 
+  history = if digits is some(given) { unroll(shown, given) } else { take shown }
   curve = curve_through(history, seasons)
   bills = bills_for(history)
   proof bills_follow_history(bills, history)
