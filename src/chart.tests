@@ -1,4 +1,5 @@
 import ./helpers { OddRow, Visit, any_seasons, gas, history_of, live, odd_history, readings_in }
+import ./readings { Reading }
 import ./seasons { Figure, Seasons }
 
 fn chart_of(rows: [Str]) -> Text { draw(Report.new(history_of(rows)), "Title", "kWh") }
@@ -498,4 +499,26 @@ test "with seasons, a day's dip doesn't run through its amount" {
       Seasons.new([1, 1, 1, 1, 1, 1, 1, 1, 1, 1, 1, 2]),
     )
   )
+}
+
+test "a rollover changes only the readings that the chart quotes, which are the file's" {
+  longer = [
+    "2025-01-01,9810,actual",
+    "2025-02-01,10020,estimated",
+    "2025-03-01,10390,actual",
+    "2025-03-11,10490,replaced,9950",
+    "2025-04-01,10160,estimated",
+  ]
+  shown = history_of(longer).map(reading => Reading { ..reading, value: reading.value % 10_000 })
+  seasons = each(none, some(gas()))
+  chart = draw(Report.new(shown, seasons, digits: 4), "Title", "kWh")
+  expect chart.contains("<title>1 Feb 2025: 20 (estimated)</title>")
+  expect chart.contains("The old meter ended at 490 and the new one began at 9950.")
+  expect chart
+    == draw(Report.new(history_of(longer), seasons), "Title", "kWh")
+      .replace(": 10020 (", ": 20 (")
+      .replace(": 10390 (", ": 390 (")
+      .replace(": 10490 (", ": 490 (")
+      .replace(": 10160 (", ": 160 (")
+      .replace("ended at 10490", "ended at 490")
 }

@@ -76,7 +76,7 @@ fn replacement_note(report: Report, at: Int, start: Int, unit: Str) -> Note {
   body = if reading.kind == :estimated {
     "The old meter wasn't read, and the new one began at {start}." + filling(report, at, unit)
   } else {
-    "The old meter ended at {reading.value} and the new one began at {start}. "
+    "The old meter ended at {report.as_shown(reading)} and the new one began at {start}. "
       + "Each counts only its own use, so the change adds nothing."
   }
 

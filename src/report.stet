@@ -8,12 +8,13 @@ import ./guarantees {
   keeps_actual_use,
 }
 import ./months { Month, are_months_of, months_of }
-import ./readings { Digits, History }
+import ./readings { Digits, History, Reading, turn_of }
 import ./seasons { Seasons }
 
 // Each list is in date order. The readings have their turns added, if the dials may roll over.
 pub type Report {
   pub readonly history: History,
+  digits: Digits?,
   pub readonly curve: Curve,
   pub readonly bills: List<Bill>,
   pub readonly months: List<Month>,
@@ -44,7 +45,12 @@ pub fn Report.new(take shown: History, seasons: Seasons? = none, digits: Digits?
   proof bills_follow_history(bills, history)
   months = months_of(curve, bills, history[0].day)
   catch_ups = find_catch_ups(history, bills, curve)
-  Report { history, curve, bills, months, catch_ups }
+  Report { history, digits, curve, bills, months, catch_ups }
+}
+
+// Returns the number that the file has for one of the history's readings.
+pub fn Report.as_shown(self, reading: Reading) -> Int {
+  if @digits is some(digits) { reading.value % turn_of(digits) } else { reading.value }
 }
 
 pub fn Report.is_catch_up(self, bill: Bill) -> Bool {
