@@ -54,6 +54,7 @@ test "a reading can't pass 12 digits with its turns added" {
   shown.push(Reading { day: 2000, kind: each(Kind.all), value: 0 })
   expect unroll(shown, 9) fails BadReadings {
     message: "the reading of 0 on 1975-06-24 would pass 12 digits with its turns added",
+    may_be_rollover: false,
   }
 }
 

@@ -145,6 +145,7 @@ pub fn falling(from: DayNumber, opening: Units, to: DayNumber, closing: Units) -
   BadReadings {
     message: "the meter falls from {opening} on {date_of(from)} to {closing} on "
       + "{date_of(to)} (if it was replaced, say so with new_meter)",
+    may_be_rollover: true,
   }
 }
 
@@ -200,8 +201,8 @@ pub fn refuse_rollover(last: Anchor, pending: [Reading]) {
   estimate = pending.first_where(found => 2 * found.value < last.opening) else return
   fail BadReadings {
     message: "the estimate of {estimate.value} on {date_of(estimate.day)} is under half the "
-      + "{last.opening} that was read on {date_of(last.day)} "
-      + "(a dial that rolled over needs the extra digit)",
+      + "{last.opening} that was read on {date_of(last.day)}",
+    may_be_rollover: true,
   }
 }
 

@@ -72,6 +72,11 @@ fn reworded(take problem: cli.Error) -> cli.Error {
   )
 }
 
+fn with_advice(problem: BadReadings, options: Options) -> Text {
+  if not problem.may_be_rollover or options.digits is not none { return problem.message }
+  "{problem.message}; a dial that rolled over needs the extra digit, or --digits"
+}
+
 fn complain(exit_code: u8, message: Str) -> u8 {
   io.report(exit_code, "monthly-use: {system.unquoted_line(message)}")
 }
@@ -91,7 +96,7 @@ fn main() -> u8 {
 
   options = cli.read<Options>("monthly-use") catch e { return cli.report(reworded(e)) }
   input = io.reader_or_stdin(options.file?.path()).read_all() catch e { return complain(2, "{e}") }
-  output = render(input, options) catch e { return complain(1, e.message) }
+  output = render(input, options) catch e { return complain(1, with_advice(e, options)) }
 
   is_clash = would_overwrite_input(options, input) catch e { return complain(3, "{e}") }
   if is_clash { return complain(2, "--out would overwrite the readings") }

@@ -83,7 +83,7 @@ test "an estimate past the dial's rollover is refused" with scenarios {
     2026-03-01,250,estimated,
     """
   message = "the estimate of 250 on 2026-03-01 is under half the 99900 that was read on "
-    + "2026-02-01 (a dial that rolled over needs the extra digit)"
+    + "2026-02-01; a dial that rolled over needs the extra digit, or --digits"
   with_tool(() => {
     expect run_command("--format {each("svg", "months", "days")}", input) == failure(1, message)
   })
@@ -406,4 +406,27 @@ test "any other number of digits exits with 2" with scenarios {
     done = run_command("--format months --digits{given}", input)
     expect done.exit_code == 2 and done.stdout == "" and done.stderr.contains("--digits")
   })
+}
+
+test "without --digits, a falling reading is refused with a mention of it" with scenarios {
+  input = csv_of(["2025-02-01,9810,actual,", "2025-03-01,0090,actual,"])
+  message = "the meter falls from 9810 on 2025-02-01 to 90 on 2025-03-01 (if it was replaced, "
+    + "say so with new_meter); a dial that rolled over needs the extra digit, or --digits"
+  with_tool(() => { expect run_command("", input) == failure(1, message) })
+}
+
+test "a low estimate that's no rollover is still refused" with scenarios {
+  rows = ["2025-02-01,4000,actual,", "2025-03-01,0100,estimated,"]
+  message = "the estimate of 100 on 2025-03-01 is under half the 4000 that was read on 2025-02-01"
+  with_tool(() => {
+    expect run_command("--digits 4", csv_of(rows)) == failure(1, message)
+  })
+}
+
+test "a low estimate is judged with its turns added" with scenarios {
+  expect_months(
+    "--digits 4",
+    ["2025-01-01,9900,actual,", "2025-02-01,3000,actual,", "2025-03-01,0100,estimated,"],
+    ["2025-01,3100,3100,1,31,0", "2025-02,0,-2900,1,28,28"],
+  )
 }

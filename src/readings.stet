@@ -22,8 +22,9 @@ pub type Digits = Int where 3 <= it <= 9
 // Returns the units that take a dial once round.
 pub fn turn_of(digits: Digits) -> Int { 10.pow(digits) }
 
-// Why the readings can't be charted, in words for the user.
-pub data BadReadings { message: Text }
+// Why the readings can't be charted, in words for the user. `may_be_rollover` is set if a reading
+// was too low.
+pub data BadReadings { message: Text, may_be_rollover: Bool = false }
 
 pub fn date_of(day: DayNumber) -> Date { Date.from_day_number(day) }
 
