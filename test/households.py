@@ -324,6 +324,45 @@ def check(rows):
         assert sum(int(month["billed"]) for month in months) == rows[-1].truth - rows[0].truth
 
 
+def rolling_household(rng, turn):
+    """Returns readings with their turns added, and under a turn between actual ones."""
+    plan, rows = household(rng), []
+    dial = last_read = rng.randrange(turn)
+    for at, row in enumerate(plan):
+        next_read = next((later for later in plan[at:] if was_read(later)), row)
+        is_settled = any(map(was_read, rows)) and next_read.kind != "estimated"
+        error = rng.randrange(-turn // 8, turn // 8) if is_settled and not was_read(row) else 0
+        reading = max(dial + error, 0)
+        if row.new_meter is not None:
+            dial = rng.randrange(turn)
+        rows.append(Row(row.day, reading, row.kind, None if row.new_meter is None else dial, None))
+        if was_read(row):
+            last_read = dial
+        dial += rng.randrange(min(turn // 4, last_read + turn - dial))
+    return rows
+
+
+def without_quotes(chart):
+    """Returns the chart with its quoted readings taken out, and those readings."""
+    quote = r"(?<=: )[0-9]+(?= \([a-z]+\)</title>)|(?<=meter ended at )[0-9]+"
+    return re.sub(quote, "#", chart), [int(number) for number in re.findall(quote, chart)]
+
+
+def check_rollovers(rows, digits):
+    turn = 10**digits
+    shown = [row._replace(reading=row.reading % turn) for row in rows]
+    for name in "days", "months", "svg":
+        longer = attempt(rows, "--format", name)
+        done = attempt(shown, "--format", name, "--digits", str(digits))
+        assert done.returncode == longer.returncode, done.stderr
+        output, quoted = without_quotes(longer.stdout)
+        assert without_quotes(done.stdout) == (output, [number % turn for number in quoted])
+    if done.returncode == 0:
+        steps = [b.reading // turn - opening(a) // turn for a, b in zip(rows, rows[1:])]
+        seen["a dial that rolls over several times"] += max(row.reading for row in rows) > 2 * turn
+        seen["an estimate on the wrong side of the top"] += -1 in steps
+
+
 for seed in range(400):
     print("seed", seed)
     check(household(random.Random(seed)))
@@ -341,3 +380,13 @@ for seed in range(400, 600):
 
 print(seen)
 assert len(seen) == 15 and min(seen.values()) >= 3
+
+for seed in range(600, 900):
+    print("seed", seed)
+    rng = random.Random(seed)
+    digits = rng.randint(3, 9)
+    common_options[:] = rng.choice([[], ["--seasons", "170,150,130,80,40,13,13,14,30,80,120,160"]])
+    check_rollovers(rolling_household(rng, 10**digits), digits)
+
+print(seen)
+assert len(seen) == 17 and min(seen.values()) >= 3

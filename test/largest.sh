@@ -49,3 +49,29 @@ awk 'BEGIN {
 }' > unread.csv
 "$PROGRAM" unread.csv --format months --seasons 99999,1,1,1,1,1,1,1,1,1,1,1 > months.csv
 [ "$(grep -c -- '-01,999[0-9][0-9][0-9],.*,31,31$' months.csv)" -eq 10000 ]
+
+# A dial of nine digits goes round a thousand times, up to the largest reading. An estimate
+# overshoots the top each time but the last, when it would pass 12 digits.
+rolling() {
+  awk -v turn="$1" 'BEGIN {
+    print "date,reading,kind"
+    split("0 250 500 750 1001 900 925 950 975 990", millions)
+    for (year = 0; year <= 9999; year++) {
+      at = year % 10 + 1
+      if (year == 9994) continue
+      value = int(year / 10) * 1e9 + millions[at] * 1e6
+      printf "%04d-01-01,%.0f,%s\n", year, value % turn, at == 5 ? "estimated" : "actual"
+    }
+    printf "9999-12-31,%.0f,actual\n", 999999999999 % turn
+  }'
+}
+
+rolling 1e9 > shown.csv
+rolling 1e12 > longer.csv
+for format in months days; do
+  "$PROGRAM" longer.csv --format $format > expected.csv
+  "$PROGRAM" shown.csv --format $format --digits 9 | cmp expected.csv -
+done
+
+"$PROGRAM" shown.csv -o chart.svg --digits 9
+grep -q '>31 Dec 9999: 999999999 (actual)<' chart.svg
