@@ -1,13 +1,88 @@
 // Dials that roll over: works out what one with more digits would have shown.
+part proofs/dial
+
 import ./evidence { anchor_of, falling }
+import ./guarantees { latest_read }
 import ./readings { BadReadings, Digits, History, Reading, date_of, turn_of }
-import ./segment { Units }
+import ./segment { Units, max_units }
+
+// Says that `shown` is just `longer` on dials that go back to 0 at `turn`.
+pub spec fn is_shown_as(longer: [Reading], shown: [Reading], turn: Int) -> Bool {
+  turn > 0 and longer.size == shown.size and every at, reading in shown {
+    reading.day == longer[at].day
+      and reading.kind == longer[at].kind
+      and reading.value == longer[at].value % turn
+      and reading.new_meter == longer[at].new_meter
+  }
+}
+
+pub spec fn fits_dial(shown: [Reading], turn: Int) -> Bool {
+  every reading in shown { reading.value < turn and reading.opening() < turn }
+}
+
+// Returns the actual reading before the one at `at`, on the same meter, if they both exist.
+pub spec fn actual_before(history: [Reading], at: Int) -> Int? {
+  if not 0 <= at < history.size or history[at].kind == :estimated { return none }
+  if latest_read(history, at) < 0 { none } else { latest_read(history, at) }
+}
+
+// Says that each actual reading is under a turn above the one before it on its meter.
+pub spec fn stays_within_turn(longer: [Reading], turn: Int) -> Bool {
+  every at, reading in longer {
+    if actual_before(longer, at) is some(first) {
+      0 <= reading.value - longer[first].opening() < turn
+    }
+  }
+}
+
+// Says that the row is an actual reading, or that one comes later on the same meter.
+pub spec fn is_settled(history: [Reading], at: Int) -> Bool {
+  if not 0 <= at < history.size { return false }
+  history[at].kind != :estimated or (history[at].new_meter is none and is_settled(history, at + 1))
+}
+
+// Says that a shorter dial would lose nothing: it starts in its first turn, each reading is under
+// half a turn from the one before it, and only those between actual readings go back past the top.
+pub spec fn can_be_traced(longer: [Reading], turn: Int) -> Bool {
+  turn > 0
+    and stays_within_turn(longer, turn)
+    and (longer.is_empty() or longer[0].value < turn)
+    and every at in 1..longer.size {
+      (before, value) = (longer[at - 1].opening(), longer[at].value)
+      -turn < 2 * (value - before) < turn
+        and if value / turn < before / turn {
+          latest_read(longer, at) >= 0 and is_settled(longer, at)
+        }
+    }
+}
+
+// A rollover changes nothing: such readings are accepted, and come back just as they were.
+pub proof fn rollover_is_undone(longer: History, shown: History, digits: Digits) {
+  require is_shown_as(longer, shown, turn_of(digits)), fits_dial(shown, turn_of(digits))
+  require can_be_traced(longer, turn_of(digits))
+  claim if unroll(shown, digits) returns history { history == longer }
+  claim not (unroll(shown, digits) fails _)
+
+  turns_are_traced(longer, shown, turn_of(digits))
+}
 
 // Says that going on past the top gets from `before` to `after` in under half a turn.
 fn rolls_over(before: Units, after: Units, turn: Int) -> Bool { 2 * (turn - before + after) < turn }
 
 // Returns the readings with their turns added.
 pub fn unroll(shown: History, digits: Digits) -> History {
+  require shown.all(reading => max(reading.value, reading.opening()) < turn_of(digits))
+  claim if succeeds { is_shown_as(result, shown, turn_of(digits)) }
+  claim if succeeds { stays_within_turn(result, turn_of(digits)) }
+  claim if is_traceable(shown, turn_of(digits))
+      and (every at, reading in shown {
+        reading.value + traced(shown, at, turn_of(digits)) * turn_of(digits) <= max_units
+      }) {
+    succeeds and every at, reading in shown {
+      result[at].value == reading.value + traced(shown, at, turn_of(digits)) * turn_of(digits)
+    }
+  }
+
   turn = turn_of(digits)
   turns = count_turns(shown, turn)
   var history = List<Reading>()
@@ -25,11 +100,35 @@ pub fn unroll(shown: History, digits: Digits) -> History {
 
 // Returns how many times each row's meter had rolled over by then.
 fn count_turns(shown: [Reading], turn: Int) -> List<Int> {
+  proved require turn > 0
+  claim if succeeds {
+    result.size == shown.size
+      and every at, count in result { count >= 0 and is_within_turn(shown, result, at) }
+  }
+
+  claim if is_traceable(shown, turn) {
+    succeeds and every at, count in result { count == traced(shown, at, turn) }
+  }
+
   var turns = List<Int>(), last_read: Int? = none
   for at, reading in shown {
+    invariant turns.size == at and (last_read else -1) == latest_read(shown, at)
+    invariant last_read is none or latest_read(shown, at) >= 0
+    invariant every done, count in turns { count >= 0 and is_within_turn(shown, turns, done) }
+    invariant if is_traceable(shown, turn) {
+      every done, count in turns {
+        count == traced(shown, done, turn)
+          or (0 <= latest_read(shown, at) < done
+            and is_settled(shown, at)
+            and 0
+              < count - traced(shown, done, turn)
+              <= turns[at - 1] - traced(shown, at - 1, turn))
+      }
+    }
+
     turns.push(if at == 0 { 0 } else { follow(shown[at - 1], turns[at - 1], reading, turn) })
     if reading.kind != :estimated and last_read is some(first) {
-      settle(shown[first..at + 1], edit turns[first..], turn)
+      settle(shown, edit turns, first, at, turn)
     }
 
     if anchor_of(reading) is not none { last_read = at }
@@ -59,16 +158,30 @@ fn follow_either_way(before: Reading, turns: Int, reading: Reading, turn: Int) -
   }
 }
 
-// The rows are two actual readings of a meter and the estimates between them. An estimate mustn't
-// bend the curve, so whatever those say, this leaves the two under a turn apart.
-fn settle(rows: [Reading], edit turns: [Int], turn: Int) {
-  last = rows.size - 1
-  (from, to) = (rows[0], rows[last])
-  start = opening_turns(from, turns[0])
-  alone = follow(from, turns[0], to, turn)
+// `first` and `last` are actual readings of a meter, with only estimates between them. An estimate
+// mustn't bend the curve, so whatever those say, this leaves the two under a turn apart.
+fn settle(shown: [Reading], edit turns: [Int], first: Int, last: Int, turn: Int) {
+  proved require 0 <= first < last < shown.size and turns.size == last + 1 and turn > 0
+  proved require actual_before(shown, last) == first and every count in turns { count >= 0 }
+  claim every at, count in turns {
+    count >= 0 and if at <= first { count == (old turns)[at] }
+  }
+
+  claim if succeeds { is_within_turn(shown, turns, last) }
+  claim if is_traceable(shown, turn) and is_ahead(shown, old turns, first, turn) {
+    succeeds and every at, count in turns { count == traced(shown, at, turn) }
+  }
+
+  (from, to) = (shown[first], shown[last])
+  start = opening_turns(from, turns[first])
+  alone = follow(from, turns[first], to, turn)
   if turns[last] != alone {
-    for at in 1..rows.size {
-      turns[at] = follow_either_way(rows[at - 1], turns[at - 1], rows[at], turn)
+    for at in first + 1..last + 1 {
+      invariant if is_traceable(shown, turn) and is_ahead(shown, old turns, first, turn) {
+        every done in 0..at { turns[done] == traced(shown, done, turn) }
+      }
+
+      turns[at] = follow_either_way(shown[at - 1], turns[at - 1], shown[at], turn)
     }
   }
 

@@ -2,10 +2,13 @@
 import ./bills { Bill, are_bills_of, bills_follow_history, bills_for }
 import ./catch_ups { CatchUp, are_catch_ups_of, find_catch_ups, leave_no_surprise }
 import ./curve { Curve, fills_by_season, has_no_spike }
-import ./dial { unroll }
+import ./dial {
+  actual_before, can_be_traced, fits_dial, is_shown_as, rollover_is_undone, unroll,
+  use_is_what_dial_shows,
+}
 import ./guarantees {
   anchors_in, curve_through, differs_by_estimate, estimate_is_ignored, invents_no_peak,
-  keeps_actual_use,
+  keeps_actual_use, on_one_meter,
 }
 import ./months { Month, are_months_of, months_of }
 import ./readings { Digits, History, Reading, turn_of }
@@ -14,7 +17,7 @@ import ./seasons { Seasons }
 // Each list is in date order. The readings have their turns added, if the dials may roll over.
 pub type Report {
   pub readonly history: History,
-  digits: Digits?,
+  pub readonly digits: Digits?,
   pub readonly curve: Curve,
   pub readonly bills: List<Bill>,
   pub readonly months: List<Month>,
@@ -37,6 +40,7 @@ pub type Report {
 pub fn Report.new(take shown: History, seasons: Seasons? = none, digits: Digits? = none) -> Report {
   claim if succeeds and digits is none { result.history == old shown }
   claim if succeeds and digits is some(given) { result.history == unroll(old shown, given) }
+  claim if succeeds { result.digits == digits }
   claim if succeeds { result.curve == curve_through(result.history, seasons) }
 
   history = if digits is some(given) { unroll(shown, given) } else { take shown }
@@ -66,4 +70,45 @@ pub proof fn estimate_bends_nothing(history: History, other: History, at: Int, s
   }
 
   estimate_is_ignored(history, other, at, seasons)
+}
+
+// A rollover changes no day, month or bill. They're what a dial with more digits would have given.
+pub proof fn rollover_changes_nothing(
+  longer: History,
+  shown: History,
+  seasons: Seasons?,
+  digits: Digits,
+) {
+  require is_shown_as(longer, shown, turn_of(digits)), fits_dial(shown, turn_of(digits))
+  require can_be_traced(longer, turn_of(digits))
+  claim if Report.new(longer, seasons) returns whole
+      and Report.new(shown, seasons, digits) returns rolled {
+    rolled.curve == whole.curve
+      and rolled.bills == whole.bills
+      and rolled.months == whole.months
+      and rolled.catch_ups == whole.catch_ups
+  }
+
+  rollover_is_undone(longer, shown, digits)
+}
+
+// Whatever the estimates between them say, the use between two actual readings is how far the dial
+// had to go from one number to the other.
+pub proof fn estimates_add_no_turn(shown: History, seasons: Seasons?, digits: Digits, at: Int) {
+  claim if Report.new(shown, seasons, digits) returns report
+      and actual_before(shown, at) is some(first) {
+    report.curve.use_between(shown[first].day, shown[at].day)
+      == (shown[at].value - shown[first].opening()).floor_mod(turn_of(digits))
+  }
+
+  if Report.new(shown, seasons, digits) returns report and actual_before(shown, at) is some(first) {
+    use_is_what_dial_shows(report.history, shown, first, at, turn_of(digits))
+    prove on_one_meter(report.history, first, at)
+  }
+}
+
+pub proof fn readings_are_as_shown(shown: History, seasons: Seasons?, digits: Digits?) {
+  claim if Report.new(shown, seasons, digits) returns report {
+    every at, reading in shown { report.as_shown(report.history[at]) == reading.value }
+  }
 }
