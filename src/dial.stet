@@ -113,8 +113,8 @@ fn count_turns(shown: [Reading], turn: Int) -> List<Int> {
   var turns = List<Int>(), last_read: Int? = none
   for at, reading in shown {
     invariant turns.size == at and (last_read else -1) == latest_read(shown, at)
-    invariant last_read is none or latest_read(shown, at) >= 0
-    invariant every done, count in turns { count >= 0 and is_within_turn(shown, turns, done) }
+
+    // Only estimates that are still to be settled can have too many turns.
     invariant if is_traceable(shown, turn) {
       every done, count in turns {
         count == traced(shown, done, turn)

@@ -41,8 +41,7 @@ pub spec fn is_traceable(shown: [Reading], turn: Int) -> Bool {
   every at in 0..shown.size { is_traceable_at(shown, at, turn) }
 }
 
-// Says that the turns are right up to `first`, and that the last has any too many that later ones
-// have.
+// Says that the turns are right up to `first`, and that no later row is further over than the last.
 spec fn is_ahead(shown: [Reading], turns: [Int], first: Int, turn: Int) -> Bool {
   every at, count in turns {
     extra = count - traced(shown, at, turn)
@@ -58,12 +57,6 @@ proof fn turns_are_traced(longer: [Reading], shown: [Reading], turn: Int) {
     longer[at].value == reading.value + traced(shown, at, turn) * turn
   }
 
-  prove every at in 0..shown.size {
-    longer[at].value == shown[at].value + traced(shown, at, turn) * turn
-  } by {
-    row_is_traced(longer, shown, at, turn)
-  }
-
   prove every at in 0..shown.size { is_traceable_at(shown, at, turn) } by {
     row_is_traceable(longer, shown, at, turn)
   }
@@ -74,10 +67,7 @@ proof fn row_is_traced(longer: [Reading], shown: [Reading], at: Int, turn: Int) 
   require 0 <= at < shown.size
   claim traced(shown, at, turn) == longer[at].value / turn
 
-  if at > 0 {
-    row_is_traced(longer, shown, at - 1, turn)
-    short_way(longer[at - 1].opening(), longer[at].value, turn)
-  }
+  if at > 0 { row_is_traced(longer, shown, at - 1, turn) }
 }
 
 proof fn row_is_traceable(longer: [Reading], shown: [Reading], at: Int, turn: Int) {
@@ -88,19 +78,9 @@ proof fn row_is_traceable(longer: [Reading], shown: [Reading], at: Int, turn: In
   row_is_traced(longer, shown, at, turn)
   same_reads(longer, shown, at, turn)
   same_settling(longer, shown, at, turn)
-  if at > 0 { short_way(longer[at - 1].opening(), longer[at].value, turn) }
   if actual_before(shown, at) is some(first) {
-    row_is_traced(longer, shown, first, turn)
     under_a_turn(longer[first].opening(), longer[at].value, turn)
   }
-}
-
-proof fn short_way(before: Int, after: Int, turn: Int) {
-  require before >= 0, after >= 0, -turn < 2 * (after - before) < turn
-
-  spec rise = after % turn - before % turn
-  claim after / turn - before / turn
-    == if 2 * rise < -turn { 1 } else if 2 * rise > turn { -1 } else { 0 }
 }
 
 proof fn under_a_turn(before: Int, after: Int, turn: Int) {
@@ -132,7 +112,4 @@ pub proof fn use_is_what_dial_shows(
   claim actual_before(longer, at) == first
   claim longer[at].value - longer[first].opening()
     == (shown[at].value - shown[first].opening()).floor_mod(turn)
-
-  same_reads(longer, shown, at, turn)
-  under_a_turn(longer[first].opening(), longer[at].value, turn)
 }
