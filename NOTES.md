@@ -3,7 +3,7 @@
 ## Open questions about the spec
 - **With `--digits`, may estimates add a turn between two actual readings?** They don't, as rule 3 outranks the ticket's "the one before it". Row by row, 9800, an estimate of 0020 and then an actual 9950 would be 10,150 units, and without the estimate 150. So it's 150. The price is that a house that really uses a whole turn between two actual readings loses it, even if its estimates show it, and gets a large negative bill.
 - **May estimates be the only sign of a rollover?** They may. 6000, an estimate of 9000 and then an actual 2000 is 6,000 units, as the ticket says, though it's refused as falling without the estimate. No estimate could give another curve, so this isn't taken to break rule 3.
-- **Can an estimate go back across the top, if it isn't between two actual readings of its meter?** It can't, as the ticket only has dials that roll forward. So after an actual 0050, a pending estimate of 9990 is 9,940 units until the next actual reading, though it may have meant 60 less.
+- **Can the rows go back across the top, other than between two actual readings of a meter?** They can't, as the ticket only has dials that roll forward. So after an actual 0050, a pending estimate of 9990 is 9,940 units until the next actual reading, though it may have meant 60 less.
 
 ## Rules that must always hold
 1. What I used between any two actual readings is kept exactly, in whole units.

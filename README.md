@@ -29,7 +29,7 @@ The readings are CSV, in any order, with one row for a date:
 | Column | Holds |
 |-|-|
 | `date` | The day of the reading, which counts as taken at the start of that day. |
-| `reading` | The dial, as a whole number of up to 12 digits. |
+| `reading` | The dial, as a whole number of up to 12 digits, or as many as `--digits` gives. |
 | `kind` | `actual` or `estimated`, which each end a bill, or `replaced` for the last reading of a meter that was taken out between bills. |
 | `new_meter` | Optional. The first reading of a meter that was fitted that day. It's needed with `replaced`. With `actual`, the meter was replaced on a billing day, and with `estimated`, the old one couldn't be read. |
 | `note` | Optional, and ignored. |
@@ -49,8 +49,27 @@ The figures give each day a *weight*, and the *level* of some days is their use 
 weight. Use follows the weights, while the readings set the level and are still met exactly. An
 unread meter is filled in by the season, and pending estimates follow it too. Bills don't change.
 
+## A dial that rolls over
+
+A dial of four digits shows 0000 after 9999. Type the readings as they're shown, and say how many
+digits the dials have, from 3 to 9:
+
+    tmp/monthly-use examples/rollover.csv --format months --digits 4
+
+That meter goes from 9810 to 0090 in February, which is 280 units. A *turn* is once round the dial,
+here 10,000. A reading that's lower than the one before it on the same meter has rolled over, if
+going on past the top reaches it in under half a turn. The days, months and bills are then those of
+a dial with more digits, while the chart and the messages quote the numbers in the file.
+
+Estimates roll over too, but one that overshoots the top adds no turn to the actual reading after
+it. So 9800, an estimate of 0020 and then an actual 9950 is 150 units.
+
 ## Limits
 
+- With `--digits`, a whole turn between two readings can't be seen, and a slip or an unmentioned
+  replacement can pass for a rollover. Nor is a whole turn between two actual readings counted if
+  only the estimates between them show it. An estimate that falls short of a top that the dial has
+  passed, such as 9990 after 0050, is read as a rise until an actual reading settles it.
 - Figures that don't suit the house give poor months over a long interval or an unread meter.
 - A holiday or a leak leaves the months around it alone if it was read at both ends, lasted at most
   35 days, and had under a third or over three times the daily use on each side. The curve steps
@@ -64,7 +83,8 @@ unread meter is filled in by the season, and pending estimates follow it too. Bi
 ## What's proved
 
 These hold for every list of readings that the program accepts, without `--seasons` or with any
-figures, unless they say otherwise.
+figures, unless they say otherwise. With `--digits`, they're about the readings with their turns
+added, except for the two on rollovers, which start from the numbers in the file.
 
 - **Actual use is kept.** The curve's use between any two actual readings of a meter is exactly what
   its dial moved. That includes an old meter's last reading and a new one's first, so a replacement
@@ -83,6 +103,15 @@ figures, unless they say otherwise.
 - **An estimate that looks like a rollover is refused.** No estimate after the last actual reading
   is under half of it. A new meter's first reading counts as an actual one, so the estimates of a
   meter that was taken out unread aren't checked.
+- **With `--digits`, a rollover changes nothing.** The days, months, bills and catch-up figures are
+  just those of a dial with more digits, and no reading is refused for rolling over. That's proved
+  where each meter starts in its first turn, each reading is under half a turn from the one before
+  it, a meter's neighboring actual readings are under a turn apart, and the rows only go back past
+  the top between two of those. Longer steps are only tested.
+- **With `--digits`, estimates add no turn.** Whatever they say, the use between a meter's
+  neighboring actual readings is how far the dial has to go from one number to the other. That they
+  leave its shape alone too is only tested. Taking one out can get the file refused, if it was the
+  only sign of a rollover.
 - **Each bill is what the dials moved** since the bill before it. The bills leave nothing out,
   except `replaced` rows at the end, which aren't billed yet.
 - **The months add up.** They're consecutive calendar months, each has the use of its own days, and
@@ -107,6 +136,8 @@ the figures as they are.
   defines it, changes no day outside it. A milder one of under 14 days puts no month out by more
   than five times its unusual use. NOTES.md says where the curve steps.
 - Reading `--seasons`, and that the weights are smooth and add up to the figures.
+- Reading `--digits`, which readings it refuses, and that the chart and the messages quote the
+  file's numbers.
 - That measured and estimated use follows the weights. Months that are just in proportion to them,
   read on the firsts of months, come back exactly. Where the figures leave out a gas house's hot
   water, three years of quarterly readings still give its months to within 5% of its use in all.
@@ -121,7 +152,7 @@ the figures as they are.
 
 test/households.py runs the built program on 600 made-up households, with every kind of row, and
 compares the days, the months and the notes with their real use and with a plain model. A third of
-them have seasons.
+them have seasons. It runs 300 more with `--digits`, and compares every format with a longer dial's.
 
 ## What's checked at run time
 
