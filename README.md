@@ -82,9 +82,9 @@ it. So 9800, an estimate of 0020 and then an actual 9950 is 150 units.
 
 ## What's proved
 
-These hold for every list of readings that the program accepts, without `--seasons` or with any
-figures, unless they say otherwise. With `--digits`, they're about the readings with their turns
-added, except for the two on rollovers, which start from the numbers in the file.
+These hold for every list of readings that the program accepts, with or without `--seasons`, unless
+they say otherwise. With `--digits`, the program first works out where the dials rolled over, and
+these rules take its answer on trust. What's proved about that answer comes after them.
 
 - **Actual use is kept.** The curve's use between any two actual readings of a meter is exactly what
   its dial moved. That includes an old meter's last reading and a new one's first, so a replacement
@@ -100,27 +100,38 @@ added, except for the two on rollovers, which start from the numbers in the file
 - **With `--seasons`, an unread meter is filled in by the season.** It gets its days' weight times
   the level of the nearest measured intervals that NOTES.md describes, rounded down. No filled day
   has more than its weight times that level, rounded up. The weights themselves are only tested.
-- **An estimate that looks like a rollover is refused.** No estimate after the last actual reading
+- **Without `--digits`, a very low estimate is refused.** No estimate after the last actual reading
   is under half of it. A new meter's first reading counts as an actual one, so the estimates of a
-  meter that was taken out unread aren't checked.
-- **With `--digits`, a rollover changes nothing.** The days, months, bills and catch-up figures are
-  just those of a dial with more digits, and no reading is refused for rolling over. That's proved
-  where each meter starts in its first turn, each reading is under half a turn from the one before
-  it, a meter's neighboring actual readings are under a turn apart, and the rows only go back past
-  the top between two of those. Longer steps are only tested.
-- **With `--digits`, estimates add no turn.** Whatever they say, the use between a meter's
-  neighboring actual readings is how far the dial has to go from one number to the other. That they
-  leave its shape alone too is only tested. Taking one out can get the file refused, if it was the
-  only sign of a rollover.
+  meter that was taken out unread aren't checked. With `--digits`, don't rely on this check, as it
+  refuses nothing once a meter has rolled over.
 - **Each bill is what the dials moved** since the bill before it. The bills leave nothing out,
   except `replaced` rows at the end, which aren't billed yet.
 - **The months add up.** They're consecutive calendar months, each has the use of its own days, and
   together they have all of the curve's. Each bill is in exactly one, that of its last day.
-- **Every catch-up bill is found,** and no other bill is called one. In particular, a bill on an
-  actual reading is always a catch-up bill if it differs from the use of its own days. Its parts are
-  the curve's use for its own or its latest days, what the earlier days left over or under, and the
-  error of any closing estimate, and they add up to the bill. Only a bill that settles estimates
-  from before the first actual reading has no parts.
+- **Catch-up bills are found,** and no other bill is called one. A catch-up bill either settles
+  estimates, or runs between actual readings for over 1.5 times as long as is usual for the bills
+  around it. That's only a guess at a missed visit, as Limits says. But a bill on an actual reading
+  is always a catch-up bill if it differs from the use of its own days.
+- **A catch-up bill's parts add up to it.** They're the curve's use for its own or its latest days,
+  what the earlier days left over or under, and the error of any closing estimate. Only a bill that
+  settles estimates from before the first actual reading has no parts.
+
+With `--digits`, these two are proved from the numbers in the file:
+
+- **Estimates add no turn to measured use.** Whatever they say, the use from one actual reading of a
+  meter to the next is how far the dial has to go between the two numbers. That's always under a
+  turn, even if the house used more. This rule doesn't cover the bills, and it's only tested that
+  the estimates leave the curve's shape alone. Taking one out can get the file refused, if it was
+  the only sign of a rollover.
+- **A rollover changes nothing, if the steps are small.** The days, months, bills and catch-up
+  figures are just those of a dial with more digits, and no reading is refused for rolling over,
+  as long as:
+  - each reading, actual or estimated, is really under half a turn from the one before it
+  - each actual reading is under a turn from the meter's previous actual one
+  - the rows go back past the top, as in 0020 and then 9950, only between two actual readings of a
+    meter
+
+  Other files can be refused, or be out by a whole turn with no warning. REVIEWS.md has examples.
 
 The proofs start at the list of readings, after the CSV is parsed, and end at the figures of the
 `Report` in src/report.stet. The command is proved to make its output from the report of the input
