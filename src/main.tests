@@ -430,3 +430,37 @@ test "a low estimate is judged with its turns added" with scenarios {
     ["2025-01,3100,3100,1,31,0", "2025-02,0,-2900,1,28,28"],
   )
 }
+
+test "a pending estimate just short of the top is a small step back" with scenarios {
+  expect_months(
+    "--digits 4",
+    [
+      "2025-01-01,9500,actual,",
+      "2025-02-01,9800,actual,",
+      "2025-03-01,0050,actual,",
+      "2025-04-01,9990,estimated,",
+    ],
+    ["2025-01,300,300,1,31,0", "2025-02,250,250,1,28,0", "2025-03,0,-60,1,31,31"],
+  )
+}
+
+test "the first actual reading may step back past the top from an estimate" with scenarios {
+  expect_months(
+    "--digits 4",
+    [
+      "2025-01-01,9900,estimated,",
+      "2025-02-01,0020,estimated,",
+      "2025-03-01,9990,actual,",
+      "2025-04-01,0100,actual,",
+    ],
+    ["2025-01,,120,1,0,0", "2025-02,,-30,1,0,0", "2025-03,110,110,1,31,0"],
+  )
+}
+
+test "a step back past the top needs no earlier rollover in the file" with scenarios {
+  expect_months(
+    "--digits 4",
+    ["2025-01-01,0020,estimated,", "2025-02-01,9990,actual,", "2025-03-01,0300,actual,"],
+    ["2025-01,,-30,1,0,0", "2025-02,310,310,1,28,0"],
+  )
+}
