@@ -1,6 +1,8 @@
 import ./evidence { sift }
 import ./helpers { day }
 import ./readings { Kind }
+import ./report { Report }
+import ./tables { days_csv, months_csv }
 
 // Each row is a reading, then "e" if it's an estimate, then "/" and any new meter's first reading.
 // They're a day apart, from 1 January 2026.
@@ -115,4 +117,64 @@ test "no estimates change the actual readings' turns" (start: Shown3, stretches:
   }
 
   expect sift(unroll(shown, 3)) == sift(longer)
+}
+
+type SmallStep = Int where -249 <= it <= 249
+data Row { step: SmallStep, kind: Kind }
+data Meter { start: Shown3, rows: List<Row> }
+
+// Returns what longer dials would show. Each starts as low as it can without going below zero, plus
+// `spare_turns`. A row is an estimate if it can't be an actual reading, under a turn above the
+// last.
+fn longer_dials(first_kind: Kind, meters: [Meter], spare_turns: Int) -> History {
+  var history = List<Reading>()
+  for meter in meters.filter(drawn => not drawn.rows.is_empty()) {
+    var dial = Int(meter.start)
+    for end in 1..=meter.rows.size {
+      while dial + meter.rows[..end].sum(row => Int(row.step)) < 0 { dial += 1000 }
+    }
+
+    dial += 1000 * spare_turns
+    var last_read: Int? = dial
+    if edit history.last() is some(last) {
+      last.new_meter = dial
+    } else {
+      history.push(Reading { day: 0, kind: first_kind, value: dial })
+      if first_kind == :estimated { last_read = none }
+    }
+
+    for row in meter.rows {
+      dial += row.step
+      kind = if 0 <= dial - (last_read else dial) < 1000 { row.kind } else { Kind.estimated }
+      history.push(Reading { day: 20 * history.size, kind, value: dial })
+      if kind != :estimated { last_read = dial }
+    }
+  }
+
+  history
+}
+
+fn on_three_digits(longer: [Reading]) -> History {
+  longer.map(reading => Reading {
+    ..reading,
+    value: reading.value % 1000,
+    new_meter: reading.new_meter.map(start => start % 1000),
+  })
+}
+
+test "if every step is under a quarter turn, a rollover changes no day, month or bill" (
+  first_kind: Kind,
+  meters: List<Meter>,
+) {
+  longer = longer_dials(first_kind, meters, spare_turns: 0)
+  shown = on_three_digits(longer)
+  expect unroll(shown, 3) == longer
+
+  // It doesn't matter how often the dials had rolled over before the file began.
+  _ = Report.new(longer) catch _ { return }
+  rolled = Report.new(shown, digits: 3)
+  whole = Report.new(longer_dials(first_kind, meters, spare_turns: each(0, 7)))
+  expect days_csv(rolled.curve) == days_csv(whole.curve)
+  expect months_csv(rolled.months) == months_csv(whole.months)
+  expect rolled.bills.map(bill => bill.amount) == whole.bills.map(bill => bill.amount)
 }
