@@ -522,3 +522,11 @@ test "a rollover changes only the readings that the chart quotes, which are the 
       .replace(": 10160 (", ": 160 (")
       .replace("ended at 10490", "ended at 490")
 }
+
+test "a new meter that steps back past the top is quoted as the file has it" {
+  shown =
+    history_of(["2025-01-01,0,actual", "2025-02-01,310,actual,20", "2025-03-01,9990,estimated"])
+  chart = draw(Report.new(shown, digits: 4), "Title", "kWh")
+  expect chart.contains("The old meter ended at 310 and the new one began at 20.")
+  expect chart.contains("<title>Feb 2025: −30 kWh billed</title>")
+}

@@ -100,7 +100,7 @@ pub fn draw(report: Report, strip: Strip, axis: Axis, reach: F64, unit: Str) -> 
     parts.push(
       svg.with_tooltip(
         svg.dot(class, strip.x(reading.day), axis.y(0.0), min(3.5, max(strip.day_width, 2.5))),
-        "{long_date(reading.day)}: {report.as_shown(reading)} ({reading.kind.name})",
+        "{long_date(reading.day)}: {report.as_shown(reading.value)} ({reading.kind.name})",
       )
     )
   }

@@ -1,7 +1,8 @@
 // Dials that roll over: works out what one with more digits would have shown.
 part proofs/dial
 
-import ./evidence { anchor_of, falling }
+import time { DayNumber }
+import ./evidence { anchor_of, falling, first_too_low, sift }
 import ./guarantees { latest_read }
 import ./readings { BadReadings, Digits, History, Reading, date_of, turn_of }
 import ./segment { Units, max_units }
@@ -12,7 +13,8 @@ pub spec fn is_shown_as(longer: [Reading], shown: [Reading], turn: Int) -> Bool 
     reading.day == longer[at].day
       and reading.kind == longer[at].kind
       and reading.value == longer[at].value % turn
-      and reading.new_meter == longer[at].new_meter
+      and (reading.new_meter is none) == (longer[at].new_meter is none)
+      and reading.opening() == longer[at].opening() % turn
   }
 }
 
@@ -69,7 +71,16 @@ pub proof fn rollover_is_undone(longer: History, shown: History, digits: Digits)
 // Says that going on past the top gets from `before` to `after` in under half a turn.
 fn rolls_over(before: Units, after: Units, turn: Int) -> Bool { 2 * (turn - before + after) < turn }
 
-// Returns the readings with their turns added.
+// Returns 1 if the step to `reading` looks like a rollover, and -1 if it looks like a step back
+// past the top. Only an estimate can be on the wrong side of the top.
+fn crossing_to(before: Reading, reading: Reading, turn: Int) -> Int {
+  if rolls_over(before.opening(), reading.value, turn) { return 1 }
+  has_estimate = anchor_of(before) is none or reading.kind == :estimated
+  if has_estimate and 4 * (reading.value - before.opening()) > 3 * turn { -1 } else { 0 }
+}
+
+// Returns the readings with their turns added. Each meter starts with as few as keep it from going
+// below zero.
 pub fn unroll(shown: History, digits: Digits) -> History {
   require shown.all(reading => max(reading.value, reading.opening()) < turn_of(digits))
   claim if succeeds { is_shown_as(result, shown, turn_of(digits)) }
@@ -85,25 +96,44 @@ pub fn unroll(shown: History, digits: Digits) -> History {
 
   turn = turn_of(digits)
   turns = count_turns(shown, turn)
-  var history = List<Reading>()
+  least = least_turns(shown, turns)
+  var history = List<Reading>(), start = 0
   for at, reading in shown {
-    value = Units.of(reading.value + turns[at] * turn) else fail BadReadings {
-      message: "the reading of {reading.value} on {date_of(reading.day)} "
-        + "would pass 12 digits with its turns added",
+    if at == 0 { start = opening_turns(reading, least[0]) }
+    value = with_turns(reading.value, start + turns[at], turn, reading.day)
+    var unrolled = Reading { ..reading, value }
+    if reading.new_meter is some(opening) {
+      start = least[at]
+      unrolled.new_meter = with_turns(opening, start, turn, reading.day)
     }
 
-    history.push(Reading { ..reading, value })
+    history.push(unrolled)
   }
 
   history
+}
+
+fn with_turns(value: Units, turns: Int, turn: Int, day: DayNumber) -> Units {
+  Units.of(value + turns * turn) else fail BadReadings {
+    message: "the reading of {value} on {date_of(day)} would pass 12 digits with its turns added",
+  }
+}
+
+// Returns the turns that each row's meter needs, for none of its later readings to be below zero.
+fn least_turns(shown: [Reading], turns: [Int]) -> List<Int> {
+  var least = List.filled(shown.size, 0)
+  for at in reverse 1..shown.size {
+    least[at - 1] = max(opening_turns(shown[at], least[at]), -turns[at])
+  }
+
+  least
 }
 
 // Returns how many times each row's meter had rolled over by then.
 fn count_turns(shown: [Reading], turn: Int) -> List<Int> {
   proved require turn > 0
   claim if succeeds {
-    result.size == shown.size
-      and every at, count in result { count >= 0 and is_within_turn(shown, result, at) }
+    result.size == shown.size and every at in 0..result.size { is_within_turn(shown, result, at) }
   }
 
   claim if is_traceable(shown, turn) {
@@ -144,15 +174,14 @@ fn opening_turns(reading: Reading, turns: Int) -> Int {
 
 // Returns the turns of `reading`, going only by an earlier one that has `turns`.
 fn follow(before: Reading, turns: Int, reading: Reading, turn: Int) -> Int {
-  opening_turns(before, turns)
-    + if rolls_over(before.opening(), reading.value, turn) { 1 } else { 0 }
+  opening_turns(before, turns) + crossing_to(before, reading, turn)
 }
 
 // Like `follow`, but an estimate may have been on the wrong side of the top, so it can go back too.
 fn follow_either_way(before: Reading, turns: Int, reading: Reading, turn: Int) -> Int {
   forward = follow(before, turns, reading, turn)
   if forward > 0 and rolls_over(reading.value, before.opening(), turn) {
-    forward - 1
+    opening_turns(before, turns) - 1
   } else {
     forward
   }
@@ -162,9 +191,9 @@ fn follow_either_way(before: Reading, turns: Int, reading: Reading, turn: Int) -
 // mustn't bend the curve, so whatever those say, this leaves the two under a turn apart.
 fn settle(shown: [Reading], edit turns: [Int], first: Int, last: Int, turn: Int) {
   proved require 0 <= first < last < shown.size and turns.size == last + 1 and turn > 0
-  proved require actual_before(shown, last) == first and every count in turns { count >= 0 }
+  proved require actual_before(shown, last) == first
   claim every at, count in turns {
-    count >= 0 and if at <= first { count == (old turns)[at] }
+    if at <= first { count == (old turns)[at] }
   }
 
   claim if succeeds { is_within_turn(shown, turns, last) }
@@ -192,5 +221,18 @@ fn settle(shown: [Reading], edit turns: [Int], first: Int, last: Int, turn: Int)
   } else {
     // This is refused here, while the readings are still the ones in the file.
     fail falling(from.day, from.opening(), to.day, to.value)
+  }
+}
+
+// The curve refuses a very low estimate too, but would quote the readings with their turns added.
+pub fn refuse_low_estimate(history: [Reading], digits: Digits) {
+  (found, turn) = (sift(history), turn_of(digits))
+  last = found.anchors.last() else return
+  estimate = first_too_low(last, found.pending) else return
+  if last.opening < turn { return }
+  fail BadReadings {
+    message: "the estimate of {estimate.value % turn} on {date_of(estimate.day)} is under half the "
+      + "{last.opening % turn} that was read on {date_of(last.day)}, with their turns added",
+    may_be_rollover: true,
   }
 }

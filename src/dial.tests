@@ -1,4 +1,4 @@
-import ./evidence { sift }
+import ./evidence { intervals_between, sift }
 import ./helpers { day }
 import ./readings { Kind }
 import ./report { Report }
@@ -73,7 +73,7 @@ test "an estimate on the wrong side of the top adds no turn to the actual readin
 }
 
 test "wild estimates neither add a turn nor hide one" {
-  expect_unrolled("1000 9000e 1310", "1000 9000e 1310")
+  expect_unrolled("1000 9000e 1310", "11000 9000e 11310")
   expect_unrolled("9000 0100e 9500", "9000 10100e 9500")
   expect_unrolled("9810 4900e 0090", "9810 4900e 10090")
   expect_unrolled("1000 5000e 9000e 3000e 4000", "1000 5000e 9000e 13000e 4000")
@@ -81,7 +81,21 @@ test "wild estimates neither add a turn nor hide one" {
 
 test "an estimate may rise by over half a turn" {
   expect_unrolled("9000 1000 7000e 8000", "9000 11000 17000e 18000")
-  expect_unrolled("9900 0050 9990e", "9900 10050 19990e")
+  expect_unrolled("9900 0050 7550e", "9900 10050 17550e")
+}
+
+test "to or from an estimate, a rise of over three quarters of a turn is a step back" {
+  expect_unrolled("9900 0050 7551e", "9900 10050 7551e")
+  expect_unrolled("0050e 7550 7600", "50e 7550 7600")
+  expect_unrolled("0050e 7551 7600", "10050e 7551 7600")
+  expect_unrolled("9800 0020e 9990e/0 0300", "9800 10020e 9990e/0 300")
+  expect_unrolled("0050 9990", "50 9990")
+  expect_unrolled("0500e/0050 9990", "500e/50 9990")
+}
+
+test "a meter that steps back starts with just the turns that keep it from going below zero" {
+  expect_unrolled("0050 9990e 5000e 0010e 9000e", "20050 19990e 15000e 10010e 9000e")
+  expect_unrolled("0500/0050 9990e/0020 0100", "500/10050 9990e/20 100")
 }
 
 test "estimates can show that a long fall went round by the top" {
@@ -101,7 +115,10 @@ type Shown3 = Int where 0 <= it <= 999
 type UnderHalf = Int where 0 <= it <= 499
 data Stretch { guesses: List<Shown3>, used: UnderHalf, new_meter: Shown3? }
 
-test "no estimates change the actual readings' turns" (start: Shown3, stretches: List<Stretch>) {
+test "no estimates change the use between actual readings" (
+  start: Shown3,
+  stretches: List<Stretch>,
+) {
   first = Reading { day: 0, kind: :actual, value: start }
   var shown: List<Reading> = [first], longer: List<Reading> = [first]
   for stretch in stretches {
@@ -116,7 +133,8 @@ test "no estimates change the actual readings' turns" (start: Shown3, stretches:
     shown.push(Reading { ..reading, value: value % 1000 })
   }
 
-  expect sift(unroll(shown, 3)) == sift(longer)
+  expect intervals_between(sift(unroll(shown, 3)).anchors)
+    == intervals_between(sift(longer).anchors)
 }
 
 type SmallStep = Int where -249 <= it <= 249

@@ -198,12 +198,16 @@ fn fill(from: Anchor, to: Anchor, measured: Measured, passed: Int, seasons: Seas
 pub fn refuse_rollover(last: Anchor, pending: [Reading]) {
   claim succeeds == every estimate in pending { 2 * estimate.value >= last.opening }
 
-  estimate = pending.first_where(found => 2 * found.value < last.opening) else return
+  estimate = first_too_low(last, pending) else return
   fail BadReadings {
     message: "the estimate of {estimate.value} on {date_of(estimate.day)} is under half the "
       + "{last.opening} that was read on {date_of(last.day)}",
     may_be_rollover: true,
   }
+}
+
+pub fn first_too_low(last: Anchor, pending: [Reading]) -> Reading? {
+  pending.first_where(estimate => 2 * estimate.value < last.opening)
 }
 
 // Returns the intervals that carry on from the last anchor through the pending estimates.

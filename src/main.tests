@@ -464,3 +464,12 @@ test "a step back past the top needs no earlier rollover in the file" with scena
     ["2025-01,,-30,1,0,0", "2025-02,310,310,1,28,0"],
   )
 }
+
+test "an estimate that steps back too far is refused, with the numbers in the file" with scenarios {
+  rows = ["2025-01-01,0050,actual,", "2025-02-01,9990,estimated,", "2025-03-01,5024,estimated,"]
+  message = "the estimate of 5024 on 2025-03-01 is under half the 50 that was read on 2025-01-01, "
+    + "with their turns added"
+  with_tool(() => {
+    expect run_command("--digits 4", csv_of(rows)) == failure(1, message)
+  })
+}

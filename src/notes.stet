@@ -14,7 +14,7 @@ pub fn notes_for(report: Report, unit: Str) -> List<Note> {
   var notes = report.catch_ups.map(found => catch_up_note(found, unit))
   for at in 0..report.history.size {
     if report.history[at].new_meter is some(start) {
-      notes.push(replacement_note(report, at, start, unit))
+      notes.push(replacement_note(report, at, report.as_shown(start), unit))
     }
   }
 
@@ -76,7 +76,7 @@ fn replacement_note(report: Report, at: Int, start: Int, unit: Str) -> Note {
   body = if reading.kind == :estimated {
     "The old meter wasn't read, and the new one began at {start}." + filling(report, at, unit)
   } else {
-    "The old meter ended at {report.as_shown(reading)} and the new one began at {start}. "
+    "The old meter ended at {report.as_shown(reading.value)} and the new one began at {start}. "
       + "Each counts only its own use, so the change adds nothing."
   }
 

@@ -3,15 +3,15 @@ import ./bills { Bill, are_bills_of, bills_follow_history, bills_for }
 import ./catch_ups { CatchUp, are_catch_ups_of, find_catch_ups, leave_no_surprise }
 import ./curve { Curve, fills_by_season, has_no_spike }
 import ./dial {
-  actual_before, can_be_traced, fits_dial, is_shown_as, rollover_is_undone, unroll,
-  use_is_what_dial_shows,
+  actual_before, can_be_traced, fits_dial, is_shown_as, refuse_low_estimate, rollover_is_undone,
+  unroll, use_is_what_dial_shows,
 }
 import ./guarantees {
   anchors_in, curve_through, differs_by_estimate, estimate_is_ignored, invents_no_peak,
   keeps_actual_use, on_one_meter,
 }
 import ./months { Month, are_months_of, months_of }
-import ./readings { Digits, History, Reading, turn_of }
+import ./readings { Digits, History, turn_of }
 import ./seasons { Seasons }
 
 // Each list is in date order. The readings have their turns added, if the dials may roll over.
@@ -44,6 +44,7 @@ pub fn Report.new(take shown: History, seasons: Seasons? = none, digits: Digits?
   claim if succeeds { result.curve == curve_through(result.history, seasons) }
 
   history = if digits is some(given) { unroll(shown, given) } else { take shown }
+  if digits is some(given) { refuse_low_estimate(history, given) }
   curve = curve_through(history, seasons)
   bills = bills_for(history)
   proof bills_follow_history(bills, history)
@@ -53,8 +54,8 @@ pub fn Report.new(take shown: History, seasons: Seasons? = none, digits: Digits?
 }
 
 // Returns the number that the file has for one of the history's readings.
-pub fn Report.as_shown(self, reading: Reading) -> Int {
-  if @digits is some(digits) { reading.value % turn_of(digits) } else { reading.value }
+pub fn Report.as_shown(self, value: Int) -> Int {
+  if @digits is some(digits) { value % turn_of(digits) } else { value }
 }
 
 pub fn Report.is_catch_up(self, bill: Bill) -> Bool {
@@ -109,6 +110,9 @@ pub proof fn estimates_add_no_turn(shown: History, seasons: Seasons?, digits: Di
 
 pub proof fn readings_are_as_shown(shown: History, seasons: Seasons?, digits: Digits?) {
   claim if Report.new(shown, seasons, digits) returns report {
-    every at, reading in shown { report.as_shown(report.history[at]) == reading.value }
+    every at, reading in shown {
+      report.as_shown(report.history[at].value) == reading.value
+        and report.as_shown(report.history[at].opening()) == reading.opening()
+    }
   }
 }

@@ -328,29 +328,46 @@ def rolling_household(rng, turn):
     """Returns readings with their turns added, and under a turn between actual ones."""
     plan, rows = household(rng), []
     dial = last_read = rng.randrange(turn)
-    for at, row in enumerate(plan):
-        next_read = next((later for later in plan[at:] if was_read(later)), row)
-        is_settled = any(map(was_read, rows)) and next_read.kind != "estimated"
-        error = rng.randrange(-turn // 8, turn // 8) if is_settled and not was_read(row) else 0
-        reading = max(dial + error, 0)
+    for row in plan:
+        reading = dial + (rng.randrange(-turn // 8, turn // 8) if row.kind == "estimated" else 0)
         if row.new_meter is not None:
-            dial = rng.randrange(turn)
+            dial = rng.choice([0, rng.randrange(turn)])
         rows.append(Row(row.day, reading, row.kind, None if row.new_meter is None else dial, None))
         if was_read(row):
             last_read = dial
         dial += rng.randrange(min(turn // 4, last_read + turn - dial))
-    return rows
+    return above_zero(rows, turn)
+
+
+def above_zero(rows, turn):
+    """Starts each meter with the fewest turns that leave none of its readings below zero."""
+    meters = [sum(row.new_meter is not None for row in rows[:at]) for at in range(len(rows) + 1)]
+    lift = Counter()
+    for meter, row in zip(meters, rows):
+        lift[meter] = max(lift[meter], -(row.reading // turn) * turn)
+    return [
+        row._replace(
+            reading=row.reading + lift[meter],
+            new_meter=None if row.new_meter is None else row.new_meter + lift[meter + 1],
+        )
+        for meter, row in zip(meters, rows)
+    ]
 
 
 def without_quotes(chart):
     """Returns the chart with its quoted readings taken out, and those readings."""
-    quote = r"(?<=: )[0-9]+(?= \([a-z]+\)</title>)|(?<=meter ended at )[0-9]+"
+    # An unread meter's note is wrapped at another word if its quote is shorter.
+    chart = re.sub(r"(wasn&#39;t read[^<]*)</text>\n<text class='note'[^>]*>", r"\1 ", chart)
+    quote = r"(?<=: )[0-9]+(?= \([a-z]+\)</title>)|(?<=meter ended at )[0-9]+|(?<=began at )[0-9]+"
     return re.sub(quote, "#", chart), [int(number) for number in re.findall(quote, chart)]
 
 
 def check_rollovers(rows, digits):
     turn = 10**digits
-    shown = [row._replace(reading=row.reading % turn) for row in rows]
+    shown = [
+        row._replace(reading=row.reading % turn, new_meter=row.new_meter and row.new_meter % turn)
+        for row in rows
+    ]
     for name in "days", "months", "svg":
         longer = attempt(rows, "--format", name)
         done = attempt(shown, "--format", name, "--digits", str(digits))
@@ -361,6 +378,9 @@ def check_rollovers(rows, digits):
         steps = [b.reading // turn - opening(a) // turn for a, b in zip(rows, rows[1:])]
         seen["a dial that rolls over several times"] += max(row.reading for row in rows) > 2 * turn
         seen["an estimate on the wrong side of the top"] += -1 in steps
+        seen["a new meter that steps back past the top"] += any(
+            row.new_meter is not None and row.new_meter >= turn for row in rows
+        )
 
 
 for seed in range(400):
@@ -389,4 +409,4 @@ for seed in range(600, 900):
     check_rollovers(rolling_household(rng, 10**digits), digits)
 
 print(seen)
-assert len(seen) == 17 and min(seen.values()) >= 3
+assert len(seen) == 18 and min(seen.values()) >= 3
