@@ -473,3 +473,19 @@ test "an estimate that steps back too far is refused, with the numbers in the fi
     expect run_command("--digits 4", csv_of(rows)) == failure(1, message)
   })
 }
+
+test "a whole turn between actual readings is refused if the rows show it" with scenarios {
+  input = csv_of([
+    "2025-01-01,1000,actual,",
+    "2025-04-01,4000,estimated,",
+    "2025-07-01,7000,estimated,",
+    "2025-10-01,9900,estimated,",
+    "2026-01-01,3000,actual,",
+  ])
+  message = "the readings from 2025-01-01 to 2026-01-01 go round a whole turn or more, which "
+    + "--digits can't count: leave that option out, and write the extra digit yourself"
+  with_tool(() => {
+    expect run_command("--format {each("svg", "months", "days")} --digits 4", input)
+      == failure(1, message)
+  })
+}
