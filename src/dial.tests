@@ -196,3 +196,39 @@ test "if every step is under a quarter turn, a rollover changes no day, month or
   expect months_csv(rolled.months) == months_csv(whole.months)
   expect rolled.bills.map(bill => bill.amount) == whole.bills.map(bill => bill.amount)
 }
+
+type PlainStep = Int where -249 <= it <= 499
+
+test "if the rows show every step, the turns are all counted or the file is refused" (
+  start: Shown3,
+  stretches: List<(List<PlainStep>, Bool)>,
+) {
+  var longer: List<Reading> = [Reading { day: 0, kind: :actual, value: 500_000 + start }]
+  var lost: (Reading, Reading)? = none
+  for (steps, is_replaced) in stretches.filter(drawn => drawn.0.sum(step => Int(step)) > 0) {
+    first = longer[longer.size - 1]
+    for step in steps {
+      value = longer[longer.size - 1].opening() + step
+      longer.push(Reading { day: longer.size, kind: :estimated, value })
+    }
+
+    edit last = longer[longer.size - 1]
+    last.kind = if is_replaced { :replaced } else { :actual }
+    if is_replaced { last.new_meter = 500_000 + start }
+    if lost is none and last.value - first.opening() >= 1000 { lost = (first, last) }
+  }
+
+  history = unroll(on_three_digits(longer), 3) catch e {
+    expect lost is some((first, last))
+      and e.message.contains(
+        "from {date_of(first.day)} to {date_of(last.day)} go round a whole turn"
+      )
+    return
+  }
+
+  expect steps_in(history) == steps_in(longer)
+}
+
+fn steps_in(history: [Reading]) -> List<Int> {
+  List.filled_by(history.size - 1, at => history[at + 1].value - history[at].opening())
+}
