@@ -202,6 +202,8 @@ fn settle(shown: [Reading], edit turns: [Int], first: Int, last: Int, turn: Int)
   }
 
   (from, to) = (shown[first], shown[last])
+  steps = List.filled_by(last - first, at => step_to(shown, first + 1 + at, turn))
+  if steps.sum() >= turn and steps.all(step => 2 * step < turn) { fail whole_turn(from, to) }
   start = opening_turns(from, turns[first])
   alone = follow(from, turns[first], to, turn)
   if turns[last] != alone {
@@ -221,6 +223,18 @@ fn settle(shown: [Reading], edit turns: [Int], first: Int, last: Int, turn: Int)
   } else {
     // This is refused here, while the readings are still the ones in the file.
     fail falling(from.day, from.opening(), to.day, to.value)
+  }
+}
+
+// Returns how far the dial seems to move from the row before `at`.
+fn step_to(shown: [Reading], at: Int, turn: Int) -> Int {
+  shown[at].value - shown[at - 1].opening() + crossing_to(shown[at - 1], shown[at], turn) * turn
+}
+
+fn whole_turn(from: Reading, to: Reading) -> BadReadings {
+  BadReadings {
+    message: "the readings from {date_of(from.day)} to {date_of(to.day)} go round a whole turn or "
+      + "more, which --digits can't count: leave that option out, and write the extra digit yourself",
   }
 }
 

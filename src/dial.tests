@@ -76,7 +76,16 @@ test "wild estimates neither add a turn nor hide one" {
   expect_unrolled("1000 9000e 1310", "11000 9000e 11310")
   expect_unrolled("9000 0100e 9500", "9000 10100e 9500")
   expect_unrolled("9810 4900e 0090", "9810 4900e 10090")
-  expect_unrolled("1000 5000e 9000e 3000e 4000", "1000 5000e 9000e 13000e 4000")
+}
+
+test "steps of under half a turn are refused if they add up to a whole one" {
+  expect_unrolled("1000 5000e 9000e 0999", "1000 5000e 9000e 10999")
+  expect refusal("1000 5000e 9000e {each("1000", "1000/0", "1100e 1000", "3000e 4000")}")
+    .contains("whole turn")
+
+  // Without an actual reading at each end, no measured use is at stake.
+  expect_unrolled("1000 5000e 9000e 3000e/0", "1000 5000e 9000e 13000e/0")
+  expect_unrolled("1000e 5000e 9000e 3000", "1000e 5000e 9000e 13000")
 }
 
 test "an estimate may rise by over half a turn" {
@@ -133,8 +142,12 @@ test "no estimates change the use between actual readings" (
     shown.push(Reading { ..reading, value: value % 1000 })
   }
 
-  expect intervals_between(sift(unroll(shown, 3)).anchors)
-    == intervals_between(sift(longer).anchors)
+  history = unroll(shown, 3) catch e {
+    expect e.message.contains("whole turn")
+    return
+  }
+
+  expect intervals_between(sift(history).anchors) == intervals_between(sift(longer).anchors)
 }
 
 type SmallStep = Int where -249 <= it <= 249
