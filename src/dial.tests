@@ -90,6 +90,8 @@ test "steps of under half a turn are refused if they add up to a whole one" {
 
 test "an estimate may rise by over half a turn" {
   expect_unrolled("9000 1000 7000e 8000", "9000 11000 17000e 18000")
+  expect_unrolled("9000 1000 7000e 0100e 9900", "9000 11000 17000e 20100e 19900")
+  expect_unrolled("9000 1000 7000e 0500", "9000 11000 17000e 20500")
   expect_unrolled("9900 0050 7550e", "9900 10050 17550e")
 }
 

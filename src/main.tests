@@ -489,3 +489,35 @@ test "a whole turn between actual readings is refused if the rows show it" with 
       == failure(1, message)
   })
 }
+
+test "after a rollover, a rise of over half a turn stays a rise" with scenarios {
+  expect_months(
+    "--digits 4",
+    [
+      "2025-01-01,7350,actual,",
+      "2025-02-01,2000,actual,",
+      "2025-03-01,8000,estimated,",
+      "2025-04-01,0850,actual,",
+    ],
+    ["2025-01,4650,4650,1,31,0", "2025-02,4200,6000,1,28,0", "2025-03,4650,2850,1,31,0"],
+  )
+}
+
+test "a turn too many comes off the largest rise" with scenarios {
+  expect_months(
+    "--digits 4",
+    [
+      "2025-01-01,8396,actual,",
+      "2025-02-01,1000,actual,",
+      "2025-03-01,7000,estimated,",
+      "2025-04-01,1500,estimated,",
+      "2025-05-01,8476,actual,",
+    ],
+    [
+      "2025-01,2604,2604,1,31,0",
+      "2025-02,2352,6000,1,28,0",
+      "2025-03,2604,4500,1,31,0",
+      "2025-04,2520,-3024,1,30,0",
+    ],
+  )
+}
