@@ -247,3 +247,81 @@ test "if the rows show every step, the turns are all counted or the file is refu
 fn steps_in(history: [Reading]) -> List<Int> {
   List.filled_by(history.size - 1, at => history[at + 1].value - history[at].opening())
 }
+
+// Values are drawn close to eighths of a turn, so that steps tie, and fall on each side of a limit.
+type Eighth = Int where 0 <= it <= 7
+type Nudge = Int where 0 <= it <= 1
+data WildRow { eighth: Eighth, nudge: Nudge, role: Eighth, new_meter: Eighth }
+
+fn wild_history(rows: [WildRow]) -> History {
+  List.filled_by(rows.size, at => Reading {
+    day: at,
+    kind: if rows[at].role is 5 | 6 { :actual } else { :estimated },
+    value: 125 * rows[at].eighth + rows[at].nudge,
+    new_meter: if rows[at].role >= 6 { 125 * rows[at].new_meter } else { none },
+  })
+}
+
+type Outcome = steps(List<Int>) | falls | whole_turn
+
+fn outcome_of(shown: History) -> Outcome {
+  history = unroll(shown, 3) catch e {
+    if e.message.contains("whole turn") { return :whole_turn }
+    expect e.message.starts_with("the meter falls")
+    return :falls
+  }
+
+  :steps(steps_in(history))
+}
+
+// Works out the steps one turn at a time, as NOTES.md words the rules.
+fn plain_outcome(shown: [Reading]) -> Outcome {
+  var steps = steps_in(shown), last_read: Int? = none
+  for at, reading in shown {
+    if at > 0 {
+      is_guess = reading.kind == :estimated or last_read != at - 1
+      if steps[at - 1] < -500 {
+        steps[at - 1] += 1000
+      } else if is_guess and steps[at - 1] > 750 {
+        steps[at - 1] -= 1000
+      }
+    }
+
+    if reading.kind != :estimated and last_read is some(first) {
+      used = (reading.value - shown[first].opening()).floor_mod(1000)
+      is_long_fall = reading.value < shown[first].opening() and used >= 500
+      if is_long_fall and steps[first..at].sum() < 0 { return :falls }
+      while steps[first..at].sum() != used {
+        direction = (steps[first..at].sum() - used).sign()
+        var largest = first
+        for other in first..at {
+          if direction * steps[other] >= direction * steps[largest] { largest = other }
+        }
+
+        if direction > 0 and steps[largest] < 500 { return :whole_turn }
+        steps[largest] -= direction * 1000
+      }
+    }
+
+    if reading.kind != :estimated or reading.new_meter is not none { last_read = at }
+  }
+
+  :steps(steps)
+}
+
+test "any rows have the steps that the plain model gives them" (rows: List<WildRow>) {
+  // A long file is nearly always refused, so this tries each part of it.
+  for first in 0..rows.size {
+    for end in first + 1..=min(first + 12, rows.size) {
+      shown = wild_history(rows[first..end])
+      expect outcome_of(shown) == plain_outcome(shown)
+    }
+  }
+}
+
+test "an earlier rollover makes no difference" (guesses: List<Shown3>, last: Shown3) {
+  rest = "{guesses.map(guess => "{guess}e").join(" ")} {last}"
+
+  // Each file begins with a step of one unit, and only the first goes past the top.
+  expect outcome_of(rows_of("999 0 {rest}")) == outcome_of(rows_of("0 1/0 {rest}"))
+}
