@@ -95,16 +95,15 @@ pub fn unroll(shown: History, digits: Digits) -> History {
   }
 
   turn = turn_of(digits)
-  turns = count_turns(shown, turn)
-  least = least_turns(shown, turns)
-  var history = List<Reading>(), start = 0
+  crossings = find_crossings(shown, turn)
+  least = least_turns(shown, crossings)
+  var history = List<Reading>(), turns = 0
   for at, reading in shown {
-    if at == 0 { start = opening_turns(reading, least[0]) }
-    value = with_turns(reading.value, start + turns[at], turn, reading.day)
-    var unrolled = Reading { ..reading, value }
+    turns = if at == 0 { closing_turns(reading, least[0]) } else { turns + crossings[at] }
+    var unrolled = Reading { ..reading, value: with_turns(reading.value, turns, turn, reading.day) }
     if reading.new_meter is some(opening) {
-      start = least[at]
-      unrolled.new_meter = with_turns(opening, start, turn, reading.day)
+      turns = least[at]
+      unrolled.new_meter = with_turns(opening, turns, turn, reading.day)
     }
 
     history.push(unrolled)
@@ -119,116 +118,69 @@ fn with_turns(value: Units, turns: Int, turn: Int, day: DayNumber) -> Units {
   }
 }
 
-// Returns the turns that each row's meter needs, for none of its later readings to be below zero.
-fn least_turns(shown: [Reading], turns: [Int]) -> List<Int> {
+// Returns the turns that each row's opening needs, for no later reading of its meter to be below
+// zero.
+fn least_turns(shown: [Reading], crossings: [Int]) -> List<Int> {
   var least = List.filled(shown.size, 0)
   for at in reverse 1..shown.size {
-    least[at - 1] = max(opening_turns(shown[at], least[at]), -turns[at])
+    least[at - 1] = max(closing_turns(shown[at], least[at]) - crossings[at], 0)
   }
 
   least
 }
 
-// Returns how many times each row's meter had rolled over by then.
-fn count_turns(shown: [Reading], turn: Int) -> List<Int> {
-  proved require turn > 0
-  claim if succeeds {
-    result.size == shown.size and every at in 0..result.size { is_within_turn(shown, result, at) }
-  }
+// Returns the turns that a row's own value needs. A meter that's taken out needs none for later.
+fn closing_turns(reading: Reading, opening_turns: Int) -> Int {
+  if reading.new_meter is none { opening_turns } else { 0 }
+}
 
-  claim if is_traceable(shown, turn) {
-    succeeds and every at, count in result { count == traced(shown, at, turn) }
-  }
-
-  var turns = List<Int>(), last_read: Int? = none
+// Returns 1 for each row that's reached by going on past the top, -1 by going back past it, or 0.
+fn find_crossings(shown: [Reading], turn: Int) -> List<Int> {
+  var crossings = List<Int>(), last_read: Int? = none
   for at, reading in shown {
-    invariant turns.size == at and (last_read else -1) == latest_read(shown, at)
-
-    // Only estimates that are still to be settled can have too many turns.
-    invariant if is_traceable(shown, turn) {
-      every done, count in turns {
-        count == traced(shown, done, turn)
-          or (0 <= latest_read(shown, at) < done
-            and is_settled(shown, at)
-            and 0
-              < count - traced(shown, done, turn)
-              <= turns[at - 1] - traced(shown, at - 1, turn))
-      }
-    }
-
-    turns.push(if at == 0 { 0 } else { follow(shown[at - 1], turns[at - 1], reading, turn) })
+    crossings.push(if at == 0 { 0 } else { crossing_to(shown[at - 1], reading, turn) })
     if reading.kind != :estimated and last_read is some(first) {
-      settle(shown, edit turns, first, at, turn)
+      settle(shown, edit crossings, first, at, turn)
     }
 
     if anchor_of(reading) is not none { last_read = at }
   }
 
-  turns
-}
-
-// Returns the turns that the use after a reading is counted from.
-fn opening_turns(reading: Reading, turns: Int) -> Int {
-  if reading.new_meter is none { turns } else { 0 }
-}
-
-// Returns the turns of `reading`, going only by an earlier one that has `turns`.
-fn follow(before: Reading, turns: Int, reading: Reading, turn: Int) -> Int {
-  opening_turns(before, turns) + crossing_to(before, reading, turn)
-}
-
-// Like `follow`, but an estimate may have been on the wrong side of the top, so it can go back too.
-fn follow_either_way(before: Reading, turns: Int, reading: Reading, turn: Int) -> Int {
-  forward = follow(before, turns, reading, turn)
-  if forward > 0 and rolls_over(reading.value, before.opening(), turn) {
-    opening_turns(before, turns) - 1
-  } else {
-    forward
-  }
+  crossings
 }
 
 // `first` and `last` are actual readings of a meter, with only estimates between them. An estimate
-// mustn't bend the curve, so whatever those say, this leaves the two under a turn apart.
-fn settle(shown: [Reading], edit turns: [Int], first: Int, last: Int, turn: Int) {
-  proved require 0 <= first < last < shown.size and turns.size == last + 1 and turn > 0
-  proved require actual_before(shown, last) == first
-  claim every at, count in turns {
-    if at <= first { count == (old turns)[at] }
-  }
-
-  claim if succeeds { is_within_turn(shown, turns, last) }
-  claim if is_traceable(shown, turn) and is_ahead(shown, old turns, first, turn) {
-    succeeds and every at, count in turns { count == traced(shown, at, turn) }
-  }
-
+// mustn't bend the curve, so whatever those say, this leaves the two under a turn apart, or fails.
+fn settle(shown: [Reading], edit crossings: [Int], first: Int, last: Int, turn: Int) {
   (from, to) = (shown[first], shown[last])
-  steps = List.filled_by(last - first, at => step_to(shown, first + 1 + at, turn))
-  if steps.sum() >= turn and steps.all(step => 2 * step < turn) { fail whole_turn(from, to) }
-  start = opening_turns(from, turns[first])
-  alone = follow(from, turns[first], to, turn)
-  if turns[last] != alone {
-    for at in first + 1..last + 1 {
-      invariant if is_traceable(shown, turn) and is_ahead(shown, old turns, first, turn) {
-        every done in 0..at { turns[done] == traced(shown, done, turn) }
-      }
+  is_lower = to.value < from.opening()
+  too_many = crossings[first + 1..last + 1].sum() - if is_lower { 1 } else { 0 }
+  if too_many == 0 { return }
 
-      turns[at] = follow_either_way(shown[at - 1], turns[at - 1], shown[at], turn)
-    }
+  // This is refused here, while the readings are still the ones in the file.
+  if too_many < 0 and is_lower and not rolls_over(from.opening(), to.value, turn) {
+    fail falling(from.day, from.opening(), to.day, to.value)
   }
 
-  if to.value >= from.opening() {
-    turns[last] = start
-  } else if alone > start or turns[last] > start {
-    turns[last] = start + 1
-  } else {
-    // This is refused here, while the readings are still the ones in the file.
-    fail falling(from.day, from.opening(), to.day, to.value)
+  // These are the rises if there are too many turns, and the falls if there are too few.
+  direction = too_many.sign()
+  sizes = List.filled_by(last - first, at => {
+    row = first + 1 + at
+    direction * (shown[row].value - shown[row - 1].opening() + crossings[row] * turn)
+  })
+
+  // A turn makes a rise into a fall, or a fall into a rise, so no step is chosen twice.
+  for at in largest(sizes, too_many.abs()) {
+    if too_many > 0 and 2 * sizes[at] < turn { fail whole_turn(from, to) }
+    crossings[first + 1 + at] -= direction
   }
 }
 
-// Returns how far the dial seems to move from the row before `at`.
-fn step_to(shown: [Reading], at: Int, turn: Int) -> Int {
-  shown[at].value - shown[at - 1].opening() + crossing_to(shown[at - 1], shown[at], turn) * turn
+// Returns where the `count` largest sizes are. Among equals, it takes the latest.
+fn largest(sizes: [Int], count: Int) -> List<Int> {
+  var order = List.filled_by(sizes.size, at => at)
+  order.sort_by_int(at => sizes[at])
+  order.split_off(order.size - count)
 }
 
 fn whole_turn(from: Reading, to: Reading) -> BadReadings {

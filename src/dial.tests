@@ -75,7 +75,7 @@ test "an estimate on the wrong side of the top adds no turn to the actual readin
 test "wild estimates neither add a turn nor hide one" {
   expect_unrolled("1000 9000e 1310", "11000 9000e 11310")
   expect_unrolled("9000 0100e 9500", "9000 10100e 9500")
-  expect_unrolled("9810 4900e 0090", "9810 4900e 10090")
+  expect_unrolled("9810 4900e 0090", "9810 14900e 10090")
 }
 
 test "steps of under half a turn are refused if they add up to a whole one" {
@@ -107,6 +107,21 @@ test "to or from an estimate, a rise of over three quarters of a turn is a step 
 test "a meter that steps back starts with just the turns that keep it from going below zero" {
   expect_unrolled("0050 9990e 5000e 0010e 9000e", "20050 19990e 15000e 10010e 9000e")
   expect_unrolled("0500/0050 9990e/0020 0100", "500/10050 9990e/20 100")
+}
+
+test "each turn too many comes off the largest rise, or the latest of equals" {
+  expect_unrolled("1000 8000e 1000e 7000e 1000", "11000 8000e 11000e 7000e 11000")
+  expect_unrolled("1000 7000e 0000e 6000e 9000", "1000 7000e 10000e 6000e 9000")
+  expect_unrolled("1000 6000e 9000e 2000", "11000 6000e 9000e 12000")
+  expect refusal("1000 5999e 9000e 2000").contains("whole turn")
+  expect refusal("1000 7000e 1000e 5000e 9000e 2000").contains("whole turn")
+}
+
+test "each turn too few goes on the largest fall, or the latest of equals" {
+  expect_unrolled("9000 5000e 2000e 0100", "9000 15000e 12000e 10100")
+  expect_unrolled("9000 5000e 1000e 0100", "9000 5000e 11000e 10100")
+  expect_unrolled("1000 9000e 9500", "1000 9000e 9500")
+  expect_unrolled("9000 5000e 1000e 9000e 4000e 0100", "9000 5000e 11000e 9000e 14000e 10100")
 }
 
 test "estimates can show that a long fall went round by the top" {

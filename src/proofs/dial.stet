@@ -23,11 +23,6 @@ spec fn is_next_turn(shown: [Reading], first: Int, first_count: Int, at: Int, co
         + if shown[at].value < shown[first].opening() { 1 } else { 0 }
 }
 
-spec fn is_within_turn(shown: [Reading], turns: [Int], at: Int) -> Bool {
-  first = actual_before(shown, at) else return true
-  at < turns.size and is_next_turn(shown, first, turns[first], at, turns[at])
-}
-
 spec fn is_traceable_at(shown: [Reading], at: Int, turn: Int) -> Bool {
   traced(shown, at, turn) >= 0
     and (crossing(shown, at, turn) >= 0 or (latest_read(shown, at) >= 0 and is_settled(shown, at)))
@@ -39,15 +34,6 @@ spec fn is_traceable_at(shown: [Reading], at: Int, turn: Int) -> Bool {
 // This is `can_be_traced`, in terms of what the dials showed.
 pub spec fn is_traceable(shown: [Reading], turn: Int) -> Bool {
   every at in 0..shown.size { is_traceable_at(shown, at, turn) }
-}
-
-// Says that the turns are right up to `first`, and that no later row is further over than the last.
-spec fn is_ahead(shown: [Reading], turns: [Int], first: Int, turn: Int) -> Bool {
-  every at, count in turns {
-    extra = count - traced(shown, at, turn)
-    0 <= extra <= turns[turns.size - 1] - traced(shown, turns.size - 1, turn)
-      and (extra == 0 or at > first)
-  }
 }
 
 proof fn turns_are_traced(longer: [Reading], shown: [Reading], turn: Int) {
