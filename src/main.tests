@@ -521,3 +521,48 @@ test "a turn too many comes off the largest rise" with scenarios {
     ],
   )
 }
+
+test "a meter that's replaced during a leak leaves the other months alone" with scenarios {
+  expect_months(
+    "",
+    [
+      "2025-01-01,0,actual,",
+      "2025-04-01,900,actual,",
+      "2025-04-16,1650,replaced,0",
+      "2025-05-01,750,actual,",
+      "2025-08-01,1670,actual,",
+    ],
+    [
+      "2025-01,310,0,0,31,0",
+      "2025-02,280,0,0,28,0",
+      "2025-03,310,900,1,31,0",
+      "2025-04,1500,1500,1,30,0",
+      "2025-05,310,0,0,31,0",
+      "2025-06,300,0,0,30,0",
+      "2025-07,310,920,1,31,0",
+    ],
+  )
+}
+
+test "readings in the middle of a holiday leave the other months alone" with scenarios {
+  expect_months(
+    "",
+    [
+      "2025-01-01,0,actual,",
+      "2025-04-01,900,actual,",
+      "2025-04-16,915,actual,",
+      "2025-04-26,925,actual,",
+      "2025-05-06,935,actual,",
+      "2025-08-01,1805,actual,",
+    ],
+    [
+      "2025-01,310,0,0,31,0",
+      "2025-02,280,0,0,28,0",
+      "2025-03,310,900,1,31,0",
+      "2025-04,30,25,2,30,0",
+      "2025-05,265,10,1,31,0",
+      "2025-06,300,0,0,30,0",
+      "2025-07,310,870,1,31,0",
+    ],
+  )
+}
