@@ -148,48 +148,57 @@ test "just the pending estimates under half the last reading are refused" (
 
 type OddDays = Int where 1 <= it <= 35
 
-// A house uses `usual` units a day, except in one interval, with or without a replacement at each
-// end of it. The last few readings after that are estimates, and happen to be right.
-test "in a steady house, one odd interval changes no day outside it" (
+// A house uses `usual` units a day, except in some odd days, which other readings may split up. The
+// meter may be replaced in those or at each end. The last few readings after that are estimates,
+// and happen to be right.
+test "in a steady house, one run of odd intervals changes no day outside it" (
   before: List<u8>,
   after: List<u8>,
   usual: u8,
   odd_days: OddDays,
-  drawn_use: u16,
+  splits: List<(OddDays, u16)>,
+  last_use: u16,
   estimates: u8,
 ) {
-  usual_use = Int(usual) * odd_days
-  odd_use = if each(true, false) and usual > 0 {
-    drawn_use % usual_use.ceil_div(3)
-  } else {
-    3 * usual_use + 1 + drawn_use
+  is_quiet = each(true, false) and usual > 0
+  var run = List<Interval>(), left = Int(odd_days)
+  for (wait, drawn_use) in splits + [(odd_days, last_use)] {
+    if left == 0 { break }
+    days = min(wait, left)
+    usual_use = Int(usual) * days
+    used = if is_quiet { drawn_use % usual_use.ceil_div(3) } else { 3 * usual_use + 1 + drawn_use }
+    run.push(Interval { days, used })
+    left -= days
   }
 
-  waits = before.map(wait => 1 + Int(wait)) + [Int(odd_days)] + after.map(wait => 1 + Int(wait))
-  replaced_at = before.size + each(-1, 0, waits.size)
+  intervals = steady(before, usual) + run + steady(after, usual)
+  replaced_at = before.size + each(-1, 0, run.size - 1, intervals.size)
 
-  // An odd interval needs a measured neighbor.
-  last_actual = max(waits.size - 1 - estimates % 4, max(before.size, 1))
+  // The run needs a measured neighbor.
+  last_actual = max(intervals.size - 1 - estimates % 4, max(before.size, 1) + run.size - 1)
   var history: List<Reading> = [Reading { day: 0, kind: :actual, value: 0 }]
-  for at, wait in waits {
+  for at, interval in intervals {
     history.push(Reading {
-      day: history[at].day + wait,
+      day: history[at].day + interval.days,
       kind: if at > last_actual { :estimated } else { :actual },
-      value: history[at].opening() + if at == before.size { odd_use } else { usual * wait },
+      value: history[at].opening() + interval.used,
       new_meter: if at == replaced_at { 7 } else { none },
     })
   }
 
+  // With no steady days at all, there's nothing for several intervals to be odd beside.
+  if before.is_empty() and after.is_empty() and run.size > 1 { return }
   curve = fit(sift(history))
-  odd_from = history[before.size].day
-  for today in 0..curve.end_day() {
-    used = curve.use_between(today, today + 1)
-    if odd_from <= today < odd_from + odd_days {
-      expect odd_use / odd_days <= used <= odd_use.ceil_div(odd_days)
-    } else {
-      expect used == usual
+  for at, interval in intervals {
+    for today in history[at].day..history[at + 1].day {
+      used = curve.use_between(today, today + 1)
+      expect interval.used / interval.days <= used <= interval.used.ceil_div(interval.days)
     }
   }
+}
+
+fn steady(waits: [u8], usual: u8) -> List<Interval> {
+  waits.map(wait => Interval { days: 1 + Int(wait), used: usual * (1 + Int(wait)) })
 }
 
 fn weight_in(piece: Piece, curve: Curve) -> Int {
@@ -197,21 +206,33 @@ fn weight_in(piece: Piece, curve: Curve) -> Int {
 }
 
 // Finds an odd interval as NOTES.md words the rule.
-fn is_plainly_odd(piece: Piece, curve: Curve) -> Bool {
-  // Each pair has the two levels, over a common denominator.
+fn is_plainly_odd(at: Int, curve: Curve) -> Bool {
+  for first in max(at - 35, 0)..=at {
+    for last in at..min(at + 35, curve.pieces.size) {
+      if is_odd_run(curve.pieces[first..last + 1], curve) { return true }
+    }
+  }
+
+  false
+}
+
+fn is_odd_run(run: [Piece], curve: Curve) -> Bool {
+  (from, to) = (run[0].from, run[run.size - 1].to())
+  if to - from > 35 or run.any(piece => piece.source != :measured) { return false }
+
+  // Each pair has two levels, over a common denominator.
   pairs = curve.pieces
-    .filter(other => other.source == :measured)
-    .filter(other => other.to() == piece.from or other.from == piece.to())
-    .map(
-      other => (
-        i128(piece.segment.used) * weight_in(other, curve),
-        i128(other.segment.used) * weight_in(piece, curve),
+    .filter(other => other.source == :measured and (other.to() == from or other.from == to))
+    .flat_map(
+      other => run.map(
+        piece => (
+          i128(piece.segment.used) * weight_in(other, curve),
+          i128(other.segment.used) * weight_in(piece, curve),
+        )
       )
     )
 
-  piece.source == :measured
-    and piece.segment.days <= 35
-    and not pairs.is_empty()
+  not pairs.is_empty()
     and (pairs.all(((own, other)) => 3 * own < other)
       or pairs.all(((own, other)) => own > 3 * other))
 }
@@ -222,7 +243,7 @@ fn expect_odd_intervals_cut_out(history: [Reading]) {
   var rest = List<Interval>(), shaped = List<Segment>()
   for at, interval in intervals_between(found.anchors) {
     segment = curve.pieces[at].segment
-    if is_plainly_odd(curve.pieces[at], curve) {
+    if is_plainly_odd(at, curve) {
       expect segment.start_pace == even_pace and segment.end_pace == even_pace
     } else {
       rest.push(interval)
@@ -245,6 +266,24 @@ test "odd intervals are level, and the rest is shaped without them" (
     ..history[at],
     kind: if at >= history.size - pending % 4 { :estimated } else { history[at].kind },
   }))
+}
+
+type Brief = Int where 1 <= it <= 12
+type Power = Int where 0 <= it <= 4
+
+test "runs of odd intervals are found among many brief ones" (drawn: List<(Brief, Power, Bool)>) {
+  // Some daily uses are just three times others, and some are a little more or less.
+  var history: List<Reading> = [Reading { day: 0, kind: :actual, value: 0 }]
+  for at, (days, power, is_less) in drawn {
+    used = days * 3.pow(power) - if is_less { 1 } else { 0 }
+    history.push(Reading {
+      day: history[at].day + days,
+      kind: :actual,
+      value: history[at].value + used,
+    })
+  }
+
+  expect_odd_intervals_cut_out(history)
 }
 
 test "odd intervals are cut out among unread meters and huge readings too" (rows: List<OddRow>) {
@@ -451,7 +490,7 @@ test "with any figures, odd and filled days go by weight alone, and have no say 
   var rest = List<Interval>(), shaped = List<Segment>()
   for at, interval in intervals_between(found.anchors, seasons) {
     piece = curve.pieces[at]
-    if piece.source == :measured and not is_plainly_odd(piece, curve) {
+    if piece.source == :measured and not is_plainly_odd(at, curve) {
       rest.push(interval)
       shaped.push(piece.segment)
       continue

@@ -2,6 +2,7 @@
 """Runs the built program on made-up households, and checks its output against their real use."""
 import calendar
 import csv
+import itertools
 import math
 import os
 import random
@@ -162,13 +163,16 @@ def check_seasonal_fill(first, last, rows, days):
 
 def check_odd_levels(rows, days):
     pairs = measured(rows)
-    for first, last in pairs:
-        own = level_of([(first, last)])
-        others = [level_of([pair]) for pair in pairs if pair[1] == first or pair[0] == last]
-        is_far = all(3 * own < other for other in others) or all(own > 3 * other for other in others)
-        if others and is_far and (last.day - first.day).days <= 35:
-            seen["an interval at an odd level"] += 1
-            check_by_weight_alone(first, last, days)
+    for start, end in itertools.combinations(range(len(pairs) + 1), 2):
+        run, first, last = pairs[start:end], pairs[start][0], pairs[end - 1][1]
+        if not added_up(run)[0] == (last.day - first.day).days <= 35:
+            continue
+        others = [pair for pair in pairs if pair[1] == first or pair[0] == last]
+        levels = [(level_of([own]), level_of([other])) for own in run for other in others]
+        if levels and (all(3 * a < b for a, b in levels) or all(a > 3 * b for a, b in levels)):
+            seen["an interval at an odd level" if len(run) == 1 else "a run at odd levels"] += 1
+            for pair in run:
+                check_by_weight_alone(*pair, days)
 
 
 def check_days(rows, days):
@@ -399,7 +403,7 @@ for seed in range(400, 600):
     check(household(rng))
 
 print(seen)
-assert len(seen) == 15 and min(seen.values()) >= 3
+assert len(seen) == 16 and min(seen.values()) >= 3
 
 for seed in range(600, 900):
     print("seed", seed)
@@ -409,4 +413,4 @@ for seed in range(600, 900):
     check_rollovers(rolling_household(rng, 10**digits), digits)
 
 print(seen)
-assert len(seen) == 18 and min(seen.values()) >= 3
+assert len(seen) == 19 and min(seen.values()) >= 3
