@@ -4,7 +4,7 @@ import ./evidence {
   Anchor, Evidence, estimated_intervals, intervals_between, is_seasonal_fill, measured_in,
   refuse_rollover,
 }
-import ./odd_intervals { is_cut_out, smooth_around_odd }
+import ./odd_intervals { find_cut_out, smooth_around_odd }
 import ./readings { BadReadings }
 import ./seasons { Seasons }
 import ./segment { Segment, even_pace }
@@ -190,7 +190,8 @@ fn through_anchors(anchors: [Anchor], seasons: Seasons?) -> Curve {
 
   var curve = Curve { first_day: anchors[0].day, seasons }
   intervals = intervals_between(anchors, seasons)
-  for at, segment in smooth_around_odd(intervals) {
+  cut_out = find_cut_out(intervals)
+  for at, segment in smooth_around_odd(intervals, cut_out) {
     invariant curve.first_day == anchors[0].day and curve.end_day() == anchors[at].day
     invariant every done in 0..=at { curve.first_day <= anchors[done].day <= curve.end_day() }
     invariant keeps_totals(curve, anchors[..at + 1])
@@ -202,7 +203,7 @@ fn through_anchors(anchors: [Anchor], seasons: Seasons?) -> Curve {
       every done in 1..=at { has_no_spike_at(curve, anchors, done) }
     }
 
-    curve.add(segment, intervals[at].source, is_cut_out(intervals, at))
+    curve.add(segment, intervals[at].source, cut_out[at])
   }
 
   curve

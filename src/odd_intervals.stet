@@ -5,21 +5,46 @@ import ./smoothing { Interval, smooth }
 
 const max_odd_days = 35
 
-// Says if the interval is measured and brief, and far quieter or far busier than every measured one
-// that touches it.
-pub fn is_odd(intervals: [Interval], at: Int) -> Bool {
-  own = intervals[at]
-  if own.source != :measured or own.days > max_odd_days { return false }
-  var has_neighbor = false, is_quiet = true, is_busy = true
-  for side in [at - 1, at + 1] {
-    if intervals.get(side) is some(neighbor) and neighbor.source == :measured {
-      has_neighbor = true
-      is_quiet = is_quiet and is_under_a_third(own, neighbor)
-      is_busy = is_busy and is_under_a_third(neighbor, own)
+// Says of each interval if it's odd.
+fn find_odd(intervals: [Interval]) -> List<Bool> {
+  var odd = List.filled(intervals.size, false)
+  for first in 0..intervals.size { odd[first..end_of_odd_run(intervals, first)].fill(true) }
+  odd
+}
+
+// Returns the end of the longest odd run from `first`, which is `first` if there's none. That's one
+// or more measured intervals, brief in all, and all far quieter or all far busier than every
+// measured one that touches the run.
+fn end_of_odd_run(intervals: [Interval], first: Int) -> Int {
+  before = measured_at(intervals, first - 1)
+  var end = first, days = 0, is_quiet = true, is_busy = true
+  for last in first..intervals.size {
+    if before is some(neighbor) {
+      is_quiet = is_quiet and is_under_a_third(intervals[last], neighbor)
+      is_busy = is_busy and is_under_a_third(neighbor, intervals[last])
     }
+
+    days += intervals[last].days
+    if intervals[last].source != :measured or days > max_odd_days { break }
+    if not is_quiet and not is_busy { break }
+
+    run = intervals[first..last + 1]
+    is_odd = if measured_at(intervals, last + 1) is some(after) {
+      (is_quiet and run.all(own => is_under_a_third(own, after)))
+        or (is_busy and run.all(own => is_under_a_third(after, own)))
+    } else {
+      before is not none
+    }
+
+    if is_odd { end = last + 1 }
   }
 
-  has_neighbor and (is_quiet or is_busy)
+  end
+}
+
+fn measured_at(intervals: [Interval], at: Int) -> Interval? {
+  interval = try intervals.get(at)
+  if interval.source == :measured { interval } else { none }
 }
 
 // Compares the levels exactly, so that just a third doesn't count.
@@ -29,13 +54,16 @@ fn is_under_a_third(one: Interval, other: Interval) -> Bool {
 
 // Days that were filled in by the season have no say either. Their level is an average of months
 // or years, and rounded down, so the measured days beside them shouldn't be drawn to it.
-pub fn is_cut_out(intervals: [Interval], at: Int) -> Bool {
-  is_odd(intervals, at) or (intervals[at].source == :filled and intervals[at].weight is not none)
+pub fn find_cut_out(intervals: [Interval]) -> List<Bool> {
+  odd = find_odd(intervals)
+  List.filled_by(intervals.size, at => {
+    odd[at] or (intervals[at].source == :filled and intervals[at].weight is not none)
+  })
 }
 
 // Returns a segment for each interval. Those that are cut out are level, and the rest are smoothed
 // without them.
-pub fn smooth_around_odd(intervals: [Interval]) -> List<Segment> {
+pub fn smooth_around_odd(intervals: [Interval], cut_out: [Bool]) -> List<Segment> {
   claim result.size == intervals.size
   claim every at, interval in intervals {
     result[at].days == interval.days
@@ -47,7 +75,7 @@ pub fn smooth_around_odd(intervals: [Interval]) -> List<Segment> {
 
   var ordinary = List<Int>()
   for at in 0..intervals.size {
-    if not is_cut_out(intervals, at) { ordinary.push(at) }
+    if not cut_out[at] { ordinary.push(at) }
   }
 
   smoothed = smooth(ordinary.map(at => intervals[at]))

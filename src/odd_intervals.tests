@@ -6,11 +6,12 @@ fn measured(pairs: [(Days, Units)]) -> List<Interval> {
 }
 
 fn odd_ones(intervals: [Interval]) -> List<Int> {
-  List.filled_by(intervals.size, at => at).filter(at => is_odd(intervals, at))
+  odd = find_odd(intervals)
+  List.filled_by(intervals.size, at => at).filter(at => odd[at])
 }
 
 fn is_odd_among_tens(days: Days, used: Units) -> Bool {
-  is_odd(measured([(90, 900), (days, used), (90, 900)]), 1)
+  find_odd(measured([(90, 900), (days, used), (90, 900)]))[1]
 }
 
 test "an odd interval has at most 35 days" {
@@ -35,8 +36,22 @@ test "with seasons, it's the level that's odd, and the days are still counted" {
 }
 
 test "an odd interval differs from each neighbor, in the same direction" {
-  expect odd_ones(measured([(90, 900), (7, 0), (7, 0), (90, 900)])) == []
   expect odd_ones(measured([(90, 90), (10, 100), (90, 9000)])) == []
+}
+
+test "a run is odd if it has at most 35 days, and all of it differs from each neighbor" {
+  expect odd_ones(measured([(90, 900), (7, 0), (28, 0), (90, 900)])) == [1, 2]
+  expect odd_ones(measured([(90, 900), (7, 0), (29, 0), (90, 900)])) == []
+  expect odd_ones(measured([(90, 900), (10, 301), (10, 900), (90, 900)])) == [1, 2]
+  expect odd_ones(measured([(90, 900), (10, 300), (10, 900), (90, 900)])) == []
+  expect odd_ones(measured([(90, 900), (10, 400), (10, 600), (90, 1800)])) == []
+  expect odd_ones(measured([(10, 400), (10, 600), (90, 900)])) == [0, 1]
+}
+
+test "an unread meter ends a run" {
+  (usual, empty) = (Interval { days: 90, used: 900 }, Interval { days: 7, used: 0 })
+  filled = Interval { ..empty, source: :filled }
+  expect odd_ones([usual, empty, empty, filled, empty, empty]) == [1, 2]
 }
 
 test "one measured neighbor is enough, and filled days are neither odd nor a neighbor" {
@@ -50,7 +65,8 @@ test "one measured neighbor is enough, and filled days are neither odd nor a nei
 test "cutting out one odd interval doesn't make another" {
   intervals = measured([(90, 900), (20, 20), (20, 0), (90, 900)])
   expect odd_ones(intervals) == [2]
-  expect smooth_around_odd(intervals)[1] == smooth(measured([(90, 900), (20, 20), (90, 900)]))[1]
+  expect smooth_around_odd(intervals, find_cut_out(intervals))[1]
+    == smooth(measured([(90, 900), (20, 20), (90, 900)]))[1]
 }
 
 test "the largest use beside the longest interval doesn't overflow" {
