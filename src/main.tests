@@ -566,3 +566,32 @@ test "readings in the middle of a holiday leave the other months alone" with sce
     ],
   )
 }
+
+test "with seasons, a summer with no use leaves the other months alone" with scenarios {
+  expect_months(
+    "--seasons 1700,1500,1300,800,400,1,1,1,300,800,1200,1600",
+    [
+      "2025-03-01,0,actual,",
+      "2025-06-01,2500,actual,",
+      "2025-09-01,2500,actual,",
+      "2026-06-01,12100,actual,",
+    ],
+    [
+      "2025-03,1300,0,0,31,0",
+      "2025-04,800,0,0,30,0",
+      "2025-05,400,2500,1,31,0",
+      "2025-06,0,0,0,30,0",
+      "2025-07,0,0,0,31,0",
+      "2025-08,0,0,1,31,0",
+      "2025-09,300,0,0,30,0",
+      "2025-10,800,0,0,31,0",
+      "2025-11,1200,0,0,30,0",
+      "2025-12,1600,0,0,31,0",
+      "2026-01,1700,0,0,31,0",
+      "2026-02,1500,0,0,28,0",
+      "2026-03,1300,0,0,31,0",
+      "2026-04,800,0,0,30,0",
+      "2026-05,400,9600,1,31,0",
+    ],
+  )
+}
