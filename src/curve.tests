@@ -207,6 +207,11 @@ fn weight_in(piece: Piece, curve: Curve) -> Int {
 
 // Finds an odd interval as NOTES.md words the rule.
 fn is_plainly_odd(at: Int, curve: Curve) -> Bool {
+  piece = curve.pieces[at]
+  if curve.seasons is not none and piece.source == :measured and piece.segment.used == 0 {
+    return true
+  }
+
   for first in max(at - 35, 0)..=at {
     for last in at..min(at + 35, curve.pieces.size) {
       if is_odd_run(curve.pieces[first..last + 1], curve) { return true }
@@ -381,6 +386,33 @@ test "if all the intervals have one level, every day has it" (visits: List<Level
   curve = fit(sift(history), seasons)
   for today in curve.first_day..curve.end_day() {
     expect curve.use_between(today, today + 1) == seasons.weight_on(today)
+  }
+}
+
+test "with seasons, intervals with no use change no other day, however long they are" (
+  drawn: List<(u8, Bool)>,
+  pending: u8,
+) {
+  // The house keeps to one level whenever it uses anything, and its pending estimates are right.
+  seasons = each(gas(), Seasons.new([170, 150, 130, 80, 40, 1, 1, 1, 30, 80, 120, 160]))
+  measured = drawn.first_items(50) + [(pending, each(true, false))]
+  waits = measured + List.filled(pending % 3, (pending, false))
+  var history: List<Reading> = [Reading { day: 0, kind: :actual, value: 0 }]
+  for at, (wait, is_empty) in waits {
+    (last, days) = (history[at], 1 + Int(wait))
+    history.push(Reading {
+      day: last.day + days,
+      kind: if at >= measured.size { :estimated } else { :actual },
+      value: last.value + if is_empty { 0 } else { seasons.weight_of(last.day, days) },
+    })
+  }
+
+  curve = fit(sift(history), seasons)
+  for at, (_, is_empty) in waits {
+    for today in history[at].day..history[at + 1].day {
+      expect curve.use_between(today, today + 1)
+        == if is_empty { 0 } else { seasons.weight_on(today) }
+    }
   }
 }
 
