@@ -7,9 +7,14 @@ const max_odd_days = 35
 
 // Says of each interval if it's odd.
 fn find_odd(intervals: [Interval]) -> List<Bool> {
-  var odd = List.filled(intervals.size, false)
+  var odd = intervals.map(interval => is_switched_off(interval))
   for first in 0..intervals.size { odd[first..end_of_odd_run(intervals, first)].fill(true) }
   odd
+}
+
+// With seasons, no use at all says nothing about the level, as the figures can't go down to zero.
+fn is_switched_off(interval: Interval) -> Bool {
+  interval.source == :measured and interval.weight is not none and interval.used == 0
 }
 
 // Returns the end of the longest odd run from `first`, which is `first` if there's none. That's one

@@ -32,7 +32,15 @@ test "with seasons, it's the level that's odd, and the days are still counted" {
   expect odd_ones([winter, Interval { ..summer, used: each(10, 90), weight: 30 }, winter]) == []
   expect odd_ones([winter, Interval { ..summer, used: each(9, 91), weight: 30 }, winter]) == [1]
   expect odd_ones([winter, Interval { ..summer, weight: 9000 }, winter]) == [1]
-  expect odd_ones([winter, Interval { ..summer, days: 36, weight: 1 }, winter]) == []
+  expect odd_ones([winter, Interval { days: 36, used: 100, weight: 1 }, winter]) == []
+}
+
+test "with seasons, a measured interval with no use is always odd" {
+  empty = Interval { days: 900, used: 0, weight: 900 }
+  expect odd_ones([empty]) == [0]
+  expect odd_ones([Interval { ..empty, used: 1 }, empty, empty]) == [1, 2]
+  expect odd_ones([Interval { ..empty, source: :filled }]) == []
+  expect odd_ones(measured([(900, 900), (900, 0)])) == []
 }
 
 test "an odd interval differs from each neighbor, in the same direction" {

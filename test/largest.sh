@@ -30,8 +30,8 @@ heaviest=99999,99999,99999,99999,99999,99999,99999,99999,99999,99999,99999,99998
 [ "$(awk -F, 'NR > 1 { sum += $2 } END { printf "%d %.0f", NR - 1, sum }' days.csv)" \
   = "3652424 999999999999" ]
 
-# An empty last quarter bends all the other years, so they aren't shared out by weight alone.
-printf '9999-10-01,999999999999,actual\n' | cat ends.csv - > bent.csv
+# A nearly empty last quarter bends all the other years, so they aren't shared out by weight alone.
+printf '9999-10-01,999999999998,actual\n' | cat ends.csv - > bent.csv
 "$PROGRAM" bent.csv --format months --seasons $heaviest > months.csv
 [ "$(awk -F, 'NR > 1 { sum += $2 } END { printf "%.0f", sum }' months.csv)" = 999999999999 ]
 
