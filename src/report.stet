@@ -4,7 +4,7 @@ import ./catch_ups { CatchUp, are_catch_ups_of, find_catch_ups, leave_no_surpris
 import ./curve { Curve, fills_by_season, has_no_spike }
 import ./dial {
   actual_before, can_be_traced, fits_dial, is_shown_as, refuse_low_estimate, rollover_is_undone,
-  unroll, use_is_what_dial_shows,
+  unroll, stays_within_turn, use_is_what_dial_shows,
 }
 import ./guarantees {
   anchors_in, curve_through, differs_by_estimate, estimate_is_ignored, invents_no_peak,
@@ -88,6 +88,10 @@ pub proof fn rollover_changes_nothing(
       and rolled.bills == whole.bills
       and rolled.months == whole.months
       and rolled.catch_ups == whole.catch_ups
+  }
+
+  claim if Report.new(longer, seasons) returns _ and stays_within_turn(longer, turn_of(digits)) {
+    not (Report.new(shown, seasons, digits) fails _)
   }
 
   rollover_is_undone(longer, shown, digits)
