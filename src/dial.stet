@@ -138,7 +138,6 @@ fn add_turns(shown: History, crossings: [Int], turn: Int) -> History {
   var history = List<Reading>(), turns = 0
   for at, reading in shown {
     invariant history.size == at and is_shown_as(history, shown[..at], turn)
-    invariant crosses(history, shown, crossings, turn)
     invariant at == 0
       or (turns >= least[at - 1]
         and history[at - 1].opening() == shown[at - 1].opening() + turns * turn)
@@ -179,8 +178,6 @@ fn least_turns(shown: [Reading], crossings: [Int]) -> List<Int> {
 
   var least = List.filled(shown.size, 0)
   for at in reverse 1..shown.size {
-    invariant every done in max(at - 1, 0)..shown.size { is_least(least, shown, crossings, done) }
-
     least[at - 1] = max(closing_turns(shown[at], least[at]) - crossings[at], 0)
   }
 
@@ -267,7 +264,6 @@ fn settle(shown: [Reading], edit crossings: [Int], first: Int, last: Int, turn: 
   }
 
   for done, at in chosen {
-    invariant crossings[..first + 1] == (old crossings)[..first + 1]
     invariant crossings[first + 1..last + 1].sum()
       == (old crossings)[first + 1..last + 1].sum() - direction * done
     invariant if was_ahead { is_ahead(crossings, shown, first, turn) }
@@ -279,6 +275,7 @@ fn settle(shown: [Reading], edit crossings: [Int], first: Int, last: Int, turn: 
     crossings[first + 1 + at] -= direction
   }
 
+  // Only steps back that were missed have been changed, and as no turn is left over, they all have.
   proof ahead_adds_turns(crossings, shown, first, last, turn)
 }
 
@@ -294,7 +291,6 @@ fn largest(sizes: [Int], count: Int) -> List<Int> {
   }
 
   var order = List.filled_by(sizes.size, at => at)
-  prove order.map(at => sizes[at]) == sizes
   order.sort_by_int(at => sizes[at])
   spec sorted = order.map(at => sizes[at])
   prove every turn: Int {
@@ -302,7 +298,6 @@ fn largest(sizes: [Int], count: Int) -> List<Int> {
       every rank in order.size - count..order.size { 2 * sorted[rank] >= turn }
     }
   } by {
-    prove sorted.count(size => 2 * size >= turn) == sizes.count(size => 2 * size >= turn)
     large_ones_come_last(sorted, order.size - count, turn)
   }
 

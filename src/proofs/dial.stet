@@ -194,11 +194,6 @@ proof fn large_ones_come_last(sorted: [Int], from: Int, turn: Int) {
   claim if sorted.size - from <= sorted.count(size => 2 * size >= turn) {
     every at in from..sorted.size { 2 * sorted[at] >= turn }
   }
-
-  if from < sorted.size and 2 * sorted[from] < turn {
-    prove sorted[..from + 1].count(size => 2 * size >= turn) == 0
-    prove sorted == sorted[..from + 1] + sorted[from + 1..]
-  }
 }
 
 proof fn settled_is_within_turn(history: [Reading], shown: [Reading], crossings: [Int], turn: Int) {
@@ -211,7 +206,6 @@ proof fn settled_is_within_turn(history: [Reading], shown: [Reading], crossings:
       0 <= history[at].value - history[first].opening() < turn
     }
   } by {
-    same_reads(history, shown, at, turn)
     if actual_before(history, at) is some(first) {
       steps_add_up(history, shown, crossings, first, at, turn)
     }
@@ -269,10 +263,7 @@ proof fn row_has_needed(longer: [Reading], shown: [Reading], at: Int, turn: Int)
     needed(shown, at, turn) == longer[at].opening() / turn
   }
 
-  if at + 1 < shown.size {
-    short_way_is_true(longer, shown, at + 1, turn)
-    row_has_needed(longer, shown, at + 1, turn)
-  }
+  if at + 1 < shown.size { row_has_needed(longer, shown, at + 1, turn) }
 }
 
 proof fn row_is_traced(longer: [Reading], shown: [Reading], at: Int, turn: Int) {
@@ -281,10 +272,7 @@ proof fn row_is_traced(longer: [Reading], shown: [Reading], at: Int, turn: Int) 
   claim traced_opening(shown, at, turn) == longer[at].opening() / turn
 
   row_has_needed(longer, shown, at, turn)
-  if at > 0 {
-    short_way_is_true(longer, shown, at, turn)
-    row_is_traced(longer, shown, at - 1, turn)
-  }
+  if at > 0 { row_is_traced(longer, shown, at - 1, turn) }
 }
 
 proof fn net_is_true(longer: [Reading], shown: [Reading], first: Int, last: Int, turn: Int) {
@@ -293,7 +281,6 @@ proof fn net_is_true(longer: [Reading], shown: [Reading], first: Int, last: Int,
     every at in first + 1..last { shown[at].new_meter is none }
   claim net(shown, first, last, turn) == longer[last].value / turn - longer[first].opening() / turn
 
-  short_way_is_true(longer, shown, last, turn)
   if first + 1 < last { net_is_true(longer, shown, first, last - 1, turn) }
 }
 
@@ -306,8 +293,6 @@ proof fn row_is_traceable(longer: [Reading], shown: [Reading], at: Int, turn: In
   }
 
   if at > 0 { short_way_is_true(longer, shown, at, turn) }
-  same_reads(longer, shown, at, turn)
-  same_settling(longer, shown, at, turn)
   if actual_before(shown, at) is some(first) {
     net_is_true(longer, shown, first, at, turn)
     turns_between(longer[first].opening(), longer[at].value, turn)
@@ -320,18 +305,6 @@ proof fn turns_between(before: Int, after: Int, turn: Int) {
   spec least = if after % turn < before % turn { 1 } else { 0 }
   claim after / turn - before / turn >= least
   claim if after - before < turn { after / turn - before / turn == least }
-}
-
-proof fn same_reads(longer: [Reading], shown: [Reading], at: Int, turn: Int) {
-  require is_shown_as(longer, shown, turn)
-  claim latest_read(longer, at) == latest_read(shown, at)
-}
-
-proof fn same_settling(longer: [Reading], shown: [Reading], at: Int, turn: Int) {
-  require is_shown_as(longer, shown, turn)
-  claim is_settled(longer, at) == is_settled(shown, at)
-
-  if 0 <= at < shown.size { same_settling(longer, shown, at + 1, turn) }
 }
 
 pub proof fn use_is_what_dial_shows(
