@@ -60,6 +60,20 @@ test "a reading can't pass 12 digits with its turns added" {
   }
 }
 
+test "nor can a new meter's first reading, with the turns that its steps back need" {
+  var shown: List<Reading> = [Reading { day: 0, kind: :actual, value: 5, new_meter: 0 }]
+  for at in 1..=2998 {
+    value = [0, 900_000_000, 450_000_000][at % 3]
+    shown.push(Reading { day: at, kind: :estimated, value })
+  }
+
+  expect unroll(copy shown[..2998], 9)[0].new_meter == 999_000_000_000
+  expect unroll(shown, 9) fails BadReadings {
+    message: "the reading of 0 on 1970-01-01 would pass 12 digits with its turns added",
+    may_be_rollover: false,
+  }
+}
+
 fn refusal(shown: Str) -> Text {
   _ = unroll(rows_of(shown), 4) catch e { return e.message }
   "accepted"

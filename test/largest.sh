@@ -75,3 +75,15 @@ done
 
 "$PROGRAM" shown.csv -o chart.svg --digits 9
 grep -q '>31 Dec 9999: 999999999 (actual)<' chart.svg
+
+# Between two actual readings, every other estimate is a step back that looks like a rise. So there
+# are 59,999 turns too many.
+awk 'BEGIN {
+  print "date,reading,kind"
+  for (at = 0; at <= 119998; at++) {
+    kind = at == 0 || at == 119998 ? "actual" : "estimated"
+    printf "%04d-%02d-01,%d,%s\n", at / 12, at % 12 + 1, at % 2 ? 7000 : 1000, kind
+  }
+}' > wild.csv
+"$PROGRAM" wild.csv --format months --digits 4 > months.csv
+[ "$(grep -c ',0,-4000,1,' months.csv) $(grep -c ',0,4000,1,' months.csv)" = "59999 59999" ]
