@@ -1,21 +1,21 @@
 # Notes
 
 ## Open questions about the spec
-- **With `--digits`, may estimates add a turn between two actual readings?** They don't, as rule 3 outranks the ticket's "the one before it". Row by row, 9800, an estimate of 0020 and then an actual 9950 would be 10,150 units, and without the estimate 150. So it's 150. The price is that a house that really uses a whole turn between two actual readings loses it, even if its estimates show it, and gets a large negative bill.
-- **May estimates be the only sign of a rollover?** They may. 6000, an estimate of 9000 and then an actual 2000 is 6,000 units, as the ticket says, though it's refused as falling without the estimate. No estimate could give another curve, so this isn't taken to break rule 3.
-- **Can the rows go back across the top, other than between two actual readings of a meter?** They can't, as the ticket only has dials that roll forward. So after an actual 0050, a pending estimate of 9990 is 9,940 units until the next actual reading, though it may have meant 60 less.
+- **With `--digits`, does a turn too few make any fall between actual readings a rollover?** It doesn't. 9900, an estimate of 9950 and then an actual 9850 is refused as falling, as it is without the estimate, and isn't taken for 9,950 units. A fall that's no rollover by itself is one only if the steps lead past the top to it, as in 6000, an estimate of 9000 and then 2000.
+- **Is a very low pending estimate judged with the turns added?** It is, and only with those that the file shows. So 0300 and then an estimate of 0100 is refused, unless the file shows that the meter had rolled over by then. After an actual 0050, estimates of 9990 and then 5024 are refused, as 10050, 9990, 5024 would be.
+- **With `--seasons`, is a pending estimate of no use odd too?** It isn't, as the ticket only names measured intervals. So an empty summer that was only estimated bends the estimated months after it, until it's read.
 
 ## Rules that must always hold
 1. What I used between any two actual readings is kept exactly, in whole units.
 2. No day's use is negative.
-3. An estimate never bends the curve once a later actual reading exists.
+3. An estimate never bends the curve once a later actual reading exists. With `--digits`, estimates may decide whether a file is accepted, but they never add a turn between two actual readings, or give another curve.
 4. Replacing my meter never appears as a spike. With `--seasons`, a filled day is a spike only if it has more than its weight times the level that it's filled in from, rounded up.
 5. The months add up: no unit that I used or was billed for is lost or counted twice.
 6. Every catch-up bill is explained, with figures that add up to the bill.
 7. A bar's area is the amount used.
-8. In a steady house with no unread meter, one odd interval changes no day outside it. With `--seasons`, a steady house is one that keeps to one level.
+8. In a steady house with no unread meter, one run of odd intervals changes no day outside it. With `--seasons`, a steady house is one that keeps to one level.
 9. With `--seasons`, if my months are just in proportion to their weights, and my readings are on the firsts of months, I get exactly those months, up to my last actual reading. That's so however rarely the meter is read, or if it's replaced, even unread.
-10. With `--digits`, a rollover changes no day, month or bill. They're what a dial with more digits would have given.
+10. With `--digits`, if each actual reading is no lower than the last, and under a turn above it, and every step is under a quarter turn, a rollover changes no day, month or bill. They're what a dial with more digits would have given.
 
 Rules 1 to 8 and 10 hold without `--seasons`, and with any figures.
 
@@ -39,7 +39,7 @@ The rest:
 - After the last actual reading, a lower estimate withdraws the higher ones before it, and one below that reading, but not under half of it, counts as no use.
 - A day's use is the difference of two running totals, each rounded to the nearest unit. So steady use may vary by a unit from day to day.
 - A new actual reading can move use between earlier days, but never across an actual reading.
-- A measured interval is *odd* if it has at most 35 days, and its daily use is under a third of each neighbor's, or over three times each neighbor's. Its neighbors are the measured intervals that touch it, even across a replacement, and it needs at least one. Odd intervals are found once, in the file as given.
+- A *run* is one or more measured intervals in a row. They're all *odd* if they have at most 35 days in all, and all are under a third, or all over three times, the daily use of each neighbor. Its neighbors are the measured intervals that touch the run, even across a replacement, and it needs at least one. Odd intervals are found once, in the file as given, so an odd one is still a neighbor.
 - An odd interval's use is spread evenly over its days, and the curve steps at its ends. The rest of the curve, with any pending estimates, is shaped as if those days and their units had been cut out. It still counts toward the amount filled in for an unread meter, and the cap on those days.
 - Any other interval of under 14 days steers the curve less than the longer ones beside it, and the longer they are, the less. Several in a row steer a long one only by their average over about two weeks.
 - Pending estimates carry on from the daily use that the curve ended with. After a short interval they go by the last few weeks instead, so the daily use may step there. If the curve has under 14 days so far, and they have 14 or more, they start afresh.
@@ -60,6 +60,7 @@ With `--seasons`, the owner has decided these:
 - Measured use follows the weights. Where all the intervals have one level, every day has it, but for rounding. Across a reading, the curve is smooth, except where it may step without the option, and at the ends of filled days.
 - The readings still shape the curve. A house that uses ten times README.md's figures plus 15 a day, and is read quarterly from 2025 to 2028, has its months out by under 5% of its use in all.
 - Odd intervals are found by level in place of daily use, and one is shared out by weight alone. Lengths, such as the 35 days, are still calendar days.
+- A measured interval with no use at all is always odd, however long it is, and even with no neighbor.
 - To fill in an unread meter, the nearest measured intervals on each side are taken until they weigh at least as much as the unread days, or run out. The fill is the unread days' weight times the level of all those together, rounded down, and it's shared out by weight alone. So a filled winter may be busier than any measured day. An odd interval counts like any other, so a leak beside an unread meter raises the fill.
 - Pending estimates keep their amounts, follow the weights, and leave the measured days alone.
 - The chart draws the curve that the months come from, and gives the twelve figures under its title. Catch-up notes take their figures from that curve.
@@ -73,10 +74,12 @@ The rest, with `--seasons`:
 With `--digits`, the owner has decided these:
 - The option takes a whole number N from 3 to 9. Anything else exits with 2, and a message that has the word "digits". A *turn* is 10 to the power N.
 - A reading of any kind that's lower than the one before it on the same meter has rolled over, if going on past the top reaches it in under half a turn. Any other fall is treated as it is without the option. A new meter counts from its own first reading.
+- A *step* goes from one row to the next on the same meter. To or from an estimate, a rise of over three quarters of a turn is a step back past the top. That's so anywhere on any meter, even an unread one, and whether or not the file shows an earlier rollover.
+- Any other rise stays a rise, unless the steps then disagree with the actual readings on each side, whose use is always under a turn. Each turn too many then comes off the largest rise, and each turn too few goes on the largest fall. Among equals, it's the latest. An earlier rollover makes no difference.
+- If a turn too many would come off a rise of under half a turn, that exits with 1. The message has the words "whole turn" and the dates of both actual readings, and says to write the extra digit.
 - Where the chart or a message quotes a reading, it gives the number that's in the file.
 - A `reading` or `new_meter` of a turn or more exits with 1, and a message that has the word "digits". So does a reading that would pass 12 digits with its turns added. Leading zeros don't count.
 
 The rest, with `--digits`:
-- Estimates never change the use between two actual readings of a meter, which is always under a turn. Where going row by row would give the later one other turns than the two do alone, the rows between are read again, and a rise of over half a turn goes back across the top, if the dial has rolled over. A fall between the two that's no rollover by itself is one only if those rows lead past the top to it.
-- Whether a pending estimate is under half of the last actual reading is judged with the turns added, so none is refused once its meter has rolled over.
+- Each meter starts with the fewest turns that keep all its readings from going below zero. They count toward the 12 digits.
 - A quoted reading has no leading zeros, as without the option.

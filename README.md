@@ -61,20 +61,33 @@ here 10,000. A reading that's lower than the one before it on the same meter has
 going on past the top reaches it in under half a turn. The days, months and bills are then those of
 a dial with more digits, while the chart and the messages quote the numbers in the file.
 
-Estimates roll over too, but one that overshoots the top adds no turn to the actual reading after
-it. So 9800, an estimate of 0020 and then an actual 9950 is 150 units.
+Estimates roll over too, and may be on the wrong side of the top. To or from an estimate, a rise of
+over three quarters of a turn is a step back. So after 0050, an estimate of 9990 is a bill of −60.
+
+Estimates never add a turn between two actual readings. If the steps between the two add up to a
+turn too many, it comes off the largest rise, and a turn too few goes on the largest fall. But if
+that rise is under half a turn, as in 1000, estimates of 4000, 7000 and 9900, and then 3000, the
+file is refused. Leave out `--digits`, and write the extra digit yourself: 13000.
 
 ## Limits
 
 - With `--digits`, a whole turn between two readings can't be seen, and a slip or an unmentioned
-  replacement can pass for a rollover. Nor is a whole turn between two actual readings counted if
-  only the estimates between them show it. An estimate that falls short of a top that the dial has
-  passed, such as 9990 after 0050, is read as a rise until an actual reading settles it.
+  replacement can pass for a rollover. A whole turn between two actual readings is never counted.
+  It's refused if the estimates show it in steps of under half a turn, but one larger rise among
+  them is read as a step back, and the turn is lost with no warning.
+- A step of a quarter turn or more can be misread, which puts a bill out by a turn. A real rise of
+  over three quarters, to or from an estimate, is read as a step back, and a step back past the top
+  of a quarter or more is read as a rise. Only actual readings on both sides can correct that, and
+  they may correct the wrong step.
 - Figures that don't suit the house give poor months over a long interval or an unread meter.
 - A holiday or a leak leaves the months around it alone if it was read at both ends, lasted at most
   35 days, and had under a third or over three times the daily use on each side. The curve steps
-  there. A milder or longer change, or one split by another reading, can still bend the months. So
-  can one that an unread meter is filled in from. With `--seasons`, it's the level that's compared.
+  there. It may be split by other readings or a new meter, as long as every part is that quiet, or
+  every part that busy. A milder or longer change can still bend the months. So can one that an
+  unread meter is filled in from. With `--seasons`, it's the level that's compared.
+- With `--seasons`, a measured interval with no use at all leaves the other months alone, however
+  long it is. One of over 35 days with very little use can still bend them, and an empty one that's
+  only estimated bends the other estimated months.
 - A missed visit is found by comparing a bill's length with those beside it. So one or two longer
   bills in a row can't be told from missed visits, and three or more are taken for a new schedule.
 - A mistyped year isn't caught. The row is sorted by the date that it has, so 2062 for 2026 on the
@@ -103,7 +116,7 @@ these rules take its answer on trust. What's proved about that answer comes afte
 - **Without `--digits`, a very low estimate is refused.** No estimate after the last actual reading
   is under half of it. A new meter's first reading counts as an actual one, so the estimates of a
   meter that was taken out unread aren't checked. With `--digits`, don't rely on this check, as it
-  refuses nothing once a meter has rolled over.
+  goes by the readings with their turns added, and refuses little once a meter has rolled over.
 - **Each bill is what the dials moved** since the bill before it. The bills leave nothing out,
   except `replaced` rows at the end, which aren't billed yet.
 - **The months add up.** They're consecutive calendar months, each has the use of its own days, and
@@ -121,17 +134,19 @@ With `--digits`, these two are proved from the numbers in the file:
 - **Estimates add no turn to measured use.** Whatever they say, the use from one actual reading of a
   meter to the next is how far the dial has to go between the two numbers. That's always under a
   turn, even if the house used more. This rule doesn't cover the bills, and it's only tested that
-  the estimates leave the curve's shape alone. Taking one out can get the file refused, if it was
-  the only sign of a rollover.
+  the estimates leave the curve's shape alone. Putting one in or taking one out can get the file
+  refused.
 - **A rollover changes nothing, if the steps are small.** The days, months, bills and catch-up
-  figures are just those of a dial with more digits, and no reading is refused for rolling over,
-  as long as:
+  figures are just those of a dial with more digits, which starts with as few turns as it can, as
+  long as:
+  - no actual reading is really lower than the meter's previous actual one
   - each reading, actual or estimated, is really under half a turn from the one before it
-  - each actual reading is under a turn from the meter's previous actual one
-  - the rows go back past the top, as in 0020 and then 9950, only between two actual readings of a
-    meter
+  - a step back past the top, as in 0020 and then 9950, is under a quarter turn, or else is between
+    two actual readings of a meter
 
-  Other files can be refused, or be out by a whole turn with no warning. REVIEWS.md has examples.
+  Such a file is refused if an actual reading is a turn or more above the meter's previous one, and
+  otherwise only if the longer dial's would be. Other files can be refused, or be out by a whole
+  turn with no warning, as Limits says.
 
 The proofs start at the list of readings, after the CSV is parsed, and end at the figures of the
 `Report` in src/report.stet. The command is proved to make its output from the report of the input
@@ -143,12 +158,15 @@ the figures as they are.
 - Reading the CSV, and that good readings are accepted. The proofs would allow refusing them.
 - That the curve is smooth and fair. The proofs would allow all of a measured interval's use on one
   day, even beside a replacement. Ten scattered readings of a made-up seasonal house give each of
-  its months to within 2%. In a steady house with no unread meter, one odd interval, as NOTES.md
-  defines it, changes no day outside it. A milder one of under 14 days puts no month out by more
-  than five times its unusual use. NOTES.md says where the curve steps.
+  its months to within 2%. In a steady house with no unread meter, one run of odd intervals, as
+  NOTES.md defines them, changes no day outside it. Nor, with `--seasons`, do intervals with no use.
+  Without `--seasons`, a milder interval of under 14 days puts no month out by more than five times
+  its unusual use. NOTES.md says where the curve steps.
 - Reading `--seasons`, and that the weights are smooth and add up to the figures.
-- Reading `--digits`, which readings it refuses, and that the chart and the messages quote the
-  file's numbers.
+- Reading `--digits`, and that the chart and the messages quote the file's numbers. Where the steps
+  aren't small, which one gains or loses a turn, and which files are refused, are compared with a
+  plain model. That it doesn't matter how often a dial rolled over before the file began is tested
+  too, though it does matter to the check on very low estimates.
 - That measured and estimated use follows the weights. Months that are just in proportion to them,
   read on the firsts of months, come back exactly. Where the figures leave out a gas house's hot
   water, three years of quarterly readings still give its months to within 5% of its use in all.

@@ -1,5 +1,8 @@
 # Reviews
 
+Each review describes the program as it was then. Bugs 1, 2 and 4 and gaps 1, 2, 7 and 11 have since
+been mended, and README.md no longer gives the bound of bug 5 with `--seasons`.
+
 ## 9 January 2027, after `--digits` (d969ffc)
 
 Tried on the built program:

@@ -66,8 +66,8 @@ pub fn find_cut_out(intervals: [Interval]) -> List<Bool> {
   })
 }
 
-// Returns a segment for each interval. Those that are cut out are level, and the rest are smoothed
-// without them.
+// Returns a segment for each interval. Those that `cut_out` marks are level, and the rest are
+// smoothed without them.
 pub fn smooth_around_odd(intervals: [Interval], cut_out: [Bool]) -> List<Segment> {
   claim result.size == intervals.size
   claim every at, interval in intervals {
