@@ -92,6 +92,12 @@ file is refused. Leave out `--digits`, and write the extra digit yourself: 13000
   bills in a row can't be told from missed visits, and three or more are taken for a new schedule.
 - A mistyped year isn't caught. The row is sorted by the date that it has, so 2062 for 2026 on the
   last reading spreads one bill over decades.
+- The first bill after an unread meter is outlined like an estimated one, though it may be all
+  measured.
+- A bill that settles estimates from before the first actual reading says that there's no telling
+  when its units were used, even if a `replaced` row measured most of them.
+- With dozens of notes in one row of the chart, the badges drift from their bills, and the last are
+  hidden.
 
 ## What's proved
 
