@@ -4,11 +4,12 @@ import ./evidence {
   Anchor, Evidence, estimated_intervals, intervals_between, is_seasonal_fill, measured_in,
   refuse_rollover,
 }
+import ./interval { Source }
 import ./odd_intervals { find_cut_out, smooth_around_odd }
 import ./readings { BadReadings }
 import ./seasons { Seasons }
 import ./segment { Segment, even_pace }
-import ./smoothing { Source, smooth }
+import ./smoothing { smooth }
 import ./unread { is_spike_above }
 import ./weighted
 

@@ -1,9 +1,9 @@
 import ./evidence { sift }
 import ./helpers { OddRow, Visit, any_seasons, curve_of, day, gas, live, odd_history, readings_in }
+import ./interval { Interval }
 import ./readings { Kind, Reading, date_of }
 import ./seasons { Figure }
 import ./segment { even_pace }
-import ./smoothing { Interval }
 
 fn refusal(rows: [Str]) -> Text {
   _ = curve_of(rows) catch e { return e.message }

@@ -3,10 +3,10 @@ import markup
 import ./bills { Bill }
 import ./curve { Piece }
 import ./day_arcs { arcs_of }
+import ./interval { Source }
 import ./layout { Axis, Strip, left, right, short_number }
 import ./report { Report }
 import ./seasons { Seasons }
-import ./smoothing { Source }
 import ./svg { LegendKey, px }
 import ./wording { day_count, long_date, quantity }
 

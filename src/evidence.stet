@@ -2,10 +2,10 @@
 part proofs/evidence
 
 import time { DayNumber }
+import ./interval { Interval, Weights }
 import ./readings { BadReadings, Reading, date_of }
 import ./seasons { Seasons }
 import ./segment { Days, Units, Weight, even_pace }
-import ./smoothing { Interval }
 import ./unread { is_no_spike }
 import ./unread_season { Measured, is_filled_by_season }
 
@@ -53,9 +53,9 @@ pub spec fn weighed_in(anchors: [Anchor], seasons: Seasons?) -> [Interval] {
   days = Days.of(to.day - from.day) else return earlier
   used = Units.of(closing - from.opening) else return earlier
   given = seasons else return earlier + [Interval { days, used }]
-  weight = Weight.of(given.weight_between(from.day, to.day)) else return earlier
-  end_weights = (given.weight_on(from.day), given.weight_on(to.day - 1))
-  earlier + [Interval { days, used, weight, end_weights }]
+  total = Weight.of(given.weight_between(from.day, to.day)) else return earlier
+  (first_day, last_day) = (given.weight_on(from.day), given.weight_on(to.day - 1))
+  earlier + [Interval { days, used, seasonal: Weights { total, first_day, last_day } }]
 }
 
 pub spec fn are_no_spikes(intervals: [Interval], anchors: [Anchor]) -> Bool {
@@ -138,7 +138,7 @@ fn measure_all(anchors: [Anchor], seasons: Seasons?) -> List<Interval> {
 fn measure(from: Anchor, to: Anchor, seasons: Seasons?) -> Interval? {
   closing = try to.closing
   used = Units.of(closing - from.opening) else fail falling(from.day, from.opening, to.day, closing)
-  weighed(Interval { days: to.day - from.day, used }, from.day, seasons)
+  Interval { days: to.day - from.day, used }.weighed(from.day, seasons)
 }
 
 pub fn falling(from: DayNumber, opening: Units, to: DayNumber, closing: Units) -> BadReadings {
@@ -146,16 +146,6 @@ pub fn falling(from: DayNumber, opening: Units, to: DayNumber, closing: Units) -
     message: "the meter falls from {opening} on {date_of(from)} to {closing} on "
       + "{date_of(to)} (if it was replaced, say so with new_meter)",
     may_be_rollover: true,
-  }
-}
-
-// Gives an interval that starts on `from` its weights, if there are seasons.
-fn weighed(interval: Interval, from: DayNumber, seasons: Seasons?) -> Interval {
-  given = seasons else return interval
-  Interval {
-    ..interval,
-    weight: given.weight_of(from, interval.days),
-    end_weights: (given.weight_on(from), given.weight_on(from + interval.days - 1)),
   }
 }
 
@@ -184,7 +174,7 @@ fn fill(from: Anchor, to: Anchor, measured: Measured, passed: Int, seasons: Seas
 
   days = to.day - from.day
   filled = if seasons is some(given) {
-    measured.fill(passed, days, given.weight_of(from.day, days))
+    measured.fill(passed, days, Weights(given, from.day, days))
   } else {
     unread.fill(days, measured.intervals[..passed], measured.intervals[passed..])
   }
@@ -233,7 +223,7 @@ pub fn estimated_intervals(
     // An estimate below the last actual reading can't take back what was measured.
     used = max(estimate.value - dial, 0)
     interval = Interval { days: estimate.day - day, used, source: :estimated }
-    intervals.push(weighed(interval, day, seasons))
+    intervals.push(interval.weighed(day, seasons))
     day = estimate.day
     dial += used
   }

@@ -5,9 +5,9 @@ import ./curve {
   Curve, fills_by_season, fills_by_season_at, fit, has_no_spike, has_no_spike_at, keeps_totals,
 }
 import ./evidence { Anchor, anchor_of, measured_in, measured_splits, sift, weighed_in }
+import ./interval { Interval }
 import ./readings { Reading }
 import ./seasons { Seasons }
-import ./smoothing { Interval }
 import ./unread { all_are_within, is_spike_above, used_in }
 import ./unread_season { are_nearest, is_fill, weight_in }
 

@@ -1,9 +1,10 @@
 import time { Date, DayNumber }
 import ./curve { Curve, fit }
 import ./evidence { sift }
+import ./interval { Weights }
 import ./readings { History, Kind, Reading, parse }
 import ./seasons { Figure, Seasons }
-import ./segment { Units }
+import ./segment { Units, Weight }
 
 pub fn day(date: Str) -> DayNumber { (Date.parse(date) else panic("not a date")).day_number() }
 
@@ -21,6 +22,9 @@ pub fn any_seasons(figures: [Figure; 12]) -> Seasons {
 
   each(Seasons.new(figures), Seasons.new(extreme))
 }
+
+// For a test in which it doesn't matter what the first and last days weigh.
+pub fn weighing(total: Weight) -> Weights { Weights { total, first_day: 1, last_day: 1 } }
 
 // A row may leave out its last cell, new_meter.
 pub fn history_of(rows: [Str]) -> History {

@@ -1,7 +1,8 @@
 // Keeps a holiday or a leak from bending the months around it. Fair months come before smoothness,
 // so such an interval is level, and the curve steps at its ends.
+import ./interval { Interval }
 import ./segment { Segment, even_pace }
-import ./smoothing { Interval, smooth }
+import ./smoothing { smooth }
 
 const max_odd_days = 35
 
@@ -14,7 +15,7 @@ fn find_odd(intervals: [Interval]) -> List<Bool> {
 
 // With seasons, no use at all says nothing about the level, as the figures can't go down to zero.
 fn is_switched_off(interval: Interval) -> Bool {
-  interval.source == :measured and interval.weight is not none and interval.used == 0
+  interval.source == :measured and interval.has_seasons() and interval.used == 0
 }
 
 // Returns the end of the longest odd run from `first`, which is `first` if there's none. That's one
@@ -54,7 +55,7 @@ fn measured_at(intervals: [Interval], at: Int) -> Interval? {
 
 // Compares the levels exactly, so that just a third doesn't count.
 fn is_under_a_third(one: Interval, other: Interval) -> Bool {
-  3 * i128(one.used) * other.weight_or_days() < i128(other.used) * one.weight_or_days()
+  3 * i128(one.used) * other.weight() < i128(other.used) * one.weight()
 }
 
 // Days that were filled in by the season have no say either. Their level is an average of months
@@ -62,7 +63,7 @@ fn is_under_a_third(one: Interval, other: Interval) -> Bool {
 pub fn find_cut_out(intervals: [Interval]) -> List<Bool> {
   odd = find_odd(intervals)
   List.filled_by(intervals.size, at => {
-    odd[at] or (intervals[at].source == :filled and intervals[at].weight is not none)
+    odd[at] or (intervals[at].source == :filled and intervals[at].has_seasons())
   })
 }
 
@@ -73,7 +74,7 @@ pub fn smooth_around_odd(intervals: [Interval], cut_out: [Bool]) -> List<Segment
   claim every at, interval in intervals {
     result[at].days == interval.days
       and result[at].used == interval.used
-      and result[at].weight == interval.weight
+      and result[at].weight == interval.weight()
   }
 
   claim every at, interval in intervals { result[at].peaks_at(interval.peak) }
@@ -84,17 +85,7 @@ pub fn smooth_around_odd(intervals: [Interval], cut_out: [Bool]) -> List<Segment
   }
 
   smoothed = smooth(ordinary.map(at => intervals[at]))
-  var segments = intervals.map(interval => level(interval))
+  var segments = intervals.map(interval => interval.segment(even_pace, even_pace))
   for rank, at in ordinary { segments[at] = smoothed[rank] }
   segments
-}
-
-fn level(interval: Interval) -> Segment {
-  Segment {
-    days: interval.days,
-    used: interval.used,
-    start_pace: even_pace,
-    end_pace: even_pace,
-    weight: interval.weight,
-  }
 }

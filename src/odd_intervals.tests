@@ -1,5 +1,5 @@
-import ./helpers { curve_of, day }
-import ./segment { Days, Units, max_units }
+import ./helpers { curve_of, day, weighing }
+import ./segment { Days, Units, Weight, max_units }
 
 fn measured(pairs: [(Days, Units)]) -> List<Interval> {
   pairs.map(((days, used)) => Interval { days, used })
@@ -25,18 +25,22 @@ test "just a third, or just three times, isn't odd" {
   expect odd_ones(measured([(30, 0), (30, 0)])) == []
 }
 
+fn odd_between_winters(days: Days, used: Units, weight: Weight) -> List<Int> {
+  winter = Interval { days: 90, used: 900, seasonal: weighing(900) }
+  odd_ones([winter, Interval { days, used, seasonal: weighing(weight) }, winter])
+}
+
 test "with seasons, it's the level that's odd, and the days are still counted" {
-  (winter, summer) = (Interval { days: 90, used: 900, weight: 900 }, Interval { days: 35, used: 0 })
-  expect odd_ones([winter, Interval { ..summer, used: 35, weight: 35 }, winter]) == []
-  expect odd_ones([winter, Interval { ..summer, used: 350, weight: 35 }, winter]) == [1]
-  expect odd_ones([winter, Interval { ..summer, used: each(10, 90), weight: 30 }, winter]) == []
-  expect odd_ones([winter, Interval { ..summer, used: each(9, 91), weight: 30 }, winter]) == [1]
-  expect odd_ones([winter, Interval { ..summer, weight: 9000 }, winter]) == [1]
-  expect odd_ones([winter, Interval { days: 36, used: 100, weight: 1 }, winter]) == []
+  expect odd_between_winters(35, used: 35, weight: 35) == []
+  expect odd_between_winters(35, used: 350, weight: 35) == [1]
+  expect odd_between_winters(35, used: each(10, 90), weight: 30) == []
+  expect odd_between_winters(35, used: each(9, 91), weight: 30) == [1]
+  expect odd_between_winters(35, used: 0, weight: 9000) == [1]
+  expect odd_between_winters(36, used: 100, weight: 1) == []
 }
 
 test "with seasons, a measured interval with no use is always odd" {
-  empty = Interval { days: 900, used: 0, weight: 900 }
+  empty = Interval { days: 900, used: 0, seasonal: weighing(900) }
   expect odd_ones([empty]) == [0]
   expect odd_ones([Interval { ..empty, used: 1 }, empty, empty]) == [1, 2]
   expect odd_ones([Interval { ..empty, source: :filled }]) == []

@@ -25,9 +25,13 @@ pub fn Seasons.new(figures: [Figure; 12]) -> Seasons {
   var weights: [[Weight; 31]; 13] = [[1; 31]; 13]
   for at in 0..13 {
     (month, leap_days) = if at == 12 { (1, 1) } else { (at, 0) }
+    days = usual_days(month) + leap_days
+
+    // A month's weight is spread over its days just as use is when they each weigh 1.
     weights[at] = day_weights(Segment {
-      days: usual_days(month) + leap_days,
+      days,
       used: reduced[month] * (28 + leap_days) * weight_step,
+      weight: days,
       start_pace: as_pace(rates[month] / averages[month]),
       end_pace: as_pace(rates[(month + 1) % 12] / averages[month]),
     })

@@ -11,7 +11,7 @@ pub type Units = Int where 0 <= it <= max_units
 const max_days = 3_652_424
 pub type Days = Int where 1 <= it <= max_days
 
-// What one or more days weigh, if the user gave their seasons.
+// What one or more days weigh. A level is use divided by weight.
 pub type Weight = Int where 1 <= it
 
 // The level at one end of a segment, in thousandths of the segment's average. Beyond three
@@ -27,20 +27,13 @@ pub type PeakPace = Int where even_pace <= it <= max_pace
 // The gap below the peak is a cubic too, so it can be three times its average at each end.
 pub fn slowest_end(peak: PeakPace) -> Pace { max(peak - 3 * (peak - even_pace), 0) }
 
-// A level is use divided by weight. Without seasons there's no `weight`, and it's the daily use.
-// With them, it's weighted.stet that spreads the use over the days.
-pub data Segment {
-  days: Days,
-  used: Units,
-  start_pace: Pace,
-  end_pace: Pace,
-  weight: Weight? = none,
-}
+// An interval, with the pace that the curve has at each of its ends.
+pub data Segment { days: Days, used: Units, weight: Weight, start_pace: Pace, end_pace: Pace }
 
-pub fn Segment.average_level(self) -> F64 { F64(@used) / F64(@weight else @days) }
+pub fn Segment.average_level(self) -> F64 { F64(@used) / F64(@weight) }
 
 pub fn Segment.end_level(self) -> F64 {
-  F64(@end_pace) / F64(even_pace) * F64(@used) / F64(@weight else @days)
+  F64(@end_pace) / F64(even_pace) * F64(@used) / F64(@weight)
 }
 
 // Says that `used` units in `days` days come to at most `limit` a day, even at the pace `peak`.

@@ -1,5 +1,5 @@
 fn totals(days: Days, used: Units, start_pace: Pace, end_pace: Pace) -> List<Units> {
-  Segment { days, used, start_pace, end_pace }.running_totals()
+  Segment { days, used, weight: days, start_pace, end_pace }.running_totals()
 }
 
 test "an even pace spreads the use evenly" {
@@ -18,6 +18,7 @@ test "the longest and largest segment doesn't overflow" {
   segment = Segment {
     days: max_days,
     used: max_units,
+    weight: max_days,
     start_pace: each(0, max_pace),
     end_pace: each(0, max_pace),
   }
@@ -28,7 +29,7 @@ test "the longest and largest segment doesn't overflow" {
 }
 
 test "the slope at noon is that day's use" (used: u16, start_pace: Pace, end_pace: Pace) {
-  segment = Segment { days: 50, used, start_pace, end_pace }
+  segment = Segment { days: 50, used, weight: 50, start_pace, end_pace }
   for day in 0..50 {
     whole_units = segment.used_after(day + 1) - segment.used_after(day)
     slope = segment.daily_use_at((F64(day) + 0.5) / 50.0)
@@ -39,7 +40,7 @@ test "the slope at noon is that day's use" (used: u16, start_pace: Pace, end_pac
 }
 
 test "the peak is the highest slope" (start_pace: Pace, end_pace: Pace) {
-  segment = Segment { days: 10, used: 10, start_pace, end_pace }
+  segment = Segment { days: 10, used: 10, weight: 10, start_pace, end_pace }
   var highest = 0.0
   for step in 0..=200 {
     highest = max(highest, segment.daily_use_at(F64(step) / 200.0))

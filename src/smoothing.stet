@@ -6,32 +6,17 @@
 // days are left as a narrow blip, and don't bend the months around them.
 //
 // A rate here is a level: the use for each unit of weight, or without seasons, for each day.
-import ./segment { Days, Pace, PeakPace, Segment, Units, Weight, even_pace, max_pace, slowest_end }
+import ./interval { Interval }
+import ./segment { Days, Pace, Segment, Weight, even_pace, max_pace, slowest_end }
 
-// Where an interval's use comes from. It's `filled` in if its meter was taken out unread.
-pub type Source = measured | filled | estimated
-
-// The curve never goes faster than `peak` within the interval. It has a `weight` just if there are
-// seasons.
-pub data Interval {
-  days: Days,
-  used: Units,
-  source: Source = :measured,
-  peak: PeakPace = max_pace,
-  weight: Weight? = none,
-  end_weights: (Weight, Weight) = (1, 1),  // of its first day and its last
+fn rate_at(interval: Interval, pace: Pace) -> F64 {
+  interval.level() * (F64(pace) / F64(even_pace))
 }
 
-pub fn Interval.weight_or_days(self) -> Weight { @weight else @days }
-
-fn Interval.level(self) -> F64 { F64(@used) / F64(@weight_or_days()) }
-
-fn Interval.rate_at(self, pace: Pace) -> F64 { @level() * (F64(pace) / F64(even_pace)) }
-
 // The limits on the level at each end of the interval.
-fn Interval.lowest_rate(self) -> F64 { @rate_at(slowest_end(@peak)) }
+fn lowest_rate(interval: Interval) -> F64 { rate_at(interval, slowest_end(interval.peak)) }
 
-fn Interval.highest_rate(self) -> F64 { @rate_at(@peak) }
+fn highest_rate(interval: Interval) -> F64 { rate_at(interval, interval.peak) }
 
 // An interval shorter than this says little about longer ones beside it, as it depends on a few
 // days' weather and on the hour of the visit.
@@ -43,9 +28,7 @@ fn is_short(days: Int) -> Bool { days < telling_days }
 // those stand in for the use.
 data Span { days: Int, used: F64 }
 
-fn Interval.span(self) -> Span { Span { days: @days, used: F64(@used) } }
-
-fn weight_span(days: Days, weight: Weight?) -> Span { Span { days, used: F64(weight else days) } }
+fn weight_span(days: Days, weight: Weight) -> Span { Span { days, used: F64(weight) } }
 
 // Returns a segment for each interval, such that the level doesn't jump from one to the next,
 // unless no rate there suits both, or a short one can't meet a long one's. To carry on from an
@@ -55,18 +38,15 @@ pub fn smooth(intervals: [Interval], earlier: [Segment] = []) -> List<Segment> {
   claim every at, interval in intervals {
     result[at].days == interval.days
       and result[at].used == interval.used
-      and result[at].weight == interval.weight
+      and result[at].weight == interval.weight()
   }
 
   claim every at, interval in intervals { result[at].peaks_at(interval.peak) }
 
   rates = rates_at_ends(intervals, earlier)
-  List.filled_by(intervals.size, at => Segment {
-    days: intervals[at].days,
-    used: intervals[at].used,
-    start_pace: pace(intervals[at], rates[at]),
-    end_pace: pace(intervals[at], rates[at + 1]),
-    weight: intervals[at].weight,
+  List.filled_by(intervals.size, at => {
+    interval = intervals[at]
+    interval.segment(pace(interval, rates[at]), pace(interval, rates[at + 1]))
   })
 }
 
@@ -74,19 +54,19 @@ pub fn smooth(intervals: [Interval], earlier: [Segment] = []) -> List<Segment> {
 fn rates_at_ends(intervals: [Interval], earlier: [Segment]) -> List<F64> {
   if intervals.is_empty() { return [] }
   start_rate = carried_rate(earlier, intervals).map(rate => {
-    if is_short(intervals[0].days) { rate } else { min(rate, intervals[0].highest_rate()) }
+    if is_short(intervals[0].days) { rate } else { min(rate, highest_rate(intervals[0])) }
   })
 
   var rates = spline_levels(intervals, start_rate)
   for at, interval in intervals {
     for end in at..=at + 1 {
-      if has_say(intervals, at, end) { rates[end] = max(rates[end], interval.lowest_rate()) }
+      if has_say(intervals, at, end) { rates[end] = max(rates[end], lowest_rate(interval)) }
     }
   }
 
   for at, interval in intervals {
     for end in at..=at + 1 {
-      if has_say(intervals, at, end) { rates[end] = min(rates[end], interval.highest_rate()) }
+      if has_say(intervals, at, end) { rates[end] = min(rates[end], highest_rate(interval)) }
     }
   }
 
@@ -105,11 +85,11 @@ fn carried_rate(earlier: [Segment], intervals: [Interval]) -> F64? {
   // The last segment may be one odd day.
   pools = pooled(earlier.map(segment => Span { days: segment.days, used: F64(segment.used) }))
   use_rate = solve(least_bending(pools, none))[pools.size]
-  last_weight = last.weight else return max(use_rate, 0.0)
+  if not intervals[0].has_seasons() { return max(use_rate, 0.0) }
 
   weights = pooled(earlier.map(segment => weight_span(segment.days, segment.weight)))
   weight_rate = solve(least_bending(weights, none))[pools.size]
-  real_weight = F64(last_weight) / F64(last.days)
+  real_weight = F64(last.weight) / F64(last.days)
   max(level_at(pools, weights, pools.size, use_rate, weight_rate, real_weight), 0.0)
 }
 
@@ -117,16 +97,16 @@ fn carried_rate(earlier: [Segment], intervals: [Interval]) -> F64? {
 // their ratio. A spline through the levels themselves would do far worse, as a little hot water
 // makes a summer's level soar, and that would spill into the heavy months beside it.
 fn spline_levels(intervals: [Interval], start_level: F64?) -> List<F64> {
-  uses = intervals.map(interval => interval.span())
-  if intervals[0].weight is none { return spline_rates(uses, start_level) }
+  uses = intervals.map(interval => Span { days: interval.days, used: F64(interval.used) })
+  if not intervals[0].has_seasons() { return spline_rates(uses, start_level) }
 
-  weights = intervals.map(interval => weight_span(interval.days, interval.weight))
-  start_weight = F64(intervals[0].end_weights.0)
+  weights = intervals.map(interval => weight_span(interval.days, interval.weight()))
+  start_weight = F64(intervals[0].weights().first_day)
   use_rates = spline_rates(uses, start_level.map(level => level * start_weight))
   weight_rates = spline_rates(weights, start_level.map(_ => start_weight))
   List.filled_by(intervals.size + 1, at => {
     if at == 0 and start_level is some(given) { return given }
-    real_weight = intervals.get(at)?.end_weights.0 else intervals[at - 1].end_weights.1
+    real_weight = intervals.get(at)?.weights().first_day else intervals[at - 1].weights().last_day
     level_at(uses, weights, at, use_rates[at], weight_rates[at], F64(real_weight))
   })
 }
@@ -269,7 +249,7 @@ fn solve(take equations: List<Equation>) -> List<F64> {
 
 fn pace(interval: Interval, rate: F64) -> Pace {
   if interval.used == 0 { return even_pace }
-  within_reach = min(rate, interval.rate_at(max_pace))
+  within_reach = min(rate, rate_at(interval, max_pace))
   wanted = (within_reach / interval.level() * F64(even_pace)).round().to_int(0, max_pace)
     else panic("a rate is never negative")
 

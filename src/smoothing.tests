@@ -1,3 +1,7 @@
+import ./helpers { weighing }
+import ./interval { Source, Weights }
+import ./segment { Units }
+
 fn paces(intervals: [(Days, Units)]) -> List<(Pace, Pace)> {
   smooth(intervals.map(((days, used)) => Interval { days, used }))
     .map(segment => (segment.start_pace, segment.end_pace))
@@ -44,12 +48,12 @@ fn is_joined(before: Segment, after: Segment) -> Bool {
 // Says that one of the intervals at the reading `at` is short, and can't meet the other, long one.
 fn is_out_of_reach(intervals: [Interval], segments: [Segment], at: Int) -> Bool {
   (short, rate) = match (intervals[at - 1].days < 14, intervals[at].days < 14) {
-    (true, false) => (intervals[at - 1], intervals[at].rate_at(segments[at].start_pace))
-    (false, true) => (intervals[at], intervals[at - 1].rate_at(segments[at - 1].end_pace))
+    (true, false) => (intervals[at - 1], rate_at(intervals[at], segments[at].start_pace))
+    (false, true) => (intervals[at], rate_at(intervals[at - 1], segments[at - 1].end_pace))
     else => return false
   }
 
-  not short.lowest_rate() <= rate <= short.highest_rate()
+  not lowest_rate(short) <= rate <= highest_rate(short)
 }
 
 test "the daily use doesn't jump at a reading, if it's in reach" (
@@ -69,16 +73,15 @@ test "the curve steps down to a few days without use, and comes down smoothly to
 }
 
 test "the curve stays under each peak, and only jumps where it has to" (drawn: List<Interval>) {
-  intervals = drawn.map(interval => Interval { ..interval, weight: none })
+  intervals = drawn.map(interval => Interval { ..interval, seasonal: none })
   segments = smooth(intervals)
   for at, interval in intervals {
-    expect segments[at].peak_daily_use() <= interval.highest_rate() * (1.0 + 1e-12)
+    expect segments[at].peak_daily_use() <= highest_rate(interval) * (1.0 + 1e-12)
   }
 
   for at in 1..segments.size {
     (before, after) = (intervals[at - 1], intervals[at])
-    if before.lowest_rate() <= after.highest_rate()
-        and after.lowest_rate() <= before.highest_rate() {
+    if lowest_rate(before) <= highest_rate(after) and lowest_rate(after) <= highest_rate(before) {
       expect is_joined(segments[at - 1], segments[at]) or is_out_of_reach(intervals, segments, at)
     }
   }
@@ -97,11 +100,10 @@ type DayWeight = Int where 1 << 15 <= it <= 1 << 36
 test "with weights, the level doesn't jump at a reading, if it's in reach" (
   drawn: List<(Days, Units, DayWeight, (DayWeight, DayWeight))>,
 ) {
-  intervals = drawn.map(((days, used, weight, end_weights)) => Interval {
+  intervals = drawn.map(((days, used, weight, (first_day, last_day))) => Interval {
     days,
     used,
-    weight: days * weight,
-    end_weights,
+    seasonal: Weights { total: days * weight, first_day, last_day },
   })
 
   segments = smooth(intervals)
@@ -117,7 +119,8 @@ test "one level gives even paces, and is carried on, whatever the weights" (
 ) {
   intervals = drawn.map(((days, drawn_weight, edge)) => {
     weight = 1 + days * Int(drawn_weight) / 100
-    Interval { days, used: weight * level, weight, end_weights: (1 + Int(edge), 1) }
+    seasonal = Weights { total: weight, first_day: 1 + Int(edge), last_day: 1 }
+    Interval { days, used: weight * level, seasonal }
   })
 
   earlier = smooth(intervals.first_items(settled))
@@ -127,6 +130,7 @@ test "one level gives even paces, and is carried on, whatever the weights" (
 }
 
 test "estimates carry on from the level, and not from the daily use" {
-  winter = smooth([Interval { days: 90, used: 900, weight: 450 }])
-  expect smooth([Interval { days: 90, used: 50, weight: 50 }], winter)[0].start_pace == 2000
+  winter = smooth([Interval { days: 90, used: 900, seasonal: weighing(450) }])
+  expect smooth([Interval { days: 90, used: 50, seasonal: weighing(50) }], winter)[0].start_pace
+    == 2000
 }

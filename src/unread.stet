@@ -1,8 +1,9 @@
 // Fills in the last days of a meter that was taken out unread, from the measured use around them.
 part proofs/unread
 
+import ./interval { Interval }
 import ./segment { Days, PeakPace, Units, even_pace, is_under, max_pace }
-import ./smoothing { Interval, telling_days }
+import ./smoothing { telling_days }
 
 // Some measured intervals, added up.
 data Stretch { days: Int = 0, used: i128 = 0 }

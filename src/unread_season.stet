@@ -1,10 +1,10 @@
 // Fills in the last days of a meter that was taken out unread, by the season.
-import ./segment { Days, Units, Weight, even_pace }
-import ./smoothing { Interval }
+import ./interval { Interval, Weights }
+import ./segment { Days, Units, even_pace }
 import ./unread { used_in }
 
 pub spec fn weight_in(intervals: [Interval]) -> Int {
-  intervals.sum(interval => interval.weight else interval.days)
+  intervals.sum(interval => interval.seasonal?.total else interval.days)
 }
 
 // Says that `first..end` has the nearest measured intervals on each side of the first `passed`,
@@ -55,7 +55,7 @@ pub fn Measured.new(intervals: [Interval]) -> Measured {
   var tallies: List<Tally> = [Tally {}]
   for at, interval in intervals {
     tallies.push(Tally {
-      weight: tallies[at].weight + interval.weight_or_days(),
+      weight: tallies[at].weight + interval.weight(),
       used: tallies[at].used + interval.used,
     })
   }
@@ -65,17 +65,17 @@ pub fn Measured.new(intervals: [Interval]) -> Measured {
 
 // The unread days come after `passed` of the intervals. Returns none if their use would be more
 // than a meter can show.
-pub fn Measured.fill(self, passed: Int, days: Days, weight: Weight) -> Interval? {
+pub fn Measured.fill(self, passed: Int, days: Days, weights: Weights) -> Interval? {
   require not @intervals.is_empty(), 0 <= passed <= @intervals.size
   claim if result is some(filled) {
     filled.days == days
-      and filled.weight == weight
+      and filled.seasonal == weights
       and filled.source == :filled
       and filled.peak == even_pace
-      and is_filled_by_season(filled.used, weight, @intervals, passed)
+      and is_filled_by_season(filled.used, weights.total, @intervals, passed)
   }
 
-  here = @tallies[passed].weight
+  (here, weight) = (@tallies[passed].weight, weights.total)
   (low, high) = (here - weight, here + weight)
   first = max(@tallies.partition_point(tally => tally.weight <= low) - 1, 0)
   end = min(@tallies.partition_point(tally => tally.weight < high), @intervals.size)
@@ -96,5 +96,5 @@ pub fn Measured.fill(self, passed: Int, days: Days, weight: Weight) -> Interval?
   prove weight_in(@intervals[first..end]) == to.weight - from.weight > 0
   prove used_in(@intervals[first..end]) == to.used - from.used >= 0
   prove is_fill(used, weight, @intervals[first..end])
-  Interval { days, used, source: :filled, peak: even_pace, weight }
+  Interval { days, used, source: :filled, peak: even_pace, seasonal: weights }
 }

@@ -1,12 +1,13 @@
-import ./segment { max_units }
+import ./helpers { weighing }
+import ./segment { Weight, max_units }
 
 fn intervals(pairs: [(Weight, Units)]) -> List<Interval> {
-  pairs.map(((weight, used)) => Interval { days: 30, used, weight })
+  pairs.map(((weight, used)) => Interval { days: 30, used, seasonal: weighing(weight) })
 }
 
 fn filled(before: [(Weight, Units)], weight: Weight, after: [(Weight, Units)]) -> Int? {
   all = intervals(before) + intervals(after)
-  Measured.new(all).fill(before.size, 30, weight)?.used
+  Measured.new(all).fill(before.size, 30, weighing(weight))?.used
 }
 
 test "each side is taken until it weighs as much as the unread days" {

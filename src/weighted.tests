@@ -1,7 +1,7 @@
 import ./segment { Pace, max_pace, max_units }
 
 fn totals(used: Units, start_pace: Pace, end_pace: Pace, weights: [Weight]) -> List<Units> {
-  segment = Segment { days: weights.size, used, start_pace, end_pace }
+  segment = Segment { days: weights.size, used, weight: weights.sum(), start_pace, end_pace }
   running_totals(segment, hump_for(segment, weights), weights)
 }
 
@@ -16,7 +16,7 @@ test "equal weights give the segment's own cubic" (
   start_pace: Pace,
   end_pace: Pace,
 ) {
-  segment = Segment { days: 1 + Int(days), used, start_pace, end_pace }
+  segment = Segment { days: 1 + Int(days), used, weight: 1 + Int(days), start_pace, end_pace }
   found = totals(used, start_pace, end_pace, List.filled(segment.days, 7))
   for day, total in segment.running_totals() { expect (found[day] - total).abs() <= 1 }
 }
@@ -38,7 +38,14 @@ test "with any weights and paces, the shape has the whole use without being scal
 ) {
   var weights: List<Weight> = [1 + 16 * Int(first)]
   for (weight, days) in others { weights.grow_by(days, 1 + 16 * Int(weight)) }
-  segment = Segment { days: weights.size, used: max_units, start_pace, end_pace }
+  segment = Segment {
+    days: weights.size,
+    used: max_units,
+    weight: weights.sum(),
+    start_pace,
+    end_pace,
+  }
+
   hump = hump_for(segment, weights)
   found = running_totals(segment, hump, weights)
   expect found.is_sorted() and found.last() == max_units
