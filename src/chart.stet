@@ -22,7 +22,7 @@ pub fn draw(report: Report, title: Str, unit: Str) -> Text {
   page.add_text("title", title, font_size: 24.0)
   page.add_text("summary", summary(report, unit), font_size: 14.0)
   if report.curve.seasons is some(seasons) {
-    figures = seasons.figures.map(figure => "{figure}").join(", ")
+    figures = seasons.figures().map(figure => "{figure}").join(", ")
     words = "Shaped by these seasons, from January to December: {figures}."
     page.add_text("summary", words, font_size: 14.0)
   }

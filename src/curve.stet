@@ -6,24 +6,12 @@ import ./evidence {
 }
 import ./interval { Source }
 import ./odd_intervals { find_cut_out, smooth_around_odd }
+import ./piece { Piece, spread }
 import ./readings { BadReadings }
 import ./seasons { Seasons }
 import ./segment { Segment, even_pace }
 import ./smoothing { smooth }
 import ./unread { is_spike_above }
-import ./weighted
-
-// A piece that's cut out, such as a holiday, has no say in the shape of the others. `hump` is
-// part of its shape if there are seasons, as weighted.stet explains.
-pub data Piece {
-  from: DayNumber,
-  segment: Segment,
-  source: Source,
-  is_cut_out: Bool,
-  hump: Int = 0,
-}
-
-pub fn Piece.to(self) -> DayNumber { @from + @segment.days }
 
 // `totals` has the use so far at the start of each day, from the first reading to the last.
 pub type Curve {
@@ -226,15 +214,8 @@ fn Curve.add(edit self, segment: Segment, source: Source, cut_out: Bool) {
   }
 
   so_far = @totals[@totals.size - 1]
-  var piece = Piece { from: @end_day(), segment, source, is_cut_out: cut_out }
-  totals = if @seasons is some(seasons) {
-    weights = seasons.weights_from(piece.from, segment.days)
-    piece.hump = weighted.hump_for(segment, weights)
-    weighted.running_totals(segment, piece.hump, weights)
-  } else {
-    segment.running_totals()
-  }
-
-  @pieces.push(piece)
+  from = @end_day()
+  (shape, totals) = spread(segment, from, @seasons)
+  @pieces.push(Piece { from, segment, shape, source, is_cut_out: cut_out })
   @totals.append(totals.map(total => so_far + total))
 }

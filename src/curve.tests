@@ -370,7 +370,7 @@ fn use_in(month: time.YearMonth, curve: Curve) -> Int {
 }
 
 fn true_use(month: time.YearMonth, seasons: Seasons) -> Int {
-  seasons.figures[month.month - 1] * if month.last_day().day == 29 { 29 } else { 28 }
+  seasons.figures()[month.month - 1] * if month.last_day().day == 29 { 29 } else { 28 }
 }
 
 test "if all the intervals have one level, every day has it" (visits: List<LevelVisit>) {
@@ -421,7 +421,8 @@ test "with seasons, intervals with no use change no other day, however long they
 fn hot_water_house(first_month: time.Month, pending: Int) -> (List<Int>, Curve) {
   first = time.Date { year: 2025, month: first_month, day: 1 }
   months = first.year_month().through(time.YearMonth { year: 2028, month: first.month })
-  uses = months[..36].map(month => 10 * gas().figures[month.month - 1] + 15 * month.last_day().day)
+  uses =
+    months[..36].map(month => 10 * gas().figures()[month.month - 1] + 15 * month.last_day().day)
   firsts = months.map(month => month.first_day().day_number())
   history = List.filled_by(13, at => Reading {
     day: firsts[3 * at],

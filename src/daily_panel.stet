@@ -1,12 +1,10 @@
 // The upper plot: a bar for each interval, whose area is the amount used, and the curve over them.
 import markup
 import ./bills { Bill }
-import ./curve { Piece }
-import ./day_arcs { arcs_of }
 import ./interval { Source }
 import ./layout { Axis, Strip, left, right, short_number }
+import ./piece { Piece }
 import ./report { Report }
-import ./seasons { Seasons }
 import ./svg { LegendKey, px }
 import ./wording { day_count, long_date, quantity }
 
@@ -19,14 +17,7 @@ pub fn axis_for(report: Report) -> Axis {
 }
 
 fn peak_of(report: Report) -> F64 {
-  report.curve.pieces.map(piece => piece_peak(piece, report.curve.seasons)).max()
-    else panic("a curve has a piece")
-}
-
-fn piece_peak(piece: Piece, seasons: Seasons?) -> F64 {
-  given = seasons else return piece.segment.peak_daily_use()
-  arcs_of(piece, given, piece.from, piece.to()).map(arc => arc.peak()).max()
-    else panic("there's a day")
+  report.curve.pieces.map(piece => piece.peak_daily_use()).max() else panic("a curve has a piece")
 }
 
 // Returns how far from zero an outline may go. A taller one would flatten the curve.
@@ -89,9 +80,7 @@ pub fn draw(report: Report, strip: Strip, axis: Axis, reach: F64, unit: Str) -> 
     )
   }
 
-  for piece in pieces {
-    parts.push(curve_path(piece, report.curve.seasons, strip, axis))
-  }
+  for piece in pieces { parts.push(curve_path(piece, strip, axis)) }
 
   first_reading = report.history.partition_point(reading => reading.day < strip.from())
   for reading in report.history[first_reading..] {
@@ -112,8 +101,7 @@ pub fn draw(report: Report, strip: Strip, axis: Axis, reach: F64, unit: Str) -> 
 // The amounts are drawn last, so that no line runs through one.
 pub fn labels(report: Report, strip: Strip, axis: Axis, reach: F64, unit: Str) -> List<Html> {
   pieces = report.curve.pieces_within(strip.from(), strip.to())
-  pieces.map(piece => area_label(piece, report.curve.seasons, strip, axis))
-    + cut_labels(report, strip, axis, reach, unit)
+  pieces.map(piece => area_label(piece, strip, axis)) + cut_labels(report, strip, axis, reach, unit)
 }
 
 // Writes the amount of each bill that's cut off.
@@ -166,27 +154,22 @@ fn interval_bar(piece: Piece, strip: Strip, axis: Axis, unit: Str) -> Html {
 
 // Writes the amount of a bar that's wide enough. A bar that's cut at the strip's edge has only part
 // of its area here, and its label says so.
-fn area_label(piece: Piece, seasons: Seasons?, strip: Strip, axis: Axis) -> Html {
+fn area_label(piece: Piece, strip: Strip, axis: Axis) -> Html {
   amount = short_number(F64(piece.segment.used))
   is_cut = piece.from < strip.from() or piece.to() > strip.to()
   words = if is_cut { "part of {amount}" } else { amount }
   if strip.x(piece.to()) - strip.x(piece.from) < 6.0 * F64(words.size + 1) { return "" }
   x = strip.middle(piece.from, piece.to())
-  svg.tag("area", x, clear_of_curve(piece, seasons, strip, axis, x, svg.tag_width(words)), words)
+  svg.tag("area", x, clear_of_curve(piece, strip, axis, x, svg.tag_width(words)), words)
 }
 
 // Returns the height for a label's middle: the foot of the bar, or just above a curve that's low.
-fn clear_of_curve(
-  piece: Piece,
-  seasons: Seasons?,
-  strip: Strip,
-  axis: Axis,
-  x: F64,
-  width: F64,
-) -> F64 {
+fn clear_of_curve(piece: Piece, strip: Strip, axis: Axis, x: F64, width: F64) -> F64 {
   (foot, clearance) = (axis.y(0.0) - 12.0, svg.tag_height / 2.0 + 2.0)
+  moments = List.filled_by(17, step => strip.day_at(x + width * F64(step - 8) / 16.0))
   var top = axis.height, bottom = 0.0
-  for y in heights_under(piece, seasons, strip, axis, x, width) {
+  for use in piece.sample_daily_use(moments) {
+    y = axis.y(use)
     (top, bottom) = (min(top, y), max(bottom, y))
   }
 
@@ -196,65 +179,15 @@ fn clear_of_curve(
   max(wanted, svg.tag_height / 2.0)
 }
 
-// Returns some of the curve's heights across a label, from which to tell its top and its bottom.
-fn heights_under(
-  piece: Piece,
-  seasons: Seasons?,
-  strip: Strip,
-  axis: Axis,
-  x: F64,
-  width: F64,
-) -> List<F64> {
-  days = List.filled_by(17, step => strip.day_at(x + width * F64(step - 8) / 16.0))
-  given = seasons else return days.map(day => curve_y(piece, axis, day))
+fn curve_path(piece: Piece, strip: Strip, axis: Axis) -> Html {
+  (from, to) = (max(piece.from, strip.from()), min(piece.to(), strip.to()))
+  beziers = piece.beziers(from, to, use => axis.y(use))
+  var path = "M{px(strip.x(from))} {px(beziers[0].start)}"
+  for bezier in beziers {
+    path.add(" Q{px(strip.middle(bezier.from, bezier.to))} {px(bezier.control)}")
+    path.add(" {px(strip.x(bezier.to))} {px(bezier.end)}")
+  }
 
-  // Seasons can turn the curve sharply, so every day counts.
-  (from, to) = (days[0].floor(), days[16].ceil())
-  arcs = arcs_of(
-    piece,
-    given,
-    from.to_int_clamped(piece.from, piece.to()),
-    to.to_int_clamped(piece.from, piece.to()),
-  )
-  arcs.flat_map(arc => [arc.trough(), arc.peak()].map(use => axis.y(use)))
-}
-
-fn curve_y(piece: Piece, axis: Axis, day: F64) -> F64 {
-  axis.y(piece.segment.daily_use_at((day - F64(piece.from)) / F64(piece.segment.days)))
-}
-
-fn curve_path(piece: Piece, seasons: Seasons?, strip: Strip, axis: Axis) -> Html {
   class = if piece.source == :measured { "curve" } else { "curve guessed" }
-  steps = if seasons is some(given) {
-    steps_by_day(piece, given, strip, axis)
-  } else {
-    steps_of_cubic(piece, strip, axis)
-  }
-
-  "<path class='{class}' d='{steps}'/>\n"
-}
-
-// A cubic's slope is a parabola, so one quadratic Bézier draws it exactly.
-fn steps_of_cubic(piece: Piece, strip: Strip, axis: Axis) -> Text {
-  (from, to) = (max(piece.from, strip.from()), min(piece.to(), strip.to()))
-  days = [F64(from), F64(from + to) / 2.0, F64(to)]
-  [start, middle, end] =
-    days.map(day => curve_y(piece, axis, day)) else panic("three days give three heights")
-
-  control = 2.0 * middle - (start + end) / 2.0
-  "M{px(strip.x(from))} {px(start)} "
-    + "Q{px(strip.middle(from, to))} {px(control)} {px(strip.x(to))} {px(end)}"
-}
-
-fn steps_by_day(piece: Piece, seasons: Seasons, strip: Strip, axis: Axis) -> Text {
-  (from, to) = (max(piece.from, strip.from()), min(piece.to(), strip.to()))
-  arcs = arcs_of(piece, seasons, from, to)
-  var steps = "M{px(strip.x(from))} {px(axis.y(arcs[0].start))}"
-  for at, arc in arcs {
-    day = from + at
-    steps.add(" Q{px(strip.middle(day, day + 1))} {px(axis.y(arc.control()))}")
-    steps.add(" {px(strip.x(day + 1))} {px(axis.y(arc.end))}")
-  }
-
-  steps
+  "<path class='{class}' d='{path}'/>\n"
 }

@@ -1,8 +1,7 @@
 // The daily use of a curve with seasons, as it's drawn: a parabola over each day, with that day's
 // use, before rounding, as its area.
 import time { DayNumber }
-import ./curve { Piece }
-import ./seasons { Seasons }
+import ./piece { Piece, Weighting }
 import ./weighted
 
 // The daily use as a day begins, on average, and as it ends.
@@ -22,33 +21,34 @@ fn Arc.turn(self) -> F64 {
 }
 
 // Returns an arc for each of the piece's days in `from..to`.
-pub fn arcs_of(piece: Piece, seasons: Seasons, from: DayNumber, to: DayNumber) -> List<Arc> {
+pub fn arcs_of(piece: Piece, weighting: Weighting, from: DayNumber, to: DayNumber) -> List<Arc> {
   require piece.from <= from < to <= piece.to()
 
-  var arcs = List<Arc>(), start = use_as_day_begins(piece, seasons, from)
+  var arcs = List<Arc>(), start = use_as_day_begins(piece, weighting, from)
   for day in from..to {
-    end = use_as_day_begins(piece, seasons, day + 1)
-    arcs.push(Arc { start, average: use_on(piece, seasons, day), end })
+    end = use_as_day_begins(piece, weighting, day + 1)
+    arcs.push(Arc { start, average: use_on(piece, weighting, day), end })
     start = end
   }
 
   arcs
 }
 
-fn use_on(piece: Piece, seasons: Seasons, day: DayNumber) -> F64 {
-  F64(seasons.weight_on(day)) * weighted.level_on(piece.segment, piece.hump, day - piece.from)
+fn use_on(piece: Piece, weighting: Weighting, day: DayNumber) -> F64 {
+  level = weighted.level_on(piece.segment, weighting.hump, day - piece.from)
+  F64(weighting.seasons.weight_on(day)) * level
 }
 
-fn use_as_day_begins(piece: Piece, seasons: Seasons, day: DayNumber) -> F64 {
+fn use_as_day_begins(piece: Piece, weighting: Weighting, day: DayNumber) -> F64 {
   // The harmonic mean stays near a light day that's beside a far heavier one.
-  before = F64(seasons.weight_on(DayNumber.of(day - 1) else day))
-  after = F64(seasons.weight_on(day))
+  before = F64(weighting.seasons.weight_on(DayNumber.of(day - 1) else day))
+  after = F64(weighting.seasons.weight_on(day))
   weight = 2.0 * before * after / (before + after)
-  var use = weight * weighted.level_before(piece.segment, piece.hump, day - piece.from)
+  var use = weight * weighted.level_before(piece.segment, weighting.hump, day - piece.from)
 
   // Beyond three times a day's average, its arc might have to go below zero.
   for beside in max(day - 1, piece.from)..min(day + 1, piece.to()) {
-    use = min(use, 3.0 * use_on(piece, seasons, beside))
+    use = min(use, 3.0 * use_on(piece, weighting, beside))
   }
 
   use

@@ -12,7 +12,12 @@ pub type Figure = Int where 1 <= it <= 99_999
 const weight_step = 300_000
 
 // `weights` has a row for each month, and then one for a leap February.
-pub type Seasons { pub readonly figures: [Figure; 12], weights: [[Weight; 31]; 13] }
+data Year { figures: [Figure; 12], weights: [[Weight; 31]; 13] }
+
+// Every piece of a curve has its seasons, so they're shared.
+pub type Seasons { year: Frozen<Year> }
+
+pub fn Seasons.figures(self) -> [Figure; 12] { @year.figures }
 
 pub fn Seasons.new(figures: [Figure; 12]) -> Seasons {
   // Figures in the same proportions get the very same weights, rounding and all.
@@ -37,11 +42,11 @@ pub fn Seasons.new(figures: [Figure; 12]) -> Seasons {
     })
   }
 
-  Seasons { figures, weights }
+  Seasons { year: Frozen.of(Year { figures, weights }) }
 }
 
 pub Seasons is Shown {
-  fn text(self) -> Text { @figures.map(figure => "{figure}").join(",") }
+  fn text(self) -> Text { @figures().map(figure => "{figure}").join(",") }
 }
 
 pub Seasons is FromText {
@@ -57,7 +62,7 @@ pub Seasons is FromText {
 pub fn Seasons.weight_on(self, day: DayNumber) -> Weight {
   date = date_of(day)
   is_leap_february = time.days_in_month(date.year, date.month) == 29
-  @weights[if is_leap_february { 12 } else { date.month - 1 }][date.day - 1]
+  @year.weights[if is_leap_february { 12 } else { date.month - 1 }][date.day - 1]
 }
 
 // Days outside the calendar weigh nothing.

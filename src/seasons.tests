@@ -9,7 +9,7 @@ fn month_weights(seasons: Seasons, year: Int, month: Int) -> List<Weight> {
 }
 
 test "just twelve whole numbers from 1 to 99999, set off by commas, are seasons" {
-  expect Seasons.read("1,2,3,4,5,6,7,8,9,10,011,99999")?.figures
+  expect Seasons.read("1,2,3,4,5,6,7,8,9,10,011,99999")?.figures()
     == [1, 2, 3, 4, 5, 6, 7, 8, 9, 10, 11, 99_999]
 
   last = each("", ",", ",0", ",100000", ",-1", ",+1", ", 1", ",1.0", ",1e2", ",1,", ",1,1", ";1")
@@ -39,8 +39,8 @@ test "every day has some weight, however light its month is beside the others" (
 }
 
 test "only the proportions matter" {
-  expect Seasons.read(gas().figures.map(figure => "{figure * 587}").join(","))?.weights
-    == gas().weights
+  expect Seasons.read(gas().figures().map(figure => "{figure * 587}").join(","))?.year.weights
+    == gas().year.weights
 }
 
 test "months in proportion to their lengths give every day one weight" {
