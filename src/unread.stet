@@ -3,7 +3,7 @@ part proofs/unread
 
 import ./interval { Interval }
 import ./segment { Days, PeakPace, Units, even_pace, is_under, max_pace }
-import ./smoothing { telling_days }
+import ./short_intervals { telling_days }
 
 // Some measured intervals, added up.
 data Stretch { days: Int = 0, used: i128 = 0 }
