@@ -1,7 +1,7 @@
 // The days from one reading to another, with what was used in them and what they weigh.
 import time { DayNumber }
 import ./seasons { Seasons }
-import ./segment { Days, Pace, PeakPace, Segment, Units, Weight, max_pace }
+import ./segment { Days, Pace, PeakPace, Segment, Units, Weight, even_pace, max_pace }
 
 // Where an interval's use comes from. It's `filled` in if its meter was taken out unread.
 pub type Source = measured | filled | estimated
@@ -48,3 +48,6 @@ pub fn Interval.level(self) -> F64 { F64(@used) / F64(@weight()) }
 pub fn Interval.segment(self, start_pace: Pace, end_pace: Pace) -> Segment {
   Segment { days: @days, used: @used, weight: @weight(), start_pace, end_pace }
 }
+
+// Returns a segment that has the interval's own level throughout.
+pub fn Interval.even_segment(self) -> Segment { @segment(even_pace, even_pace) }

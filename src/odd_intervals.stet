@@ -1,7 +1,7 @@
 // Keeps a holiday or a leak from bending the months around it. Fair months come before smoothness,
 // so such an interval is level, and the curve steps at its ends.
 import ./interval { Interval }
-import ./segment { Segment, even_pace }
+import ./segment { Segment }
 import ./smoothing { smooth }
 
 const max_odd_days = 35
@@ -85,7 +85,7 @@ pub fn smooth_around_odd(intervals: [Interval], cut_out: [Bool]) -> List<Segment
   }
 
   smoothed = smooth(ordinary.map(at => intervals[at]))
-  var segments = intervals.map(interval => interval.segment(even_pace, even_pace))
+  var segments = intervals.map(interval => interval.even_segment())
   for rank, at in ordinary { segments[at] = smoothed[rank] }
   segments
 }

@@ -1,6 +1,6 @@
 import ./helpers { weighing }
 import ./interval { Source, Weights }
-import ./segment { Units }
+import ./segment { Days, Units }
 
 fn paces(intervals: [(Days, Units)]) -> List<(Pace, Pace)> {
   smooth(intervals.map(((days, used)) => Interval { days, used }))
@@ -47,13 +47,13 @@ fn is_joined(before: Segment, after: Segment) -> Bool {
 
 // Says that one of the intervals at the reading `at` is short, and can't meet the other, long one.
 fn is_out_of_reach(intervals: [Interval], segments: [Segment], at: Int) -> Bool {
-  (short, rate) = match (intervals[at - 1].days < 14, intervals[at].days < 14) {
-    (true, false) => (intervals[at - 1], rate_at(intervals[at], segments[at].start_pace))
-    (false, true) => (intervals[at], rate_at(intervals[at - 1], segments[at - 1].end_pace))
+  (short, level) = match (intervals[at - 1].days < 14, intervals[at].days < 14) {
+    (true, false) => (intervals[at - 1], level_for(intervals[at], segments[at].start_pace))
+    (false, true) => (intervals[at], level_for(intervals[at - 1], segments[at - 1].end_pace))
     else => return false
   }
 
-  not lowest_rate(short) <= rate <= highest_rate(short)
+  not lowest_level(short) <= level <= highest_level(short)
 }
 
 test "the daily use doesn't jump at a reading, if it's in reach" (
@@ -76,12 +76,13 @@ test "the curve stays under each peak, and only jumps where it has to" (drawn: L
   intervals = drawn.map(interval => Interval { ..interval, seasonal: none })
   segments = smooth(intervals)
   for at, interval in intervals {
-    expect segments[at].peak_daily_use() <= highest_rate(interval) * (1.0 + 1e-12)
+    expect segments[at].peak_daily_use() <= highest_level(interval) * (1.0 + 1e-12)
   }
 
   for at in 1..segments.size {
     (before, after) = (intervals[at - 1], intervals[at])
-    if lowest_rate(before) <= highest_rate(after) and lowest_rate(after) <= highest_rate(before) {
+    if lowest_level(before) <= highest_level(after)
+        and lowest_level(after) <= highest_level(before) {
       expect is_joined(segments[at - 1], segments[at]) or is_out_of_reach(intervals, segments, at)
     }
   }
