@@ -1,4 +1,4 @@
-import ./helpers { OddRow, Visit, any_seasons, gas, history_of, live, odd_history, readings_in }
+import ./helpers { Visit, WildRow, any_seasons, gas, history_of, live, readings_in, wild_history }
 import ./readings { Reading }
 import ./seasons { Figure, Seasons }
 
@@ -136,15 +136,15 @@ test "a replacement at the first or the last reading has its note" {
   expect chart.contains("Meter replaced on 1 Feb 2026")
 }
 
-test "an odd history is charted or refused, and never panics" (rows: List<OddRow>) {
-  report = Report.new(odd_history(rows)) catch _ { return }
+test "a wild history is charted or refused, and never panics" (rows: List<WildRow>) {
+  report = Report.new(wild_history(rows)) catch _ { return }
   chart = draw(report, "Title", "kWh")
   expect not chart.contains("NaN") and not chart.contains("height='-")
   expect report.months.sum(month => month.billed()) == report.bills.sum(bill => bill.amount)
 }
 
-test "the bars of filled and estimated days have their area too" (rows: List<OddRow>) {
-  report = Report.new(odd_history(rows)) catch _ { return }
+test "the bars of filled and estimated days have their area too" (rows: List<WildRow>) {
+  report = Report.new(wild_history(rows)) catch _ { return }
   bars = elements(draw(report, "Title", "kWh"), "rect", "unmeasured")
   var next_bar = 0
   for strip in strips_of(report.months) {
@@ -164,8 +164,8 @@ test "the bars of filled and estimated days have their area too" (rows: List<Odd
   expect next_bar == bars.size
 }
 
-test "just the catch-up bills are colored as such" (rows: List<OddRow>) {
-  report = Report.new(odd_history(rows)) catch _ { return }
+test "just the catch-up bills are colored as such" (rows: List<WildRow>) {
+  report = Report.new(wild_history(rows)) catch _ { return }
   catch_ups = report.catch_ups.map(found => found.bill)
   for bill in report.bills { expect report.is_catch_up(bill) == catch_ups.has(bill) }
   expect elements(draw(report, "Title", "kWh"), "rect", "billed-catch-up").size == catch_ups.size
@@ -245,8 +245,8 @@ test "an outline is whole up to twice the curve's peak, and cut off with its amo
   expect_outlines_in_scale(Report.new(readings_in(live(visits))))
 }
 
-test "no outline in an odd history flattens the plot or leaves it" (rows: List<OddRow>) {
-  expect_outlines_in_scale(Report.new(odd_history(rows)) catch _ { return })
+test "no outline in a wild history flattens the plot or leaves it" (rows: List<WildRow>) {
+  expect_outlines_in_scale(Report.new(wild_history(rows)) catch _ { return })
 }
 
 test "an outline of just twice the peak is whole, and so is any if nothing was used" {
@@ -329,8 +329,8 @@ test "a month's bills are stacked, each in its own color" (visits: List<Visit>) 
   expect_bills_stacked(Report.new(readings_in(live(visits))))
 }
 
-test "the bills of an odd history are stacked too" (rows: List<OddRow>) {
-  expect_bills_stacked(Report.new(odd_history(rows)) catch _ { return })
+test "the bills of a wild history are stacked too" (rows: List<WildRow>) {
+  expect_bills_stacked(Report.new(wild_history(rows)) catch _ { return })
 }
 
 // Says if the drawn curve comes within its own thickness of a label's letters.
@@ -384,8 +384,8 @@ test "no line runs through an interval's amount" (visits: List<Visit>) {
   expect_amounts_readable(Report.new(readings_in(live(visits))))
 }
 
-test "no line runs through an amount in an odd history" (rows: List<OddRow>) {
-  expect_amounts_readable(Report.new(odd_history(rows)) catch _ { return })
+test "no line runs through an amount in a wild history" (rows: List<WildRow>) {
+  expect_amounts_readable(Report.new(wild_history(rows)) catch _ { return })
 }
 
 test "an amount stays in the plot when nothing was used and a bill is negative" {
@@ -442,11 +442,11 @@ test "with any figures, the area under the drawn curve is the use of its days" (
   expect_days_drawn(Report.new(readings_in(live(visits.first_items(20))), any_seasons(figures)))
 }
 
-test "with any figures, the curve of an odd history has its area too" (
-  rows: List<OddRow>,
+test "with any figures, the curve of a wild history has its area too" (
+  rows: List<WildRow>,
   figures: [Figure; 12],
 ) {
-  history = odd_history(rows.first_items(10))
+  history = wild_history(rows.first_items(10))
   expect_days_drawn(Report.new(history, any_seasons(figures)) catch _ { return })
 }
 

@@ -1,11 +1,11 @@
 // The never-falling curve of cumulative use.
 import time { DayNumber }
+import ./cut_out { find_cut_out, smooth_around }
 import ./evidence {
   Anchor, Evidence, estimated_intervals, intervals_between, is_seasonal_fill, measured_in,
   refuse_rollover,
 }
 import ./interval { Source }
-import ./odd_intervals { find_cut_out, smooth_around_odd }
 import ./piece { Piece, spread }
 import ./readings { BadReadings }
 import ./seasons { Seasons }
@@ -180,7 +180,7 @@ fn through_anchors(anchors: [Anchor], seasons: Seasons?) -> Curve {
   var curve = Curve { first_day: anchors[0].day, seasons }
   intervals = intervals_between(anchors, seasons)
   cut_out = find_cut_out(intervals)
-  for at, segment in smooth_around_odd(intervals, cut_out) {
+  for at, segment in smooth_around(intervals, cut_out) {
     invariant curve.first_day == anchors[0].day and curve.end_day() == anchors[at].day
     invariant every done in 0..=at { curve.first_day <= anchors[done].day <= curve.end_day() }
     invariant keeps_totals(curve, anchors[..at + 1])

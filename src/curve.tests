@@ -1,5 +1,7 @@
 import ./evidence { sift }
-import ./helpers { OddRow, Visit, any_seasons, curve_of, day, gas, live, odd_history, readings_in }
+import ./helpers {
+  Visit, WildRow, any_seasons, curve_of, day, gas, live, readings_in, wild_history,
+}
 import ./interval { Interval }
 import ./readings { Kind, Reading, date_of }
 import ./seasons { Figure }
@@ -262,7 +264,7 @@ fn expect_odd_intervals_cut_out(history: [Reading]) {
     == smooth(pending, shaped)
 }
 
-test "odd intervals are level, and the rest is shaped without them" (
+test "odd intervals have an even pace, and the rest is shaped without them" (
   visits: List<Visit>,
   pending: u8,
 ) {
@@ -291,8 +293,8 @@ test "runs of odd intervals are found among many brief ones" (drawn: List<(Brief
   expect_odd_intervals_cut_out(history)
 }
 
-test "odd intervals are cut out among unread meters and huge readings too" (rows: List<OddRow>) {
-  expect_odd_intervals_cut_out(odd_history(rows))
+test "odd intervals are cut out among unread meters and huge readings too" (rows: List<WildRow>) {
+  expect_odd_intervals_cut_out(wild_history(rows))
 }
 
 test "with any figures, actual use is kept and settled estimates change nothing" (
@@ -515,10 +517,10 @@ test "a light month that's filled in with nothing doesn't drag down the days bes
 }
 
 test "with any figures, odd and filled days go by weight alone, and have no say in the rest" (
-  rows: List<OddRow>,
+  rows: List<WildRow>,
   figures: [Figure; 12],
 ) {
-  (found, seasons) = (sift(odd_history(rows)), any_seasons(figures))
+  (found, seasons) = (sift(wild_history(rows)), any_seasons(figures))
   curve = fit(found, seasons) catch _ { return }
   var rest = List<Interval>(), shaped = List<Segment>()
   for at, interval in intervals_between(found.anchors, seasons) {

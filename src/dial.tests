@@ -280,9 +280,9 @@ fn steps_in(history: [Reading]) -> List<Int> {
 // Values are drawn close to eighths of a turn, so that steps tie, and fall on each side of a limit.
 type Eighth = Int where 0 <= it <= 7
 type Nudge = Int where 0 <= it <= 1
-data WildRow { eighth: Eighth, nudge: Nudge, role: Eighth, new_meter: Eighth }
+data RowInEighths { eighth: Eighth, nudge: Nudge, role: Eighth, new_meter: Eighth }
 
-fn wild_history(rows: [WildRow]) -> History {
+fn history_in_eighths(rows: [RowInEighths]) -> History {
   List.filled_by(rows.size, at => Reading {
     day: at,
     kind: if rows[at].role is 5 | 6 { :actual } else { :estimated },
@@ -338,11 +338,11 @@ fn plain_outcome(shown: [Reading]) -> Outcome {
   :steps(steps)
 }
 
-test "any rows have the steps that the plain model gives them" (rows: List<WildRow>) {
+test "any rows have the steps that the plain model gives them" (rows: List<RowInEighths>) {
   // A long file is nearly always refused, so this tries each part of it.
   for first in 0..rows.size {
     for end in first + 1..=min(first + 12, rows.size) {
-      shown = wild_history(rows[first..end])
+      shown = history_in_eighths(rows[first..end])
       expect outcome_of(shown) == plain_outcome(shown)
     }
   }

@@ -70,10 +70,10 @@ pub fn live(visits: [Visit]) -> List<Entry> {
 
 pub fn readings_in(life: [Entry]) -> History { life.map(entry => entry.reading) }
 
-pub data OddRow { wait: u8, kind: Kind, value: Units, new_meter: Units? }
+pub data WildRow { wait: u8, kind: Kind, value: Units, new_meter: Units? }
 
 // Unlike `live`, this makes huge readings, unread meters and estimates at either end.
-pub fn odd_history(rows: [OddRow]) -> History {
+pub fn wild_history(rows: [WildRow]) -> History {
   var history = List<Reading>(), today = 0, dial: Units = 0
   for row in rows {
     today += 1 + Int(row.wait)

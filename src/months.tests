@@ -82,7 +82,7 @@ test "scattered readings of a seasonal house give its real months to within 2%" 
 
 fn used_by_month(rows: [Str]) -> List<Int> { months_for(history_of(rows)).map(month => month.used) }
 
-test "a day without use before a replacement leaves the months around it level" {
+test "a day without use before a replacement leaves the months around it alone" {
   expect used_by_month([
     "2025-01-01,0,actual",
     "2025-04-01,900,actual",
@@ -129,35 +129,36 @@ fn waits_in(gaps: [Gap]) -> List<Int> {
   })
 }
 
-// A house uses `usual` units a day, but `odd` a day in a short interval that ends in a replacement.
-// The last few readings after that are estimates, and happen to be right.
-test "no month is wrong by more than five times the odd use of a few days" (
+// A house uses `usual` units a day, but `unusual` a day in a short interval that ends in a
+// replacement. The last few readings after that are estimates, and happen to be right.
+test "no month is wrong by more than five times the unusual use of a few days" (
   before: List<Gap>,
   after: List<Gap>,
   usual: u8,
-  odd: u8,
-  odd_days: ShortWait,
+  unusual: u8,
+  unusual_days: ShortWait,
   estimates: EstimateCount,
 ) {
-  odd_at = waits_in(before).size
-  waits = waits_in(before) + [Int(odd_days)] + waits_in(after)
+  unusual_at = waits_in(before).size
+  waits = waits_in(before) + [Int(unusual_days)] + waits_in(after)
   start = day("2025-01-01")
   var history: List<Reading> = [Reading { day: start, kind: :actual, value: 0 }]
   var real_days = List<Int>()
   for at, wait in waits {
-    real_days.grow_by(wait, if at == odd_at { odd } else { usual })
+    real_days.grow_by(wait, if at == unusual_at { unusual } else { usual })
     history.push(Reading {
       day: start + real_days.size,
-      kind: if at > odd_at and at >= waits.size - estimates { :estimated } else { :actual },
+      kind: if at > unusual_at and at >= waits.size - estimates { :estimated } else { :actual },
       value: history[at].opening() + real_days.last_items(wait).sum(),
-      new_meter: if at == odd_at { 0 } else { none },
+      new_meter: if at == unusual_at { 0 } else { none },
     })
   }
 
-  // Two weeks can steer a month, which doubles the odd use, and a short neighbor can add as much.
-  odd_use = (Int(odd) - usual).abs() * odd_days
+  // Two weeks can steer a month, which doubles the unusual use, and a short neighbor can add as
+  // much.
+  unusual_use = (Int(unusual) - usual).abs() * unusual_days
   for month in months_for(history) {
     truth = real_days[month.from - start..].first_items(month.days()).sum()
-    expect (month.used - truth).abs() <= 5 * odd_use
+    expect (month.used - truth).abs() <= 5 * unusual_use
   }
 }

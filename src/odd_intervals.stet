@@ -1,13 +1,10 @@
-// Keeps a holiday or a leak from bending the months around it. Fair months come before smoothness,
-// so such an interval is level, and the curve steps at its ends.
+// Finds the odd intervals, such as a holiday or a leak, which are then cut out of the curve.
 import ./interval { Interval }
-import ./segment { Segment }
-import ./smoothing { smooth }
 
 const max_odd_days = 35
 
 // Says of each interval if it's odd.
-fn find_odd(intervals: [Interval]) -> List<Bool> {
+pub fn find_odd(intervals: [Interval]) -> List<Bool> {
   var odd = intervals.map(interval => is_switched_off(interval))
   for first in 0..intervals.size { odd[first..end_of_odd_run(intervals, first)].fill(true) }
   odd
@@ -56,36 +53,4 @@ fn measured_at(intervals: [Interval], at: Int) -> Interval? {
 // Compares the levels exactly, so that just a third doesn't count.
 fn is_under_a_third(one: Interval, other: Interval) -> Bool {
   3 * i128(one.used) * other.weight() < i128(other.used) * one.weight()
-}
-
-// Days that were filled in by the season have no say either. Their level is an average of months
-// or years, and rounded down, so the measured days beside them shouldn't be drawn to it.
-pub fn find_cut_out(intervals: [Interval]) -> List<Bool> {
-  odd = find_odd(intervals)
-  List.filled_by(intervals.size, at => {
-    odd[at] or (intervals[at].source == :filled and intervals[at].has_seasons())
-  })
-}
-
-// Returns a segment for each interval. Those that `cut_out` marks are level, and the rest are
-// smoothed without them.
-pub fn smooth_around_odd(intervals: [Interval], cut_out: [Bool]) -> List<Segment> {
-  claim result.size == intervals.size
-  claim every at, interval in intervals {
-    result[at].days == interval.days
-      and result[at].used == interval.used
-      and result[at].weight == interval.weight()
-  }
-
-  claim every at, interval in intervals { result[at].peaks_at(interval.peak) }
-
-  var ordinary = List<Int>()
-  for at in 0..intervals.size {
-    if not cut_out[at] { ordinary.push(at) }
-  }
-
-  smoothed = smooth(ordinary.map(at => intervals[at]))
-  var segments = intervals.map(interval => interval.even_segment())
-  for rank, at in ordinary { segments[at] = smoothed[rank] }
-  segments
 }

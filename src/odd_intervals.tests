@@ -1,5 +1,7 @@
+import ./cut_out { find_cut_out, smooth_around }
 import ./helpers { curve_of, day, weighing }
 import ./segment { Days, Units, Weight, max_units }
+import ./smoothing { smooth }
 
 fn measured(pairs: [(Days, Units)]) -> List<Interval> {
   pairs.map(((days, used)) => Interval { days, used })
@@ -77,7 +79,7 @@ test "one measured neighbor is enough, and filled days are neither odd nor a nei
 test "cutting out one odd interval doesn't make another" {
   intervals = measured([(90, 900), (20, 20), (20, 0), (90, 900)])
   expect odd_ones(intervals) == [2]
-  expect smooth_around_odd(intervals, find_cut_out(intervals))[1]
+  expect smooth_around(intervals, find_cut_out(intervals))[1]
     == smooth(measured([(90, 900), (20, 20), (90, 900)]))[1]
 }
 

@@ -7,7 +7,7 @@ fn paces(intervals: [(Days, Units)]) -> List<(Pace, Pace)> {
     .map(segment => (segment.start_pace, segment.end_pace))
 }
 
-test "steady use is level, however the visits fall" {
+test "steady use has an even pace, however the visits fall" {
   expect paces([]) == []
   expect paces([(30, 300)]) == [(1000, 1000)]
   expect paces([(19, 190), (64, 640), (1, 10)]) == [(1000, 1000), (1000, 1000), (1000, 1000)]
@@ -23,7 +23,7 @@ test "the curve comes down to zero beside an empty house" {
   expect found[0].1 == 0 and found[2].0 == 0
 }
 
-test "one odd day hardly bends the months beside it" {
+test "one unusual day hardly bends the months beside it" {
   found = paces([(30, 300), (1, 20), (30, 300)])
   expect 1000 <= found[0].1 <= 1030 and 1000 <= found[2].0 <= 1030
 }
@@ -88,9 +88,9 @@ test "the curve stays under each peak, and only jumps where it has to" (drawn: L
   }
 }
 
-test "a level interval draws its neighbors to it, or steps down to one that can't get there" {
-  level = Interval { days: 30, used: 300, peak: even_pace }
-  segments = smooth([Interval { days: 30, used: 150 }, level, Interval { days: 30, used: 30 }])
+test "an interval that must stay even draws its neighbors to it, or steps down to one that can't get there" {
+  even = Interval { days: 30, used: 300, peak: even_pace }
+  segments = smooth([Interval { days: 30, used: 150 }, even, Interval { days: 30, used: 30 }])
   expect segments[0].end_pace == 2000 and segments[2].start_pace == max_pace
   expect segments[1].start_pace == even_pace and segments[1].end_pace == even_pace
 }

@@ -7,7 +7,7 @@ fn months_table(rows: [Str]) -> List<Text> {
   csv.lines()[1..].map(line => "{line}")
 }
 
-test "an empty fortnight leaves the months around it level" {
+test "an empty fortnight leaves the months around it alone" {
   expect months_table([
     "2025-10-01,0,actual",
     "2026-01-01,920,actual",
@@ -32,7 +32,7 @@ test "an empty fortnight leaves the months around it level" {
     ]
 }
 
-test "a leak of 35 days leaves the months around it level" {
+test "a leak of 35 days leaves the months around it alone" {
   expect months_table([
     "2026-01-01,0,actual",
     "2026-03-20,780,actual",
@@ -65,7 +65,7 @@ test "a pending estimate carries on from before a holiday" {
     ]
 }
 
-test "a holiday that ends in a replacement leaves the months around it level" {
+test "a holiday that ends in a replacement leaves the months around it alone" {
   expect months_table([
     "2026-01-01,5000,actual",
     "2026-03-22,5800,actual",
@@ -83,7 +83,7 @@ test "a holiday that ends in a replacement leaves the months around it level" {
     ]
 }
 
-test "a change from quarterly to monthly bills leaves the months level" {
+test "a change from quarterly to monthly bills bends no month" {
   expect months_table([
     "2025-01-01,0,actual",
     "2025-04-01,900,actual",

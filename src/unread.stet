@@ -62,7 +62,7 @@ pub fn fill(days: Days, before: [Interval], after: [Interval]) -> Interval? {
     filled.days == days and filled.source == :filled and is_no_spike(filled, before, after)
   }
 
-  // An odd day or two mustn't set the use of months, but it's the best guide to the next day's.
+  // An unusual day or two mustn't set the use of months, but it's the best guide to the next day's.
   wanted = min(days.ceil_div(2), telling_days)
   earlier = nearest_stretch(before.last_items(wanted).reversed(), wanted)
   later = nearest_stretch(after, wanted)
@@ -81,11 +81,11 @@ pub fn fill(days: Days, before: [Interval], after: [Interval]) -> Interval? {
     nearest_are_enough(before, wanted, limit)
   }
 
-  level_with(days, one, other)
+  fill_from(days, one, other)
 }
 
 // Gives the days the average of two stretches, and the busier one's daily use as their peak.
-fn level_with(days: Days, one: Stretch, other: Stretch) -> Interval? {
+fn fill_from(days: Days, one: Stretch, other: Stretch) -> Interval? {
   require one.days > 0, other.days > 0, one.used >= 0, other.used >= 0
   claim if result is some(filled) {
     filled.days == days and filled.source == :filled and every limit: Int {

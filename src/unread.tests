@@ -57,13 +57,13 @@ fn busiest_filled_day(rows: [Str]) -> Int? {
 }
 
 test "the filled days don't bulge between quiet days, or flare up beside busy ones" {
-  odd = each(0, 90, 9000)
+  unusual = each(0, 90, 9000)
   expect busiest_filled_day([
     "2025-01-01,0,actual",
-    "2025-01-02,{odd},actual",
+    "2025-01-02,{unusual},actual",
     "2025-06-01,1500,estimated,0",
-    "2025-06-02,{odd},actual",
-    "2025-08-01,{odd + 600},actual",
+    "2025-06-02,{unusual},actual",
+    "2025-08-01,{unusual + 600},actual",
   ]) == 10
 }
 

@@ -27,7 +27,7 @@ pub fn running_totals(segment: Segment, hump: Int, weights: [Weight]) -> List<Un
   claim result[segment.days - 1] == segment.used
   claim every day in 1..result.size { result[day - 1] <= result[day] }
 
-  // If the segment is level, no day has more than its weight's part of the use, rounded up.
+  // At an even pace, no day has more than its weight's part of the use, rounded up.
   claim if segment.start_pace == even_pace and segment.end_pace == even_pace {
     every day, weight in weights {
       every limit: Int {
@@ -36,9 +36,9 @@ pub fn running_totals(segment: Segment, hump: Int, weights: [Weight]) -> List<Un
     }
   }
 
-  is_level = segment.start_pace == even_pace and segment.end_pace == even_pace
+  is_even = segment.start_pace == even_pace and segment.end_pace == even_pace
   shares = List.filled_by(weights.size, day => {
-    Share(i128(weights[day]) * if is_level { 1 } else { rounded(pace_on(segment, hump, day)) })
+    Share(i128(weights[day]) * if is_even { 1 } else { rounded(pace_on(segment, hump, day)) })
   })
 
   share_out(segment.used, shares)
