@@ -1,11 +1,9 @@
 // The never-falling curve of cumulative use.
 import time { DayNumber }
 import ./cut_out { find_cut_out, smooth_around }
-import ./evidence {
-  Anchor, Evidence, estimated_intervals, intervals_between, is_seasonal_fill, measured_in,
-  refuse_rollover,
-}
+import ./evidence { Anchor, Evidence, intervals_between, is_seasonal_fill, measured_in }
 import ./interval { Source }
+import ./pending { estimated_intervals }
 import ./piece { Piece, spread }
 import ./readings { BadReadings }
 import ./seasons { Seasons }
@@ -130,12 +128,6 @@ pub fn fit(evidence: Evidence, seasons: Seasons? = none) -> Curve {
       == (evidence.pending.last()?.day else evidence.anchors[evidence.anchors.size - 1].day)
   }
 
-  claim if succeeds {
-    every estimate in evidence.pending {
-      2 * estimate.value >= evidence.anchors[evidence.anchors.size - 1].opening
-    }
-  }
-
   // Even an estimate with no actual reading after it leaves the earlier days alone.
   claim if succeeds {
     result.totals.starts_with(through_anchors(evidence.anchors, seasons).totals)
@@ -151,7 +143,6 @@ pub fn fit(evidence: Evidence, seasons: Seasons? = none) -> Curve {
 
   var curve = through_anchors(evidence.anchors, seasons)
   last = evidence.anchors[evidence.anchors.size - 1]
-  refuse_rollover(last, evidence.pending)
   intervals = estimated_intervals(last, evidence.pending, seasons)
   ordinary = curve.pieces.filter_map(piece => if piece.is_cut_out { none } else { piece.segment })
   segments = smooth(intervals, ordinary)

@@ -1,4 +1,5 @@
 import ./evidence { sift }
+import ./guarantees { curve_through }
 import ./helpers {
   Visit, WildRow, any_seasons, curve_of, day, gas, live, readings_in, wild_history,
 }
@@ -20,7 +21,7 @@ test "steady use gives the same amount each day" {
 
 test "what was really used between any two actual readings is kept" (visits: List<Visit>) {
   life = live(visits)
-  curve = fit(sift(readings_in(life)))
+  curve = curve_through(readings_in(life))
   expect curve.totals.is_sorted()
   for entry in life {
     if entry.reading.kind != :estimated {
@@ -31,7 +32,8 @@ test "what was really used between any two actual readings is kept" (visits: Lis
 
 test "estimates before an actual reading change nothing" (visits: List<Visit>) {
   history = readings_in(live(visits))
-  expect fit(sift(history)) == fit(sift(history.filter(reading => reading.kind != :estimated)))
+  expect curve_through(history)
+    == curve_through(history.filter(reading => reading.kind != :estimated))
 }
 
 test "a meter that runs backward is refused" {
@@ -53,7 +55,7 @@ test "replaced meters give the same curve as one meter that stayed" (visits: Lis
     kind: if visit.kind == :replaced { :actual } else { visit.kind },
   })
 
-  expect fit(sift(readings_in(live(visits)))) == fit(sift(readings_in(live(unreplaced))))
+  expect curve_through(readings_in(live(visits))) == curve_through(readings_in(live(unreplaced)))
 }
 
 test "a new meter may start lower or higher than the old one" {
@@ -90,62 +92,6 @@ test "an unread meter that can't be filled in is refused" {
   expect refusal([
     "2026-01-01,0,actual", "2026-01-02,999999999999,actual", "2026-01-04,0,estimated,0",
   ]).ends_with("its likely use is more than a meter can show")
-}
-
-test "estimates carry the curve on until an actual reading comes" {
-  curve = curve_of(["2026-01-01,0,actual", "2026-01-03,20,actual", "2026-01-06,98,estimated"])
-  expect curve.totals == [0, 10, 20, 37, 65, 98]
-  expect curve.pieces.map(piece => piece.source) == [:measured, :estimated]
-}
-
-test "a lower estimate withdraws higher ones, and never takes back measured use" {
-  expect curve_of([
-    "2026-01-01,0,actual", "2026-01-02,90,estimated", "2026-01-04,30,estimated",
-  ]).totals == [0, 10, 20, 30]
-  expect curve_of(["2026-01-01,0,actual", "2026-01-02,9,actual", "2026-01-04,5,estimated"]).totals
-    == [0, 9, 9, 9]
-}
-
-test "pending estimates end at the latest one" (visits: List<Visit>, estimates: List<u32>) {
-  var history = readings_in(live(visits))
-  settled = fit(sift(history))
-  last = history[history.size - 1]
-  for at, drawn in estimates {
-    value = max(Int(drawn), last.value.ceil_div(2))
-    history.push(Reading { day: last.day + 9 * (at + 1), kind: :estimated, value })
-  }
-
-  curve = fit(sift(history))
-  latest = history[history.size - 1]
-  expect curve.totals[..settled.totals.size] == settled.totals[..]
-  expect curve.end_day() == latest.day
-  expect curve.use_between(last.day, latest.day) == max(latest.value - last.value, 0)
-}
-
-test "just the pending estimates under half the last reading are refused" (
-  dial: u32,
-  new_meter: u32?,
-  estimates: List<u32>,
-) {
-  kind = if new_meter is none { Kind.actual } else { each(Kind.all) }
-  var history: List<Reading> = [
-    Reading { day: 0, kind: :actual, value: 0 },
-    Reading { day: 30, kind: :actual, value: dial },
-    Reading { day: 60, kind, value: dial, new_meter: new_meter.map(start => Int(start)) },
-  ]
-  opening = Int(new_meter else dial)
-  for at, value in estimates.map(drawn => Int(drawn)) + [opening / 2 + each(0, 1)] {
-    history.push(Reading { day: 90 + at, kind: :estimated, value })
-  }
-
-  too_low = history[3..].first_where(estimate => 2 * estimate.value < opening)
-  _ = fit(sift(history + [Reading { day: 9000, kind: :actual, value: opening }]))
-  _ = fit(sift(history)) catch e {
-    expect too_low is some(estimate) and e.message.contains(" on {date_of(estimate.day)} is under")
-    return
-  }
-
-  expect too_low is none
 }
 
 type OddDays = Int where 1 <= it <= 35
@@ -190,7 +136,7 @@ test "in a steady house, one run of odd intervals changes no day outside it" (
 
   // With no steady days at all, there's nothing for several intervals to be odd beside.
   if before.is_empty() and after.is_empty() and run.size > 1 { return }
-  curve = fit(sift(history))
+  curve = curve_through(history)
   for at, interval in intervals {
     for today in history[at].day..history[at + 1].day {
       used = curve.use_between(today, today + 1)
@@ -303,10 +249,10 @@ test "with any figures, actual use is kept and settled estimates change nothing"
 ) {
   (life, seasons) = (live(visits), any_seasons(figures))
   actual = life.filter(entry => entry.reading.kind != :estimated)
-  curve = fit(sift(readings_in(life)), seasons)
+  curve = curve_through(readings_in(life), seasons)
   expect curve.totals.is_sorted()
   for entry in actual { expect curve.total_before(entry.reading.day) == entry.truth }
-  expect curve == fit(sift(readings_in(actual)), seasons)
+  expect curve == curve_through(readings_in(actual), seasons)
 }
 
 // One visit to a house that keeps to one level. It's `replaced` by a meter that starts at 7.
@@ -357,7 +303,7 @@ test "months in proportion to their weights come back exactly, however they're r
     (from, days) => months_in(from, from + days).sum(month => level * true_use(month, seasons)),
   )
 
-  curve = fit(sift(history), seasons)
+  curve = curve_through(history, seasons)
   for month in months_in(curve.first_day, curve.end_day()) {
     expect use_in(month, curve) == level * true_use(month, seasons)
   }
@@ -385,7 +331,7 @@ test "if all the intervals have one level, every day has it" (visits: List<Level
     (from, days) => seasons.weight_of(from, days),
   )
 
-  curve = fit(sift(history), seasons)
+  curve = curve_through(history, seasons)
   for today in curve.first_day..curve.end_day() {
     expect curve.use_between(today, today + 1) == seasons.weight_on(today)
   }
@@ -409,7 +355,7 @@ test "with seasons, intervals with no use change no other day, however long they
     })
   }
 
-  curve = fit(sift(history), seasons)
+  curve = curve_through(history, seasons)
   for at, (_, is_empty) in waits {
     for today in history[at].day..history[at + 1].day {
       expect curve.use_between(today, today + 1)
@@ -432,7 +378,7 @@ fn hot_water_house(first_month: time.Month, pending: Int) -> (List<Int>, Curve) 
     value: uses[..3 * at].sum(),
   })
 
-  (uses, fit(sift(history), gas()))
+  (uses, curve_through(history, gas()))
 }
 
 test "the readings still shape the curve, if the figures leave out the hot water" {
@@ -466,7 +412,7 @@ test "with seasons, the daily use doesn't step at a reading or at the last actua
     })
   }
 
-  curve = fit(sift(history), seasons)
+  curve = curve_through(history, seasons)
   for reading in history[1..history.size - 1] {
     levels = List.filled_by(6, at => {
       today = reading.day - 3 + at
@@ -493,7 +439,7 @@ test "if the intervals' levels are close, so is the level at a reading on a ligh
   }
 
   // The levels are from 1 to 1.2, and may be passed by under a tenth.
-  for piece in fit(sift(history), seasons).pieces {
+  for piece in curve_through(history, seasons).pieces {
     for pace in [piece.segment.start_pace, piece.segment.end_pace] {
       expect 0.9 < piece.segment.average_level() * F64(pace) / F64(even_pace) < 1.32
     }

@@ -2,8 +2,8 @@
 part proofs/dial
 
 import time { DayNumber }
-import ./evidence { anchor_of, falling, first_too_low, sift }
-import ./guarantees { ends_without_rollover, latest_read }
+import ./evidence { anchor_of, falling }
+import ./guarantees { latest_read }
 import ./readings { BadReadings, Digits, History, Reading, date_of, turn_of }
 import ./segment { Units, max_units }
 
@@ -308,20 +308,5 @@ fn whole_turn(from: Reading, to: Reading) -> BadReadings {
   BadReadings {
     message: "the readings from {date_of(from.day)} to {date_of(to.day)} go round a whole turn or "
       + "more, which --digits can't count: leave that option out, and write the extra digit yourself",
-  }
-}
-
-// The curve refuses a very low estimate too, but would quote the readings with their turns added.
-pub fn refuse_low_estimate(history: [Reading], digits: Digits) {
-  claim if ends_without_rollover(history) { succeeds }
-
-  (found, turn) = (sift(history), turn_of(digits))
-  last = found.anchors.last() else return
-  estimate = first_too_low(last, found.pending) else return
-  if last.opening < turn { return }
-  fail BadReadings {
-    message: "the estimate of {estimate.value % turn} on {date_of(estimate.day)} is under half the "
-      + "{last.opening % turn} that was read on {date_of(last.day)}, with their turns added",
-    may_be_rollover: true,
   }
 }

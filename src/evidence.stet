@@ -182,51 +182,3 @@ fn fill(from: Anchor, to: Anchor, measured: Measured, passed: Int, seasons: Seas
   filled
     else fail BadReadings { message: "{problem}, and its likely use is more than a meter can show" }
 }
-
-// An estimate far below the last anchor has probably gone past the end of the dial, and would be
-// billed as a huge credit.
-pub fn refuse_rollover(last: Anchor, pending: [Reading]) {
-  claim succeeds == every estimate in pending { 2 * estimate.value >= last.opening }
-
-  estimate = first_too_low(last, pending) else return
-  fail BadReadings {
-    message: "the estimate of {estimate.value} on {date_of(estimate.day)} is under half the "
-      + "{last.opening} that was read on {date_of(last.day)}",
-    may_be_rollover: true,
-  }
-}
-
-pub fn first_too_low(last: Anchor, pending: [Reading]) -> Reading? {
-  pending.first_where(estimate => 2 * estimate.value < last.opening)
-}
-
-// Returns the intervals that carry on from the last anchor through the pending estimates.
-pub fn estimated_intervals(
-  last: Anchor,
-  pending: [Reading],
-  seasons: Seasons? = none,
-) -> List<Interval> {
-  claim last.day + result.sum(interval => interval.days) == (pending.last()?.day else last.day)
-
-  // A lower estimate withdraws the higher ones before it.
-  var standing = List<Reading>()
-  for estimate in pending {
-    while standing.last() is some(earlier) and earlier.value > estimate.value { _ = standing.pop() }
-    standing.push(estimate)
-  }
-
-  var intervals = List<Interval>(), day = last.day, dial = last.opening
-  for at, estimate in standing {
-    invariant day == last.day + intervals.sum(interval => interval.days)
-    invariant day == (standing[..at].last()?.day else last.day)
-
-    // An estimate below the last actual reading can't take back what was measured.
-    used = max(estimate.value - dial, 0)
-    interval = Interval { days: estimate.day - day, used, source: :estimated }
-    intervals.push(interval.weighed(day, seasons))
-    day = estimate.day
-    dial += used
-  }
-
-  intervals
-}

@@ -6,12 +6,18 @@ import ./curve {
 }
 import ./evidence { Anchor, anchor_of, measured_in, measured_splits, sift, weighed_in }
 import ./interval { Interval }
-import ./readings { Reading }
+import ./pending { refuse_low_estimate }
+import ./readings { Digits, Reading }
 import ./seasons { Seasons }
 import ./unread { all_are_within, is_spike_above, used_in }
 import ./unread_season { are_nearest, is_fill, weight_in }
 
-pub fn curve_through(history: [Reading], seasons: Seasons? = none) -> Curve {
+// `digits` only changes how a refusal is worded.
+pub fn curve_through(
+  history: [Reading],
+  seasons: Seasons? = none,
+  digits: Digits? = none,
+) -> Curve {
   claim if succeeds { keeps_actual_use(result, history) }
   claim if succeeds { result.seasons == seasons }
   claim if succeeds and seasons is none { has_no_spike(result, anchors_in(history)) }
@@ -20,12 +26,14 @@ pub fn curve_through(history: [Reading], seasons: Seasons? = none) -> Curve {
     fills_by_season(result, anchors_in(history), given)
   }
 
-  claim if succeeds { ends_without_rollover(history) }
+  claim if succeeds { has_no_low_estimate(history) }
   claim if succeeds {
     history.last() is some(last) and result.end_day() == last.day
   }
 
-  curve = fit(sift(history), seasons)
+  evidence = sift(history)
+  refuse_low_estimate(evidence, seasons, digits)
+  curve = fit(evidence, seasons)
   proof actual_use_is_kept(curve, history)
   prove if seasons is none { invents_no_peak(curve, history) } by {
     no_peak_is_invented(curve, history)
@@ -133,7 +141,7 @@ pub spec fn dials_are_within(history: [Reading], limit: Int) -> Bool {
 }
 
 // Says that no estimate after the last dial that was really read is under half of what it showed.
-pub spec fn ends_without_rollover(history: [Reading]) -> Bool {
+pub spec fn has_no_low_estimate(history: [Reading]) -> Bool {
   read = latest_read(history, history.size)
   read >= 0 and every at in read + 1..history.size {
     2 * history[at].value >= (history[read].new_meter else history[read].value)

@@ -1,6 +1,6 @@
 import time { Date, DayNumber }
-import ./curve { Curve, fit }
-import ./evidence { sift }
+import ./curve { Curve }
+import ./guarantees { curve_through }
 import ./interval { Weights }
 import ./readings { History, Kind, Reading, parse }
 import ./seasons { Figure, Seasons }
@@ -33,7 +33,7 @@ pub fn history_of(rows: [Str]) -> History {
 }
 
 pub fn curve_of(rows: [Str], seasons: Seasons? = none) -> Curve {
-  fit(sift(history_of(rows)), seasons)
+  curve_through(history_of(rows), seasons)
 }
 
 type Wait = Int where 1 <= it <= 100

@@ -75,7 +75,7 @@ test "damaged input is charted or refused, and never panics" (position: u8, new_
   _ = render(input, Options { file: none, out: none }) catch e { expect not e.message.is_empty() }
 }
 
-test "an estimate past the dial's rollover is refused" with scenarios {
+test "a very low estimate is refused, with a mention of --digits" with scenarios {
   input = """
     date,reading,kind,new_meter
     2026-01-01,99600,actual,

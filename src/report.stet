@@ -3,8 +3,8 @@ import ./bills { Bill, are_bills_of, bills_follow_history, bills_for }
 import ./catch_ups { CatchUp, are_catch_ups_of, find_catch_ups, leave_no_surprise }
 import ./curve { Curve, fills_by_season, has_no_spike }
 import ./dial {
-  actual_before, can_be_traced, fits_dial, is_shown_as, refuse_low_estimate, rollover_is_undone,
-  unroll, stays_within_turn, use_is_what_dial_shows,
+  actual_before, can_be_traced, fits_dial, is_shown_as, rollover_is_undone, unroll,
+  stays_within_turn, use_is_what_dial_shows,
 }
 import ./guarantees {
   anchors_in, curve_through, differs_by_estimate, estimate_is_ignored, invents_no_peak,
@@ -44,8 +44,7 @@ pub fn Report.new(take shown: History, seasons: Seasons? = none, digits: Digits?
   claim if succeeds { result.curve == curve_through(result.history, seasons) }
 
   history = if digits is some(given) { unroll(shown, given) } else { take shown }
-  if digits is some(given) { refuse_low_estimate(history, given) }
-  curve = curve_through(history, seasons)
+  curve = curve_through(history, seasons, digits)
   bills = bills_for(history)
   proof bills_follow_history(bills, history)
   months = months_of(curve, bills, history[0].day)

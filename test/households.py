@@ -291,13 +291,13 @@ def check_chart(rows, days, months):
     check_notes(rows, days, notes_in(chart))
 
 
-def without_rollovers(rows):
+def without_low_estimates(rows):
     """Checks that a pending estimate that's too low is refused, and then raises it just enough."""
     latest = max(at for at, row in enumerate(rows) if was_read(row))
     least = math.ceil(Fraction(opening(rows[latest]), 2))
     too_low = [row for row in rows[latest + 1 :] if row.reading < least]
     if too_low:
-        seen["an estimate past a rollover"] += 1
+        seen["an estimate that's too low"] += 1
         done = attempt(rows)
         assert done.returncode == 1 and done.stdout == ""
         assert f"on {too_low[0].day} is under half" in done.stderr
@@ -310,7 +310,7 @@ def check(rows):
         done = attempt(rows)
         assert done.returncode == 1 and "no meter has two actual readings" in done.stderr
         return
-    rows = without_rollovers(rows)
+    rows = without_low_estimates(rows)
     replacements = [row.kind for row in rows if row.new_meter is not None]
     seen["a replacement on a billing day"] += "actual" in replacements
     seen["an estimate before the first actual reading"] += not was_read(rows[0])
