@@ -1,5 +1,5 @@
 // Dials that roll over: works out what one with more digits would have shown.
-part proofs/dial
+part specs/dial, specs/dial_short_way, proofs/dial
 
 import time { DayNumber }
 import ./evidence { anchor_of, falling }
@@ -7,92 +7,12 @@ import ./guarantees { latest_read }
 import ./readings { BadReadings, Digits, History, Reading, date_of, turn_of }
 import ./segment { Units, max_units }
 
-// Says that `shown` is just `longer` on dials that go back to 0 at `turn`.
-pub spec fn is_shown_as(longer: [Reading], shown: [Reading], turn: Int) -> Bool {
-  turn > 0 and longer.size == shown.size and every at, reading in shown {
-    reading.day == longer[at].day
-      and reading.kind == longer[at].kind
-      and reading.value == longer[at].value % turn
-      and (reading.new_meter is none) == (longer[at].new_meter is none)
-      and reading.opening() == longer[at].opening() % turn
-  }
-}
-
-pub spec fn fits_dial(shown: [Reading], turn: Int) -> Bool {
-  every reading in shown { reading.value < turn and reading.opening() < turn }
-}
-
-// Returns the actual reading before the one at `at`, on the same meter, if they both exist.
-pub spec fn actual_before(history: [Reading], at: Int) -> Int? {
-  if not 0 <= at < history.size or history[at].kind == :estimated { return none }
-  if latest_read(history, at) < 0 { none } else { latest_read(history, at) }
-}
-
-// Says that each actual reading is under a turn above the one before it on its meter.
-pub spec fn stays_within_turn(longer: [Reading], turn: Int) -> Bool {
-  every at, reading in longer {
-    if actual_before(longer, at) is some(first) {
-      0 <= reading.value - longer[first].opening() < turn
-    }
-  }
-}
-
-// Says that the row is an actual reading, or that one comes later on the same meter.
-pub spec fn is_settled(history: [Reading], at: Int) -> Bool {
-  if not 0 <= at < history.size { return false }
-  history[at].kind != :estimated or (history[at].new_meter is none and is_settled(history, at + 1))
-}
-
-// Says that the meter which the row `at` opens is in its first turn then, or at a later reading.
-pub spec fn shows_first_turn(longer: [Reading], at: Int, turn: Int) -> Bool {
-  if not 0 <= at < longer.size { return false }
-  if longer[at].opening() < turn { return true }
-  next = longer.get(at + 1) else return false
-  next.value < turn or (next.new_meter is none and shows_first_turn(longer, at + 1, turn))
-}
-
-// Says that no meter has turns from before the file began that it could do without.
-pub spec fn has_no_spare_turns(longer: [Reading], turn: Int) -> Bool {
-  every at, reading in longer {
-    (if at == 0 or reading.new_meter is not none { shows_first_turn(longer, at, turn) })
-      and (if at == 0 and reading.new_meter is not none { reading.value < turn })
-  }
-}
-
-// Says that a shorter dial would show every step: no actual reading falls, and each reading is
-// under half a turn from the one before it. One that goes back past the top is under a quarter turn
-// from it, unless it's between two actual readings.
-pub spec fn can_be_traced(longer: [Reading], turn: Int) -> Bool {
-  turn > 0 and has_no_spare_turns(longer, turn) and every at in 1..longer.size {
-    (before, value) = (longer[at - 1].opening(), longer[at].value)
-    -turn < 2 * (value - before) < turn
-      and (if actual_before(longer, at) is some(first) { longer[first].opening() <= value })
-      and if value / turn < before / turn {
-        4 * (before - value) < turn or (latest_read(longer, at) >= 0 and is_settled(longer, at))
-      }
-  }
-}
-
-// A rollover changes nothing: such readings come back just as they were, so no turn is gained or
-// lost. They're refused just if two actual readings are a whole turn apart.
-pub proof fn rollover_is_undone(longer: History, shown: History, digits: Digits) {
-  require is_shown_as(longer, shown, turn_of(digits)), fits_dial(shown, turn_of(digits))
-  require can_be_traced(longer, turn_of(digits))
-  claim if unroll(shown, digits) returns history {
-    history == longer and stays_within_turn(longer, turn_of(digits))
-  }
-
-  claim if stays_within_turn(longer, turn_of(digits)) { not (unroll(shown, digits) fails _) }
-
-  turns_are_traced(longer, shown, turn_of(digits))
-}
-
 // Says that going on past the top gets from `before` to `after` in under half a turn.
 fn rolls_over(before: Units, after: Units, turn: Int) -> Bool { 2 * (turn - before + after) < turn }
 
 // Returns 1 if the step to `reading` looks like a rollover, and -1 if it looks like a step back
 // past the top. Only an estimate can be on the wrong side of the top.
-fn crossing_to(before: Reading, reading: Reading, turn: Int) -> Int {
+fn apparent_crossing(before: Reading, reading: Reading, turn: Int) -> Int {
   if rolls_over(before.opening(), reading.value, turn) { return 1 }
   has_estimate = anchor_of(before) is none or reading.kind == :estimated
   if has_estimate and 4 * (reading.value - before.opening()) > 3 * turn { -1 } else { 0 }
@@ -104,11 +24,11 @@ pub fn unroll(shown: History, digits: Digits) -> History {
   require shown.all(reading => max(reading.value, reading.opening()) < turn_of(digits))
   claim if succeeds { is_shown_as(result, shown, turn_of(digits)) }
   claim if succeeds { stays_within_turn(result, turn_of(digits)) }
-  claim if succeeds and is_traceable(shown, turn_of(digits)) {
-    every at, reading in result { is_traced(reading, shown, at, turn_of(digits)) }
+  claim if succeeds and short_way_can_be_found(shown, turn_of(digits)) {
+    every at, reading in result { has_short_way_turns(reading, shown, at, turn_of(digits)) }
   }
 
-  claim if is_traceable(shown, turn_of(digits))
+  claim if short_way_can_be_found(shown, turn_of(digits))
       and hides_no_turn(shown, turn_of(digits))
       and fits_twelve_digits(shown, turn_of(digits)) {
     succeeds
@@ -124,17 +44,17 @@ pub fn unroll(shown: History, digits: Digits) -> History {
 fn add_turns(shown: History, crossings: [Int], turn: Int) -> History {
   proved require crossings.size == shown.size and turn > 0 and fits_dial(shown, turn)
   claim if succeeds {
-    is_shown_as(result, shown, turn) and crosses(result, shown, crossings, turn)
+    is_shown_as(result, shown, turn) and steps_have_crossings(result, shown, crossings, turn)
   }
 
   claim if succeeds and are_short_ways(crossings, shown, turn) {
-    every at, reading in result { is_traced(reading, shown, at, turn) }
+    every at, reading in result { has_short_way_turns(reading, shown, at, turn) }
   }
 
   claim if are_short_ways(crossings, shown, turn) and fits_twelve_digits(shown, turn) { succeeds }
 
   least = least_turns(shown, crossings)
-  proof least_is_needed(least, shown, crossings, turn)
+  proof least_turns_match_model(least, shown, crossings, turn)
   var history = List<Reading>(), turns = 0
   for at, reading in shown {
     invariant history.size == at and is_shown_as(history, shown[..at], turn)
@@ -142,8 +62,8 @@ fn add_turns(shown: History, crossings: [Int], turn: Int) -> History {
       or (turns >= least[at - 1]
         and history[at - 1].opening() == shown[at - 1].opening() + turns * turn)
     invariant if are_short_ways(crossings, shown, turn) {
-      (at == 0 or turns == traced_opening(shown, at - 1, turn))
-        and every done, unrolled in history { is_traced(unrolled, shown, done, turn) }
+      (at == 0 or turns == short_way_opening_turns(shown, at - 1, turn))
+        and every done, unrolled in history { has_short_way_turns(unrolled, shown, done, turn) }
     }
 
     turns = if at == 0 { closing_turns(reading, least[0]) } else { turns + crossings[at] }
@@ -174,7 +94,7 @@ fn with_turns(value: Units, turns: Int, turn: Int, day: DayNumber) -> Units {
 fn least_turns(shown: [Reading], crossings: [Int]) -> List<Int> {
   proved require crossings.size == shown.size
   claim result.size == shown.size
-    and every at in 0..shown.size { is_least(result, shown, crossings, at) }
+    and every at in 0..shown.size { is_least_turns_at(result, shown, crossings, at) }
 
   var least = List.filled(shown.size, 0)
   for at in reverse 1..shown.size {
@@ -193,27 +113,27 @@ fn closing_turns(reading: Reading, opening_turns: Int) -> Int {
 fn find_crossings(shown: [Reading], turn: Int) -> List<Int> {
   proved require turn > 0 and fits_dial(shown, turn)
   claim if succeeds {
-    result.size == shown.size and every at in 0..shown.size { is_within_turn(shown, result, at) }
+    result.size == shown.size and every at in 0..shown.size { adds_up_at(shown, result, at) }
   }
 
-  claim if succeeds and is_traceable(shown, turn) { are_short_ways(result, shown, turn) }
-  claim if is_traceable(shown, turn) and hides_no_turn(shown, turn) { succeeds }
+  claim if succeeds and short_way_can_be_found(shown, turn) { are_short_ways(result, shown, turn) }
+  claim if short_way_can_be_found(shown, turn) and hides_no_turn(shown, turn) { succeeds }
 
   var crossings = List<Int>(), last_read: Int? = none
   for at, reading in shown {
     invariant crossings.size == at and (last_read else -1) == latest_read(shown, at)
-    invariant every done in 0..at { is_within_turn(shown, crossings, done) }
+    invariant every done in 0..at { adds_up_at(shown, crossings, done) }
 
     // Only estimates that are still to be settled can have missed a step back.
-    invariant if is_traceable(shown, turn) {
+    invariant if short_way_can_be_found(shown, turn) {
       if latest_read(shown, at) >= 0 and is_settled(shown, at) {
-        is_ahead(crossings, shown, latest_read(shown, at), turn)
+        may_miss_steps_back(crossings, shown, latest_read(shown, at), turn)
       } else {
         are_short_ways(crossings, shown, turn)
       }
     }
 
-    crossings.push(if at == 0 { 0 } else { crossing_to(shown[at - 1], reading, turn) })
+    crossings.push(if at == 0 { 0 } else { apparent_crossing(shown[at - 1], reading, turn) })
     if reading.kind != :estimated and last_read is some(first) {
       settle(shown, edit crossings, first, at, turn)
     }
@@ -230,14 +150,16 @@ fn settle(shown: [Reading], edit crossings: [Int], first: Int, last: Int, turn: 
   proved require 0 <= first < last < shown.size and crossings.size == last + 1 and turn > 0
   proved require actual_before(shown, last) == first and fits_dial(shown, turn)
   claim crossings[..first + 1] == (old crossings)[..first + 1]
-  claim if succeeds { is_within_turn(shown, crossings, last) }
-  claim if is_traceable(shown, turn) and is_ahead(old crossings, shown, first, turn) {
+  claim if succeeds { adds_up_at(shown, crossings, last) }
+  claim if short_way_can_be_found(shown, turn)
+      and may_miss_steps_back(old crossings, shown, first, turn) {
     (if succeeds { are_short_ways(crossings, shown, turn) })
       and (if hides_no_turn(shown, turn) { succeeds })
   }
 
-  spec was_ahead = is_traceable(shown, turn) and is_ahead(crossings, shown, first, turn)
-  proof ahead_adds_turns(crossings, shown, first, last, turn)
+  spec may_have_missed =
+    short_way_can_be_found(shown, turn) and may_miss_steps_back(crossings, shown, first, turn)
+  proof missed_steps_add_turns(crossings, shown, first, last, turn)
   (from, to) = (shown[first], shown[last])
   is_lower = to.value < from.opening()
   too_many = crossings[first + 1..last + 1].sum() - if is_lower { 1 } else { 0 }
@@ -257,7 +179,7 @@ fn settle(shown: [Reading], edit crossings: [Int], first: Int, last: Int, turn: 
 
   // A turn makes a rise into a fall, or a fall into a rise, so no step is chosen twice.
   chosen = largest(sizes, too_many.abs())
-  prove if was_ahead and hides_no_turn(shown, turn) {
+  prove if may_have_missed and hides_no_turn(shown, turn) {
     too_many == sizes.count(size => 2 * size >= turn)
   } by {
     missed_steps_are_large(crossings, shown, sizes, first, last, turn)
@@ -266,7 +188,7 @@ fn settle(shown: [Reading], edit crossings: [Int], first: Int, last: Int, turn: 
   for done, at in chosen {
     invariant crossings[first + 1..last + 1].sum()
       == (old crossings)[first + 1..last + 1].sum() - direction * done
-    invariant if was_ahead { is_ahead(crossings, shown, first, turn) }
+    invariant if may_have_missed { may_miss_steps_back(crossings, shown, first, turn) }
     invariant every later in done..chosen.size {
       crossings[first + 1 + chosen[later]] == (old crossings)[first + 1 + chosen[later]]
     }
@@ -276,7 +198,7 @@ fn settle(shown: [Reading], edit crossings: [Int], first: Int, last: Int, turn: 
   }
 
   // Only steps back that were missed have been changed, and as no turn is left over, they all have.
-  proof ahead_adds_turns(crossings, shown, first, last, turn)
+  proof missed_steps_add_turns(crossings, shown, first, last, turn)
 }
 
 // Returns where the `count` largest sizes are. Among equals, it takes the latest.

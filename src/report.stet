@@ -3,7 +3,7 @@ import ./bills { Bill, are_bills_of, bills_follow_history, bills_for }
 import ./catch_ups { CatchUp, are_catch_ups_of, find_catch_ups, leave_no_surprise }
 import ./curve { Curve, fills_by_season, has_no_spike }
 import ./dial {
-  actual_before, can_be_traced, fits_dial, is_shown_as, rollover_is_undone, unroll,
+  actual_before, has_small_steps, fits_dial, is_shown_as, rollover_is_undone, unroll,
   stays_within_turn, use_is_what_dial_shows,
 }
 import ./guarantees {
@@ -80,7 +80,7 @@ pub proof fn rollover_changes_nothing(
   digits: Digits,
 ) {
   require is_shown_as(longer, shown, turn_of(digits)), fits_dial(shown, turn_of(digits))
-  require can_be_traced(longer, turn_of(digits))
+  require has_small_steps(longer, turn_of(digits))
   claim if Report.new(longer, seasons) returns whole
       and Report.new(shown, seasons, digits) returns rolled {
     rolled.curve == whole.curve
