@@ -3,8 +3,8 @@ import ./bills { Bill, are_bills_of, bills_follow_history, bills_for }
 import ./catch_ups { CatchUp, are_catch_ups_of, find_catch_ups, leave_no_surprise }
 import ./curve { Curve, fills_by_season, has_no_spike }
 import ./dial {
-  actual_before, has_small_steps, fits_dial, is_shown_as, rollover_is_undone, unroll,
-  stays_within_turn, use_is_what_dial_shows,
+  actual_before, fits_dial, has_small_steps, is_shown_as, rollover_is_undone, stays_within_turn,
+  unroll, use_is_what_dial_shows,
 }
 import ./guarantees {
   anchors_in, curve_through, differs_by_estimate, estimate_is_ignored, invents_no_peak,

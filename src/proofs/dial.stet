@@ -77,17 +77,44 @@ proof fn missed_steps_are_large(
   }
 
   claim crossings[first + 1..last + 1].sum() - short_way_total(shown, first, last, turn)
-    == steps[..last - first].count(size => 2 * size >= turn)
+    == steps[..last - first].count(size => size >= (turn + 1) / 2)
 
   if first < last {
     missed_steps_are_large(crossings, shown, steps, first, last - 1, turn)
   }
 }
 
-proof fn large_ones_come_last(sorted: [Int], from: Int, turn: Int) {
+// So if just those turns are too many, the largest rises are all of half a turn or more.
+proof fn chosen_steps_were_missed(
+  crossings: [Int],
+  shown: [Reading],
+  steps: [Int],
+  chosen: [Int],
+  first: Int,
+  turn: Int,
+) {
+  require 0 <= first < crossings.size <= shown.size, steps.size == crossings.size - first - 1
+  require turn > 0, fits_dial(shown, turn), every at in chosen { 0 <= at < steps.size }
+  require every at in first + 1..crossings.size {
+    steps[at - first - 1] == shown[at].value - shown[at - 1].opening() + crossings[at] * turn
+  }
+
+  require reach_if_enough_do(chosen, steps, (turn + 1) / 2)
+  claim if short_way_can_be_found(shown, turn)
+      and may_miss_steps_back(crossings, shown, first, turn)
+      and chosen.size == turns_over_short_way(crossings, shown, first, turn) {
+    every at in chosen { 2 * steps[at] >= turn }
+  }
+
+  if short_way_can_be_found(shown, turn) and may_miss_steps_back(crossings, shown, first, turn) {
+    missed_steps_are_large(crossings, shown, steps, first, crossings.size - 1, turn)
+  }
+}
+
+proof fn large_ones_come_last(sorted: [Int], from: Int, least: Int) {
   require sorted.sorted((a, b) => a < b), 0 <= from <= sorted.size
-  claim if sorted.size - from <= sorted.count(size => 2 * size >= turn) {
-    every at in from..sorted.size { 2 * sorted[at] >= turn }
+  claim if sorted.size - from <= sorted.count(size => size >= least) {
+    every at in from..sorted.size { sorted[at] >= least }
   }
 }
 

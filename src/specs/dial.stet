@@ -67,3 +67,10 @@ pub spec fn has_small_steps(longer: [Reading], turn: Int) -> Bool {
       }
   }
 }
+
+// Says that the chosen sizes all reach `least`, unless too few of the sizes do.
+spec fn reach_if_enough_do(chosen: [Int], sizes: [Int], least: Int) -> Bool {
+  if chosen.size <= sizes.count(size => size >= least) {
+    every at in chosen { 0 <= at < sizes.size and sizes[at] >= least }
+  }
+}

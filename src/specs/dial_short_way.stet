@@ -120,6 +120,12 @@ spec fn may_miss_steps_back(crossings: [Int], shown: [Reading], first: Int, turn
   }
 }
 
+// Returns how many more turns the crossings after `first` count than the short way does.
+spec fn turns_over_short_way(crossings: [Int], shown: [Reading], first: Int, turn: Int) -> Int {
+  if not 0 <= first < crossings.size { return 0 }
+  crossings[first + 1..].sum() - short_way_total(shown, first, crossings.size - 1, turn)
+}
+
 // Says that each step of `history` is the one that was shown, with its crossing.
 spec fn steps_have_crossings(
   history: [Reading],
