@@ -1,8 +1,9 @@
 // The never-falling curve of cumulative use.
 import time { DayNumber }
 import ./cut_out { find_cut_out, smooth_around }
-import ./evidence { Anchor, Evidence, intervals_between, is_seasonal_fill, measured_in }
+import ./evidence { Anchor, Evidence }
 import ./interval { Source }
+import ./measuring { intervals_between, is_seasonal_fill, measured_in }
 import ./pending { estimated_intervals }
 import ./piece { Piece, spread }
 import ./readings { BadReadings }

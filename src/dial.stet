@@ -9,8 +9,9 @@
 part specs/dial, specs/dial_short_way, proofs/dial
 
 import time { DayNumber }
-import ./evidence { anchor_of, falling }
+import ./evidence { anchor_of }
 import ./guarantees { latest_read }
+import ./measuring { falling }
 import ./readings { BadReadings, Digits, History, Reading, date_of, turn_of }
 import ./segment { Units, max_units }
 

@@ -1,5 +1,6 @@
-import ./evidence { intervals_between, sift }
+import ./evidence { sift }
 import ./helpers { day }
+import ./measuring { intervals_between }
 import ./readings { Kind }
 import ./report { Report }
 import ./tables { days_csv, months_csv }

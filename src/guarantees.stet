@@ -4,8 +4,9 @@ part proofs/guarantees
 import ./curve {
   Curve, fills_by_season, fills_by_season_at, fit, has_no_spike, has_no_spike_at, keeps_totals,
 }
-import ./evidence { Anchor, anchor_of, measured_in, measured_splits, sift, weighed_in }
+import ./evidence { Anchor, anchor_of, sift }
 import ./interval { Interval }
+import ./measuring { measured_in, measured_splits, weighed_in }
 import ./pending { refuse_low_estimate }
 import ./readings { Digits, Reading }
 import ./seasons { Seasons }

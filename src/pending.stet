@@ -1,6 +1,7 @@
 // The estimates that no actual reading has settled yet: which are refused, and what the rest add.
-import ./evidence { Anchor, Evidence, intervals_between }
+import ./evidence { Anchor, Evidence }
 import ./interval { Interval }
+import ./measuring { intervals_between }
 import ./readings { BadReadings, Digits, Reading, date_of, turn_of }
 import ./seasons { Seasons }
 

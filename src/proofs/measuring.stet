@@ -1,5 +1,5 @@
 // How the measured intervals divide at an anchor.
-part of evidence
+part of measuring
 
 pub proof fn measured_splits(anchors: [Anchor], at: Int, seasons: Seasons?) {
   require 0 <= at < anchors.size
