@@ -4,14 +4,11 @@ import ./interval { Interval }
 import ./odd_intervals { find_odd }
 import ./segment { Segment }
 import ./smoothing { smooth }
+import ./unread
 
-// Days that were filled in by the season have no say either. Their level is an average of months
-// or years, and rounded down, so the measured days beside them shouldn't be drawn to it.
 pub fn find_cut_out(intervals: [Interval]) -> List<Bool> {
   odd = find_odd(intervals)
-  List.filled_by(intervals.size, at => {
-    odd[at] or (intervals[at].source == :filled and intervals[at].has_seasons())
-  })
+  List.filled_by(intervals.size, at => odd[at] or unread.is_cut_out(intervals[at]))
 }
 
 // Returns a segment for each interval. Those that `cut_out` marks have an even pace, and the rest

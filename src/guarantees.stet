@@ -10,8 +10,7 @@ import ./measuring { measured_in, measured_splits, weighed_in }
 import ./pending { refuse_low_estimate }
 import ./readings { Digits, Reading }
 import ./seasons { Seasons }
-import ./unread { all_are_within, is_spike_above, used_in }
-import ./unread_season { are_nearest, is_fill, weight_in }
+import ./unread { all_are_within, are_nearest, is_fill, is_spike_above, used_in, weight_in }
 
 // `digits` only changes how a refusal is worded.
 pub fn curve_through(

@@ -7,8 +7,7 @@ import ./interval { Interval, Weights }
 import ./readings { BadReadings, date_of }
 import ./seasons { Seasons }
 import ./segment { Days, Units, Weight, even_pace }
-import ./unread { is_no_spike }
-import ./unread_season { Measured, is_filled_by_season }
+import ./unread { Filler, is_filled_by_season, is_no_spike }
 
 pub spec fn joins(interval: Interval, from: Anchor, to: Anchor) -> Bool {
   interval.days == to.day - from.day
@@ -69,14 +68,16 @@ pub fn intervals_between(anchors: [Anchor], seasons: Seasons? = none) -> List<In
   }
 
   measured = measure_all(anchors, seasons)
-  tallied = Measured.new(measured)
+  if measured.size == anchors.size - 1 { return measured }
+
+  filler = Filler.new(measured, seasons)
   var intervals = List<Interval>(), passed = 0
   for at in 1..anchors.size {
     invariant intervals.size == at - 1 and passed == weighed_in(anchors[..at], seasons).size
 
     proof measured_splits(anchors, at, seasons)
     if anchors[at].closing is none {
-      intervals.push(fill(anchors[at - 1], anchors[at], tallied, passed, seasons))
+      intervals.push(filler.fill(anchors[at - 1], anchors[at], passed))
     } else {
       intervals.push(measured[passed])
       passed += 1
@@ -121,38 +122,4 @@ pub fn falling(from: DayNumber, opening: Units, to: DayNumber, closing: Units) -
       + "{date_of(to)} (if it was replaced, say so with new_meter)",
     may_be_rollover: true,
   }
-}
-
-// The unread days come after `passed` of the measured intervals.
-fn fill(from: Anchor, to: Anchor, measured: Measured, passed: Int, seasons: Seasons?) -> Interval {
-  require 0 <= passed <= measured.intervals.size
-  claim if succeeds { result.days == to.day - from.day }
-  claim if succeeds and seasons is none {
-    is_no_spike(result, measured.intervals[..passed], measured.intervals[passed..])
-  }
-
-  claim if succeeds and seasons is some(given) {
-    result.peak == even_pace
-      and is_filled_by_season(
-        result.used,
-        given.weight_between(from.day, to.day),
-        measured.intervals,
-        passed,
-      )
-  }
-
-  problem = "the meter that was taken out on {date_of(to.day)} wasn't read"
-  if measured.intervals.is_empty() {
-    fail BadReadings { message: "{problem}, and no meter has two actual readings to go by" }
-  }
-
-  days = to.day - from.day
-  filled = if seasons is some(given) {
-    measured.fill(passed, days, Weights(given, from.day, days))
-  } else {
-    unread.fill(days, measured.intervals[..passed], measured.intervals[passed..])
-  }
-
-  filled
-    else fail BadReadings { message: "{problem}, and its likely use is more than a meter can show" }
 }

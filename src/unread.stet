@@ -1,62 +1,84 @@
 // Fills in the last days of a meter that was taken out unread, from the measured use around them.
-part proofs/unread
+part specs/unread, proofs/unread
 
-import ./interval { Interval }
+import ./evidence { Anchor }
+import ./interval { Interval, Weights }
+import ./readings { BadReadings, date_of }
+import ./seasons { Seasons }
 import ./segment { Days, PeakPace, Units, even_pace, is_under, max_pace }
 import ./short_intervals { telling_days }
 
+// How a file's unread meters are filled in, and the measured intervals to go by, in date order.
+pub type Filler =
+  | by_day(measured: [Interval])
+  | by_season(seasons: Seasons, running: RunningTallies)
+
+pub fn Filler.new(measured: [Interval], seasons: Seasons?) -> Filler {
+  given = seasons else return :by_day(measured)
+  :by_season(given, RunningTallies.new(measured))
+}
+
+fn Filler.measured(self) -> [Interval] {
+  match self {
+    :by_day(measured) => measured
+    :by_season(_, running) => running.measured
+  }
+}
+
+// Returns the unread days between two anchors, which come after `passed` of the measured intervals.
+pub fn Filler.fill(self, from: Anchor, to: Anchor, passed: Int) -> Interval {
+  require 0 <= passed <= @measured().size
+  claim if succeeds { result.days == to.day - from.day }
+  claim if succeeds and self is :by_day(measured) {
+    is_no_spike(result, measured[..passed], measured[passed..])
+  }
+
+  claim if succeeds and self is :by_season(seasons, _) {
+    result.peak == even_pace
+      and is_filled_by_season(
+        result.used,
+        seasons.weight_between(from.day, to.day),
+        @measured(),
+        passed,
+      )
+  }
+
+  problem = "the meter that was taken out on {date_of(to.day)} wasn't read"
+  if @measured().is_empty() {
+    fail BadReadings { message: "{problem}, and no meter has two actual readings to go by" }
+  }
+
+  days = to.day - from.day
+  filled = match self {
+    :by_day(measured) => fill_by_day(days, measured[..passed], measured[passed..])
+    :by_season(seasons, running) =>
+      fill_by_season(running, passed, days, Weights(seasons, from.day, days))
+  }
+
+  filled
+    else fail BadReadings { message: "{problem}, and its likely use is more than a meter can show" }
+}
+
+// Days that were filled in by the season are cut out of the curve. Their level is an average of
+// months or years, and rounded down, so the measured days beside them shouldn't be drawn to it.
+pub fn is_cut_out(interval: Interval) -> Bool {
+  interval.source == :filled and interval.has_seasons()
+}
+
 // Some measured intervals, added up.
-data Stretch { days: Int = 0, used: i128 = 0 }
+data Tally { days: Int = 0, weight: Int = 0, used: Int = 0 }
 
-fn Stretch.plus(self, other: Stretch) -> Stretch {
-  Stretch { days: @days + other.days, used: @used + other.used }
+fn Tally.new(interval: Interval) -> Tally {
+  Tally { days: interval.days, weight: interval.weight(), used: interval.used }
 }
 
-pub spec fn days_in(intervals: [Interval]) -> Int { intervals.sum(interval => interval.days) }
-
-pub spec fn used_in(intervals: [Interval]) -> Int { intervals.sum(interval => interval.used) }
-
-// Says that no measured interval averaged more than `limit` a day.
-pub spec fn all_are_within(intervals: [Interval], limit: Int) -> Bool {
-  every interval in intervals { interval.used <= limit * interval.days }
+fn Tally.plus(self, other: Tally) -> Tally {
+  Tally { days: @days + other.days, weight: @weight + other.weight, used: @used + other.used }
 }
 
-// Says that the nearest `wanted` measured days on one side, if it has so many, averaged at most
-// `limit` a day. An interval that's long enough by itself isn't mixed with shorter ones.
-pub spec fn side_is_within(nearest_first: [Interval], wanted: Int, limit: Int) -> Bool {
-  every at, interval in nearest_first {
-    if days_in(nearest_first[..at]) < wanted <= days_in(nearest_first[..at + 1]) {
-      if interval.days >= wanted {
-        interval.used <= limit * interval.days
-      } else {
-        used_in(nearest_first[..at + 1]) <= limit * days_in(nearest_first[..at + 1])
-      }
-    }
-  }
-}
-
-// Says that more than `limit` on any of `days` unread days would be a spike, since the measured use
-// around them was never that high, or wasn't in the nearest two weeks on either side.
-pub spec fn is_spike_above(limit: Int, days: Int, before: [Interval], after: [Interval]) -> Bool {
-  opaque
-  wanted = min((days + 1) / 2, 14)
-  (all_are_within(before, limit) and all_are_within(after, limit))
-    or (max(days_in(before), days_in(after)) >= wanted
-      and side_is_within(before.reversed(), wanted, limit)
-      and side_is_within(after, wanted, limit))
-}
-
-pub spec fn is_no_spike(filled: Interval, before: [Interval], after: [Interval]) -> Bool {
-  every limit: Int {
-    if is_spike_above(limit, filled.days, before, after) {
-      is_under(filled.used, filled.days, filled.peak, limit)
-    }
-  }
-}
-
-// `before` and `after` are the measured intervals on each side, in date order. Returns none if the
-// use would be more than a meter can show.
-pub fn fill(days: Days, before: [Interval], after: [Interval]) -> Interval? {
+// Without seasons, the days get the average daily use of the two sides. `before` and `after` are
+// the measured intervals on each, in date order.
+fn fill_by_day(days: Days, before: [Interval], after: [Interval]) -> Interval? {
   require before.size + after.size > 0
   claim if result is some(filled) {
     filled.days == days and filled.source == :filled and is_no_spike(filled, before, after)
@@ -64,8 +86,8 @@ pub fn fill(days: Days, before: [Interval], after: [Interval]) -> Interval? {
 
   // An unusual day or two mustn't set the use of months, but it's the best guide to the next day's.
   wanted = min(days.ceil_div(2), telling_days)
-  earlier = nearest_stretch(before.last_items(wanted).reversed(), wanted)
-  later = nearest_stretch(after, wanted)
+  earlier = nearest_days(before.last_items(wanted).reversed(), wanted)
+  later = nearest_days(after, wanted)
   (one, other) = match (earlier.days >= wanted, later.days >= wanted) {
     (true, true) => (earlier, later)
     (true, false) => (earlier, earlier)
@@ -84,8 +106,8 @@ pub fn fill(days: Days, before: [Interval], after: [Interval]) -> Interval? {
   fill_from(days, one, other)
 }
 
-// Gives the days the average of two stretches, and the busier one's daily use as their peak.
-fn fill_from(days: Days, one: Stretch, other: Stretch) -> Interval? {
+// Gives the days the average of two sides, and the busier one's daily use as their peak.
+fn fill_from(days: Days, one: Tally, other: Tally) -> Interval? {
   require one.days > 0, other.days > 0, one.used >= 0, other.used >= 0
   claim if result is some(filled) {
     filled.days == days and filled.source == :filled and every limit: Int {
@@ -96,13 +118,13 @@ fn fill_from(days: Days, one: Stretch, other: Stretch) -> Interval? {
   }
 
   used = try Units.of(average_use(days, one, other))
-  busier = if one.used * other.days >= other.used * one.days { one } else { other }
+  busier = if i128(one.used) * other.days >= i128(other.used) * one.days { one } else { other }
   Interval { days, used, source: :filled, peak: pace_of(busier, days, used) }
 }
 
 // Adds up intervals until they cover `wanted` days or run out. If it comes to one that's long
 // enough by itself, it takes just that one.
-fn nearest_stretch(nearest_first: [Interval], wanted: Int) -> Stretch {
+fn nearest_days(nearest_first: [Interval], wanted: Int) -> Tally {
   require wanted > 0
   claim result.days >= 0 and result.used >= 0
   claim (result.days >= wanted) == (days_in(nearest_first) >= wanted)
@@ -117,21 +139,21 @@ fn nearest_stretch(nearest_first: [Interval], wanted: Int) -> Stretch {
     }
   }
 
-  var stretch = Stretch {}
+  var tally = Tally {}
   for at, interval in nearest_first {
-    invariant 0 <= stretch.days < wanted and stretch.used >= 0
-    invariant stretch.days == days_in(nearest_first[..at])
+    invariant 0 <= tally.days < wanted and tally.used >= 0
+    invariant tally.days == days_in(nearest_first[..at])
 
-    alone = Stretch { days: interval.days, used: interval.used }
+    alone = Tally.new(interval)
     if alone.days >= wanted { return alone }
-    stretch = stretch.plus(alone)
-    if stretch.days >= wanted { break }
+    tally = tally.plus(alone)
+    if tally.days >= wanted { break }
   }
 
-  stretch
+  tally
 }
 
-fn average_use(days: Days, one: Stretch, other: Stretch) -> Int {
+fn average_use(days: Days, one: Tally, other: Tally) -> Int {
   require one.days > 0, other.days > 0, one.used >= 0, other.used >= 0
 
   // The filled days are no busier than the busier side, so they can't be a spike.
@@ -140,16 +162,67 @@ fn average_use(days: Days, one: Stretch, other: Stretch) -> Int {
   // Nor are they a dip, apart from the fraction of a unit that's rounded off.
   claim (result + 1) * one.days > one.used * days or (result + 1) * other.days > other.used * days
 
-  Int((one.used + other.used) * days / (one.days + other.days))
+  Int((i128(one.used) + other.used) * days / (one.days + other.days))
 }
 
 // Returns the busier side's daily use, as a pace of the filled days.
-fn pace_of(busier: Stretch, days: Days, used: Units) -> PeakPace {
+fn pace_of(busier: Tally, days: Days, used: Units) -> PeakPace {
   require busier.days > 0, busier.used >= 0
   claim every limit: Int {
     if busier.used <= limit * busier.days { is_under(used, days, result, limit) }
   }
 
   if used == 0 { return even_pace }
-  Int(min(busier.used * days * even_pace / (i128(used) * busier.days), max_pace))
+  Int(min(i128(busier.used) * days * even_pace / (i128(used) * busier.days), max_pace))
+}
+
+// `tallies` adds up none of the measured intervals, then one, and so on. A heavy day may have to go
+// by years of light ones, and this saves adding those up for each meter.
+pub type RunningTallies { measured: [Interval], tallies: List<Tally> }
+  claim @tallies.size == @measured.size + 1 and every at, tally in @tallies {
+    tally.weight == weight_in(@measured[..at]) and tally.used == used_in(@measured[..at])
+  }
+
+fn RunningTallies.new(measured: [Interval]) -> RunningTallies {
+  claim result.measured == measured
+
+  var tallies: List<Tally> = [Tally {}]
+  for at, interval in measured { tallies.push(tallies[at].plus(Tally.new(interval))) }
+  RunningTallies { measured, tallies }
+}
+
+// With seasons, the days get their weight times the level of the nearest intervals on both sides.
+fn fill_by_season(running: RunningTallies, passed: Int, days: Days, weights: Weights) -> Interval? {
+  require not running.measured.is_empty(), 0 <= passed <= running.measured.size
+  claim if result is some(filled) {
+    filled.days == days
+      and filled.seasonal == weights
+      and filled.source == :filled
+      and filled.peak == even_pace
+      and is_filled_by_season(filled.used, weights.total, running.measured, passed)
+  }
+
+  (measured, tallies) = (running.measured, running.tallies[..])
+  (here, weight) = (tallies[passed].weight, weights.total)
+  (low, high) = (here - weight, here + weight)
+  first = max(tallies.partition_point(tally => tally.weight <= low) - 1, 0)
+  end = min(tallies.partition_point(tally => tally.weight < high), measured.size)
+  (from, to) = (tallies[first], tallies[end])
+  used = try Units.of(i128(to.used - from.used) * weight / (to.weight - from.weight))
+  prove every at in 0..=passed {
+    weight_in(measured[at..passed]) == here - tallies[at].weight >= 0
+  }
+
+  prove every at in passed..=measured.size {
+    weight_in(measured[passed..at]) == tallies[at].weight - here >= 0
+  }
+
+  prove end == measured.size or to.weight >= here + weight
+  prove 0 <= first <= passed <= end
+  prove end == passed or tallies[end - 1].weight < here + weight
+  prove are_nearest(measured, passed, weight, first, end)
+  prove weight_in(measured[first..end]) == to.weight - from.weight > 0
+  prove used_in(measured[first..end]) == to.used - from.used >= 0
+  prove is_fill(used, weight, measured[first..end])
+  Interval { days, used, source: :filled, peak: even_pace, seasonal: weights }
 }

@@ -1,12 +1,12 @@
-import ./helpers { curve_of, day }
-import ./segment { max_units }
+import ./helpers { curve_of, day, weighing }
+import ./segment { Weight, max_units }
 
 fn intervals(pairs: [(Days, Units)]) -> List<Interval> {
   pairs.map(((days, used)) => Interval { days, used })
 }
 
 fn filled(before: [(Days, Units)], days: Days, after: [(Days, Units)]) -> Int? {
-  fill(days, intervals(before), intervals(after))?.used
+  fill_by_day(days, intervals(before), intervals(after))?.used
 }
 
 test "two single days don't set the use of five months" {
@@ -44,8 +44,8 @@ test "if neither side has enough days, all that was measured counts" {
 
 test "the largest use over the longest gap doesn't overflow" {
   busiest = List.filled(20, Interval { days: 1, used: max_units })
-  expect fill(3_652_000, busiest, busiest) is none
-  expect fill(1, busiest, busiest)?.used == max_units
+  expect fill_by_day(3_652_000, busiest, busiest) is none
+  expect fill_by_day(1, busiest, busiest)?.used == max_units
 }
 
 fn busiest_filled_day(rows: [Str]) -> Int? {
@@ -76,4 +76,55 @@ test "the filled days don't bulge where the curve comes down steeply on both sid
     "2025-07-01,3000,actual",
     "2025-07-31,33000,actual",
   ]) == 100
+}
+
+fn weighed(pairs: [(Weight, Units)]) -> List<Interval> {
+  pairs.map(((weight, used)) => Interval { days: 30, used, seasonal: weighing(weight) })
+}
+
+fn filled_by_season(before: [(Weight, Units)], weight: Weight, after: [(Weight, Units)]) -> Int? {
+  all = weighed(before) + weighed(after)
+  fill_by_season(RunningTallies.new(all), before.size, 30, weighing(weight))?.used
+}
+
+test "with seasons, each side is taken until it weighs as much as the unread days" {
+  expect filled_by_season([(50, 9000), (60, 60), (40, 40)], 100, [(100, 300), (50, 9000)]) == 200
+  expect filled_by_season([(1, 101), (99, 99)], 100, []) == 200
+  expect filled_by_season([], 100, [(99, 99), (1, 101), (1, 9000)]) == 200
+}
+
+test "with seasons, a side that runs out still counts, and the fill is rounded down" {
+  expect filled_by_season([(14, 210), (30, 420), (80, 960)], 280, [
+    (170, 1870),
+    (150, 1650),
+    (130, 2600),
+  ]) == 3222
+}
+
+test "with seasons, a fill of more than twelve digits is refused" {
+  expect filled_by_season([(10, max_units)], 10, []) == max_units
+  expect filled_by_season([(10, max_units)], each(11, 1 << 57), []) is none
+}
+
+test "with seasons, the fill matches a plain count" (
+  before: List<(u8, u16)>,
+  drawn: u8,
+  after: List<(u8, u16)>,
+) {
+  if before.is_empty() and after.is_empty() { return }
+  sides = [before.reversed(), after].map(
+    side => side.map(((weight, used)) => (Weight(1 + Int(weight)), Units(used)))
+  )
+  wanted = 1 + 2 * Int(drawn)
+  var all_weight = 0, all_used = 0
+  for side in sides {
+    var side_weight = 0
+    for (weight, used) in side {
+      if side_weight >= wanted { break }
+      (side_weight, all_weight, all_used) =
+        (side_weight + weight, all_weight + weight, all_used + used)
+    }
+  }
+
+  expect filled_by_season(sides[0].reversed(), wanted, sides[1]) == wanted * all_used / all_weight
 }

@@ -1,4 +1,4 @@
-// Why `fill` only needs the nearest few intervals.
+// Why `fill_by_day` only needs the nearest few intervals.
 part of unread
 
 // Each interval has a day, so `wanted` of them cover `wanted` days.
