@@ -11,9 +11,10 @@ import ./wording { day_count, long_date, quantity }
 pub const height = 230.0
 
 pub fn axis_for(report: Report) -> Axis {
-  reach = reach_for(report)
+  peak = peak_of(report)
+  reach = reach_over(peak)
   outlines = report.bills.filter(bill => is_outlined(bill)).map(bill => drawn_per_day(bill, reach))
-  Axis.fitting(outlines + [peak_of(report)], height, margin: 14.0, least_step: 0.001)
+  Axis.fitting(outlines + [peak], height, margin: 14.0, least_step: 0.001)
 }
 
 fn peak_of(report: Report) -> F64 {
@@ -21,8 +22,9 @@ fn peak_of(report: Report) -> F64 {
 }
 
 // Returns how far from zero an outline may go. A taller one would flatten the curve.
-pub fn reach_for(report: Report) -> F64 {
-  peak = peak_of(report)
+pub fn reach_for(report: Report) -> F64 { reach_over(peak_of(report)) }
+
+fn reach_over(peak: F64) -> F64 {
   if peak > 0.0 { 2.0 * peak } else { F64.infinity() }
 }
 
@@ -184,8 +186,8 @@ fn curve_path(piece: Piece, strip: Strip, axis: Axis) -> Html {
   beziers = piece.beziers(from, to, use => axis.y(use))
   var path = "M{px(strip.x(from))} {px(beziers[0].start)}"
   for bezier in beziers {
-    path.add(" Q{px(strip.middle(bezier.from, bezier.to))} {px(bezier.control)}")
-    path.add(" {px(strip.x(bezier.to))} {px(bezier.end)}")
+    (middle, end) = (strip.middle(bezier.from, bezier.to), strip.x(bezier.to))
+    path.add(" Q{px(middle)} {px(bezier.control)} {px(end)} {px(bezier.end)}")
   }
 
   class = if piece.source == :measured { "curve" } else { "curve guessed" }

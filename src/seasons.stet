@@ -86,7 +86,14 @@ pub fn Seasons.weights_from(self, from: DayNumber, days: Days) -> List<Weight> {
 pub fn Seasons.weight_of(self, from: DayNumber, days: Days) -> Weight {
   claim result == @weight_between(from, from + days)
 
-  @weights_from(from, days).sum()
+  var total = 0
+  for at in 0..Int(days) {
+    invariant total == @weight_between(from, from + at)
+
+    total += @weight_on(from + at)
+  }
+
+  total
 }
 
 // Here January is month 0, and the year isn't a leap year.
