@@ -9,8 +9,10 @@ import ./segment { Units, Weight }
 pub fn day(date: Str) -> DayNumber { (Date.parse(date) else panic("not a date")).day_number() }
 
 // The seasons of a house that's heated by gas.
+pub const gas_figures = "170,150,130,80,40,13,13,14,30,80,120,160"
+
 pub fn gas() -> Seasons {
-  Seasons.new([170, 150, 130, 80, 40, 13, 13, 14, 30, 80, 120, 160])
+  Seasons.read(gas_figures) else panic("there are twelve figures")
 }
 
 // Drawn figures seldom put the lightest month beside the heaviest, so the second choice does.
@@ -27,10 +29,12 @@ pub fn any_seasons(figures: [Figure; 12]) -> Seasons {
 pub fn weighing(total: Weight) -> Weights { Weights { total, first_day: 1, last_day: 1 } }
 
 // A row may leave out its last cell, new_meter.
-pub fn history_of(rows: [Str]) -> History {
+pub fn csv_of(rows: [Str]) -> Text {
   full_rows = rows.map(row => if row.count(",") == 2 { "{row}," } else { "{row}" })
-  parse("date,reading,kind,new_meter\n{full_rows.join("\n")}")
+  "date,reading,kind,new_meter\n{full_rows.join("\n")}\n"
 }
+
+pub fn history_of(rows: [Str]) -> History { parse(csv_of(rows)) }
 
 pub fn curve_of(rows: [Str], seasons: Seasons? = none) -> Curve {
   curve_through(history_of(rows), seasons)

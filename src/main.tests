@@ -1,15 +1,13 @@
 // These tests run the real main on a simulated machine.
 import server/scenarios { CommandResult, check_all_or_nothing, read_file, run_command }
+import ./command { expect_months, expect_refusal, failure }
+import ./helpers { csv_of, gas_figures }
 
 const steady = "date,reading,kind\n2026-01-30,100,actual\n2026-02-02,130,actual\n"
 const steady_days = "date,used\n2026-01-30,10\n2026-01-31,10\n2026-02-01,10\n"
 
 fn with_tool(scene: fn()) {
   scenarios.run(main, autostart: false, files: [("in.csv", steady), ("old.svg", "old")], scene)
-}
-
-fn failure(exit_code: u8, message: Str) -> CommandResult {
-  CommandResult { exit_code, stderr: "monthly-use: {message}\n" }
 }
 
 test "readings come from a file or standard input, and the output is printed or saved"
@@ -23,15 +21,11 @@ test "readings come from a file or standard input, and the output is printed or 
 }
 
 test "the table of months leaves unknown use blank" with scenarios {
-  with_tool(() => {
-    expect run_command("--format months", input: "{steady}2025-12-20,5,estimated\n").stdout == """
-      month,used,billed,bills,days_covered,days_not_measured
-      2025-12,,0,0,0,0
-      2026-01,20,95,1,2,0
-      2026-02,10,30,1,1,0
-
-      """
-  })
+  expect_months(
+    "",
+    ["2026-01-30,100,actual", "2026-02-02,130,actual", "2025-12-20,5,estimated"],
+    ["2025-12,,0,0,0,0", "2026-01,20,95,1,2,0", "2026-02,10,30,1,1,0"],
+  )
 }
 
 test "bad readings exit with 1, and leave the output file alone" with scenarios {
@@ -76,38 +70,18 @@ test "damaged input is charted or refused, and never panics" (position: u8, new_
 }
 
 test "a very low estimate is refused, with a mention of --digits" with scenarios {
-  input = """
-    date,reading,kind,new_meter
-    2026-01-01,99600,actual,
-    2026-02-01,99900,actual,
-    2026-03-01,250,estimated,
-    """
+  rows = ["2026-01-01,99600,actual", "2026-02-01,99900,actual", "2026-03-01,250,estimated"]
   message = "the estimate of 250 on 2026-03-01 is under half the 99900 that was read on "
     + "2026-02-01; a dial that rolled over needs the extra digit, or --digits"
-  with_tool(() => {
-    expect run_command("--format {each("svg", "months", "days")}", input) == failure(1, message)
-  })
+  expect_refusal("--format {each("svg", "months", "days")}", rows, message)
 }
-
-const gas = "170,150,130,80,40,13,13,14,30,80,120,160"
-
-fn csv_of(rows: [Str]) -> Text { "date,reading,kind,new_meter\n{rows.join("\n")}\n" }
-
-// The readings and the months are given without their headings.
-fn expect_months(options: Str, rows: [Str], months: [Str]) {
-  stdout = "month,used,billed,bills,days_covered,days_not_measured\n{months.join("\n")}\n"
-  with_tool(() => {
-    expect run_command("--format months {options}", csv_of(rows)) == CommandResult { stdout }
-  })
-}
-
-fn expect_gas_months(rows: [Str], months: [Str]) { expect_months("--seasons {gas}", rows, months) }
 
 test "a yearly reading is shared out by the seasons" with scenarios {
-  expect_gas_months(
+  expect_months(
+    "--seasons {gas_figures}",
     [
-      "2025-01-01,0,actual,",
-      "2026-01-01,10000,actual,",
+      "2025-01-01,0,actual",
+      "2026-01-01,10000,actual",
     ],
     [
       "2025-01,1700,0,0,31,0",
@@ -127,13 +101,14 @@ test "a yearly reading is shared out by the seasons" with scenarios {
 }
 
 test "the seasons go on through estimates, a replacement and a leap February" with scenarios {
-  expect_gas_months(
+  expect_months(
+    "--seasons {gas_figures}",
     [
-      "2023-07-01,5000,actual,",
-      "2023-10-01,12000,estimated,",
-      "2024-01-01,19000,estimated,",
+      "2023-07-01,5000,actual",
+      "2023-10-01,12000,estimated",
+      "2024-01-01,19000,estimated",
       "2024-03-01,25786,replaced,7",
-      "2024-07-01,7371,actual,",
+      "2024-07-01,7371,actual",
     ],
     [
       "2023-07,364,0,0,31,0",
@@ -153,13 +128,14 @@ test "the seasons go on through estimates, a replacement and a leap February" wi
 }
 
 test "a winter that went unread is filled in by the season" with scenarios {
-  expect_gas_months(
+  expect_months(
+    "--seasons {gas_figures}",
     [
-      "2025-06-01,1000,actual,",
-      "2025-10-01,1700,actual,",
-      "2026-01-01,2200,estimated,",
+      "2025-06-01,1000,actual",
+      "2025-10-01,1700,actual",
+      "2026-01-01,2200,estimated",
       "2026-04-01,2700,estimated,0",
-      "2026-09-01,1600,actual,",
+      "2026-09-01,1600,actual",
     ],
     [
       "2025-06,130,0,0,30,0",
@@ -182,16 +158,17 @@ test "a winter that went unread is filled in by the season" with scenarios {
 }
 
 test "an unread meter is filled in from intervals that weigh as much on each side" with scenarios {
-  expect_gas_months(
+  expect_months(
+    "--seasons {gas_figures}",
     [
-      "2025-08-01,0,actual,",
-      "2025-09-01,210,actual,",
-      "2025-10-01,630,actual,",
-      "2025-11-01,1590,actual,",
+      "2025-08-01,0,actual",
+      "2025-09-01,210,actual",
+      "2025-10-01,630,actual",
+      "2025-11-01,1590,actual",
       "2026-01-01,3000,estimated,0",
-      "2026-02-01,1870,actual,",
-      "2026-03-01,3520,actual,",
-      "2026-04-01,6120,actual,",
+      "2026-02-01,1870,actual",
+      "2026-03-01,3520,actual",
+      "2026-04-01,6120,actual",
     ],
     [
       "2025-08,210,210,1,31,0",
@@ -207,12 +184,13 @@ test "an unread meter is filled in from intervals that weigh as much on each sid
 }
 
 test "an interval at an odd level has no say in the months around it" with scenarios {
-  expect_gas_months(
+  expect_months(
+    "--seasons {gas_figures}",
     [
-      "2025-01-01,0,actual,",
-      "2025-07-01,5830,actual,",
-      "2025-08-01,6480,actual,",
-      "2026-01-01,10520,actual,",
+      "2025-01-01,0,actual",
+      "2025-07-01,5830,actual",
+      "2025-08-01,6480,actual",
+      "2026-01-01,10520,actual",
     ],
     [
       "2025-01,1700,0,0,31,0",
@@ -232,11 +210,12 @@ test "an interval at an odd level has no say in the months around it" with scena
 }
 
 test "a pending estimate follows the seasons" with scenarios {
-  expect_gas_months(
+  expect_months(
+    "--seasons {gas_figures}",
     [
-      "2025-01-01,0,actual,",
-      "2025-07-01,5830,actual,",
-      "2026-01-01,10000,estimated,",
+      "2025-01-01,0,actual",
+      "2025-07-01,5830,actual",
+      "2026-01-01,10000,estimated",
     ],
     [
       "2025-01,1700,0,0,31,0",
@@ -260,7 +239,8 @@ test "every format takes the seasons" with scenarios {
     days = run_command("in.csv --format days --seasons 1,99999,1,1,1,1,1,1,1,1,1,1")
     expect days
       == CommandResult { stdout: "date,used\n2026-01-30,0\n2026-01-31,0\n2026-02-01,30\n" }
-    expect run_command("in.csv --seasons {gas}").stdout.contains(gas.replace(",", ", "))
+    expect run_command("in.csv --seasons {gas_figures}").stdout
+      .contains(gas_figures.replace(",", ", "))
   })
 }
 
@@ -268,9 +248,9 @@ test "anything but twelve figures exits with 2, and says what it takes" with sce
   given = each(
     " 170,150,130,80,40,13,13,14,30,80,120",
     " 170,150,130,80,40,13,0,14,30,80,120,160",
-    " {gas},1",
-    " -{gas}",
-    " {gas} --seasons 1",
+    " {gas_figures},1",
+    " -{gas_figures}",
+    " {gas_figures} --seasons 1",
     " --title x",
     "=",
     "",
@@ -286,10 +266,10 @@ test "a dial rolls over" with scenarios {
   expect_months(
     "--digits 4",
     [
-      "2025-01-01,9500,actual,",
-      "2025-02-01,9810,actual,",
-      "2025-03-01,0090,actual,",
-      "2025-04-01,0400,actual,",
+      "2025-01-01,9500,actual",
+      "2025-02-01,9810,actual",
+      "2025-03-01,0090,actual",
+      "2025-04-01,0400,actual",
     ],
     [
       "2025-01,310,310,1,31,0",
@@ -303,10 +283,10 @@ test "an estimate rolls over" with scenarios {
   expect_months(
     "--digits 4",
     [
-      "2025-01-01,9500,actual,",
-      "2025-02-01,9750,estimated,",
-      "2025-03-01,0020,estimated,",
-      "2025-04-01,0400,actual,",
+      "2025-01-01,9500,actual",
+      "2025-02-01,9750,estimated",
+      "2025-03-01,0020,estimated",
+      "2025-04-01,0400,actual",
     ],
     [
       "2025-01,310,250,1,31,0",
@@ -318,11 +298,11 @@ test "an estimate rolls over" with scenarios {
 
 test "a pending estimate rolls over with seasons" with scenarios {
   expect_months(
-    "--digits 4 --seasons {gas}",
+    "--digits 4 --seasons {gas_figures}",
     [
-      "2025-01-01,6000,actual,",
-      "2025-04-01,9600,actual,",
-      "2025-06-01,0560,estimated,",
+      "2025-01-01,6000,actual",
+      "2025-04-01,9600,actual",
+      "2025-06-01,0560,estimated",
     ],
     [
       "2025-01,1360,0,0,31,0",
@@ -338,13 +318,13 @@ test "a new meter rolls over from its own first reading" with scenarios {
   expect_months(
     "--digits 3",
     [
-      "2025-01-01,800,actual,",
+      "2025-01-01,800,actual",
       "2025-01-21,000,replaced,950",
-      "2025-02-01,060,actual,",
-      "2025-03-01,340,actual,",
-      "2025-04-01,650,actual,",
-      "2025-05-01,950,actual,",
-      "2025-06-01,260,actual,",
+      "2025-02-01,060,actual",
+      "2025-03-01,340,actual",
+      "2025-04-01,650,actual",
+      "2025-05-01,950,actual",
+      "2025-06-01,260,actual",
     ],
     [
       "2025-01,310,310,1,31,0",
@@ -360,9 +340,9 @@ test "a rollover may be just under half a turn" with scenarios {
   expect_months(
     "--digits 4",
     [
-      "2025-01-01,1000,actual,",
-      "2025-02-01,7000,actual,",
-      "2025-03-01,1999,actual,",
+      "2025-01-01,1000,actual",
+      "2025-02-01,7000,actual",
+      "2025-03-01,1999,actual",
     ],
     [
       "2025-01,6000,6000,1,31,0",
@@ -372,18 +352,16 @@ test "a rollover may be just under half a turn" with scenarios {
 }
 
 test "a fall of just half a turn isn't a rollover" with scenarios {
-  input = csv_of(["2025-01-01,1000,actual,", "2025-02-01,7000,actual,", "2025-03-01,2000,actual,"])
+  rows = ["2025-01-01,1000,actual", "2025-02-01,7000,actual", "2025-03-01,2000,actual"]
   message = "the meter falls from 7000 on 2025-02-01 to 2000 on 2025-03-01 "
     + "(if it was replaced, say so with new_meter)"
-  with_tool(() => {
-    expect run_command("--format months --digits 4", input) == failure(1, message)
-  })
+  expect_refusal("--format months --digits 4", rows, message)
 }
 
 test "a reading of a turn or more exits with 1" with scenarios {
   large = each("10000", "1000000000000", "9".repeat(30))
   (column, cells) = each(("reading", "{large},actual,"), ("new_meter", "9900,replaced,{large}"))
-  input = csv_of(["2025-01-01,9810,actual,", "2025-02-01,{cells}"])
+  input = csv_of(["2025-01-01,9810,actual", "2025-02-01,{cells}"])
   with_tool(() => {
     expect run_command("--format months --digits 4", input)
       == failure(1, "line 3: {column} must be a whole number of up to 4 digits")
@@ -392,8 +370,7 @@ test "a reading of a turn or more exits with 1" with scenarios {
 
 test "every number of digits from 3 to 9 is taken, and leading zeros don't count" with scenarios {
   digits = each(3..=9)
-  input =
-    csv_of(["2026-01-30,{"9".repeat(digits)},actual,", "2026-02-02,{"0".repeat(30)}29,actual,"])
+  input = csv_of(["2026-01-30,{"9".repeat(digits)},actual", "2026-02-02,{"0".repeat(30)}29,actual"])
   with_tool(() => {
     expect run_command("--format days --digits {digits}", input).stdout == steady_days
   })
@@ -401,7 +378,7 @@ test "every number of digits from 3 to 9 is taken, and leading zeros don't count
 
 test "any other number of digits exits with 2" with scenarios {
   given = each(" 2", " 10", " 0", " -4", " 4.0", " four", " --title x", "=", "")
-  input = csv_of(["2025-01-01,10,actual,", "2025-02-01,41,actual,"])
+  input = csv_of(["2025-01-01,10,actual", "2025-02-01,41,actual"])
   with_tool(() => {
     done = run_command("--format months --digits{given}", input)
     expect done.exit_code == 2 and done.stdout == "" and done.stderr.contains("--digits")
@@ -409,24 +386,22 @@ test "any other number of digits exits with 2" with scenarios {
 }
 
 test "without --digits, a falling reading is refused with a mention of it" with scenarios {
-  input = csv_of(["2025-02-01,9810,actual,", "2025-03-01,0090,actual,"])
+  rows = ["2025-02-01,9810,actual", "2025-03-01,0090,actual"]
   message = "the meter falls from 9810 on 2025-02-01 to 90 on 2025-03-01 (if it was replaced, "
     + "say so with new_meter); a dial that rolled over needs the extra digit, or --digits"
-  with_tool(() => { expect run_command("", input) == failure(1, message) })
+  expect_refusal("", rows, message)
 }
 
 test "a low estimate that's no rollover is still refused" with scenarios {
-  rows = ["2025-02-01,4000,actual,", "2025-03-01,0100,estimated,"]
+  rows = ["2025-02-01,4000,actual", "2025-03-01,0100,estimated"]
   message = "the estimate of 100 on 2025-03-01 is under half the 4000 that was read on 2025-02-01"
-  with_tool(() => {
-    expect run_command("--digits 4", csv_of(rows)) == failure(1, message)
-  })
+  expect_refusal("--digits 4", rows, message)
 }
 
 test "a low estimate is judged with its turns added" with scenarios {
   expect_months(
     "--digits 4",
-    ["2025-01-01,9900,actual,", "2025-02-01,3000,actual,", "2025-03-01,0100,estimated,"],
+    ["2025-01-01,9900,actual", "2025-02-01,3000,actual", "2025-03-01,0100,estimated"],
     ["2025-01,3100,3100,1,31,0", "2025-02,0,-2900,1,28,28"],
   )
 }
@@ -435,10 +410,10 @@ test "a pending estimate just short of the top is a small step back" with scenar
   expect_months(
     "--digits 4",
     [
-      "2025-01-01,9500,actual,",
-      "2025-02-01,9800,actual,",
-      "2025-03-01,0050,actual,",
-      "2025-04-01,9990,estimated,",
+      "2025-01-01,9500,actual",
+      "2025-02-01,9800,actual",
+      "2025-03-01,0050,actual",
+      "2025-04-01,9990,estimated",
     ],
     ["2025-01,300,300,1,31,0", "2025-02,250,250,1,28,0", "2025-03,0,-60,1,31,31"],
   )
@@ -448,10 +423,10 @@ test "the first actual reading may step back past the top from an estimate" with
   expect_months(
     "--digits 4",
     [
-      "2025-01-01,9900,estimated,",
-      "2025-02-01,0020,estimated,",
-      "2025-03-01,9990,actual,",
-      "2025-04-01,0100,actual,",
+      "2025-01-01,9900,estimated",
+      "2025-02-01,0020,estimated",
+      "2025-03-01,9990,actual",
+      "2025-04-01,0100,actual",
     ],
     ["2025-01,,120,1,0,0", "2025-02,,-30,1,0,0", "2025-03,110,110,1,31,0"],
   )
@@ -460,44 +435,39 @@ test "the first actual reading may step back past the top from an estimate" with
 test "a step back past the top needs no earlier rollover in the file" with scenarios {
   expect_months(
     "--digits 4",
-    ["2025-01-01,0020,estimated,", "2025-02-01,9990,actual,", "2025-03-01,0300,actual,"],
+    ["2025-01-01,0020,estimated", "2025-02-01,9990,actual", "2025-03-01,0300,actual"],
     ["2025-01,,-30,1,0,0", "2025-02,310,310,1,28,0"],
   )
 }
 
 test "an estimate that steps back too far is refused, with the numbers in the file" with scenarios {
-  rows = ["2025-01-01,0050,actual,", "2025-02-01,9990,estimated,", "2025-03-01,5024,estimated,"]
+  rows = ["2025-01-01,0050,actual", "2025-02-01,9990,estimated", "2025-03-01,5024,estimated"]
   message = "the estimate of 5024 on 2025-03-01 is under half the 50 that was read on 2025-01-01, "
     + "with their turns added"
-  with_tool(() => {
-    expect run_command("--digits 4", csv_of(rows)) == failure(1, message)
-  })
+  expect_refusal("--digits 4", rows, message)
 }
 
 test "a whole turn between actual readings is refused if the rows show it" with scenarios {
-  input = csv_of([
-    "2025-01-01,1000,actual,",
-    "2025-04-01,4000,estimated,",
-    "2025-07-01,7000,estimated,",
-    "2025-10-01,9900,estimated,",
-    "2026-01-01,3000,actual,",
-  ])
+  rows = [
+    "2025-01-01,1000,actual",
+    "2025-04-01,4000,estimated",
+    "2025-07-01,7000,estimated",
+    "2025-10-01,9900,estimated",
+    "2026-01-01,3000,actual",
+  ]
   message = "the readings from 2025-01-01 to 2026-01-01 go round a whole turn or more, which "
     + "--digits can't count: leave that option out, and write the extra digit yourself"
-  with_tool(() => {
-    expect run_command("--format {each("svg", "months", "days")} --digits 4", input)
-      == failure(1, message)
-  })
+  expect_refusal("--format {each("svg", "months", "days")} --digits 4", rows, message)
 }
 
 test "after a rollover, a rise of over half a turn stays a rise" with scenarios {
   expect_months(
     "--digits 4",
     [
-      "2025-01-01,7350,actual,",
-      "2025-02-01,2000,actual,",
-      "2025-03-01,8000,estimated,",
-      "2025-04-01,0850,actual,",
+      "2025-01-01,7350,actual",
+      "2025-02-01,2000,actual",
+      "2025-03-01,8000,estimated",
+      "2025-04-01,0850,actual",
     ],
     ["2025-01,4650,4650,1,31,0", "2025-02,4200,6000,1,28,0", "2025-03,4650,2850,1,31,0"],
   )
@@ -507,11 +477,11 @@ test "a turn too many comes off the largest rise" with scenarios {
   expect_months(
     "--digits 4",
     [
-      "2025-01-01,8396,actual,",
-      "2025-02-01,1000,actual,",
-      "2025-03-01,7000,estimated,",
-      "2025-04-01,1500,estimated,",
-      "2025-05-01,8476,actual,",
+      "2025-01-01,8396,actual",
+      "2025-02-01,1000,actual",
+      "2025-03-01,7000,estimated",
+      "2025-04-01,1500,estimated",
+      "2025-05-01,8476,actual",
     ],
     [
       "2025-01,2604,2604,1,31,0",
@@ -526,11 +496,11 @@ test "a meter that's replaced during a leak leaves the other months alone" with 
   expect_months(
     "",
     [
-      "2025-01-01,0,actual,",
-      "2025-04-01,900,actual,",
+      "2025-01-01,0,actual",
+      "2025-04-01,900,actual",
       "2025-04-16,1650,replaced,0",
-      "2025-05-01,750,actual,",
-      "2025-08-01,1670,actual,",
+      "2025-05-01,750,actual",
+      "2025-08-01,1670,actual",
     ],
     [
       "2025-01,310,0,0,31,0",
@@ -548,12 +518,12 @@ test "readings in the middle of a holiday leave the other months alone" with sce
   expect_months(
     "",
     [
-      "2025-01-01,0,actual,",
-      "2025-04-01,900,actual,",
-      "2025-04-16,915,actual,",
-      "2025-04-26,925,actual,",
-      "2025-05-06,935,actual,",
-      "2025-08-01,1805,actual,",
+      "2025-01-01,0,actual",
+      "2025-04-01,900,actual",
+      "2025-04-16,915,actual",
+      "2025-04-26,925,actual",
+      "2025-05-06,935,actual",
+      "2025-08-01,1805,actual",
     ],
     [
       "2025-01,310,0,0,31,0",
@@ -571,10 +541,10 @@ test "with seasons, a summer with no use leaves the other months alone" with sce
   expect_months(
     "--seasons 1700,1500,1300,800,400,1,1,1,300,800,1200,1600",
     [
-      "2025-03-01,0,actual,",
-      "2025-06-01,2500,actual,",
-      "2025-09-01,2500,actual,",
-      "2026-06-01,12100,actual,",
+      "2025-03-01,0,actual",
+      "2025-06-01,2500,actual",
+      "2025-09-01,2500,actual",
+      "2026-06-01,12100,actual",
     ],
     [
       "2025-03,1300,0,0,31,0",
