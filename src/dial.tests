@@ -1,5 +1,7 @@
+import server/scenarios
+import ./command { expect_months, expect_refusal }
 import ./evidence { sift }
-import ./helpers { day }
+import ./helpers { day, gas_figures }
 import ./measuring { intervals_between }
 import ./readings { Kind }
 import ./report { Report }
@@ -354,4 +356,179 @@ test "an earlier rollover makes no difference" (guesses: List<Shown3>, last: Sho
 
   // Each file begins with a step of one unit, and only the first goes past the top.
   expect outcome_of(rows_of("999 0 {rest}")) == outcome_of(rows_of("0 1/0 {rest}"))
+}
+
+test "a dial rolls over" with scenarios {
+  expect_months(
+    "--digits 4",
+    [
+      "2025-01-01,9500,actual",
+      "2025-02-01,9810,actual",
+      "2025-03-01,0090,actual",
+      "2025-04-01,0400,actual",
+    ],
+    [
+      "2025-01,310,310,1,31,0",
+      "2025-02,280,280,1,28,0",
+      "2025-03,310,310,1,31,0",
+    ],
+  )
+}
+
+test "an estimate rolls over" with scenarios {
+  expect_months(
+    "--digits 4",
+    [
+      "2025-01-01,9500,actual",
+      "2025-02-01,9750,estimated",
+      "2025-03-01,0020,estimated",
+      "2025-04-01,0400,actual",
+    ],
+    [
+      "2025-01,310,250,1,31,0",
+      "2025-02,280,270,1,28,0",
+      "2025-03,310,380,1,31,0",
+    ],
+  )
+}
+
+test "a pending estimate rolls over with seasons" with scenarios {
+  expect_months(
+    "--digits 4 --seasons {gas_figures}",
+    [
+      "2025-01-01,6000,actual",
+      "2025-04-01,9600,actual",
+      "2025-06-01,0560,estimated",
+    ],
+    [
+      "2025-01,1360,0,0,31,0",
+      "2025-02,1200,0,0,28,0",
+      "2025-03,1040,3600,1,31,0",
+      "2025-04,640,0,0,30,30",
+      "2025-05,320,960,1,31,31",
+    ],
+  )
+}
+
+test "a new meter rolls over from its own first reading" with scenarios {
+  expect_months(
+    "--digits 3",
+    [
+      "2025-01-01,800,actual",
+      "2025-01-21,000,replaced,950",
+      "2025-02-01,060,actual",
+      "2025-03-01,340,actual",
+      "2025-04-01,650,actual",
+      "2025-05-01,950,actual",
+      "2025-06-01,260,actual",
+    ],
+    [
+      "2025-01,310,310,1,31,0",
+      "2025-02,280,280,1,28,0",
+      "2025-03,310,310,1,31,0",
+      "2025-04,300,300,1,30,0",
+      "2025-05,310,310,1,31,0",
+    ],
+  )
+}
+
+test "a rollover may be just under half a turn" with scenarios {
+  expect_months(
+    "--digits 4",
+    [
+      "2025-01-01,1000,actual",
+      "2025-02-01,7000,actual",
+      "2025-03-01,1999,actual",
+    ],
+    [
+      "2025-01,6000,6000,1,31,0",
+      "2025-02,4999,4999,1,28,0",
+    ],
+  )
+}
+
+test "a fall of just half a turn isn't a rollover" with scenarios {
+  rows = ["2025-01-01,1000,actual", "2025-02-01,7000,actual", "2025-03-01,2000,actual"]
+  message = "the meter falls from 7000 on 2025-02-01 to 2000 on 2025-03-01 "
+    + "(if it was replaced, say so with new_meter)"
+  expect_refusal("--format months --digits 4", rows, message)
+}
+
+test "a pending estimate just short of the top is a small step back" with scenarios {
+  expect_months(
+    "--digits 4",
+    [
+      "2025-01-01,9500,actual",
+      "2025-02-01,9800,actual",
+      "2025-03-01,0050,actual",
+      "2025-04-01,9990,estimated",
+    ],
+    ["2025-01,300,300,1,31,0", "2025-02,250,250,1,28,0", "2025-03,0,-60,1,31,31"],
+  )
+}
+
+test "the first actual reading may step back past the top from an estimate" with scenarios {
+  expect_months(
+    "--digits 4",
+    [
+      "2025-01-01,9900,estimated",
+      "2025-02-01,0020,estimated",
+      "2025-03-01,9990,actual",
+      "2025-04-01,0100,actual",
+    ],
+    ["2025-01,,120,1,0,0", "2025-02,,-30,1,0,0", "2025-03,110,110,1,31,0"],
+  )
+}
+
+test "a step back past the top needs no earlier rollover in the file" with scenarios {
+  expect_months(
+    "--digits 4",
+    ["2025-01-01,0020,estimated", "2025-02-01,9990,actual", "2025-03-01,0300,actual"],
+    ["2025-01,,-30,1,0,0", "2025-02,310,310,1,28,0"],
+  )
+}
+
+test "a whole turn between actual readings is refused if the rows show it" with scenarios {
+  rows = [
+    "2025-01-01,1000,actual",
+    "2025-04-01,4000,estimated",
+    "2025-07-01,7000,estimated",
+    "2025-10-01,9900,estimated",
+    "2026-01-01,3000,actual",
+  ]
+  message = "the readings from 2025-01-01 to 2026-01-01 go round a whole turn or more, which "
+    + "--digits can't count: leave that option out, and write the extra digit yourself"
+  expect_refusal("--format {each("svg", "months", "days")} --digits 4", rows, message)
+}
+
+test "after a rollover, a rise of over half a turn stays a rise" with scenarios {
+  expect_months(
+    "--digits 4",
+    [
+      "2025-01-01,7350,actual",
+      "2025-02-01,2000,actual",
+      "2025-03-01,8000,estimated",
+      "2025-04-01,0850,actual",
+    ],
+    ["2025-01,4650,4650,1,31,0", "2025-02,4200,6000,1,28,0", "2025-03,4650,2850,1,31,0"],
+  )
+}
+
+test "a turn too many comes off the largest rise" with scenarios {
+  expect_months(
+    "--digits 4",
+    [
+      "2025-01-01,8396,actual",
+      "2025-02-01,1000,actual",
+      "2025-03-01,7000,estimated",
+      "2025-04-01,1500,estimated",
+      "2025-05-01,8476,actual",
+    ],
+    [
+      "2025-01,2604,2604,1,31,0",
+      "2025-02,2352,6000,1,28,0",
+      "2025-03,2604,4500,1,31,0",
+      "2025-04,2520,-3024,1,30,0",
+    ],
+  )
 }

@@ -1,5 +1,7 @@
 import math { tau }
+import server/scenarios
 import ./bills { bills_for }
+import ./command { expect_months }
 import ./guarantees { curve_through }
 import ./helpers { Visit, day, history_of, live, readings_in }
 import ./readings { Reading }
@@ -161,4 +163,64 @@ test "no month is wrong by more than five times the unusual use of a few days" (
     truth = real_days[month.from - start..].first_items(month.days()).sum()
     expect (month.used - truth).abs() <= 5 * unusual_use
   }
+}
+
+test "a change from quarterly to monthly bills bends no month" with scenarios {
+  expect_months(
+    "",
+    [
+      "2025-01-01,0,actual",
+      "2025-04-01,900,actual",
+      "2025-07-01,1810,actual",
+      "2025-10-01,2730,actual",
+      "2025-11-01,3040,actual",
+      "2025-12-01,3340,actual",
+      "2026-01-01,3650,actual",
+      "2026-02-01,3960,actual",
+      "2026-04-01,4550,actual",
+      "2026-05-01,4850,actual",
+      "2026-06-01,5160,actual",
+    ],
+    [
+      "2025-01,310,0,0,31,0",
+      "2025-02,280,0,0,28,0",
+      "2025-03,310,900,1,31,0",
+      "2025-04,300,0,0,30,0",
+      "2025-05,310,0,0,31,0",
+      "2025-06,300,910,1,30,0",
+      "2025-07,310,0,0,31,0",
+      "2025-08,310,0,0,31,0",
+      "2025-09,300,920,1,30,0",
+      "2025-10,310,310,1,31,0",
+      "2025-11,300,300,1,30,0",
+      "2025-12,310,310,1,31,0",
+      "2026-01,310,310,1,31,0",
+      "2026-02,280,0,0,28,0",
+      "2026-03,310,590,1,31,0",
+      "2026-04,300,300,1,30,0",
+      "2026-05,310,310,1,31,0",
+    ],
+  )
+}
+
+test "a catch-up bill of one day is in its month's sum" with scenarios {
+  expect_months(
+    "",
+    [
+      "2026-01-01,0,actual",
+      "2026-02-01,310,actual",
+      "2026-03-01,450,estimated",
+      "2026-04-01,600,estimated",
+      "2026-04-02,910,actual,0",
+      "2026-05-01,290,actual",
+      "2026-06-01,600,actual",
+    ],
+    [
+      "2026-01,310,310,1,31,0",
+      "2026-02,280,140,1,28,0",
+      "2026-03,310,150,1,31,0",
+      "2026-04,300,600,2,30,0",
+      "2026-05,310,310,1,31,0",
+    ],
+  )
 }

@@ -1,5 +1,7 @@
+import server/scenarios
+import ./command { expect_months }
 import ./cut_out { find_cut_out, smooth_around }
-import ./helpers { curve_of, day, weighing }
+import ./helpers { curve_of, day, gas_figures, weighing }
 import ./segment { Days, Units, Weight, max_units }
 import ./smoothing { smooth }
 
@@ -95,4 +97,192 @@ test "an unread meter is still filled in from an odd interval" {
     "2026-05-01,0,estimated,0",
   ])
   expect curve.use_between(day("2026-04-21"), day("2026-05-01")) == 20
+}
+
+test "an empty fortnight leaves the months around it alone" with scenarios {
+  expect_months(
+    "",
+    [
+      "2025-10-01,0,actual",
+      "2026-01-01,920,actual",
+      "2026-04-01,1820,actual",
+      "2026-04-15,1820,actual",
+      "2026-07-01,2590,actual",
+      "2026-10-01,3510,actual",
+    ],
+    [
+      "2025-10,310,0,0,31,0",
+      "2025-11,300,0,0,30,0",
+      "2025-12,310,920,1,31,0",
+      "2026-01,310,0,0,31,0",
+      "2026-02,280,0,0,28,0",
+      "2026-03,310,900,1,31,0",
+      "2026-04,160,0,1,30,0",
+      "2026-05,310,0,0,31,0",
+      "2026-06,300,770,1,30,0",
+      "2026-07,310,0,0,31,0",
+      "2026-08,310,0,0,31,0",
+      "2026-09,300,920,1,30,0",
+    ],
+  )
+}
+
+test "a leak of 35 days leaves the months around it alone" with scenarios {
+  expect_months(
+    "",
+    [
+      "2026-01-01,0,actual",
+      "2026-03-20,780,actual",
+      "2026-04-24,2530,actual",
+      "2026-07-01,3210,actual",
+    ],
+    [
+      "2026-01,310,0,0,31,0",
+      "2026-02,280,0,0,28,0",
+      "2026-03,790,780,1,31,0",
+      "2026-04,1220,1750,1,30,0",
+      "2026-05,310,0,0,31,0",
+      "2026-06,300,680,1,30,0",
+    ],
+  )
+}
+
+test "a pending estimate carries on from before a holiday" with scenarios {
+  expect_months(
+    "",
+    [
+      "2026-01-01,0,actual",
+      "2026-04-01,900,actual",
+      "2026-04-22,963,actual",
+      "2026-06-01,1363,estimated",
+    ],
+    [
+      "2026-01,310,0,0,31,0",
+      "2026-02,280,0,0,28,0",
+      "2026-03,310,900,1,31,0",
+      "2026-04,153,63,1,30,9",
+      "2026-05,310,400,1,31,31",
+    ],
+  )
+}
+
+test "a holiday that ends in a replacement leaves the months around it alone" with scenarios {
+  expect_months(
+    "",
+    [
+      "2026-01-01,5000,actual",
+      "2026-03-22,5800,actual",
+      "2026-04-01,6400,estimated",
+      "2026-04-11,5820,replaced,7",
+      "2026-07-01,817,actual",
+    ],
+    [
+      "2026-01,310,0,0,31,0",
+      "2026-02,280,0,0,28,0",
+      "2026-03,220,1400,2,31,0",
+      "2026-04,210,0,0,30,0",
+      "2026-05,310,0,0,31,0",
+      "2026-06,300,230,1,30,0",
+    ],
+  )
+}
+
+test "a meter that's replaced during a leak leaves the other months alone" with scenarios {
+  expect_months(
+    "",
+    [
+      "2025-01-01,0,actual",
+      "2025-04-01,900,actual",
+      "2025-04-16,1650,replaced,0",
+      "2025-05-01,750,actual",
+      "2025-08-01,1670,actual",
+    ],
+    [
+      "2025-01,310,0,0,31,0",
+      "2025-02,280,0,0,28,0",
+      "2025-03,310,900,1,31,0",
+      "2025-04,1500,1500,1,30,0",
+      "2025-05,310,0,0,31,0",
+      "2025-06,300,0,0,30,0",
+      "2025-07,310,920,1,31,0",
+    ],
+  )
+}
+
+test "readings in the middle of a holiday leave the other months alone" with scenarios {
+  expect_months(
+    "",
+    [
+      "2025-01-01,0,actual",
+      "2025-04-01,900,actual",
+      "2025-04-16,915,actual",
+      "2025-04-26,925,actual",
+      "2025-05-06,935,actual",
+      "2025-08-01,1805,actual",
+    ],
+    [
+      "2025-01,310,0,0,31,0",
+      "2025-02,280,0,0,28,0",
+      "2025-03,310,900,1,31,0",
+      "2025-04,30,25,2,30,0",
+      "2025-05,265,10,1,31,0",
+      "2025-06,300,0,0,30,0",
+      "2025-07,310,870,1,31,0",
+    ],
+  )
+}
+
+test "with seasons, an interval at an odd level has no say in the months around it" with scenarios {
+  expect_months(
+    "--seasons {gas_figures}",
+    [
+      "2025-01-01,0,actual",
+      "2025-07-01,5830,actual",
+      "2025-08-01,6480,actual",
+      "2026-01-01,10520,actual",
+    ],
+    [
+      "2025-01,1700,0,0,31,0",
+      "2025-02,1500,0,0,28,0",
+      "2025-03,1300,0,0,31,0",
+      "2025-04,800,0,0,30,0",
+      "2025-05,400,0,0,31,0",
+      "2025-06,130,5830,1,30,0",
+      "2025-07,650,650,1,31,0",
+      "2025-08,140,0,0,31,0",
+      "2025-09,300,0,0,30,0",
+      "2025-10,800,0,0,31,0",
+      "2025-11,1200,0,0,30,0",
+      "2025-12,1600,4040,1,31,0",
+    ],
+  )
+}
+
+test "with seasons, a summer with no use leaves the other months alone" with scenarios {
+  expect_months(
+    "--seasons 1700,1500,1300,800,400,1,1,1,300,800,1200,1600",
+    [
+      "2025-03-01,0,actual",
+      "2025-06-01,2500,actual",
+      "2025-09-01,2500,actual",
+      "2026-06-01,12100,actual",
+    ],
+    [
+      "2025-03,1300,0,0,31,0",
+      "2025-04,800,0,0,30,0",
+      "2025-05,400,2500,1,31,0",
+      "2025-06,0,0,0,30,0",
+      "2025-07,0,0,0,31,0",
+      "2025-08,0,0,1,31,0",
+      "2025-09,300,0,0,30,0",
+      "2025-10,800,0,0,31,0",
+      "2025-11,1200,0,0,30,0",
+      "2025-12,1600,0,0,31,0",
+      "2026-01,1700,0,0,31,0",
+      "2026-02,1500,0,0,28,0",
+      "2026-03,1300,0,0,31,0",
+      "2026-04,800,0,0,30,0",
+      "2026-05,400,9600,1,31,0",
+    ],
+  )
 }

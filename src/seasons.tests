@@ -1,4 +1,6 @@
-import ./helpers { any_seasons, day, gas }
+import server/scenarios
+import ./command { expect_months }
+import ./helpers { any_seasons, day, gas, gas_figures }
 
 // Years that aren't leap years, and years that are, with both ends of the calendar.
 const years = [1900, 2025, 9999, 0, 2000, 2024]
@@ -70,4 +72,55 @@ test "a gas year's weights change by under 5% a day" {
   for at in 1..weights.size {
     expect 20 * (weights[at] - weights[at - 1]).abs() < weights[at]
   }
+}
+
+test "a yearly reading is shared out by the seasons" with scenarios {
+  expect_months(
+    "--seasons {gas_figures}",
+    [
+      "2025-01-01,0,actual",
+      "2026-01-01,10000,actual",
+    ],
+    [
+      "2025-01,1700,0,0,31,0",
+      "2025-02,1500,0,0,28,0",
+      "2025-03,1300,0,0,31,0",
+      "2025-04,800,0,0,30,0",
+      "2025-05,400,0,0,31,0",
+      "2025-06,130,0,0,30,0",
+      "2025-07,130,0,0,31,0",
+      "2025-08,140,0,0,31,0",
+      "2025-09,300,0,0,30,0",
+      "2025-10,800,0,0,31,0",
+      "2025-11,1200,0,0,30,0",
+      "2025-12,1600,10000,1,31,0",
+    ],
+  )
+}
+
+test "the seasons go on through estimates, a replacement and a leap February" with scenarios {
+  expect_months(
+    "--seasons {gas_figures}",
+    [
+      "2023-07-01,5000,actual",
+      "2023-10-01,12000,estimated",
+      "2024-01-01,19000,estimated",
+      "2024-03-01,25786,replaced,7",
+      "2024-07-01,7371,actual",
+    ],
+    [
+      "2023-07,364,0,0,31,0",
+      "2023-08,392,0,0,31,0",
+      "2023-09,840,7000,1,30,0",
+      "2023-10,2240,0,0,31,0",
+      "2023-11,3360,0,0,30,0",
+      "2023-12,4480,7000,1,31,0",
+      "2024-01,4760,0,0,31,0",
+      "2024-02,4350,0,0,29,0",
+      "2024-03,3640,0,0,31,0",
+      "2024-04,2240,0,0,30,0",
+      "2024-05,1120,0,0,31,0",
+      "2024-06,364,14150,1,30,0",
+    ],
+  )
 }

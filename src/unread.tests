@@ -1,4 +1,6 @@
-import ./helpers { curve_of, day, weighing }
+import server/scenarios
+import ./command { expect_months }
+import ./helpers { curve_of, day, gas_figures, weighing }
 import ./segment { Weight, max_units }
 
 fn intervals(pairs: [(Days, Units)]) -> List<Interval> {
@@ -127,4 +129,60 @@ test "with seasons, the fill matches a plain count" (
   }
 
   expect filled_by_season(sides[0].reversed(), wanted, sides[1]) == wanted * all_used / all_weight
+}
+
+test "a winter that went unread is filled in by the season" with scenarios {
+  expect_months(
+    "--seasons {gas_figures}",
+    [
+      "2025-06-01,1000,actual",
+      "2025-10-01,1700,actual",
+      "2026-01-01,2200,estimated",
+      "2026-04-01,2700,estimated,0",
+      "2026-09-01,1600,actual",
+    ],
+    [
+      "2025-06,130,0,0,30,0",
+      "2025-07,130,0,0,31,0",
+      "2025-08,140,0,0,31,0",
+      "2025-09,300,700,1,30,0",
+      "2025-10,800,0,0,31,31",
+      "2025-11,1200,0,0,30,30",
+      "2025-12,1600,500,1,31,31",
+      "2026-01,1700,0,0,31,31",
+      "2026-02,1500,0,0,28,28",
+      "2026-03,1300,500,1,31,31",
+      "2026-04,800,0,0,30,0",
+      "2026-05,400,0,0,31,0",
+      "2026-06,130,0,0,30,0",
+      "2026-07,130,0,0,31,0",
+      "2026-08,140,1600,1,31,0",
+    ],
+  )
+}
+
+test "an unread meter is filled in from intervals that weigh as much on each side" with scenarios {
+  expect_months(
+    "--seasons {gas_figures}",
+    [
+      "2025-08-01,0,actual",
+      "2025-09-01,210,actual",
+      "2025-10-01,630,actual",
+      "2025-11-01,1590,actual",
+      "2026-01-01,3000,estimated,0",
+      "2026-02-01,1870,actual",
+      "2026-03-01,3520,actual",
+      "2026-04-01,6120,actual",
+    ],
+    [
+      "2025-08,210,210,1,31,0",
+      "2025-09,420,420,1,30,0",
+      "2025-10,960,960,1,31,0",
+      "2025-11,1381,0,0,30,30",
+      "2025-12,1841,1410,1,31,31",
+      "2026-01,1870,1870,1,31,0",
+      "2026-02,1650,1650,1,28,0",
+      "2026-03,2600,2600,1,31,0",
+    ],
+  )
 }
