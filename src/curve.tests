@@ -1,12 +1,13 @@
 import ./evidence { sift }
 import ./guarantees { curve_through }
 import ./helpers {
-  Visit, WildRow, any_seasons, curve_of, day, gas, live, readings_in, wild_history,
+  Period, Visit, WildRow, any_seasons, curve_of, day, gas, history_by_periods, live, readings_in,
+  wild_history,
 }
 import ./interval { Interval }
 import ./readings { Kind, Reading, date_of }
 import ./seasons { Figure }
-import ./segment { even_pace }
+import ./segment { Units, even_pace }
 
 fn refusal(rows: [Str]) -> Text {
   _ = curve_of(rows) catch e { return e.message }
@@ -124,15 +125,15 @@ test "in a steady house, one run of odd intervals changes no day outside it" (
 
   // The run needs a measured neighbor.
   last_actual = max(intervals.size - 1 - estimates % 4, max(before.size, 1) + run.size - 1)
-  var history: List<Reading> = [Reading { day: 0, kind: :actual, value: 0 }]
-  for at, interval in intervals {
-    history.push(Reading {
-      day: history[at].day + interval.days,
-      kind: if at > last_actual { :estimated } else { :actual },
-      value: history[at].opening() + interval.used,
+  history = history_by_periods(
+    intervals.size,
+    (at, _) => Period {
+      days: intervals[at].days,
+      used: intervals[at].used,
       new_meter: if at == replaced_at { 7 } else { none },
-    })
-  }
+    },
+    pending: intervals.size - 1 - last_actual,
+  )
 
   // With no steady days at all, there's nothing for several intervals to be odd beside.
   if before.is_empty() and after.is_empty() and run.size > 1 { return }
@@ -226,15 +227,10 @@ type Power = Int where 0 <= it <= 4
 
 test "runs of odd intervals are found among many brief ones" (drawn: List<(Brief, Power, Bool)>) {
   // Some daily uses are just three times others, and some are a little more or less.
-  var history: List<Reading> = [Reading { day: 0, kind: :actual, value: 0 }]
-  for at, (days, power, is_less) in drawn {
-    used = days * 3.pow(power) - if is_less { 1 } else { 0 }
-    history.push(Reading {
-      day: history[at].day + days,
-      kind: :actual,
-      value: history[at].value + used,
-    })
-  }
+  history = history_by_periods(drawn.size, (at, _) => {
+    (days, power, is_less) = drawn[at]
+    Period { days, used: days * 3.pow(power) - if is_less { 1 } else { 0 } }
+  })
 
   expect_odd_intervals_cut_out(history)
 }
@@ -265,25 +261,19 @@ fn level_history(
   next_day: fn(DayNumber, Int) -> DayNumber,
   use_of: fn(DayNumber, Int) -> Int,
 ) -> List<Reading> {
-  var history: List<Reading> = [Reading { day: first_day, kind: :actual, value: 0 }], dial = 0
-
   // An unread meter needs a measured interval, which can come anywhere.
   all = visits[..visits.size / 2]
     + List.filled(2, LevelVisit { wait: 0, kind: :actual, replaced: false })
     + visits[visits.size / 2..]
-  for at, visit in all {
-    today = next_day(history[at].day, visit.wait)
-    dial += use_of(history[at].day, today - history[at].day)
-    is_wrong = visit.kind == :estimated
-      and all[at..].any(later => later.kind != :estimated or later.replaced)
-    history.push(Reading {
-      day: today,
-      kind: visit.kind,
-      value: if is_wrong { dial / 3 } else { dial },
-      new_meter: if visit.replaced { 7 } else { none },
-    })
+  var history: List<Reading> = history_by_periods(all.size, (at, from) => {
+    days = next_day(from, all[at].wait) - from
+    new_meter: Units? = if all[at].replaced { 7 } else { none }
+    Period { days, used: use_of(from, days), kind: all[at].kind, new_meter }
+  }, first_day)
 
-    if visit.replaced { dial = 7 }
+  for at, visit in all {
+    is_settled = all[at..].any(later => later.kind != :estimated or later.replaced)
+    if visit.kind == :estimated and is_settled { history[at + 1].value /= 3 }
   }
 
   history
@@ -343,17 +333,12 @@ test "with seasons, intervals with no use change no other day, however long they
 ) {
   // The house keeps to one level whenever it uses anything, and its pending estimates are right.
   seasons = each(gas(), Seasons.new([170, 150, 130, 80, 40, 1, 1, 1, 30, 80, 120, 160]))
-  measured = drawn.first_items(50) + [(pending, each(true, false))]
-  waits = measured + List.filled(pending % 3, (pending, false))
-  var history: List<Reading> = [Reading { day: 0, kind: :actual, value: 0 }]
-  for at, (wait, is_empty) in waits {
-    (last, days) = (history[at], 1 + Int(wait))
-    history.push(Reading {
-      day: last.day + days,
-      kind: if at >= measured.size { :estimated } else { :actual },
-      value: last.value + if is_empty { 0 } else { seasons.weight_of(last.day, days) },
-    })
-  }
+  settled = drawn.first_items(50) + [(pending, each(true, false))]
+  waits = settled + List.filled(pending % 3, (pending, false))
+  history = history_by_periods(waits.size, (at, from) => {
+    (days, is_empty) = (1 + Int(waits[at].0), waits[at].1)
+    Period { days, used: if is_empty { 0 } else { seasons.weight_of(from, days) } }
+  }, pending: pending % 3)
 
   curve = curve_through(history, seasons)
   for at, (_, is_empty) in waits {
@@ -372,17 +357,18 @@ fn hot_water_house(first_month: time.Month, pending: Int) -> (List<Int>, Curve) 
   uses =
     months[..36].map(month => 10 * gas().figures()[month.month - 1] + 15 * month.last_day().day)
   firsts = months.map(month => month.first_day().day_number())
-  history = List.filled_by(13, at => Reading {
-    day: firsts[3 * at],
-    kind: if at > 12 - pending { :estimated } else { :actual },
-    value: uses[..3 * at].sum(),
-  })
+  history = history_by_periods(
+    12,
+    (at, from) => Period { days: firsts[3 * at + 3] - from, used: uses[3 * at..3 * at + 3].sum() },
+    firsts[0],
+    pending,
+  )
 
   (uses, curve_through(history, gas()))
 }
 
 test "the readings still shape the curve, if the figures leave out the hot water" {
-  // The ticket's house is read from January, but any month will do.
+  // The house in NOTES.md may be read from any month.
   (uses, curve) = hot_water_house(each(1..=12), pending: 0)
   found = months_in(curve.first_day, curve.end_day()).map(month => use_in(month, curve))
   expect 20 * List.filled_by(36, at => (found[at] - uses[at]).abs()).sum() < uses.sum()
@@ -402,15 +388,11 @@ test "with seasons, the daily use doesn't step at a reading or at the last actua
 ) {
   // The levels differ by under three times, so no interval is odd or out of reach.
   seasons = gas()
-  var history: List<Reading> = [Reading { day: 0, kind: :actual, value: 0 }]
-  for at, (wait, level) in drawn + [(60, 0)] {
-    (last, days) = (history[at], 60 + Int(wait))
-    history.push(Reading {
-      day: last.day + days,
-      kind: if at > max(drawn.size - pending % 3, 0) { :estimated } else { :actual },
-      value: last.value + seasons.weight_of(last.day, days) / 1_000_000 * (400 + Int(level)),
-    })
-  }
+  waits = drawn + [(60, 0)]
+  history = history_by_periods(waits.size, (at, from) => {
+    (days, level) = (60 + Int(waits[at].0), 400 + Int(waits[at].1))
+    Period { days, used: seasons.weight_of(from, days) / 1_000_000 * level }
+  }, pending: min(pending % 3, drawn.size))
 
   curve = curve_through(history, seasons)
   for reading in history[1..history.size - 1] {
@@ -431,12 +413,11 @@ test "if the intervals' levels are close, so is the level at a reading on a ligh
 ) {
   // The second house uses next to nothing in summer.
   seasons = each(gas(), Seasons.new([170, 150, 130, 80, 20, 1, 1, 1, 10, 80, 120, 160]))
-  var history: List<Reading> = [Reading { day: start, kind: :actual, value: 0 }]
-  for at, (wait, level) in drawn.first_items(20) + [(90, 0)] {
-    (last, days) = (history[at], 1 + Int(wait))
-    used = seasons.weight_of(last.day, days) * (1275 + Int(level)) / 1275
-    history.push(Reading { day: last.day + days, kind: :actual, value: last.value + used })
-  }
+  waits = drawn.first_items(20) + [(90, 0)]
+  history = history_by_periods(waits.size, (at, from) => {
+    (days, level) = (1 + Int(waits[at].0), 1275 + Int(waits[at].1))
+    Period { days, used: seasons.weight_of(from, days) * level / 1275 }
+  }, first_day: start)
 
   // The levels are from 1 to 1.2, and may be passed by under a tenth.
   for piece in curve_through(history, seasons).pieces {

@@ -1,10 +1,10 @@
 import time { Date, DayNumber }
 import ./curve { Curve }
 import ./guarantees { curve_through }
-import ./interval { Weights }
+import ./interval { Interval, Weights }
 import ./readings { History, Kind, Reading, parse }
 import ./seasons { Figure, Seasons }
-import ./segment { Units, Weight }
+import ./segment { Days, Units, Weight }
 
 pub fn day(date: Str) -> DayNumber { (Date.parse(date) else panic("not a date")).day_number() }
 
@@ -25,6 +25,10 @@ pub fn any_seasons(figures: [Figure; 12]) -> Seasons {
   each(Seasons.new(figures), Seasons.new(extreme))
 }
 
+pub fn measured(pairs: [(Days, Units)]) -> List<Interval> {
+  pairs.map(((days, used)) => Interval { days, used })
+}
+
 // For a test in which it doesn't matter what the first and last days weigh.
 pub fn weighing(total: Weight) -> Weights { Weights { total, first_day: 1, last_day: 1 } }
 
@@ -38,6 +42,32 @@ pub fn history_of(rows: [Str]) -> History { parse(csv_of(rows)) }
 
 pub fn curve_of(rows: [Str], seasons: Seasons? = none) -> Curve {
   curve_through(history_of(rows), seasons)
+}
+
+// The days up to a reading, what was used in them, and the reading's own kind and new meter.
+pub data Period { days: Int, used: Int, kind: Kind = :actual, new_meter: Units? = none }
+
+// Returns an actual reading of 0, and then one after each of `count` periods. `period_at` is given
+// a period's position and its first day. The last `pending` readings are estimates, which happen to
+// be right.
+pub fn history_by_periods(
+  count: Int,
+  period_at: fn(Int, DayNumber) -> Period,
+  first_day: DayNumber = 0,
+  pending: Int = 0,
+) -> History {
+  var history: List<Reading> = [Reading { day: first_day, kind: :actual, value: 0 }]
+  for at in 0..count {
+    period = period_at(at, history[at].day)
+    history.push(Reading {
+      day: history[at].day + period.days,
+      kind: if at >= count - pending { :estimated } else { period.kind },
+      value: history[at].opening() + period.used,
+      new_meter: period.new_meter,
+    })
+  }
+
+  history
 }
 
 type Wait = Int where 1 <= it <= 100

@@ -3,7 +3,7 @@ import server/scenarios
 import ./bills { bills_for }
 import ./command { expect_months }
 import ./guarantees { curve_through }
-import ./helpers { Visit, day, history_of, live, readings_in }
+import ./helpers { Period, Visit, day, history_by_periods, history_of, live, readings_in }
 import ./readings { Reading }
 
 fn months_for(history: [Reading]) -> List<Month> {
@@ -144,17 +144,20 @@ test "no month is wrong by more than five times the unusual use of a few days" (
   unusual_at = waits_in(before).size
   waits = waits_in(before) + [Int(unusual_days)] + waits_in(after)
   start = day("2025-01-01")
-  var history: List<Reading> = [Reading { day: start, kind: :actual, value: 0 }]
-  var real_days = List<Int>()
-  for at, wait in waits {
-    real_days.grow_by(wait, if at == unusual_at { unusual } else { usual })
-    history.push(Reading {
-      day: start + real_days.size,
-      kind: if at > unusual_at and at >= waits.size - estimates { :estimated } else { :actual },
-      value: history[at].opening() + real_days.last_items(wait).sum(),
+  daily_uses = List.filled_by(waits.size, at => Int(if at == unusual_at { unusual } else { usual }))
+  history = history_by_periods(
+    waits.size,
+    (at, _) => Period {
+      days: waits[at],
+      used: waits[at] * daily_uses[at],
       new_meter: if at == unusual_at { 0 } else { none },
-    })
-  }
+    },
+    first_day: start,
+    pending: min(estimates, waits.size - 1 - unusual_at),
+  )
+
+  var real_days = List<Int>()
+  for at, wait in waits { real_days.grow_by(wait, daily_uses[at]) }
 
   // Two weeks can steer a month, which doubles the unusual use, and a short neighbor can add as
   // much.

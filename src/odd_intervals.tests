@@ -1,13 +1,9 @@
 import server/scenarios
 import ./command { expect_months }
 import ./cut_out { find_cut_out, smooth_around }
-import ./helpers { curve_of, day, gas_figures, weighing }
+import ./helpers { curve_of, day, gas_figures, measured, weighing }
 import ./segment { Days, Units, Weight, max_units }
 import ./smoothing { smooth }
-
-fn measured(pairs: [(Days, Units)]) -> List<Interval> {
-  pairs.map(((days, used)) => Interval { days, used })
-}
 
 fn odd_ones(intervals: [Interval]) -> List<Int> {
   odd = find_odd(intervals)

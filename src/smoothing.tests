@@ -1,10 +1,9 @@
-import ./helpers { weighing }
+import ./helpers { measured, weighing }
 import ./interval { Source, Weights }
 import ./segment { Days, Units }
 
 fn paces(intervals: [(Days, Units)]) -> List<(Pace, Pace)> {
-  smooth(intervals.map(((days, used)) => Interval { days, used }))
-    .map(segment => (segment.start_pace, segment.end_pace))
+  smooth(measured(intervals)).map(segment => (segment.start_pace, segment.end_pace))
 }
 
 test "steady use has an even pace, however the visits fall" {

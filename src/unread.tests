@@ -1,14 +1,10 @@
 import server/scenarios
 import ./command { expect_months }
-import ./helpers { curve_of, day, gas_figures, weighing }
+import ./helpers { curve_of, day, gas_figures, measured, weighing }
 import ./segment { Weight, max_units }
 
-fn intervals(pairs: [(Days, Units)]) -> List<Interval> {
-  pairs.map(((days, used)) => Interval { days, used })
-}
-
 fn filled(before: [(Days, Units)], days: Days, after: [(Days, Units)]) -> Int? {
-  fill_by_day(days, intervals(before), intervals(after))?.used
+  fill_by_day(days, measured(before), measured(after))?.used
 }
 
 test "two single days don't set the use of five months" {
