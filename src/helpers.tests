@@ -1,8 +1,8 @@
-import time { Date, DayNumber }
+import time { Date, DayNumber, YearMonth }
 import ./curve { Curve }
 import ./guarantees { curve_through }
 import ./interval { Interval, Weights }
-import ./readings { History, Kind, Reading, parse }
+import ./readings { History, Kind, Reading, date_of, parse }
 import ./seasons { Figure, Seasons }
 import ./segment { Days, Units, Weight }
 
@@ -119,4 +119,18 @@ pub fn wild_history(rows: [WildRow]) -> History {
   }
 
   history
+}
+
+// Returns why no curve can be fitted to the rows.
+pub fn curve_refusal(rows: [Str]) -> Text {
+  _ = curve_of(rows) catch e { return e.message }
+  "accepted"
+}
+
+pub fn months_in(from: DayNumber, to: DayNumber) -> List<YearMonth> {
+  date_of(from).year_month().through(date_of(to - 1).year_month())
+}
+
+pub fn use_in(month: YearMonth, curve: Curve) -> Int {
+  curve.use_between(month.first_day().day_number(), month.last_day().day_number() + 1)
 }

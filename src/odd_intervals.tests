@@ -1,9 +1,9 @@
 import server/scenarios
 import ./command { expect_months }
-import ./cut_out { find_cut_out, smooth_around }
-import ./helpers { curve_of, day, gas_figures, measured, weighing }
+import ./guarantees { curve_through }
+import ./helpers { Period, curve_of, day, gas, gas_figures, history_by_periods, measured, weighing }
+import ./seasons { Seasons }
 import ./segment { Days, Units, Weight, max_units }
-import ./smoothing { smooth }
 
 fn odd_ones(intervals: [Interval]) -> List<Int> {
   odd = find_odd(intervals)
@@ -72,13 +72,6 @@ test "one measured neighbor is enough, and filled days are neither odd nor a nei
   expect odd_ones([empty, usual, empty]) == [0, 2]
   expect odd_ones([usual, Interval { ..usual, source: :filled }, empty]) == []
   expect odd_ones([usual, empty, Interval { ..empty, source: :filled }, usual]) == [1]
-}
-
-test "cutting out one odd interval doesn't make another" {
-  intervals = measured([(90, 900), (20, 20), (20, 0), (90, 900)])
-  expect odd_ones(intervals) == [2]
-  expect smooth_around(intervals, find_cut_out(intervals))[1]
-    == smooth(measured([(90, 900), (20, 20), (90, 900)]))[1]
 }
 
 test "the largest use beside the longest interval doesn't overflow" {
@@ -281,4 +274,81 @@ test "with seasons, a summer with no use leaves the other months alone" with sce
       "2026-05,400,9600,1,31,0",
     ],
   )
+}
+
+type OddDays = Int where 1 <= it <= 35
+
+// A house uses `usual` units a day, except in some odd days, which other readings may split up. The
+// meter may be replaced in those or at each end. The last few readings after that are estimates,
+// and happen to be right.
+test "in a steady house, one run of odd intervals changes no day outside it" (
+  before: List<u8>,
+  after: List<u8>,
+  usual: u8,
+  odd_days: OddDays,
+  splits: List<(OddDays, u16)>,
+  last_use: u16,
+  estimates: u8,
+) {
+  is_quiet = each(true, false) and usual > 0
+  var run = List<Interval>(), left = Int(odd_days)
+  for (wait, drawn_use) in splits + [(odd_days, last_use)] {
+    if left == 0 { break }
+    days = min(wait, left)
+    usual_use = Int(usual) * days
+    used = if is_quiet { drawn_use % usual_use.ceil_div(3) } else { 3 * usual_use + 1 + drawn_use }
+    run.push(Interval { days, used })
+    left -= days
+  }
+
+  intervals = steady(before, usual) + run + steady(after, usual)
+  replaced_at = before.size + each(-1, 0, run.size - 1, intervals.size)
+
+  // The run needs a measured neighbor.
+  last_actual = max(intervals.size - 1 - estimates % 4, max(before.size, 1) + run.size - 1)
+  history = history_by_periods(
+    intervals.size,
+    (at, _) => Period {
+      days: intervals[at].days,
+      used: intervals[at].used,
+      new_meter: if at == replaced_at { 7 } else { none },
+    },
+    pending: intervals.size - 1 - last_actual,
+  )
+
+  // With no steady days at all, there's nothing for several intervals to be odd beside.
+  if before.is_empty() and after.is_empty() and run.size > 1 { return }
+  curve = curve_through(history)
+  for at, interval in intervals {
+    for today in history[at].day..history[at + 1].day {
+      used = curve.use_between(today, today + 1)
+      expect interval.used / interval.days <= used <= interval.used.ceil_div(interval.days)
+    }
+  }
+}
+
+fn steady(waits: [u8], usual: u8) -> List<Interval> {
+  waits.map(wait => Interval { days: 1 + Int(wait), used: usual * (1 + Int(wait)) })
+}
+
+test "with seasons, intervals with no use change no other day, however long they are" (
+  drawn: List<(u8, Bool)>,
+  pending: u8,
+) {
+  // The house keeps to one level whenever it uses anything, and its pending estimates are right.
+  seasons = each(gas(), Seasons.new([170, 150, 130, 80, 40, 1, 1, 1, 30, 80, 120, 160]))
+  settled = drawn.first_items(50) + [(pending, each(true, false))]
+  waits = settled + List.filled(pending % 3, (pending, false))
+  history = history_by_periods(waits.size, (at, from) => {
+    (days, is_empty) = (1 + Int(waits[at].0), waits[at].1)
+    Period { days, used: if is_empty { 0 } else { seasons.weight_of(from, days) } }
+  }, pending: pending % 3)
+
+  curve = curve_through(history, seasons)
+  for at, (_, is_empty) in waits {
+    for today in history[at].day..history[at + 1].day {
+      expect curve.use_between(today, today + 1)
+        == if is_empty { 0 } else { seasons.weight_on(today) }
+    }
+  }
 }

@@ -1,6 +1,11 @@
 import server/scenarios
 import ./command { expect_months }
-import ./helpers { any_seasons, day, gas, gas_figures }
+import ./guarantees { curve_through }
+import ./helpers {
+  Period, any_seasons, day, gas, gas_figures, history_by_periods, months_in, use_in,
+}
+import ./readings { Kind, Reading }
+import ./segment { Units }
 
 // Years that aren't leap years, and years that are, with both ends of the calendar.
 const years = [1900, 2025, 9999, 0, 2000, 2024]
@@ -123,4 +128,72 @@ test "the seasons go on through estimates, a replacement and a leap February" wi
       "2024-06,364,14150,1,30,0",
     ],
   )
+}
+
+// One visit to a house that keeps to one level. It's `replaced` by a meter that starts at 7.
+data LevelVisit { wait: u8, kind: Kind, replaced: Bool }
+
+// `use_of` gives the use of some days. Every estimate is far out, but for those that stay pending.
+fn level_history(
+  visits: [LevelVisit],
+  first_day: DayNumber,
+  next_day: fn(DayNumber, Int) -> DayNumber,
+  use_of: fn(DayNumber, Int) -> Int,
+) -> List<Reading> {
+  // An unread meter needs a measured interval, which can come anywhere.
+  all = visits[..visits.size / 2]
+    + List.filled(2, LevelVisit { wait: 0, kind: :actual, replaced: false })
+    + visits[visits.size / 2..]
+  var history: List<Reading> = history_by_periods(all.size, (at, from) => {
+    days = next_day(from, all[at].wait) - from
+    new_meter: Units? = if all[at].replaced { 7 } else { none }
+    Period { days, used: use_of(from, days), kind: all[at].kind, new_meter }
+  }, first_day)
+
+  for at, visit in all {
+    is_settled = all[at..].any(later => later.kind != :estimated or later.replaced)
+    if visit.kind == :estimated and is_settled { history[at + 1].value /= 3 }
+  }
+
+  history
+}
+
+test "months in proportion to their weights come back exactly, however they're read" (
+  visits: List<LevelVisit>,
+  figures: [Figure; 12],
+  level: u8,
+) {
+  // More visits than this could take the dial past its twelve digits.
+  seasons = any_seasons(figures)
+  history = level_history(
+    visits.first_items(30),
+    day("2023-11-01"),
+    (from, wait) => (date_of(from).plus_months(1 + wait % 40) else panic("too late")).day_number(),
+    (from, days) => months_in(from, from + days).sum(month => level * true_use(month, seasons)),
+  )
+
+  curve = curve_through(history, seasons)
+  for month in months_in(curve.first_day, curve.end_day()) {
+    expect use_in(month, curve) == level * true_use(month, seasons)
+  }
+}
+
+fn true_use(month: time.YearMonth, seasons: Seasons) -> Int {
+  seasons.figures()[month.month - 1] * if month.last_day().day == 29 { 29 } else { 28 }
+}
+
+test "if all the intervals have one level, every day has it" (visits: List<LevelVisit>) {
+  // With these figures, a year's weights fit on a dial.
+  seasons = each(gas(), Seasons.new([1, 300, 1, 1, 300, 300, 1, 2, 300, 1, 1, 1]))
+  history = level_history(
+    visits.first_items(50),
+    day("2023-11-19"),
+    (from, wait) => from + 1 + wait,
+    (from, days) => seasons.weight_of(from, days),
+  )
+
+  curve = curve_through(history, seasons)
+  for today in curve.first_day..curve.end_day() {
+    expect curve.use_between(today, today + 1) == seasons.weight_on(today)
+  }
 }

@@ -1,6 +1,6 @@
 import server/scenarios
 import ./command { expect_months }
-import ./helpers { curve_of, day, gas_figures, measured, weighing }
+import ./helpers { curve_of, curve_refusal, day, gas_figures, measured, weighing }
 import ./segment { Weight, max_units }
 
 fn filled(before: [(Days, Units)], days: Days, after: [(Days, Units)]) -> Int? {
@@ -181,4 +181,46 @@ test "an unread meter is filled in from intervals that weigh as much on each sid
       "2026-03,2600,2600,1,31,0",
     ],
   )
+}
+
+test "unread meters are filled in from both sides, whatever their closing estimates" {
+  curve = curve_of([
+    "2026-01-01,0,actual",
+    "2026-01-11,100,actual",
+    "2026-01-21,{each(0, 250, 99_999)},estimated,5000",
+    "2026-01-26,{each(0, 99_999)},estimated,7",
+    "2026-02-05,307,actual",
+    "2026-02-07,0,estimated,0",
+  ])
+  expect curve.pieces.map(piece => (piece.segment.used, piece.source))
+    == [(100, :measured), (200, :filled), (100, :filled), (300, :measured), (60, :filled)]
+}
+
+test "an unread first meter is filled in from the next one" {
+  curve = curve_of(["2026-01-01,0,actual", "2026-01-03,999,estimated,0", "2026-01-04,7,actual"])
+  expect curve.totals == [0, 7, 14, 21]
+}
+
+test "an unread meter that can't be filled in is refused" {
+  expect curve_refusal(["2026-01-01,0,actual", "2026-01-03,999,estimated,0"])
+    .ends_with("on 2026-01-03 wasn't read, and no meter has two actual readings to go by")
+  expect curve_refusal([
+    "2026-01-01,0,actual", "2026-01-02,999999999999,actual", "2026-01-04,0,estimated,0",
+  ]).ends_with("its likely use is more than a meter can show")
+}
+
+test "with seasons, a light month that's filled in with nothing doesn't drag others down" {
+  seasons = Seasons.new([310, 280, 310, 1, 310, 300, 310, 310, 300, 310, 300, 310])
+  curve = curve_of(
+    [
+      "2025-01-01,0,actual",
+      "2025-04-01,90,actual",
+      "2025-05-01,95,estimated,0",
+      "2025-07-01,61,{each("actual", "estimated")}",
+    ],
+    seasons,
+  )
+  firsts = List.filled_by(7, at => day("2025-0{at + 1}-01"))
+  expect List.filled_by(6, at => curve.use_between(firsts[at], firsts[at + 1]))
+    == [31, 28, 31, 0, 31, 30]
 }
