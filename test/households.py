@@ -16,38 +16,69 @@ from xml.etree import ElementTree
 
 SVG = "{http://www.w3.org/2000/svg}"
 UNIT = '"m³"'
+GAS_FIGURES = [170, 150, 130, 80, 40, 13, 13, 14, 30, 80, 120, 160]
 
 # `truth` is how much the household had really used by that day. The program never sees it.
 Row = namedtuple("Row", "day reading kind new_meter truth")
 Bill = namedtuple("Bill", "rows days amount")
 
-# How many times each awkward case came up.
+# How many times each awkward case has come up.
 seen = Counter()
 
-# The options that every run gets, and with --seasons, the weight of each day in a year.
-common_options, weights = [], {}
+# A change to `household` mustn't quietly stop it from making one of these.
+PLAIN_CASES = [
+    "a household whose every unit was measured",
+    "an estimate before the first actual reading",
+    "an estimate after the last actual reading",
+    "an estimate that's too low",
+    "a replacement on a billing day",
+    "a replacement that isn't billed yet",
+    "an unread meter with 0 sides to go by",
+    "an unread meter with 1 sides to go by",
+    "an unread meter with 2 sides to go by",
+    "an unread meter that's refused",
+    "a catch-up bill with nothing to go by",
+    "a catch-up bill that ends on an estimate",
+    "a catch-up bill after a missed visit",
+]
+SEASONAL_CASES = [
+    "a fill by the season from several intervals a side",
+    "an interval at an odd level",
+    "a run at odd levels",
+]
+ROLLOVER_CASES = [
+    "a dial that rolls over several times",
+    "an estimate on the wrong side of the top",
+    "a new meter that steps back past the top",
+]
 
 
-def attempt(rows, *options):
-    lines = [",".join("" if cell is None else str(cell) for cell in row[:4]) + "\n" for row in rows]
-    random.Random(len(rows)).shuffle(lines)
-    text = "date,reading,kind,new_meter\n" + "".join(lines)
-    command = [os.environ["PROGRAM"], *common_options, *options]
-    return subprocess.run(command, input=text, capture_output=True, text=True)
+class Program:
+    """The built program, with the figures that it's given for --seasons, if any."""
 
+    def __init__(self, figures=None):
+        self.figures = figures
 
-def run(rows, *options):
-    done = attempt(rows, *options)
-    assert done.returncode == 0, done.stderr
-    return done.stdout
+    def attempt(self, rows, *options):
+        cells = [["" if cell is None else str(cell) for cell in row[:4]] for row in rows]
+        lines = [",".join(row) + "\n" for row in cells]
+        random.Random(len(rows)).shuffle(lines)
+        text = "date,reading,kind,new_meter\n" + "".join(lines)
+        seasons = ["--seasons", ",".join(map(str, self.figures))] if self.figures else []
+        command = [os.environ["PROGRAM"], *seasons, *options]
+        return subprocess.run(command, input=text, capture_output=True, text=True)
 
+    def run(self, rows, *options):
+        done = self.attempt(rows, *options)
+        assert done.returncode == 0, done.stderr
+        return done.stdout
 
-def table(rows, name):
-    return list(csv.DictReader(run(rows, "--format", name).splitlines()))
+    def table(self, rows, name):
+        return list(csv.DictReader(self.run(rows, "--format", name).splitlines()))
 
-
-def daily_use(rows):
-    return {date.fromisoformat(row["date"]): int(row["used"]) for row in table(rows, "days")}
+    def daily_use(self, rows):
+        days = self.table(rows, "days")
+        return {date.fromisoformat(row["date"]): int(row["used"]) for row in days}
 
 
 def days_between(first, last):
@@ -119,63 +150,63 @@ def place_in_year(day):
     return calendar.isleap(day.year), day.month, day.day
 
 
-def use_seasons(figures):
-    """Learns the weights from a house whose months are just in proportion to them."""
-    common_options[:] = ["--seasons", ",".join(map(str, figures))]
-    rows = [Row(date(2023, 1, 1), 0, "actual", None, None)]
-    for at in range(1, 25):
-        day = date(2023 + at // 12, at % 12 + 1, 1)
-        parts = 29 if (day - rows[-1].day).days == 29 else 28
+class Weights:
+    """The weight of each day in a year, learned from a house whose months are just its figures."""
 
-        # This is the program's own scale, so no day is rounded.
-        rows.append(Row(day, figures[(at - 1) % 12] * parts * 300_000, "actual", 0, None))
-    weights.update({place_in_year(day): used for day, used in daily_use(rows).items()})
-    assert min(weights.values()) > 0
+    def __init__(self, program):
+        rows = [Row(date(2023, 1, 1), 0, "actual", None, None)]
+        for at in range(1, 25):
+            day = date(2023 + at // 12, at % 12 + 1, 1)
+            parts = 29 if (day - rows[-1].day).days == 29 else 28
+
+            # This is the program's own scale, so no day is rounded.
+            used = program.figures[(at - 1) % 12] * parts * 300_000
+            rows.append(Row(day, used, "actual", 0, None))
+        self.by_place = {place_in_year(day): used for day, used in program.daily_use(rows).items()}
+        assert min(self.by_place.values()) > 0
+
+    def of(self, days):
+        return sum(self.by_place[place_in_year(day)] for day in days)
+
+    def level_of(self, pairs):
+        return Fraction(added_up(pairs)[1], sum(self.of(days_between(*pair)) for pair in pairs))
 
 
-def weight_of(days):
-    return sum(weights[place_in_year(day)] for day in days)
-
-
-def level_of(pairs):
-    return Fraction(added_up(pairs)[1], sum(weight_of(days_between(*pair)) for pair in pairs))
-
-
-def check_by_weight_alone(first, last, days):
+def check_by_weight_alone(first, last, days, weights):
     own = days_between(first, last)
-    level = Fraction(sum(days[day] for day in own), weight_of(own))
-    assert all(abs(days[day] - level * weight_of([day])) < 1 for day in own)
+    level = Fraction(sum(days[day] for day in own), weights.of(own))
+    assert all(abs(days[day] - level * weights.of([day])) < 1 for day in own)
 
 
-def check_seasonal_fill(first, last, rows, days):
+def check_seasonal_fill(first, last, rows, days, weights):
     unread, nearest = days_between(first, last), []
     for side in measured_around(first, last, rows):
-        missing = weight_of(unread)
+        missing = weights.of(unread)
         while side and missing > 0:
             nearest.append(side.pop(0))
-            missing -= weight_of(days_between(*nearest[-1]))
+            missing -= weights.of(days_between(*nearest[-1]))
     seen["a fill by the season from several intervals a side"] += len(nearest) > 3
-    level = level_of(nearest)
-    assert sum(days[day] for day in unread) == math.floor(weight_of(unread) * level)
-    assert all(days[day] <= math.ceil(weight_of([day]) * level) for day in unread)
-    check_by_weight_alone(first, last, days)
+    level = weights.level_of(nearest)
+    assert sum(days[day] for day in unread) == math.floor(weights.of(unread) * level)
+    assert all(days[day] <= math.ceil(weights.of([day]) * level) for day in unread)
+    check_by_weight_alone(first, last, days, weights)
 
 
-def check_odd_levels(rows, days):
+def check_odd_levels(rows, days, weights):
     pairs = measured(rows)
     for start, end in itertools.combinations(range(len(pairs) + 1), 2):
         run, first, last = pairs[start:end], pairs[start][0], pairs[end - 1][1]
         if not added_up(run)[0] == (last.day - first.day).days <= 35:
             continue
         others = [pair for pair in pairs if pair[1] == first or pair[0] == last]
-        levels = [(level_of([own]), level_of([other])) for own in run for other in others]
+        levels = [(weights.level_of([a]), weights.level_of([b])) for a in run for b in others]
         if levels and (all(3 * a < b for a, b in levels) or all(a > 3 * b for a, b in levels)):
             seen["an interval at an odd level" if len(run) == 1 else "a run at odd levels"] += 1
             for pair in run:
-                check_by_weight_alone(*pair, days)
+                check_by_weight_alone(*pair, days, weights)
 
 
-def check_days(rows, days):
+def check_days(rows, days, weights):
     start = next(row for row in rows if was_read(row))
     assert list(days) == days_between(start, rows[-1])
     assert min(days.values()) >= 0
@@ -185,23 +216,24 @@ def check_days(rows, days):
             assert sum(use) == last.truth - first.truth
             continue
         if weights:
-            check_seasonal_fill(first, last, rows, days)
+            check_seasonal_fill(first, last, rows, days, weights)
             continue
         sides = sides_of(first, last, rows)
         assert sum(use) == sum(used for _, used in sides) * len(use) // sum(n for n, _ in sides)
         assert max(use) <= max(math.ceil(Fraction(used, n)) for n, used in sides)
 
 
-def check_estimates(rows, days):
+def check_estimates(program, rows, days):
     latest = max(at for at, row in enumerate(rows) if was_read(row))
     read, pending = [row for row in rows if was_read(row)], rows[latest + 1 :]
     reguessed = [row._replace(reading=7) if row.kind == "estimated" else row for row in read]
-    assert daily_use(reguessed + pending) == days
+    assert program.daily_use(reguessed + pending) == days
     if pending:
         estimated = sum(days[day] for day in days_between(rows[latest], rows[-1]))
         assert estimated == max(rows[-1].reading - opening(rows[latest]), 0)
     if pending and len(read) > 1:
-        assert daily_use(read) == {day: used for day, used in days.items() if day < read[-1].day}
+        settled = {day: used for day, used in days.items() if day < read[-1].day}
+        assert program.daily_use(read) == settled
 
 
 def dial_movement(rows):
@@ -279,8 +311,8 @@ def check_notes(rows, days, notes):
     assert catch_ups == []
 
 
-def check_chart(rows, days, months):
-    chart = ElementTree.fromstring(run(rows, "--title", "Tom & <Ann's>", "--unit", UNIT))
+def check_chart(program, rows, days, months):
+    chart = ElementTree.fromstring(program.run(rows, "--title", "Tom & <Ann's>", "--unit", UNIT))
     assert chart.findtext(f"{SVG}title") == "Tom & <Ann's>"
     tooltips = [title.text for title in chart.iter(f"{SVG}title")]
     for row in months:
@@ -291,38 +323,39 @@ def check_chart(rows, days, months):
     check_notes(rows, days, notes_in(chart))
 
 
-def without_low_estimates(rows):
+def without_low_estimates(program, rows):
     """Checks that a pending estimate that's too low is refused, and then raises it just enough."""
     latest = max(at for at, row in enumerate(rows) if was_read(row))
     least = math.ceil(Fraction(opening(rows[latest]), 2))
     too_low = [row for row in rows[latest + 1 :] if row.reading < least]
     if too_low:
         seen["an estimate that's too low"] += 1
-        done = attempt(rows)
+        done = program.attempt(rows)
         assert done.returncode == 1 and done.stdout == ""
         assert f"on {too_low[0].day} is under half" in done.stderr
     return [row._replace(reading=least) if row in too_low else row for row in rows]
 
 
-def check(rows):
+def check(program, rows):
+    weights = Weights(program) if program.figures else None
     if intervals(rows) and not measured(rows):
         seen["an unread meter that's refused"] += 1
-        done = attempt(rows)
+        done = program.attempt(rows)
         assert done.returncode == 1 and "no meter has two actual readings" in done.stderr
         return
-    rows = without_low_estimates(rows)
+    rows = without_low_estimates(program, rows)
     replacements = [row.kind for row in rows if row.new_meter is not None]
     seen["a replacement on a billing day"] += "actual" in replacements
     seen["an estimate before the first actual reading"] += not was_read(rows[0])
     seen["an estimate after the last actual reading"] += not was_read(rows[-1])
     seen["a replacement that isn't billed yet"] += rows[-1].kind == "replaced"
-    days, months = daily_use(rows), table(rows, "months")
-    check_days(rows, days)
+    days, months = program.daily_use(rows), program.table(rows, "months")
+    check_days(rows, days, weights)
     if weights:
-        check_odd_levels(rows, days)
-    check_estimates(rows, days)
+        check_odd_levels(rows, days, weights)
+    check_estimates(program, rows, days)
     check_months(rows, days, months)
-    check_chart(rows, days, months)
+    check_chart(program, rows, days, months)
     if rows[0].kind == rows[-1].kind == "actual" and measured(rows) == intervals(rows):
         seen["a household whose every unit was measured"] += 1
         assert sum(int(month["billed"]) for month in months) == rows[-1].truth - rows[0].truth
@@ -366,15 +399,15 @@ def without_quotes(chart):
     return re.sub(quote, "#", chart), [int(number) for number in re.findall(quote, chart)]
 
 
-def check_rollovers(rows, digits):
+def check_rollovers(program, rows, digits):
     turn = 10**digits
     shown = [
         row._replace(reading=row.reading % turn, new_meter=row.new_meter and row.new_meter % turn)
         for row in rows
     ]
     for name in "days", "months", "svg":
-        longer = attempt(rows, "--format", name)
-        done = attempt(shown, "--format", name, "--digits", str(digits))
+        longer = program.attempt(rows, "--format", name)
+        done = program.attempt(shown, "--format", name, "--digits", str(digits))
         assert done.returncode == longer.returncode, done.stderr
         output, quoted = without_quotes(longer.stdout)
         assert without_quotes(done.stdout) == (output, [number % turn for number in quoted])
@@ -387,30 +420,31 @@ def check_rollovers(rows, digits):
         )
 
 
+def expect_seen(cases):
+    print(seen)
+    rare = [case for case in cases if seen[case] < 3]
+    assert not rare, f"these came up under three times: {rare}"
+
+
 for seed in range(400):
     print("seed", seed)
-    check(household(random.Random(seed)))
+    check(Program(), household(random.Random(seed)))
 
-# A change to `household` mustn't quietly stop it from making one of these.
-print(seen)
-assert len(seen) == 13 and min(seen.values()) >= 3
+expect_seen(PLAIN_CASES)
 
 for seed in range(400, 600):
     print("seed", seed)
     rng = random.Random(seed)
     choices = rng.choice([range(1, 200), range(1, 100_000), [1, 2, 99_999]])
-    use_seasons(rng.choices(choices, k=12))
-    check(household(rng))
+    check(Program(rng.choices(choices, k=12)), household(rng))
 
-print(seen)
-assert len(seen) == 16 and min(seen.values()) >= 3
+expect_seen(SEASONAL_CASES)
 
 for seed in range(600, 900):
     print("seed", seed)
     rng = random.Random(seed)
     digits = rng.randint(3, 9)
-    common_options[:] = rng.choice([[], ["--seasons", "170,150,130,80,40,13,13,14,30,80,120,160"]])
-    check_rollovers(rolling_household(rng, 10**digits), digits)
+    program = Program(rng.choice([None, GAS_FIGURES]))
+    check_rollovers(program, rolling_household(rng, 10**digits), digits)
 
-print(seen)
-assert len(seen) == 19 and min(seen.values()) >= 3
+expect_seen(ROLLOVER_CASES)
