@@ -532,3 +532,27 @@ test "a turn too many comes off the largest rise" with scenarios {
     ],
   )
 }
+
+test "a turn too few goes on the largest fall's bill" with scenarios {
+  expect_months(
+    "--digits 4",
+    [
+      "2025-01-01,9500,actual",
+      "2025-02-01,5000,estimated",
+      "2025-03-01,2000,estimated",
+      "2025-04-01,0400,actual",
+    ],
+    [
+      "2025-01,310,5500,1,31,0",
+      "2025-02,280,-3000,1,28,0",
+      "2025-03,310,-1600,1,31,0",
+    ],
+  )
+}
+
+test "a turn too few doesn't make a small fall a rollover" with scenarios {
+  rows = ["2025-01-01,9900,actual", "2025-02-01,9950,estimated", "2025-03-01,9850,actual"]
+  message = "the meter falls from 9900 on 2025-01-01 to 9850 on 2025-03-01 "
+    + "(if it was replaced, say so with new_meter)"
+  expect_refusal("--format months --digits 4", rows, message)
+}

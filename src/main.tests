@@ -20,6 +20,20 @@ test "readings come from a file or standard input, and the output is printed or 
   })
 }
 
+test "a spreadsheet's export gives each day's use in whole units" with scenarios {
+  input = """
+    Kind,Date,Note,Reading
+    Actual,2025-03-03,"dog, loose",102
+    ,,,
+    actual,2025-02-26,,100
+
+    """
+  stdout = "date,used\n2025-02-26,0\n2025-02-27,1\n2025-02-28,0\n2025-03-01,1\n2025-03-02,0\n"
+  with_tool(() => {
+    expect run_command("--format days", input) == CommandResult { stdout }
+  })
+}
+
 test "bad readings exit with 1, and leave the output file alone" with scenarios {
   with_tool(() => {
     expect run_command("-o old.svg", input: "{steady}2026-03-01,1,maybe\n").exit_code == 1

@@ -352,3 +352,25 @@ test "with seasons, intervals with no use change no other day, however long they
     }
   }
 }
+
+test "with seasons, a meter that's replaced in an odd run bends no other month" with scenarios {
+  expect_months(
+    "--seasons {gas_figures}",
+    [
+      "2025-04-01,0,actual",
+      "2025-07-01,1330,actual",
+      "2025-07-16,1650,replaced,0",
+      "2025-08-01,330,actual",
+      "2025-11-01,1570,actual",
+    ],
+    [
+      "2025-04,800,0,0,30,0",
+      "2025-05,400,0,0,31,0",
+      "2025-06,130,1330,1,30,0",
+      "2025-07,650,650,1,31,0",
+      "2025-08,140,0,0,31,0",
+      "2025-09,300,0,0,30,0",
+      "2025-10,800,1240,1,31,0",
+    ],
+  )
+}

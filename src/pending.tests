@@ -146,3 +146,20 @@ test "a low estimate is named before a meter that can't be filled in, only if it
       + "with their turns added",
   )
 }
+
+test "an estimate that's withdrawn is still billed, and then given back" with scenarios {
+  expect_months(
+    "",
+    [
+      "2025-01-01,0,actual",
+      "2025-02-01,310,actual",
+      "2025-03-01,1200,estimated",
+      "2025-04-01,900,estimated",
+    ],
+    [
+      "2025-01,310,310,1,31,0",
+      "2025-02,280,890,1,28,28",
+      "2025-03,310,-300,1,31,31",
+    ],
+  )
+}

@@ -87,7 +87,7 @@ test "the curve stays under each peak, and only jumps where it has to" (drawn: L
   }
 }
 
-test "an interval that must stay even draws its neighbors to it, or steps down to one that can't get there" {
+test "an even interval draws its neighbors to it, or steps down to one that can't get there" {
   even = Interval { days: 30, used: 300, peak: even_pace }
   segments = smooth([Interval { days: 30, used: 150 }, even, Interval { days: 30, used: 30 }])
   expect segments[0].end_pace == 2000 and segments[2].start_pace == max_pace

@@ -224,3 +224,20 @@ test "with seasons, a light month that's filled in with nothing doesn't drag oth
   expect List.filled_by(6, at => curve.use_between(firsts[at], firsts[at + 1]))
     == [31, 28, 31, 0, 31, 30]
 }
+
+test "a month that went unread is filled in from the months on each side" with scenarios {
+  expect_months(
+    "",
+    [
+      "2025-01-01,1000,actual",
+      "2025-02-01,1310,actual",
+      "2025-03-01,1500,estimated,20",
+      "2025-04-01,950,actual",
+    ],
+    [
+      "2025-01,310,310,1,31,0",
+      "2025-02,560,190,1,28,28",
+      "2025-03,930,930,1,31,0",
+    ],
+  )
+}
