@@ -87,12 +87,7 @@ pub fn Seasons.weight_of(self, from: DayNumber, days: Days) -> Weight {
   claim result == @weight_between(from, from + days)
 
   var total = 0
-  for at in 0..Int(days) {
-    invariant total == @weight_between(from, from + at)
-
-    total += @weight_on(from + at)
-  }
-
+  for at in 0..Int(days) { total += @weight_on(from + at) }
   total
 }
 

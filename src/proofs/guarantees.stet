@@ -139,6 +139,8 @@ proof fn filled_day_is_within_level(
   (own, all) = (seasons.day_weight(day), seasons.weight_between(from, to))
   (filled, used) = (curve.use_between(from, to), curve.use_between(day, day + 1))
   prove own >= 0 and all >= 0
+
+  // The day has no more than its share of the fill, rounded up.
   prove filled * own > (used - 1) * all
 }
 
