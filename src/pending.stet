@@ -21,7 +21,8 @@ pub fn refuse_low_estimate(evidence: Evidence, seasons: Seasons?, digits: Digits
     fail BadReadings { message: "{words}, with their turns added", may_be_rollover: true }
   }
 
-  // With no turns added, a fault among the anchors is the one that's named, if there is one.
+  // With no turns added, an earlier fault is named first, such as a meter that falls. Measuring
+  // fails if there's one.
   _ = intervals_between(evidence.anchors, seasons)
   fail BadReadings {
     message: under_half(low, low.value, last, last.opening),

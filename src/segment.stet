@@ -1,4 +1,4 @@
-// One piece of the curve: a cubic that spreads an interval's use over its days.
+// An interval with a pace at each end, and the cubic that spreads its use if there are no seasons.
 //
 // The cubic is worked out in exact integers, so rounding can't lose a unit or make a day negative.
 part proofs/segment
@@ -27,7 +27,6 @@ pub type PeakPace = Int where even_pace <= it <= max_pace
 // The gap below the peak is a cubic too, so it can be three times its average at each end.
 pub fn slowest_end(peak: PeakPace) -> Pace { max(peak - 3 * (peak - even_pace), 0) }
 
-// An interval, with the pace that the curve has at each of its ends.
 pub data Segment { days: Days, used: Units, weight: Weight, start_pace: Pace, end_pace: Pace }
 
 pub fn Segment.average_level(self) -> F64 { F64(@used) / F64(@weight) }
@@ -36,7 +35,7 @@ pub fn Segment.end_level(self) -> F64 {
   F64(@end_pace) / F64(even_pace) * F64(@used) / F64(@weight)
 }
 
-// Says that `used` units in `days` days come to at most `limit` a day, even at the pace `peak`.
+// Says that `used` units in `days` days come to at most `limit` a day at the pace `peak`.
 pub spec fn is_under(used: Int, days: Int, peak: Int, limit: Int) -> Bool {
   used * peak <= limit * even_pace * days
 }
