@@ -51,7 +51,7 @@ An estimate is *pending* if it comes after the last actual reading. A new meter'
 - Its last days are filled in from the measured intervals on each side, and are marked as filled in. An odd interval counts like any other, both for the amount and for the cap on those days, so a leak beside an unread meter raises the fill.
 - The file is refused if it has no measured interval to go by, or if the fill would pass 12 digits. One that has only a few measured days is charted, though its fill is rough.
 - Without `--seasons`, the days get the average daily use of the two sides, so a long gap is rough. Each side needs 14 measured days, or half as many as are filled in if that's fewer. The nearest intervals are added up until there are enough, but if that reaches one that's long enough by itself, only that one counts. A side with too few days is left out, unless both have too few.
-- Where those days can't be both smooth and free of a spike, rule 4 comes first, and the curve steps. That can happen beside an interval with under a third of their daily use, or between two unread meters.
+- None of those days is busier than the busier side's average day, rounded up. Where they can't be both smooth and free of a spike, rule 4 comes first, and the curve steps. That can happen beside an interval with under a third of their daily use, or between two unread meters.
 - With `--seasons`, the nearest intervals on each side are taken until they weigh at least as much as the unread days, or run out. The fill goes by the level of all those together, so a filled winter may be busier than any measured day. The filled days are cut out, as an odd interval is.
 - Without `--digits`, an unread dial that rolled over gives a large negative bill, and the replacement's note sets it beside the filled-in use.
 
